@@ -1,0 +1,197 @@
+// Finds the dates in a sentence, and works out which day each one means.
+import time { Date }
+import ./calendar { days_between, month_number, weekday_number }
+import ./phrases { Phrases }
+import ./words { Span, Token, word_at }
+
+// Why a client could fairly say that they didn't know which day was meant.
+pub type Doubt = relative | ambiguous | wrong_weekday | impossible
+
+// Where there's a doubt, `day` is the likeliest reading, if there is one.
+pub data Mention { run: Span, day: Date?, doubt: Doubt? = none }
+
+const counts: List<Text> = [
+  "one", "two", "three", "four", "five", "six", "seven",
+  "eight", "nine", "ten", "eleven", "twelve", "thirteen", "fourteen",
+]
+
+const today = Phrases(["today|tonight|eod", "the? end of the? day", "close of business|play"])
+const tomorrow = Phrases(["tomorrow"])
+const this_week = Phrases(["this week", "the? end of the|this? week"])
+const next_week = Phrases(["next week", "the? end of next week"])
+const this_month = Phrases(["this month", "the? end of the|this? month", "month end"])
+const next_month = Phrases(["next month", "the? end of next month"])
+
+// Dates such as "Friday" and "15 January" are read from the day that their letter was sent.
+pub fn find_dates(tokens: [Token], sent: Date) -> List<Mention> {
+  var found = List<Mention>(), at = 0
+  while at < tokens.size {
+    if date_at(tokens, at, sent) is some(mention) {
+      at = mention.run.end
+      found.push(mention)
+    } else {
+      at += 1
+    }
+  }
+
+  found
+}
+
+fn date_at(tokens: [Token], at: Int, sent: Date) -> Mention? {
+  if weekday_number(tokens[at].word) is some(weekday) {
+    return weekday_at(tokens, at, weekday, sent)
+  }
+
+  calendar_date_at(tokens, at, sent)
+    else period_at(tokens, at, sent)
+    else named_time_at(tokens, at, sent)
+}
+
+// Reads "Friday" or "Friday, 15 January".
+fn weekday_at(tokens: [Token], at: Int, weekday: Int, sent: Date) -> Mention? {
+  if calendar_date_at(tokens, after(tokens, at + 1, ","), sent) is some(date) {
+    is_wrong = date.doubt is none and date.day?.weekday() != weekday
+    run = Span { start: at, end: date.run.end }
+    return Mention { run, day: date.day, doubt: if is_wrong { :wrong_weekday } else { date.doubt } }
+  }
+
+  // By themselves, "sat" and "sun" are more often ordinary words.
+  if not tokens[at].word.ends_with("day") { return none }
+  days = if word_at(tokens, at - 1) == "last" {
+    (weekday - sent.weekday()).floor_mod(7) - 7
+  } else {
+    (weekday - sent.weekday() - 1).floor_mod(7) + 1
+  }
+
+  relative(at, at + 1, sent.plus_days(days))
+}
+
+// Reads "15/01/2027", "January 15" or "the 15th of January".
+fn calendar_date_at(tokens: [Token], at: Int, sent: Date) -> Mention? {
+  if numeric_date_at(tokens, at, sent) is some(date) { return date }
+  if month_at(tokens, at) is some((month, next)) {
+    day_at = after(tokens, next, "the")
+    day = try day_of_month(word_at(tokens, day_at))
+    return with_year(tokens, Span { start: at, end: day_at + 1 }, month, day, sent)
+  }
+
+  day_at = after(tokens, at, "the")
+  day = try day_of_month(word_at(tokens, day_at))
+  if month_at(tokens, after(tokens, day_at + 1, "of")) is some((month, end)) {
+    return with_year(tokens, Span { start: at, end }, month, day, sent)
+  }
+
+  is_ordinal = day_at > at and tokens[day_at].word.to_int() is none
+  if not is_ordinal or word_at(tokens, day_at + 1) is "time" | "reminder" | "invoice" {
+    return none
+  }
+
+  month = if day < sent.day { sent.plus_months(1) } else { sent }
+  relative(at, day_at + 1, month?.with_day(day))
+}
+
+// Returns the month's number and the token after its name.
+fn month_at(tokens: [Token], at: Int) -> (Int, Int)? {
+  word = word_at(tokens, at)
+  month = try month_number(word)
+  if word == "may" and word_at(tokens, at + 1) is "be" | "have" | "not" | "need" { return none }
+  is_cut_short = word.size <= 4 and word_at(tokens, at + 1) == "."
+  goes_on = tokens.get(at + 2)?.has_digit() else false
+  (month, if is_cut_short and goes_on { at + 2 } else { at + 1 })
+}
+
+fn day_of_month(word: Str) -> Int? {
+  day = try word.trim_suffix("st").trim_suffix("nd").trim_suffix("rd").trim_suffix("th").to_int()
+  if 1 <= day <= 31 { day } else { none }
+}
+
+// A date with no year is taken to be the one nearest to the letter.
+fn with_year(tokens: [Token], run: Span, month: Int, day: Int, sent: Date) -> Mention {
+  year_at = after(tokens, run.end, ",")
+  if word_at(tokens, year_at).to_int() is some(year) and 1900 <= year <= 9999 {
+    return exact(Span { ..run, end: year_at + 1 }, Date.of(year, month, day))
+  }
+
+  exact(
+    run,
+    nearest([1, 0, -1].filter_map(years => Date.of(Int(sent.year) + years, month, day)), sent),
+  )
+}
+
+// "03/04/2027" is ambiguous, since a client abroad may put the month first.
+fn numeric_date_at(tokens: [Token], at: Int, sent: Date) -> Mention? {
+  word = word_at(tokens, at)
+  run = Span { start: at, end: at + 1 }
+  [first, second, third] = word.split_in(ascii_set("/.-")) else return none
+  (a, b, c) = (try first.to_int(), try second.to_int(), try third.to_int())
+  if first.size == 4 { return exact(run, Date.of(a, b, c)) }
+  year = if third.size == 2 { 2000 + c } else { c }
+  readings = [Date.of(year, b, a), Date.of(year, a, b)].filter_map(day => day)
+  if readings.size < 2 or a == b { return exact(run, readings.first()) }
+  Mention { run, day: nearest(readings, sent), doubt: :ambiguous }
+}
+
+// Reads "7 days", "a week" or "five working days".
+fn period_at(tokens: [Token], at: Int, sent: Date) -> Mention? {
+  count = try count_of(tokens[at].word)
+  is_working = word_at(tokens, at + 1) is "working" | "business"
+  unit_at = if is_working { at + 2 } else { after(tokens, at + 1, "more") }
+  day = match word_at(tokens, unit_at).trim_suffix("s") {
+    "hour" => sent.plus_days(count / 24)
+    "day" => sent.plus_days(if is_working { working_days_long(sent, count) } else { count })
+    "week" => sent.plus_days(count * 7)
+    "fortnight" => sent.plus_days(count * 14)
+    "month" => sent.plus_months(count)
+    else => return none
+  }
+
+  relative(at, unit_at + 1, day)
+}
+
+fn count_of(word: Str) -> Int? {
+  if word is "a" | "another" { return 1 }
+  if counts.find_where(name => name == word) is some(index) { return index + 1 }
+  if word.size <= 3 { word.to_int() } else { none }
+}
+
+// How many calendar days it takes for `count` weekdays to pass.
+fn working_days_long(from: Date, count: Int) -> Int {
+  var days = 0, worked = 0
+  while worked < count {
+    days += 1
+    if (from.weekday() - 1 + days) % 7 < 5 { worked += 1 }
+  }
+
+  days
+}
+
+fn named_time_at(tokens: [Token], at: Int, sent: Date) -> Mention? {
+  to_friday = 5 - sent.weekday()
+  if today.end_from(tokens, at) is some(end) { return relative(at, end, sent) }
+  if tomorrow.end_from(tokens, at) is some(end) { return relative(at, end, sent.plus_days(1)) }
+  if this_week.end_from(tokens, at) is some(end) {
+    return relative(at, end, sent.plus_days(max(0, to_friday)))
+  }
+
+  if next_week.end_from(tokens, at) is some(end) {
+    return relative(at, end, sent.plus_days(to_friday + 7))
+  }
+
+  if this_month.end_from(tokens, at) is some(end) { return relative(at, end, sent.with_day(31)) }
+  relative(at, try next_month.end_from(tokens, at), sent.plus_months(1)?.with_day(31))
+}
+
+// Steps over `word` if it's there.
+fn after(tokens: [Token], at: Int, word: Str) -> Int {
+  if word_at(tokens, at) == word { at + 1 } else { at }
+}
+
+fn nearest(days: [Date], sent: Date) -> Date? { days.min_by(day => days_between(sent, day).abs()) }
+
+fn exact(run: Span, day: Date?) -> Mention {
+  Mention { run, day, doubt: if day is none { :impossible } else { none } }
+}
+
+fn relative(start: Int, end: Int, day: Date?) -> Mention {
+  Mention { run: Span { start, end }, day, doubt: :relative }
+}

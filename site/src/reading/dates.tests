@@ -1,0 +1,44 @@
+import ../helpers
+import ./calendar { in_full }
+import ./words { tokenize }
+
+fn dates(text: Str) -> Text {
+  find_dates(tokenize(text), helpers.today)
+    .map(date => "{date.day?.text() else "no day"} {date.doubt?.name else "exact"}")
+    .join(", ")
+}
+
+test "a calendar date is read however it's written" {
+  written = each(
+    "15 January",
+    "January 15th, 2027",
+    "the 15th of Jan",
+    "Jan. 15",
+    "Fri 15 Jan 2027",
+    "Friday, January 15",
+    "2027-01-15",
+    "15/01/27",
+    "1/15/2027",
+  )
+  expect dates("by {written}.") == "2027-01-15 exact"
+}
+
+expect dates("18 December") == "2026-12-18 exact"
+expect dates("31 December 9999") == "9999-12-31 exact"
+expect dates("Monday 15 January") == "2027-01-15 wrong_weekday"
+expect dates("31 February") == "no day impossible"
+expect dates("01/02/2027") == "2027-01-02 ambiguous"
+expect dates("02/02/2027") == "2027-02-02 exact"
+expect dates("Friday or last Friday") == "2027-01-15 relative, 2027-01-01 relative"
+expect dates("today or tomorrow") == "2027-01-08 relative, 2027-01-09 relative"
+expect dates("this week or next week") == "2027-01-08 relative, 2027-01-15 relative"
+expect dates("the end of the month, next month") == "2027-01-31 relative, 2027-02-28 relative"
+expect dates("the 20th or the 3rd") == "2027-01-20 relative, 2027-02-03 relative"
+expect dates("10 days or two weeks") == "2027-01-18 relative, 2027-01-22 relative"
+expect dates("three working days") == "2027-01-13 relative"
+expect dates("Invoice 12 may have sat there for the 3rd time") == ""
+
+test "a date that the page writes reads back as that day" (days: u16) {
+  day = helpers.today.plus_days(days) else return
+  expect dates(in_full(day)) == "{day} exact"
+}
