@@ -1,0 +1,179 @@
+// Finds what a sentence asks for, and how directly.
+import ./phrases { Phrases }
+import ./words { Span, Token, is_clause_break, word_at }
+
+// What follows a request's opening words: "pay the fee", "payment of the fee" or just "the fee".
+pub type Form = action | thing | topic
+
+pub table Opener | form: Form | firmness: Int | is_direct: Bool {
+  nudge          | :topic     | 28            | false
+  wondering      | :action    | 32            | false
+  wishing        | :action    | 38            | false
+  able           | :action    | 44            | false
+  could          | :action    | 52            | true
+  please         | :action    | 60            | true
+  asking         | :action    | 66            | true
+  needing        | :action    | 72            | true
+  command        | :action    | 76            | true
+  insisting      | :action    | 80            | true
+  hoping_for     | :thing     | 34            | false
+  would_like     | :thing     | 54            | true
+  expecting      | :thing     | 66            | true
+  requiring      | :thing     | 72            | true
+  demanding      | :thing     | 80            | true
+}
+
+// `run` is the opening words, such as "could you please". A bare command has none.
+pub data Ask { opener: Opener, run: Span, is_for_payment: Bool }
+
+fn phrases_of(opener: Opener) -> Phrases {
+  match opener {
+    :nudge => Phrases([
+      "i? was|am? just? wondering|checking if|whether you have|would? had|got a chance|moment to look|see|pay at?",
+      "have|did you had|get|have a chance|moment to look|see|pay at?",
+      "is? there? any update|updates|news on|about",
+      "i? am? just checking|following in|up on|about|with",
+      "i? just? wanted to check|follow in|up on|about",
+    ])
+    :wondering => Phrases([
+      "i|we? was|am|were|are? just? wondering|wondered|wonder|hoping|hope if|whether|that? you could|might|would|can",
+      "i? just? wanted to ask|see|check if|whether you could|might|would|can",
+      "is? there? any chance|way that? you could|can|might",
+      "do you think you could|can|might",
+      "maybe|perhaps you could",
+    ])
+    :wishing => Phrases([
+      "it would be really|so? great|lovely|nice|good|helpful|amazing|wonderful if you could",
+    ])
+    :able => Phrases([
+      "would|will|might|are you be? able to",
+      "would|is it be? possible for? you? to",
+      "would|do you mind",
+    ])
+    :could => Phrases([
+      "please? could|can|would|will you",
+      "i|we would be very|really|so? grateful if you could|would",
+      "i|we would really|greatly? appreciate it? if you could|would",
+    ])
+    :please => Phrases(["please|kindly ,?"])
+    :asking => Phrases([
+      "i|we am|are asking you to",
+      "i|we am|are writing to ask you to",
+      "i|we must|would? ask|like you to",
+      "i|we must|would|kindly? ask|request that you",
+    ])
+    :needing =>
+      Phrases(["i|we really|now? need|expect|require|want you to", "you really|now? need|have to"])
+    :command => Phrases([])
+    :insisting => Phrases(["you must", "i|we must? insist|demand that? you"])
+    :hoping_for => Phrases([
+      "i|we was|am|were|are just|really? hoping to have|get|receive",
+      "it would be really|so? great|lovely|nice|good|helpful|amazing|wonderful to have|get|receive",
+    ])
+    :would_like => Phrases([
+      "i|we would really|greatly? appreciate|like",
+      "i|we would really? like to have|get|receive",
+      "i|we would be very? grateful for",
+    ])
+    :expecting =>
+      Phrases(["i|we expect|request", "i|we am|are asking for", "i|we am|are writing to request"])
+    :requiring => Phrases(["i|we really|now? need|require|want"])
+    :demanding => Phrases(["i|we demand", "i|we must have|receive", "i|we must? insist on"])
+  }
+}
+
+const openers = Opener.all.map(opener => (opener, phrases_of(opener)))
+
+const fillers =
+  Phrases(["please|kindly|just|maybe|perhaps|possibly", ", please|maybe|perhaps ,", "be able to"])
+
+const question_words = Phrases(["when|why|how|what|where|if|unless|whether|do|not", "how soon"])
+
+// These follow "please" or "would you" without asking for anything.
+const courtesies = Phrases([
+  "note|find|see|accept|forgive|excuse|ignore|disregard|like|prefer|rather|be|have|think|and",
+  "feel free",
+  "take your time",
+  "do not hesitate|worry",
+  "let me know if you have|need",
+])
+
+const paying = Phrases([
+  "pay|paying|settle|settling|remit",
+  "send|sending|make|making|arrange|arranging|process|processing|transfer|transferring|wire|clear|release me|us|over|for? the|my|this|that|a|your? full|outstanding|overdue|remaining|immediate? payment|money|balance|amount|fee|funds|deposit|£|$|€",
+  "get|getting this|it|that paid|settled",
+  "get|getting the|my|this invoice paid|settled",
+  "make? sure|ensure that? the|my|this? payment|invoice|it is made|paid|settled",
+])
+
+const not_paying = Phrases([
+  "pay close|more? attention|no|nothing|heed|to|rate|rates|day|:",
+  "pay me|us? a visit",
+  "settle down|for|on",
+])
+
+const payment = Phrases([
+  "the|my|your|this? full|prompt|immediate|outstanding|overdue|remaining? payment|settlement|balance|£|$|€",
+  "the|my money by|before|now|today|within|!",
+  "this|it|that paid|settled",
+  "the|my|this invoice paid|settled",
+])
+
+const invoice = Phrases([
+  "the|my|that|this? last|outstanding|overdue|unpaid? invoice|invoices|bill|balance|fee|#|£|$|€",
+])
+
+// The first request in a sentence. It's for payment if any part of it is, as in "Please check the
+// invoice and pay it".
+pub fn find_ask(tokens: [Token]) -> Ask? {
+  for at in 0..tokens.size {
+    if question_words.start_before(tokens, at) is not none { continue }
+    if ask_at(tokens, at) is some(ask) { return ask }
+  }
+
+  none
+}
+
+fn ask_at(tokens: [Token], at: Int) -> Ask? {
+  starts_clause = at == 0
+    or is_clause_break(tokens[at - 1].word)
+    or (at == 1 and tokens[0].word is "just" | "so" | "now")
+  if starts_clause and is_paying(tokens, at) and not tokens[at].word.ends_with("ing") {
+    return Ask { opener: :command, run: Span { start: at, end: at }, is_for_payment: true }
+  }
+
+  asks = openers.filter_map(((opener, phrases)) => {
+    end = fillers.skip(tokens, try phrases.end_from(tokens, at))
+    complete(opener, Span { start: at, end }, tokens)
+  })
+
+  asks.max_by(ask => ask.run.end)
+}
+
+// Opening words make a request only if the right sort of thing follows them.
+fn complete(opener: Opener, run: Span, tokens: [Token]) -> Ask? {
+  follows = match opener.form {
+    :action => (try tokens.get(run.end)).is_word() and courtesies.end_from(tokens, run.end) is none
+    :thing => payment.end_from(tokens, run.end) is not none
+    :topic =>
+      invoice.end_from(tokens, run.end) is not none or word_at(tokens, run.end).starts_with("inv-")
+  }
+
+  if not follows { return none }
+  Ask { opener, run, is_for_payment: opener.form != :action or includes_paying(tokens, run.end) }
+}
+
+fn includes_paying(tokens: [Token], from: Int) -> Bool {
+  for at in from..tokens.size {
+    if tokens[at].word is "not" | "never" | "when" | "if" | "whether" { return false }
+    if (at == from or tokens[at - 1].word is "and" | "then" | "please") and is_paying(tokens, at) {
+      return true
+    }
+  }
+
+  false
+}
+
+fn is_paying(tokens: [Token], at: Int) -> Bool {
+  paying.end_from(tokens, at) is not none and not_paying.end_from(tokens, at) is none
+}
