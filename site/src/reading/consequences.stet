@@ -1,0 +1,114 @@
+// What can happen if the client doesn't pay, and how to recognize each in a sentence.
+import ./phrases { Phrases }
+import ./words { Span, Token, clause_start, tokenize }
+
+// `sentence` is what goes into the letter when the writer chooses this consequence.
+pub table Consequence | label: Str                 | sentence: Str {
+  paused_work         | "Pausing work"             | "If payment does not arrive, I will need to pause work."
+  withheld_rights     | "Withholding usage rights" | "If payment does not arrive, I will need to withhold the usage rights."
+  late_fee            | "A late fee"               | "If payment does not arrive, I will need to add a late fee."
+  collection          | "A collection agency"      | "If payment does not arrive, I will need to pass this to a collection agency."
+  legal_action        | "Legal action"             | "If payment does not arrive, I will need to take legal action."
+}
+
+pub data Threat { consequence: Consequence, run: Span }
+
+fn phrases_of(consequence: Consequence) -> Phrases {
+  match consequence {
+    :paused_work => Phrases([
+      "pause|pausing|stop|stopping|suspend|suspending|halt all|any|the|my? further|new|current? work|working|project",
+      "work|project|sketches on hold",
+      "not be? able? to? start|begin|continue|take on? any|the? more|new|further|next work|project|projects|commission|commissions",
+    ])
+    :withheld_rights => Phrases([
+      "withhold|withholding|revoke|revoking|withdraw|suspend the|your|all? final|usage? licence|license|rights|files|artwork|permission",
+      "hold back the final? files|artwork",
+      "not be? able? to? release|deliver the final? files|artwork",
+    ])
+    :late_fee => Phrases([
+      "late|late-payment payment? fee|fees|charge|charges|interest|penalty",
+      "add|adding|charge|charging|accrue|accrues|incur|statutory interest",
+      "interest will|may|might",
+      "% interest|fee|surcharge",
+    ])
+    :collection => Phrases([
+      "collection|collections agency|agent",
+      "debt collector|collectors|collection|recovery",
+      "to collections",
+    ])
+    :legal_action => Phrases([
+      "legal action|proceedings|advice|steps",
+      "small claims|claim",
+      "to|in court",
+      "court action|proceedings|claim",
+      "my|a|an solicitor|lawyer|attorney",
+      "will|may|might sue",
+      "sue you",
+    ])
+  }
+}
+
+const consequences = Consequence.all.map(consequence => (consequence, phrases_of(consequence)))
+
+const disclaimers = Phrases([
+  "i|we will|would|am|are|have not|never",
+  "i|we really? do not want|intend|plan|charge",
+  "rather not",
+  "hate to",
+  "waive|waived|waiving",
+  "be|is no",
+])
+
+// "I won't add a late fee" names a consequence without threatening it, so it's left out.
+pub fn find_threats(tokens: [Token]) -> List<Threat> {
+  var threats = List<Threat>()
+  for (consequence, phrases) in consequences {
+    for run in phrases.find_all(tokens) {
+      if not is_disclaimed(tokens[clause_start(tokens, run.start)..run.start]) {
+        threats.push(Threat { consequence, run })
+      }
+    }
+  }
+
+  threats.sorted_by(threat => threat.run.start)
+}
+
+// In "if I have not been paid I will add", only the words from the last "I" matter.
+fn is_disclaimed(lead: [Token]) -> Bool {
+  subject = lead.find_last_where(token => token.word is "i" | "we") else 0
+  disclaimers.occur_in(lead[subject..]) and not lead.any(token => token.word == "hesitate")
+}
+
+// The consequences that a text threatens, from the mildest up.
+pub fn consequences_in(text: Str) -> List<Consequence> {
+  threats = find_threats(tokenize(text))
+  Consequence.all.filter(consequence => threats.any(threat => threat.consequence == consequence))
+}
+
+// The words that say how sure a threat is, such as "may need to", and how firm they make it.
+pub data Resolve { run: Span, firmness: Int }
+
+const modals = Phrases([
+  "will|shall|may|might unfortunately|probably|possibly?",
+  "will|shall|may|might|would unfortunately|probably|possibly? have|need to",
+  "will|may|might be forced to",
+  "will have no choice but to",
+  "am|are going to",
+])
+
+// The nearest such words before the threat, or else those in "a late fee will apply".
+pub fn find_resolve(tokens: [Token], threat: Threat) -> Resolve? {
+  runs = modals.find_all(tokens).filter(run => run.start > 0)
+  before = runs.last_where(
+    run => run.start <= threat.run.start and tokens[run.start - 1].word is "i" | "we" | "there"
+  )
+  run = try (before else runs.first_where(run => threat.run.end - 1 <= run.start <= threat.run.end))
+  sureness = match tokens[run.start].word {
+    "might" | "would" => 58
+    "may" => 64
+    else => 77
+  }
+
+  is_reluctant = tokens[run.start..run.end].any(token => token.word is "have" | "need")
+  Resolve { run, firmness: if is_reluctant { sureness - 7 } else { sureness } }
+}

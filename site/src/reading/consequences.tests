@@ -1,0 +1,21 @@
+import ./facts { facts_in }
+
+fn sureness(text: Str) -> Int? {
+  tokens = tokenize(text)
+  find_resolve(tokens, try find_threats(tokens).first())?.firmness
+}
+
+expect consequences_in("I'll charge interest and take you to court.") == [:late_fee, :legal_action]
+expect consequences_in("I won't be able to start any new work.") == [:paused_work]
+expect consequences_in("If I have not been paid I will add a late fee.") == [:late_fee]
+expect consequences_in("I won't add a late fee.") == []
+expect consequences_in("Sue, thanks for your interest in the Orchard Court collection.") == []
+expect sureness("I might have to add a late fee.") == 51
+expect sureness("After 1 May, a late fee will apply.") == 77
+expect sureness("Late fees apply.") is none
+
+test "each stock sentence threatens its own consequence alone, and has no figures" {
+  consequence = Consequence.all[each(0..Consequence.all.size)]
+  expect consequences_in(consequence.sentence) == [consequence]
+  expect facts_in(consequence.sentence) == []
+}

@@ -1,0 +1,144 @@
+// The turns of phrase that make a sentence softer or harder than what it says.
+import unicode
+import ./phrases { Phrases }
+import ./words { Span, Token }
+
+// `shift` is what the phrase adds to its sentence's firmness.
+pub table Tone | shift: Int {
+  groveling    | -18
+  apology      | -12
+  waiver       | -14
+  excuse       | -9
+  doubt        | -9
+  condition    | -8
+  softener     | -5
+  pressure     | 6
+  heat         | 4
+}
+
+pub data Cue { tone: Tone, run: Span }
+
+fn phrases_of(tone: Tone) -> Phrases {
+  match tone {
+    :groveling => Phrases([
+      "i? am? so|really|terribly|very|awfully so? sorry",
+      "i? really? hate to|having|asking|chasing",
+      "i feel really|so? awful|bad|terrible|awkward|guilty",
+    ])
+    :apology => Phrases([
+      "i? am? sorry",
+      "my? apologies",
+      "i apologize|apologise",
+      "please? forgive|excuse me|the|my",
+      "i do not mean|want to nag|pester|bother|be",
+    ])
+    :waiver => Phrases([
+      "there? is? absolutely|really? no great|real? rush|hurry|pressure",
+      "whenever you|is|it|suits|works",
+      "when you get|have a|the chance|moment|minute|second|time",
+      "when you can",
+      "please? take your time",
+      "at some point",
+      "at your convenience|leisure",
+      "it? is? not urgent",
+      "no worries|problem if",
+    ])
+    :excuse => Phrases([
+      "i know|realize|realise|appreciate|imagine you are|must be? really|very|so|super? busy|swamped",
+      "i know|realize|realise|appreciate how busy",
+      "i know|realize|realise|appreciate things are|get",
+      "i totally|completely understand",
+    ])
+    :doubt => Phrases([
+      "slipped through|your",
+      "got|been lost|buried|overlooked",
+      "i may|might|could be wrong|mistaken",
+      "i may|might have missed",
+      "probably my fault|mistake",
+    ])
+    :condition => Phrases([
+      "if at? all? possible",
+      "if that|it is ok|okay|alright|convenient with? you?",
+      "if it is not too much trouble",
+      "if you can",
+      "if you do|would not mind",
+      "if you get|have a|the chance|moment|minute|time",
+      "i? hope that is ok|okay|alright",
+      "ideally|hopefully|preferably",
+    ])
+    :softener => Phrases([
+      "just wondering|wondered|wanted|checking|following|thought",
+      "just a quick|friendly|gentle|little? reminder|note|nudge",
+      "maybe|perhaps|possibly|probably",
+      "i think|believe|guess|suppose",
+      "it seems|appears|looks like|that?",
+      "a little? bit",
+      "try to|and",
+    ])
+    :pressure => Phrases([
+      "to be clear",
+      "immediately|urgent|urgently",
+      "at once",
+      "without further? delay|fail",
+      "no later than",
+      "final|second|third reminder|notice|request",
+    ])
+    :heat => Phrases([
+      "this|it|that? is? absolutely|completely|totally|just|frankly|getting? ridiculous|unacceptable|outrageous|disgraceful|insulting|appalling|pathetic|unprofessional|disrespectful|theft",
+      "this is a joke|disgrace",
+      "i am? absolutely|so? furious|livid|disgusted|appalled",
+      "i? am? fed up",
+      "i? am? sick and? tired? of",
+      "i? have? had enough",
+      "enough is enough",
+      "how dare you",
+      "shame on you",
+      "where is my money",
+      "or else",
+      "you will regret",
+      "thief|thieves|crook|crooks|liar|liars|scam|damn|bloody|hell|wtf|fucking|bullshit",
+    ])
+  }
+}
+
+const tones = Tone.all.map(tone => (tone, phrases_of(tone)))
+
+// Capitals count as shouting only in everyday words, since "BACS" and "ACME LTD" aren't angry.
+const shoutable = Phrases([
+  "pay|paid|unpaid|payment|money|invoice|overdue|late|now|today|tomorrow|still|immediately|again",
+  "not|never|must|will|final|last|please|you|your|me|my|this|the|is|by|want|need|weeks|months|days",
+])
+
+// The cues in a sentence, in order. Where two begin together, the longer one counts.
+pub fn find_cues(text: Str, tokens: [Token]) -> List<Cue> {
+  var cues = List<Cue>(), at = 0
+  while at < tokens.size {
+    if cue_at(text, tokens, at) is some(cue) {
+      at = cue.run.end
+      cues.push(cue)
+    } else {
+      at += 1
+    }
+  }
+
+  cues
+}
+
+fn cue_at(text: Str, tokens: [Token], at: Int) -> Cue? {
+  if is_shouted(text, tokens, at) {
+    return Cue { tone: :heat, run: Span { start: at, end: at + 1 } }
+  }
+
+  cues = tones.filter_map(((tone, phrases)) => {
+    phrases.end_from(tokens, at).map(end => Cue { tone, run: Span { start: at, end } })
+  })
+
+  cues.max_by(cue => cue.run.end)
+}
+
+pub fn is_shouted(text: Str, tokens: [Token], at: Int) -> Bool {
+  written = text[tokens[at].start..tokens[at].end]
+  not written.is_empty()
+    and written == unicode.upper(written)
+    and shoutable.end_from(tokens, at) is not none
+}
