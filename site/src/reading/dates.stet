@@ -38,13 +38,14 @@ pub fn find_dates(tokens: [Token], sent: Date) -> List<Mention> {
 }
 
 fn date_at(tokens: [Token], at: Int, sent: Date) -> Mention? {
-  if weekday_number(tokens[at].word) is some(weekday) {
-    return weekday_at(tokens, at, weekday, sent)
-  }
-
-  calendar_date_at(tokens, at, sent)
+  named_day_at(tokens, at, sent)
     else period_at(tokens, at, sent)
     else named_time_at(tokens, at, sent)
+}
+
+fn named_day_at(tokens: [Token], at: Int, sent: Date) -> Mention? {
+  weekday = weekday_number(word_at(tokens, at)) else return calendar_date_at(tokens, at, sent)
+  weekday_at(tokens, at, weekday, sent)
 }
 
 // Reads "Friday" or "Friday, 15 January".
@@ -167,7 +168,16 @@ fn working_days_long(from: Date, count: Int) -> Int {
 
 fn named_time_at(tokens: [Token], at: Int, sent: Date) -> Mention? {
   to_friday = 5 - sent.weekday()
-  if today.end_from(tokens, at) is some(end) { return relative(at, end, sent) }
+  if today.end_from(tokens, at) is some(end) {
+    // In "close of business on 15 January", the date that follows says which day it is.
+    next = after(tokens, after(tokens, end, ","), "on")
+    if named_day_at(tokens, next, sent) is some(date) {
+      return Mention { ..date, run: Span { start: at, end: date.run.end } }
+    }
+
+    return relative(at, end, sent)
+  }
+
   if tomorrow.end_from(tokens, at) is some(end) { return relative(at, end, sent.plus_days(1)) }
   if this_week.end_from(tokens, at) is some(end) {
     return relative(at, end, sent.plus_days(max(0, to_friday)))

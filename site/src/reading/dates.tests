@@ -31,6 +31,7 @@ expect dates("01/02/2027") == "2027-01-02 ambiguous"
 expect dates("02/02/2027") == "2027-02-02 exact"
 expect dates("Friday or last Friday") == "2027-01-15 relative, 2027-01-01 relative"
 expect dates("today or tomorrow") == "2027-01-08 relative, 2027-01-09 relative"
+expect dates("close of business on 15 January") == "2027-01-15 exact"
 expect dates("this week or next week") == "2027-01-08 relative, 2027-01-15 relative"
 expect dates("the end of the month, next month") == "2027-01-31 relative, 2027-02-28 relative"
 expect dates("the 20th or the 3rd") == "2027-01-20 relative, 2027-02-03 relative"

@@ -1,0 +1,106 @@
+// Tells a date by which payment is wanted from any other date, such as the day that an invoice was
+// sent, a deadline that's only being recalled, or the day that the writer's rent is due.
+import ./dates { Mention }
+import ./phrases { Phrases }
+import ./requests { Ask }
+import ./words { Span, Token, clause_start, word_at }
+
+// `run` includes the words that lead up to the date, such as "no later than".
+pub data Deadline { run: Span, date: Mention }
+
+const leads = Phrases([
+  "due? by|before|until|till|within the? this|next?",
+  "due? no later than this|next?",
+  "due? on or before",
+  "due|payable on|in|:? this|next?",
+  "in the next",
+  "deadline is|:|to now|still?",
+  "deadline for payment is",
+  "due date is|:|to now|still?",
+])
+
+const leads_in_a_request = Phrases(["pay|paid|payment|it|me|full on|in"])
+const time_of_day = Phrases(["noon|midday|midnight|9am|12pm|3pm|4pm|5pm|6pm|17:00 on|,?"])
+
+const retractions = Phrases([
+  "was|were|been|fell|became originally|already? due",
+  "asked|promised|said|told|requested|expected|supposed|missed|failed|gave|wanted",
+  "you|we agreed",
+  "should have",
+  "did|was not",
+  "not need|have|due",
+  "no need",
+])
+
+const payment = Phrases([
+  "pay|paying|paid|payment|payable|settle|settled|settling|settlement|remit|transfer|money|funds",
+  "have|receive|get|need it|this",
+  "it|this is due",
+  "the|my|a? new|final? deadline is|:|to",
+  "due date",
+])
+
+const other_business = Phrases([
+  "let me know",
+  "get back to me",
+  "reply|respond|confirm|call|hear|rent|mortgage|away|holiday|vacation",
+  "i|we have|need to pay",
+  "i|we will|can send|deliver|finish|have|get|be it|this?",
+  "project|your deadline is|:?",
+])
+
+const debt = Phrases(["invoice|invoices|balance|amount|fee|total|£|$|€"])
+
+pub fn find_deadlines(tokens: [Token], dates: [Mention], ask: Ask?) -> List<Deadline> {
+  var deadlines = List<Deadline>(), last_date_end = 0
+  for date in dates {
+    if lead_start(tokens, date, ask) is some(start) {
+      var from = max(last_date_end, clause_start(tokens, start))
+      if ask is some(request) and request.run.end <= start { from = max(from, request.run.end) }
+      is_recalled = retractions.occur_in(tokens[from..date.run.start])
+      if not is_recalled and is_about_payment(tokens, date.run, ask) {
+        deadlines.push(Deadline { run: Span { start, end: date.run.end }, date })
+      }
+    }
+
+    last_date_end = date.run.end
+  }
+
+  deadlines
+}
+
+fn lead_start(tokens: [Token], date: Mention, ask: Ask?) -> Int? {
+  at = time_of_day.start_before(tokens, date.run.start) else date.run.start
+  if leads.start_before(tokens, at) is some(start) { return start }
+  if is_time_to_pay(tokens, date.run) { return at }
+  if not (try ask).is_for_payment { return none }
+  if tokens[at].word is "today" | "tomorrow" | "this" | "next" { return at }
+  (try leads_in_a_request.start_before(tokens, at)) + 1
+}
+
+// As in "you have 7 days to pay".
+fn is_time_to_pay(tokens: [Token], date: Span) -> Bool {
+  word_at(tokens, date.end) == "to" and word_at(tokens, date.end + 1) is "pay" | "settle"
+}
+
+// A date belongs to whichever subject was raised last before it.
+fn is_about_payment(tokens: [Token], date: Span, ask: Ask?) -> Bool {
+  before = tokens[..date.start]
+  payment_end = payment.find_all(before).last()?.end else 0
+  if other_business.find_all(before).last() is some(other) { return payment_end > other.end }
+  payment_end > 0
+    or debt.occur_in(before)
+    or is_time_to_pay(tokens, date)
+    or (ask?.is_for_payment else false)
+}
+
+const obliging = Phrases(["must", "has|have to be|arrive|reach"])
+const needing = Phrases(["need|needs|require|required|expect"])
+const wishing = Phrases(["should|could", "would like|love|help|be"])
+
+// How firmly a sentence that makes no request states its deadline.
+pub fn deadline_firmness(tokens: [Token]) -> Int {
+  if obliging.occur_in(tokens) { return 76 }
+  if needing.occur_in(tokens) { return 70 }
+  if wishing.occur_in(tokens) { 48 } else { 60 }
+}
