@@ -1,0 +1,37 @@
+// A whole letter, read sentence by sentence.
+import time { Date }
+import ./consequences { Consequence }
+import ./firmness { Firmness }
+import ./sentence { Kind, Sentence }
+import ./splitting { sentence_spans }
+
+pub data Letter { sent: Date, sentences: List<Sentence> }
+
+pub fn Letter.new(text: Str, sent: Date) -> Letter {
+  Letter { sent, sentences: sentence_spans(text).map(span => Sentence.read(text, span, sent)) }
+}
+
+// The mean of the scored sentences, to the nearest point. Greetings and small talk don't count.
+pub fn Letter.firmness(self) -> Firmness? {
+  scores = @sentences.filter_map(sentence => sentence.firmness)
+  if scores.is_empty() { return none }
+  Firmness((scores.sum(score => Int(score)) + scores.size / 2) / scores.size)
+}
+
+pub fn Letter.scores(self, kind: Kind) -> List<Firmness> {
+  @sentences.filter_map(sentence => if sentence.kinds.has(kind) { sentence.firmness } else { none })
+}
+
+// The last day that the letter allows for payment, since that's the one a client will go by.
+pub fn Letter.due(self) -> Date? {
+  @sentences
+    .flat_map(sentence => sentence.deadlines.filter_map(deadline => deadline.date.day))
+    .max()
+}
+
+// The position of the first sentence that threatens this consequence.
+pub fn Letter.find_threat(self, consequence: Consequence) -> Size? {
+  @sentences.find_where(
+    sentence => sentence.threats.any(threat => threat.consequence == consequence)
+  )
+}

@@ -1,0 +1,119 @@
+// Puts the readers together, to say what one sentence does and how firm it is.
+import time { Date }
+import ./consequences { Threat, find_resolve, find_threats }
+import ./cues { Cue, Tone, find_cues }
+import ./dates { Mention, find_dates }
+import ./deadlines { Deadline, deadline_firmness, find_deadlines }
+import ./firmness { Firmness, score }
+import ./phrases { Phrases }
+import ./requests { Ask, find_ask }
+import ./words { Span, Token, tokenize }
+
+// A sentence can be of several kinds at once. The first of them in this order is its main one.
+pub table Kind | label: Str    | plural: Str {
+  request      | "Request"     | "Requests"
+  consequence  | "Consequence" | "Consequences"
+  deadline     | "Deadline"    | "Deadlines"
+  outburst     | "Outburst"    | "Outbursts"
+  apology      | "Apology"     | "Apologies"
+  hedge        | "Hedge"       | "Hedges"
+  statement    | "Statement"   | "Statements"
+}
+
+// `span` is the sentence's place in its letter. The tokens' offsets are within `text`.
+pub data Sentence {
+  span: Span,
+  text: Text,
+  tokens: List<Token>,
+  ask: Ask?,
+  cues: List<Cue>,
+  dates: List<Mention>,
+  deadlines: List<Deadline>,
+  threats: List<Threat>,
+  kinds: List<Kind> = [],
+  firmness: Firmness? = none,
+}
+
+const debt_words = Phrases([
+  "invoice|invoices|payment|paid|pay|unpaid|overdue|outstanding|owe|owed|owing|balance|money|settled",
+  "deadline|overlooked|£|$|€",
+  "your attention",
+  "following up",
+])
+
+const plain_threat = 70
+const plain_statement = 50
+const mere_padding = 34
+
+pub fn Sentence.read(letter: Str, span: Span, sent: Date) -> Sentence {
+  text = letter[span.start..span.end]
+  tokens = tokenize(text)
+  (ask, dates) = (find_ask(tokens), find_dates(tokens, sent))
+  deadlines = find_deadlines(tokens, dates, ask)
+  (cues, threats) = (find_cues(text, tokens), find_threats(tokens))
+  var sentence = Sentence { span, text, tokens, ask, cues, dates, deadlines, threats }
+  sentence.kinds = Kind.all.filter(kind => sentence.fits(kind))
+  if not sentence.kinds.is_empty() {
+    points = sentence.base() + sentence.cues.sum(cue => cue.tone.shift)
+    sentence.firmness = score(points, sentence.kinds.has(:outburst))
+  }
+
+  sentence
+}
+
+// Reads a text as one sentence, outside any letter.
+pub fn Sentence.new(text: Str, sent: Date) -> Sentence {
+  Sentence.read(text, Span { start: 0, end: text.size }, sent)
+}
+
+pub fn mentions_debt(tokens: [Token]) -> Bool { debt_words.occur_in(tokens) }
+
+pub table kind_of(tone: Tone) -> Kind? {
+  :groveling or :apology => :apology
+  :waiver or :excuse or :doubt or :condition or :softener => :hedge
+  :heat                  => :outburst
+  :pressure              => none
+}
+
+pub fn Sentence.sounds(self, tone: Tone) -> Bool { @cues.any(cue => cue.tone == tone) }
+
+// An apology leaves a request direct, but a hedge such as "if you can" gives the client a way out.
+pub fn Sentence.is_direct_request(self) -> Bool {
+  @ask is some(ask) and ask.is_for_payment and ask.opener.is_direct and not @kinds.has(:hedge)
+}
+
+fn Sentence.fits(self, kind: Kind) -> Bool {
+  match kind {
+    :request => @ask is not none
+    :consequence => not @threats.is_empty()
+    :deadline => not @deadlines.is_empty()
+    :outburst => @has_cue_of(kind) or @is_yelled()
+    :apology | :hedge => @has_cue_of(kind)
+    :statement =>
+      mentions_debt(@tokens) and @ask is none and @threats.is_empty() and @deadlines.is_empty()
+  }
+}
+
+fn Sentence.has_cue_of(self, kind: Kind) -> Bool { @cues.any(cue => kind_of(cue.tone) == kind) }
+
+// "It is overdue!!" is yelling, but "Thanks!!" and "Sorry about the invoice!!" aren't.
+fn Sentence.is_yelled(self) -> Bool {
+  @text.contains("!!")
+    and mentions_debt(@tokens)
+    and not @has_cue_of(:apology)
+    and not @has_cue_of(:hedge)
+}
+
+// How firm the sentence would be without its cues.
+fn Sentence.base(self) -> Int {
+  threat = @threats.first().map(first => find_resolve(@tokens, first)?.firmness else plain_threat)
+  if @ask is some(ask) {
+    // Asking for a reply is milder than asking for the money, and a threat stiffens either.
+    asking = ask.opener.firmness - if ask.is_for_payment { 0 } else { 12 }
+    return if threat is none { asking } else { asking + 6 }
+  }
+
+  if threat is some(firmness) { return firmness }
+  if not @deadlines.is_empty() { return deadline_firmness(@tokens) }
+  if @kinds.has(:statement) { plain_statement } else { mere_padding }
+}
