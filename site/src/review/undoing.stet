@@ -1,0 +1,74 @@
+// Notices when a letter quietly takes back the deadline that an earlier reminder set.
+import time { Date }
+import ../reading/letter { Letter }
+
+// The deadline that stands. `reminder` counts from 1.
+pub data Standing { reminder: Int, due: Date }
+
+// A deadline is extended while it's still running, and reset once it has been missed.
+pub type Change = extended(Date) | reset(Date) | shortened(Date) | waived
+
+pub data Undoing { standing: Standing, change: Change }
+
+// The deadline of the latest reminder that set one.
+pub fn standing_deadline(earlier: [Letter]) -> Standing? {
+  claim (result is none) == every letter in earlier { letter.due() is none }
+  claim if result is some(standing) {
+    1 <= standing.reminder <= earlier.size
+      and earlier[standing.reminder - 1].due() == standing.due
+      and every later in standing.reminder..earlier.size { earlier[later].due() is none }
+  }
+
+  index = try earlier.find_last_where(letter => letter.due() is not none)
+  Standing { reminder: index + 1, due: try earlier[index].due() }
+}
+
+// "7 days late" doesn't name a day, even if it happens to add up to that one.
+pub fn names_day(letter: Letter, day: Date) -> Bool {
+  letter.sentences.any(
+    sentence => sentence.dates.any(date => date.day == day and date.doubt != :relative)
+  )
+}
+
+// Moving a deadline is the writer's right. It's only flagged if she doesn't mention the old one.
+pub fn find_undoing(letter: Letter, earlier: [Letter]) -> Undoing? {
+  // A different deadline is always flagged, unless the letter names the one that it replaces.
+  claim if standing_deadline(earlier) is some(standing) and letter.due() is some(due) {
+    due == standing.due or names_day(letter, standing.due) or result is not none
+  }
+
+  // Keeping to a deadline is never flagged as moving it.
+  claim if result is some(undoing) and undoing.change != :waived {
+    letter.due() != undoing.standing.due
+  }
+
+  standing = try standing_deadline(earlier)
+  if letter.due() is some(due) and due != standing.due and not names_day(letter, standing.due) {
+    return Undoing { standing, change: change_to(due, standing.due, letter.sent) }
+  }
+
+  if letter.sentences.any(sentence => sentence.sounds(:waiver)) {
+    Undoing { standing, change: :waived }
+  } else {
+    none
+  }
+}
+
+fn change_to(due: Date, old_due: Date, sent: Date) -> Change {
+  if due < old_due {
+    :shortened(due)
+  } else if old_due < sent {
+    :reset(due)
+  } else {
+    :extended(due)
+  }
+}
+
+// The position of the sentence that does the undoing.
+pub fn Undoing.culprit(self, letter: Letter) -> Size? {
+  letter.sentences.find_where(sentence => match @change {
+    :extended(due) | :reset(due) | :shortened(due) =>
+      sentence.deadlines.any(deadline => deadline.date.day == due)
+    :waived => sentence.sounds(:waiver)
+  })
+}
