@@ -10,6 +10,11 @@ pub type Doubt = relative | ambiguous | wrong_weekday | impossible
 // Where there's a doubt, `day` is the likeliest reading, if there is one.
 pub data Mention { run: Span, day: Date?, doubt: Doubt? = none }
 
+// Whether this is one calendar day, beyond doubt, that hasn't gone by when the letter is sent.
+pub fn Mention.is_definite(self, sent: Date) -> Bool {
+  @doubt is none and @day is some(day) and day >= sent
+}
+
 const counts: List<Text> = [
   "one", "two", "three", "four", "five", "six", "seven",
   "eight", "nine", "ten", "eleven", "twelve", "thirteen", "fourteen",

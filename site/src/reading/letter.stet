@@ -22,11 +22,12 @@ pub fn Letter.scores(self, kind: Kind) -> List<Firmness> {
   @sentences.filter_map(sentence => if sentence.kinds.has(kind) { sentence.firmness } else { none })
 }
 
-// The last day that the letter allows for payment, since that's the one a client will go by.
+// The last day that the letter allows for payment, since that's the one a client will go by. A day
+// that's named outright counts before a loose one such as "within 30 days".
 pub fn Letter.due(self) -> Date? {
-  @sentences
-    .flat_map(sentence => sentence.deadlines.filter_map(deadline => deadline.date.day))
-    .max()
+  dates = @sentences.flat_map(sentence => sentence.deadlines.map(deadline => deadline.date))
+  named = dates.filter(date => date.is_definite(@sent))
+  named.filter_map(date => date.day).max() else dates.filter_map(date => date.day).max()
 }
 
 // The position of the first sentence that threatens this consequence.

@@ -9,6 +9,9 @@ test "a letter's firmness is the mean of its scored sentences" {
 expect Letter("Hi Jo,", today).firmness() is none
 expect Letter("Pay by 20 January. Pay by 12 January.", today).due() == day("2027-01-20")
 
+expect Letter("I expect payment within 30 days. Pay by 12 January.", today).due()
+  == day("2027-01-12")
+
 test "any text can be read, on any day" (text: Text, sent: Date) {
   expect Letter(text, sent).sentences.is_empty() == text.is_blank()
 }

@@ -1,0 +1,96 @@
+// Decides whether a letter is ready to send, and if it isn't, what stands in the way.
+import time { Date }
+import ../reading/dates { Doubt }
+import ../reading/letter { Letter }
+import ../reading/sentence { Sentence }
+import ./undoing { Undoing, find_undoing }
+
+// In these, `at` is the position of the sentence that the finding is about.
+pub type Request = direct(at: Size) | indirect(at: Size) | missing
+pub type DueDate = definite(Date) | flawed(at: Size, flaw: Flaw) | missing
+
+pub type Flaw = doubtful(Doubt) | past | hedged | waived
+
+pub data Review { request: Request, due: DueDate, undoing: Undoing?, outburst: Size? }
+
+pub fn Review.new(letter: Letter, earlier: [Letter]) -> Review {
+  // A letter is never ready unless one of its sentences asks for payment, directly and unhedged.
+  claim if result.is_ready() { asks_directly(letter) }
+
+  // Nor is it ready unless it wants payment by a calendar day that's still to come, and means it.
+  claim if result.is_ready() { has_definite_due_date(letter) }
+
+  // A letter with both is ready, unless it's angry or undoes a deadline.
+  claim if asks_directly(letter) and has_definite_due_date(letter) {
+    result.is_ready() == (is_calm(letter) and find_undoing(letter, earlier) is none)
+  }
+
+  Review {
+    request: find_request(letter),
+    due: find_due_date(letter),
+    undoing: find_undoing(letter, earlier),
+    outburst: letter.sentences.find_where(sentence => sentence.kinds.has(:outburst)),
+  }
+}
+
+pub fn Review.is_ready(self) -> Bool {
+  @request is :direct(_) and @due is :definite(_) and @undoing is none and @outburst is none
+}
+
+spec fn asks_directly(letter: Letter) -> Bool {
+  any sentence in letter.sentences {
+    sentence.ask is some(ask)
+      and ask.is_for_payment
+      and ask.opener.is_direct
+      and not sentence.kinds.has(:hedge)
+  }
+}
+
+spec fn has_definite_due_date(letter: Letter) -> Bool {
+  is_set = any sentence in letter.sentences {
+    not sentence.kinds.has(:hedge) and any deadline in sentence.deadlines {
+      deadline.date.doubt is none and deadline.date.day is some(day) and day >= letter.sent
+    }
+  }
+
+  is_set and every sentence in letter.sentences { not sentence.sounds(:waiver) }
+}
+
+spec fn is_calm(letter: Letter) -> Bool {
+  every sentence in letter.sentences { not sentence.kinds.has(:outburst) }
+}
+
+fn find_request(letter: Letter) -> Request {
+  if letter.sentences.find_where(sentence => sentence.is_direct_request()) is some(at) {
+    return :direct(at)
+  }
+
+  hint = letter.sentences.find_where(sentence => sentence.ask?.is_for_payment else false)
+  if hint is some(at) { :indirect(at) } else { :missing }
+}
+
+fn find_due_date(letter: Letter) -> DueDate {
+  sentences = letter.sentences
+  if sentences.first_where(sentence => firm_day(sentence, letter.sent) is not none)
+      is some(setter) {
+    if sentences.find_where(sentence => sentence.sounds(:waiver)) is some(at) {
+      return :flawed(at, :waived)
+    }
+
+    if firm_day(setter, letter.sent) is some(day) { return :definite(day) }
+  }
+
+  at = sentences.find_last_where(sentence => not sentence.deadlines.is_empty()) else return :missing
+  :flawed(at, flaw_in(sentences[at], letter.sent))
+}
+
+fn firm_day(sentence: Sentence, sent: Date) -> Date? {
+  if sentence.kinds.has(:hedge) { return none }
+  (try sentence.deadlines.first_where(deadline => deadline.date.is_definite(sent))).date.day
+}
+
+fn flaw_in(sentence: Sentence, sent: Date) -> Flaw {
+  if sentence.deadlines.any(deadline => deadline.date.is_definite(sent)) { return :hedged }
+  doubts = sentence.deadlines.filter_map(deadline => deadline.date.doubt)
+  if doubts.first() is some(doubt) { :doubtful(doubt) } else { :past }
+}
