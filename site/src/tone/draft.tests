@@ -1,0 +1,43 @@
+const letter = "Hi Jo,\n\nSorry! Pay £850 for INV-7 by 15 January. No rush.\n\nMina"
+
+test "a rewording changes its own sentence and nothing else" {
+  var draft = Draft(letter)
+  expect draft.reword(2, "Please pay £850 for INV-7 by 15 January.")
+  expect draft.text == letter.replace("Pay", "Please pay")
+}
+
+test "a rewording is refused if it alters a fact, adds a threat or splits the sentence" {
+  wording = each(
+    "Pay £805 for INV-7 by 15 January.",
+    "Pay $850 for INV-7 by 15 January.",
+    "Pay £850 for INX-7 by 15 January.",
+    "Pay £850 for INV-7 by 15 June.",
+    "Pay £850 for INV-7.",
+    "Pay £850 for INV-7 by 15 January, or tomorrow.",
+    "Pay £850 for INV-7 by 15 January or I will sue.",
+    "Look. Pay £850 for INV-7 by 15 January.",
+  )
+  var draft = Draft(letter)
+  expect not draft.reword(2, wording) and draft.text == letter
+}
+
+test "two sentences with the same wording each remember their own words" {
+  var draft = Draft("Sorry! Apologies!")
+  expect draft.reword(0, "So sorry.") and draft.reword(0, "Thank you.")
+  expect draft.reword(1, "Thank you.")
+  expect [0, 1].map(at => draft.own_words(at, "Thank you.")) == ["Sorry!", "Apologies!"]
+}
+
+test "cutting keeps the paragraphs, and never takes a fact" {
+  var draft = Draft(letter)
+  expect not draft.cut(2)
+  expect draft.cut(3) and draft.cut(1)
+  expect draft.text == "Hi Jo,\n\nPay £850 for INV-7 by 15 January.\n\nMina"
+}
+
+test "a consequence is added only if it's the chosen one" {
+  var draft = Draft("Please pay.\nMina")
+  expect not draft.add(0, "I will sue.", none) and not draft.add(0, "I will sue.", :late_fee)
+  expect draft.add(0, "I will sue.", :legal_action)
+  expect draft.text == "Please pay. I will sue.\nMina"
+}
