@@ -1,0 +1,146 @@
+// Takes the apologies, hedges and shouting off a sentence, and leaves what it says in the writer's
+// own words. Each rung of a ladder is built around what's left.
+import unicode
+import ../reading/consequences { find_threats }
+import ../reading/cues { find_cues, is_shouted }
+import ../reading/facts { find_facts }
+import ../reading/phrases { Phrases }
+import ../reading/requests { find_ask }
+import ../reading/sentence { mentions_debt }
+import ../reading/words { Span, Token, is_clause_break, quote, tokenize, word_at }
+import ./casing { quiet }
+
+const asides = Phrases([
+  "ideally|hopefully|preferably|maybe|perhaps|possibly|probably|damn|bloody|fucking",
+  "if at? all? possible",
+  "if that|it is ok|okay|alright|convenient with? you?",
+  "if|when you get|have a|the chance|moment|minute",
+  "at some point",
+  "at your convenience|leisure",
+])
+
+const preambles = Phrases([
+  ",|:|;|.|-|–|—|…|and|but|so|just|anyway|frankly|honestly|unfortunately",
+  "i think|believe|guess|suppose that?",
+  "i am afraid that?",
+  "it seems|appears|looks like|that",
+  "just a quick|friendly|gentle|little? reminder|note to? say? that",
+  "please note that",
+])
+
+const afterthoughts =
+  Phrases(["please|thanks|and|but", "thank you", "if|when|whenever you can", "or else"])
+
+const chasing = Phrases([
+  "i? am? so|really|very? sorry to chase|bother|nag|pester|trouble you? again? about|over|with|for",
+  "i? am? so|really|very? sorry to chase up?",
+])
+
+// The result has no full stop, and is empty if the sentence was all padding.
+pub fn bare(sentence: Str) -> Text {
+  trimmed(without_asides(unapologetic(without_padding_clauses(calmed(sentence)))))
+}
+
+// Shouted words go back to lower case. Amounts and invoice numbers keep their capitals.
+fn calmed(text: Str) -> Text {
+  tokens = tokenize(text)
+  facts = find_facts(tokens)
+  is_all_capitals = text == unicode.upper(text)
+  var calm = "", end = 0
+  for at, token in tokens {
+    written = text[token.start..token.end]
+    is_fixed = facts.any(fact => fact.kind != :date and fact.run.has(at))
+    is_loud = not is_fixed and (is_all_capitals or is_shouted(text, tokens, at))
+    calm.add(text[end..token.start])
+    calm.add(if is_loud { quiet(written) } else { written })
+    end = token.end
+  }
+
+  calm
+}
+
+fn without_padding_clauses(text: Str) -> Text {
+  tokens = tokenize(text)
+  var dropped = List<Span>(), start = 0
+  while start < tokens.size {
+    end = start
+      + (tokens[start..].find_where(token => is_clause_break(token.word)) else tokens[start..].size)
+    if is_padding(text, tokens[start..end]) { dropped.push(with_punctuation(tokens, start, end)) }
+    start = end + 1
+  }
+
+  omit(text, tokens, dropped)
+}
+
+// A clause that only begins with "if you can" or "ideally" goes on to say something, and stays.
+fn is_padding(text: Str, clause: [Token]) -> Bool {
+  cue = find_cues(text, clause).first() else return false
+  has_substance =
+    find_ask(clause) is not none or find_facts(clause).size + find_threats(clause).size > 0
+  if has_substance or cue.run.start > preambles.skip(clause, 0) { return false }
+  match cue.tone {
+    :groveling | :apology | :heat => word_at(clause, cue.run.end) != "that"
+    :waiver | :excuse | :doubt => not mentions_debt(clause)
+    :condition | :softener | :pressure => cue.run.end == clause.size
+  }
+}
+
+// A clause takes its brackets with it, or else the ", but" that follows it.
+fn with_punctuation(tokens: [Token], start: Int, end: Int) -> Span {
+  if word_at(tokens, end) == ")" and start > 0 {
+    return Span { start: start - 1, end: if tokens[start - 1].word == "(" { end + 1 } else { end } }
+  }
+
+  var next = end
+  while is_clause_break(word_at(tokens, next)) and tokens[next].word != "(" { next += 1 }
+  Span { start, end: next }
+}
+
+// "Sorry to chase invoice 12" can't be dropped, since it names the invoice.
+fn unapologetic(text: Str) -> Text {
+  tokens = tokenize(text)
+  end = chasing.end_from(tokens, 0) else return text
+  if not mentions_debt(tokens[end..min(end + 2, tokens.size)]) { return text }
+  "I am following up on {quote(text, tokens, end, tokens.size).replace_first(" but ", " and ")}"
+}
+
+// The words that open a request are left for its new wording to replace.
+fn without_asides(text: Str) -> Text {
+  tokens = tokenize(text)
+  opener = find_ask(tokens)?.run else Span { start: 0, end: 0 }
+  runs = asides.find_all(tokens)
+    .filter(run => not opener.has(run.start) and word_at(tokens, run.end) != "to")
+  omit(text, tokens, runs)
+}
+
+fn trimmed(text: Str) -> Text {
+  tokens = tokenize(text)
+  start = min(preamble_end(text, tokens), find_ask(tokens)?.run.start else tokens.size)
+  facts = find_facts(tokens)
+  var end = tokens.size
+  while end > start and not facts.any(fact => fact.run.end == end) {
+    is_stray_mark = not tokens[end - 1].is_word()
+      and tokens[end - 1].word is not ")" | "%" | "”" | "’" | "\"" | "'"
+    end = if is_stray_mark { end - 1 } else { afterthoughts.start_before(tokens, end) else break }
+  }
+
+  quote(text, tokens, start, end)
+}
+
+// Any cue that leads into "that" is a preamble too, as in "It is ridiculous that".
+fn preamble_end(text: Str, tokens: [Token]) -> Int {
+  start = preambles.skip(tokens, 0)
+  cue = find_cues(text, tokens).first_where(it => it.run.start == start) else return start
+  if word_at(tokens, cue.run.end) == "that" { cue.run.end + 1 } else { start }
+}
+
+// Each token that stays keeps the space that was before it.
+fn omit(text: Str, tokens: [Token], runs: [Span]) -> Text {
+  var kept = "", end = 0
+  for at, token in tokens {
+    if not runs.any(run => run.has(at)) { kept.add(text[end..token.end]) }
+    end = token.end
+  }
+
+  kept.trim()
+}

@@ -1,0 +1,18 @@
+expect bare("I'm so sorry to bother you!") == ""
+expect bare("Sorry to nag, but the invoice is probably late, I think.") == "the invoice is late"
+
+expect bare("I know you're busy, so please pay £850 (INV-7) when you can, thanks! 😊")
+  == "please pay £850 (INV-7)"
+
+expect bare("Please pay (if you can) by Friday, if that's ok?") == "Please pay by Friday"
+expect bare("Hi Jo, sorry, but could you send 90€?") == "Hi Jo, could you send 90€"
+expect bare("Maybe you could pay, ideally by card?") == "Maybe you could pay, by card"
+
+expect bare("If you can sign the form, I will send it.")
+  == "If you can sign the form, I will send it"
+
+expect bare("Sorry to chase invoice 12, but it is late.")
+  == "I am following up on invoice 12, and it is late"
+
+expect bare("It is ridiculous that ACME has STILL not paid!!") == "ACME has still not paid"
+expect bare("PAY INV-7 BY FRIDAY OR ELSE") == "pay INV-7 by Friday"
