@@ -61,6 +61,7 @@ fn phrases_of(tone: Tone) -> Phrases {
       "if that|it is ok|okay|alright|convenient with? you?",
       "if it is not too much trouble",
       "if you can",
+      "or is|would that",
       "if you do|would not mind",
       "if you get|have a|the chance|moment|minute|time",
       "i? hope that is ok|okay|alright",

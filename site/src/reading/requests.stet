@@ -44,6 +44,7 @@ fn phrases_of(opener: Opener) -> Phrases {
     ])
     :wishing => Phrases([
       "it would be really|so? great|lovely|nice|good|helpful|amazing|wonderful if you could",
+      "if you could",
     ])
     :able => Phrases([
       "would|will|might|are you be? able to",
@@ -91,7 +92,7 @@ const question_words = Phrases(["when|why|how|what|where|if|unless|whether|do|no
 
 // These follow "please" or "would you" without asking for anything.
 const courtesies = Phrases([
-  "note|find|see|accept|forgive|excuse|ignore|disregard|like|prefer|rather|be|have|think|and",
+  "note|find|see|accept|forgive|excuse|ignore|disregard|like|prefer|rather|be|have|think|understand|and",
   "feel free",
   "take your time",
   "do not hesitate|worry",

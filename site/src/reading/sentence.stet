@@ -39,6 +39,8 @@ const debt_words = Phrases([
   "deadline|overlooked|£|$|€",
   "your attention",
   "following up",
+  "not heard",
+  "no reply|response",
 ])
 
 const plain_threat = 70

@@ -16,6 +16,7 @@ const asides = Phrases([
   "if that|it is ok|okay|alright|convenient with? you?",
   "if|when you get|have a|the chance|moment|minute",
   "at some point",
+  "a little? bit",
   "at your convenience|leisure",
 ])
 
@@ -28,17 +29,25 @@ const preambles = Phrases([
   "please note that",
 ])
 
-const afterthoughts =
-  Phrases(["please|thanks|and|but", "thank you", "if|when|whenever you can", "or else"])
+const afterthoughts = Phrases([
+  "please|thanks|and|but",
+  "thank you",
+  "if|when|whenever you can",
+  "or else",
+  "or is|would that be? too soon|tight|difficult",
+  "that|it would be really|so? great|lovely|helpful|amazing|wonderful",
+])
 
 const chasing = Phrases([
   "i? am? so|really|very? sorry to chase|bother|nag|pester|trouble you? again? about|over|with|for",
   "i? am? so|really|very? sorry to chase up?",
 ])
 
+const weary = Phrases(["i am so? fed up with|of", "i am so? sick and? tired? of"])
+
 // The result has no full stop, and is empty if the sentence was all padding.
 pub fn bare(sentence: Str) -> Text {
-  trimmed(without_asides(unapologetic(without_padding_clauses(calmed(sentence)))))
+  trimmed(without_asides(leveled(without_padding_clauses(calmed(sentence)))))
 }
 
 // Shouted words go back to lower case. Amounts and invoice numbers keep their capitals.
@@ -96,12 +105,18 @@ fn with_punctuation(tokens: [Token], start: Int, end: Int) -> Span {
   Span { start, end: next }
 }
 
-// "Sorry to chase invoice 12" can't be dropped, since it names the invoice.
-fn unapologetic(text: Str) -> Text {
+// "Sorry to chase invoice 12" and "I'm sick of waiting for £850" can't be dropped, since they hold
+// facts, so they're given a level opening instead.
+fn leveled(text: Str) -> Text {
   tokens = tokenize(text)
+  if weary.end_from(tokens, 0) is some(verb) and word_at(tokens, verb).ends_with("ing") {
+    return "I have been {quote(text, tokens, verb, tokens.size)}"
+  }
+
   end = chasing.end_from(tokens, 0) else return text
   if not mentions_debt(tokens[end..min(end + 2, tokens.size)]) { return text }
-  "I am following up on {quote(text, tokens, end, tokens.size).replace_first(" but ", " and ")}"
+  rest = quote(text, tokens, end, tokens.size).replace_first(", but ", " but ")
+  "I am following up on {rest.replace_first(" but ", "; ")}"
 }
 
 // The words that open a request are left for its new wording to replace.
@@ -109,7 +124,7 @@ fn without_asides(text: Str) -> Text {
   tokens = tokenize(text)
   opener = find_ask(tokens)?.run else Span { start: 0, end: 0 }
   runs = asides.find_all(tokens)
-    .filter(run => not opener.has(run.start) and word_at(tokens, run.end) != "to")
+    .filter(run => not opener.has(run.start) and word_at(tokens, run.end) is not "to" | "of")
   omit(text, tokens, runs)
 }
 

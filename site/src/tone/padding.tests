@@ -12,7 +12,7 @@ expect bare("If you can sign the form, I will send it.")
   == "If you can sign the form, I will send it"
 
 expect bare("Sorry to chase invoice 12, but it is late.")
-  == "I am following up on invoice 12, and it is late"
+  == "I am following up on invoice 12; it is late"
 
 expect bare("It is ridiculous that ACME has STILL not paid!!") == "ACME has still not paid"
 expect bare("PAY INV-7 BY FRIDAY OR ELSE") == "pay INV-7 by Friday"

@@ -1,0 +1,79 @@
+// The rewordings of one sentence, from the gentlest to the firmest.
+import time { Date }
+import ../reading/firmness { Firmness }
+import ../reading/sentence { Sentence }
+import ./draft { Draft }
+import ./wordings { wordings }
+
+pub data Rung { text: Text, firmness: Firmness, is_own: Bool = false }
+
+pub type Direction = gentler | firmer
+
+pub type Ladder { pub readonly rungs: List<Rung> = [] }
+  // Each rung is firmer than all of those below it.
+  claim every upper in 0..@rungs.size {
+    every lower in 0..upper { @rungs[lower].firmness < @rungs[upper].firmness }
+  }
+
+// The ladder for the draft's sentence at `position`, which now reads `wording`. It's built from the
+// writer's own words, so it stays the same as she moves along it, and they're always one of its
+// rungs. The rungs are scored by the same reader as her letter.
+pub fn Ladder.new(draft: Draft, position: Size, wording: Str, today: Date) -> Ladder {
+  var ladder = Ladder {}
+  own = Sentence(draft.own_words(position, wording), today)
+  firmness = own.firmness else return ladder
+  ladder.add(Rung { text: own.text, firmness, is_own: true })
+  for text in wordings(own, today) {
+    proposal = Sentence(text, today)
+    if proposal.firmness is some(score)
+        and is_fair(proposal, own)
+        and is_allowed(copy draft, position, text) {
+      ladder.add(Rung { text, firmness: score })
+    }
+  }
+
+  ladder
+}
+
+// The page doesn't put anger in her mouth, or turn a date that she only mentioned into a deadline.
+fn is_fair(proposal: Sentence, own: Sentence) -> Bool {
+  not proposal.kinds.has(:outburst) and due_days(proposal) == due_days(own)
+}
+
+fn due_days(sentence: Sentence) -> List<Date?> {
+  sentence.deadlines.map(deadline => deadline.date.day)
+}
+
+fn is_allowed(take draft: Draft, position: Size, wording: Str) -> Bool {
+  draft.reword(position, wording)
+}
+
+// A wording that ties with an earlier one is left out, so that every step changes the score.
+fn Ladder.add(edit self, rung: Rung) {
+  at = @rungs.find_where(other => other.firmness >= rung.firmness) else @rungs.size
+  if @rungs.get(at)?.firmness != rung.firmness { @rungs.insert(at, rung) }
+}
+
+// The next rung from a sentence that's as firm as `from`, or none at the end of the ladder.
+pub fn Ladder.step(self, from: Firmness, direction: Direction) -> Rung? {
+  // A step goes the way that it says, and skips nothing.
+  claim if result is some(next) {
+    @rungs.has(next) and lies_toward(direction, from, next.firmness) and every rung in @rungs {
+      not (lies_toward(direction, from, rung.firmness)
+        and lies_toward(direction, rung.firmness, next.firmness))
+    }
+  }
+
+  claim if result is none {
+    every rung in @rungs { not lies_toward(direction, from, rung.firmness) }
+  }
+
+  match direction {
+    :gentler => @rungs.last_where(rung => rung.firmness < from)
+    :firmer => @rungs.first_where(rung => rung.firmness > from)
+  }
+}
+
+spec fn lies_toward(direction: Direction, from: Int, to: Int) -> Bool {
+  if direction == :firmer { to > from } else { to < from }
+}

@@ -1,0 +1,93 @@
+import ../helpers { today }
+import ../reading/letter { Letter }
+
+fn rungs(text: Str) -> List<Text> {
+  Ladder(Draft(text), 0, text, today).rungs.map(rung => "{rung.firmness} {rung.text}")
+}
+
+test "a request keeps what it asks for, on every rung" {
+  expect rungs(
+    "I was just wondering if you could maybe pay the £850 by 22 January, if that's okay?"
+  )
+    == [
+      "14 I was just wondering if you could maybe pay the £850 by 22 January, if that's okay?",
+      "20 Sorry to ask, but is there any chance you could pay the £850 by 22 January?",
+      "38 It would be great if you could pay the £850 by 22 January.",
+      "52 Could you please pay the £850 by 22 January?",
+      "60 Please pay the £850 by 22 January.",
+      "72 I need you to pay the £850 by 22 January.",
+      "80 I must insist that you pay the £850 by 22 January.",
+    ]
+}
+
+test "each sort of sentence has a plain rung" {
+  (own, plain) = each(
+    ("Have you had a chance to look at invoice #12 yet?", "60 Please pay invoice #12."),
+    ("Would you mind settling up?", "60 Please settle up."),
+    ("Sorry to nag, Tom, but could you pay?", "60 Tom, please pay."),
+    ("If you could pay by Friday that would be amazing.", "60 Please pay by Friday."),
+    ("PAY ME NOW OR I WILL SUE!!!", "66 Please pay me now or I will sue."),
+    ("I'd appreciate payment by 15 January.", "66 I expect payment by 15 January."),
+    ("Payment should be made by 15 January.", "60 Payment is due by 15 January."),
+    ("I'll have to add a late fee of £40, sorry.", "77 I will add a late fee of £40."),
+    ("I won't be able to start new work.", "64 I may not be able to start new work."),
+    ("Just a quick reminder that invoice 12 is a bit overdue.", "50 Invoice 12 is overdue."),
+    ("I'm fed up with waiting 3 weeks for £850.", "50 I have been waiting 3 weeks for £850."),
+    ("This is getting ridiculous.", "50 I am still waiting for payment."),
+    ("When will I be paid?", "60 Please pay the invoice."),
+    ("Sorry to bother you again!", "50 Thank you for your attention to this."),
+    ("No rush at all, I know you're busy.", "50 I would be glad to have this settled."),
+  )
+  expect rungs(own).has(plain)
+}
+
+expect rungs("Hope you're well!") == []
+expect rungs("Please don't ignore this.") == ["48 Please don't ignore this."]
+
+expect rungs("I'm so sorry I sent the wrong file.")
+  == ["16 I'm so sorry I sent the wrong file.", "22 Sorry I sent the wrong file."]
+
+fn pick(choices: [Text], choice: u8) -> Text { choices[choice % choices.size] }
+
+// This looks for the figures as plain text, so it doesn't rely on the page's own reader of facts.
+test "every rung of a padded request has its figures as they were written" (
+  choices: [u8; 6],
+  number: u16,
+) {
+  opening = pick(
+    [
+      "Sorry to nag, but could you",
+      "I was wondering if you could maybe",
+      "This is ridiculous, you must",
+      "If possible, please",
+    ],
+    choices[0],
+  )
+  amount = pick(
+    ["£{number}", "${number},000.50", "{number} EUR", "{number} zł", "ninety quid"],
+    choices[1],
+  )
+  invoice = pick(["#{number}", "INV-{number}", "no. {number}/B", "(ref. NOW-{number})"], choices[2])
+  date = pick(["15 January", "Friday, Jan. 15th, 2027", "03/04/2027", "the end of May"], choices[3])
+  threat = pick(["", ", or I will add a late fee"], choices[4])
+  ending = pick([".", "!!", ", if that's ok?", " (sorry).", ""], choices[5])
+  found = rungs("{opening} pay {amount} for invoice {invoice} by {date}{threat}{ending}")
+  expect found.size >= 6
+  expect found.all(rung => rung.contains("pay {amount} for invoice {invoice} by {date}{threat}"))
+}
+
+const vocabulary = "sorry|I'll|won't|not|please|could you|pay|the invoice|is due|by|Friday|15 January|£5|late fee|may|but|if you can|maybe|NOW|ridiculous|that|(|)|,|.|?|—|\n|é".split_text(
+  "|"
+)
+
+test "any jumble of a letter's words has ladders that the draft accepts" (choices: List<u8>) {
+  text =
+    choices[..min(choices.size, 16)].map(choice => vocabulary[choice % vocabulary.size]).join(" ")
+  for position, sentence in Letter(text, today).sentences {
+    for rung in Ladder(Draft(text), position, sentence.text, today).rungs {
+      var draft = Draft(text)
+      expect draft.reword(position, rung.text)
+      expect draft.reword(position, sentence.text) and draft.text == text
+    }
+  }
+}
