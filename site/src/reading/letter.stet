@@ -5,10 +5,14 @@ import ./firmness { Firmness }
 import ./sentence { Kind, Sentence }
 import ./splitting { sentence_spans }
 
-pub data Letter { sent: Date, sentences: List<Sentence> }
+pub data Letter { text: Text, sent: Date, sentences: List<Sentence> }
 
 pub fn Letter.new(text: Str, sent: Date) -> Letter {
-  Letter { sent, sentences: sentence_spans(text).map(span => Sentence.read(text, span, sent)) }
+  Letter {
+    text,
+    sent,
+    sentences: sentence_spans(text).map(span => Sentence.read(text, span, sent)),
+  }
 }
 
 // The mean of the scored sentences, to the nearest point. Greetings and small talk don't count.
