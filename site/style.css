@@ -61,3 +61,28 @@ body { background: var(--desk) }
 .legend { display: flex; flex-wrap: wrap; gap: .25rem .8rem; margin: 0; padding: 0; list-style: none; font-size: .75rem; color: var(--muted-foreground) }
 .legend li { margin: 0 }
 .legend [data-kind]::before { content: ""; display: inline-block; width: .65rem; height: .65rem; margin-right: .3rem; border-radius: 2px; background: var(--kind); opacity: .7 }
+
+.desk {
+  display: grid;
+  grid-template: "past writing tools" / minmax(15rem, 1fr) minmax(0, 2.1fr) minmax(17rem, 1.2fr);
+  gap: 1.75rem;
+  align-items: start;
+}
+.column { display: grid; grid-template-columns: minmax(0, 1fr); gap: 1.25rem; align-content: start }
+.past { grid-area: past }
+.writing { grid-area: writing }
+.tools { grid-area: tools }
+
+.panel { display: grid; gap: .6rem; font-size: .875rem }
+.panel > header { display: flex; flex-wrap: wrap; gap: .25rem .5rem; align-items: center; justify-content: space-between }
+.panel h2 { font-size: 1.15rem }
+.panel p { margin: 0 }
+
+@media (max-width: 70rem) {
+  .desk { grid-template: "writing tools" auto "past tools" 1fr / minmax(0, 1.7fr) minmax(16rem, 1fr) }
+}
+
+@media (max-width: 46rem) {
+  .app { padding-bottom: 6rem }
+  .desk { grid-template: "writing" "tools" "past" / minmax(0, 1fr) }
+}

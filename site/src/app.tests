@@ -10,3 +10,47 @@ test "the example letter is scored and highlighted" {
   expect tab.texts(css(".paper .piece[data-kind=hedge]"))
     == ["I think", "just wondering", "maybe", "if that’s okay", "No rush"]
 }
+
+const selected = css(".sentence[aria-pressed=true] .words")
+
+const own_request =
+  "I was just wondering if you could maybe pay the £850 by 15 March, if that’s okay?"
+
+test "the arrow keys move a sentence up its ladder and back to her own words" {
+  tab = open_tab("/")
+  expect tab.texts(css(".rung .score")) == ["80", "72", "60", "52", "38", "20", "14"]
+  for _ in 0..4 { tab.press("up") }
+  expect tab.texts(selected) == ["Please pay the £850 by 15 March."]
+  expect tab.texts(css(".rung[aria-pressed=true] .score")) == ["60"]
+  for _ in 0..4 {
+    tab.press("up")
+    expect tab.texts(css(".paper .fact")) == ["#1042", "£850", "15 March"]
+  }
+
+  expect tab.texts(css(".paper .score")) == ["16", "45", "80", "20", "91"]
+  for _ in 0..8 { tab.press("down") }
+  expect tab.texts(selected) == [own_request]
+}
+
+test "left and right go through the scored sentences, and stop at the ends" {
+  tab = open_tab("/")
+  for _ in 0..4 { tab.press("right") }
+  expect tab.texts(selected) == ["Honestly, this is getting ridiculous."]
+  tab.click("Gentler")
+  expect tab.texts(selected) == ["To be clear, I cannot keep waiting for payment."]
+  for _ in 0..7 { tab.press("left") }
+  tab.click(css(".wording", text: "Sorry to chase this."))
+  expect tab.texts(css(".paper .score")) == ["22", "45", "14", "20", "56"]
+}
+
+test "only a sentence with no facts can be cut, and Undo brings it back" {
+  tab = open_tab("/")
+  expect not tab.is_visible("Cut it") and tab.is_disabled("Undo")
+  tab.press("right")
+  tab.click("Cut it")
+  expect tab.texts(css(".paper .score")) == ["16", "45", "14", "91"]
+  tab.press("ctrl+z")
+  expect tab.texts(selected) == ["No rush at all."]
+  tab.click("Redo")
+  expect tab.count(css(".sentence")) == 4
+}

@@ -56,6 +56,16 @@ pub fn Draft.cut(edit self, position: Size) -> Bool {
   true
 }
 
+pub fn Draft.can_reword(self, position: Size, wording: Str) -> Bool {
+  var trial = copy self
+  trial.reword(position, wording)
+}
+
+pub fn Draft.can_cut(self, position: Size) -> Bool {
+  var trial = copy self
+  trial.cut(position)
+}
+
 // Adds a sentence after the one at `position`, or at the end if there's no such sentence. The only
 // new consequence that it may bring in is `chosen`.
 pub fn Draft.add(edit self, position: Size, sentence: Str, chosen: Consequence?) -> Bool {

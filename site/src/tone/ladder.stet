@@ -27,7 +27,7 @@ pub fn Ladder.new(draft: Draft, position: Size, wording: Str, today: Date) -> La
     proposal = Sentence(text, today)
     if proposal.firmness is some(score)
         and is_fair(proposal, own)
-        and is_allowed(copy draft, position, text) {
+        and draft.can_reword(position, text) {
       ladder.add(Rung { text, firmness: score })
     }
   }
@@ -42,10 +42,6 @@ fn is_fair(proposal: Sentence, own: Sentence) -> Bool {
 
 fn due_days(sentence: Sentence) -> List<Date?> {
   sentence.deadlines.map(deadline => deadline.date.day)
-}
-
-fn is_allowed(take draft: Draft, position: Size, wording: Str) -> Bool {
-  draft.reword(position, wording)
 }
 
 // A wording that ties with an earlier one is left out, so that every step changes the score.

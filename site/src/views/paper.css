@@ -15,3 +15,23 @@
   border-radius: 3px 3px 0 0;
   background: repeating-linear-gradient(-45deg, #c9553f 0 14px, transparent 0 24px, #2f6690 0 38px, transparent 0 48px);
 }
+
+header { display: flex; align-items: center; padding-top: .5rem }
+header .end { margin-left: auto }
+
+.sheet { min-height: 19rem; padding: 1rem 0 1.25rem }
+
+.sentence {
+  padding: .12em .15em;
+  margin: 0 -.15em;
+  border-radius: 4px;
+  cursor: pointer;
+  box-decoration-break: clone;
+  -webkit-box-decoration-break: clone;
+  scroll-margin-block: 7rem;
+}
+.sentence:hover { background: color-mix(in srgb, var(--primary-text) 7%, transparent) }
+.sentence[aria-pressed=true] { background: color-mix(in srgb, var(--primary-text) 9%, transparent); box-shadow: 0 0 0 1px var(--primary-text) }
+.sentence:focus { outline: none; box-shadow: 0 0 0 2px var(--primary-text) }
+
+.tag { margin-left: .3rem; white-space: nowrap; vertical-align: .12em; user-select: none }

@@ -1,16 +1,63 @@
 // The letter itself, with a score after each sentence.
+import icons { Icon }
 import ../desk
+import ../reading/sentence { Sentence }
+import ../tuning
 import ./marked { Legend, Marked, Score, gap_before }
 
 pub view Paper() {
   <section class="paper" aria-label="Your letter">
-    <div class="prose">
-      for position, sentence in desk.letter.sentences key position {
-        {gap_before(desk.letter, position)}
-        <Marked sentence={sentence}/>
-        if sentence.firmness is some(firmness) { <Score firmness={firmness}/> }
-      }
-    </div>
+    <header>
+      <button
+        class="ghost icon end"
+        aria-label="Undo"
+        data-tip="Undo"
+        disabled={not desk.can_undo}
+        on.click={desk.step_back()}
+      >
+        <Icon name={icons.undo_2}/>
+      </button>
+      <button
+        class="ghost icon"
+        aria-label="Redo"
+        data-tip="Redo"
+        disabled={not desk.can_redo}
+        on.click={desk.step_forward()}
+      >
+        <Icon name={icons.redo_2}/>
+      </button>
+    </header>
+    <Tuner/>
     <Legend/>
   </section>
+}
+
+view Tuner() {
+  <div class="prose sheet" on.keydown={tuning.press(event)}>
+    for position, sentence in desk.letter.sentences key position {
+      {gap_before(desk.letter, position)}
+      <TunedSentence sentence={sentence} position={position}/>
+    }
+  </div>
+}
+
+// It's a span because a real button can't wrap from one line to the next.
+view TunedSentence(sentence: Sentence, position: Size) {
+  live is_selected = tuning.position == position
+
+  if sentence.firmness is some(firmness) {
+    <span
+      id="sentence-{position}"
+      class="sentence"
+      role="button"
+      tabindex={if @is_selected { 0 } else { -1 }}
+      aria-pressed={@is_selected}
+      on.click={tuning.select(position)}
+    >
+      <span class="words"><Marked sentence={sentence}/></span>
+      <span class="tag"><Score firmness={firmness}/></span>
+    </span>
+  } else {
+    <Marked sentence={sentence}/>
+  }
 }

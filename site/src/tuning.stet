@@ -1,0 +1,70 @@
+// Which sentence is being tuned, and its ladder.
+import ./desk
+import ./tone/ladder { Direction, Ladder, Rung }
+
+var picked: Size? = none
+
+// Until a sentence is picked, the request is selected, since it matters most.
+pub live position: Size? = if @picked is some(at) and is_scored(at) {
+  at
+} else {
+  sentences = desk.letter.sentences
+  sentences.find_where(it => it.ask is not none)
+    else sentences.find_where(it => it.firmness is not none)
+}
+
+pub live sentence = @position.map(at => desk.letter.sentences[at])
+
+pub live current_ladder =
+  @position.map(at => Ladder(desk.draft, at, desk.letter.sentences[at].text, desk.today))
+
+pub live can_cut = @position is some(at) and desk.draft.can_cut(at)
+
+fn is_scored(at: Int) -> Bool { desk.letter.sentences.get(at)?.firmness is not none }
+
+pub fn select(at: Size) {
+  @picked = at
+  Window.focus("sentence-{at}")
+}
+
+// Goes to the nearest scored sentence before or after this one, if there is one.
+pub fn select_neighbor(offset: Int) {
+  var at: Int = (@position else return) + offset
+  while 0 <= at < desk.letter.sentences.size {
+    if is_scored(at) { return select(Size(at)) }
+    at += offset
+  }
+}
+
+pub fn next_rung(direction: Direction) -> Rung? {
+  (try @current_ladder).step(try @sentence?.firmness, direction)
+}
+
+pub fn climb(direction: Direction) {
+  if next_rung(direction) is some(rung) { use_wording(rung.text) }
+}
+
+pub fn use_wording(wording: Str) {
+  at = @position else return
+  @picked = at
+  desk.reword(at, wording)
+}
+
+pub fn cut() {
+  desk.cut(@position else return)
+  if @position is some(at) { select(at) }
+}
+
+// Up and Down move the sentence along its ladder, and Left and Right go to another sentence.
+pub fn press(key: KeyEvent) {
+  if key.ctrl or key.meta or key.alt or key.shift { return }
+  match key.key {
+    "ArrowUp" => climb(:firmer)
+    "ArrowDown" => climb(:gentler)
+    "ArrowLeft" => select_neighbor(-1)
+    "ArrowRight" => select_neighbor(1)
+    else => return
+  }
+
+  key.prevent_default()
+}

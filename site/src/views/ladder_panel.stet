@@ -1,0 +1,76 @@
+// The selected sentence's rewordings, with the firmest on top.
+import icons { Icon }
+import widgets/shortcuts { KeyCaps }
+import ../reading/firmness { band_of }
+import ../reading/sentence { Sentence }
+import ../tone/ladder { Rung }
+import ../tuning
+import ./marked { Score }
+
+pub view LadderPanel() {
+  <section class="panel ladder" aria-label="Ladder of rewordings" on.keydown={tuning.press(event)}>
+    if tuning.sentence is some(sentence) and tuning.current_ladder is some(ladder) {
+      <header>
+        <h2>"Reword this {sentence.kinds[0].name}"</h2>
+        <small class="keys muted">
+          <KeyCaps keys="left"/><KeyCaps keys="right"/>"other sentences"
+        </small>
+      </header>
+      <Controls/>
+      <ol>
+        for rung in ladder.rungs.reversed() key rung.firmness {
+          <RungButton rung={rung} sentence={sentence}/>
+        }
+      </ol>
+      if ladder.rungs.size == 1 {
+        <p class="muted">"There’s no safe rewording of this one. You can change it under Write."</p>
+      }
+      <p class="sr-only" role="status">"{sentence.text} Firmness {sentence.firmness else 0}."</p>
+    } else {
+      <h2>"Reword a sentence"</h2>
+      <p class="muted">
+        "Once your letter asks, apologizes or warns, its gentler and firmer wordings appear here."
+      </p>
+    }
+  </section>
+}
+
+// At the end of the ladder a button keeps the focus, so that the arrow keys go on working.
+view Controls() {
+  <div class="controls">
+    <button
+      class="small"
+      aria-disabled={tuning.next_rung(:firmer) is none}
+      on.click={tuning.climb(:firmer)}
+    >
+      <Icon name={icons.arrow_up}/>"Firmer"
+    </button>
+    <button
+      class="small"
+      aria-disabled={tuning.next_rung(:gentler) is none}
+      on.click={tuning.climb(:gentler)}
+    >
+      <Icon name={icons.arrow_down}/>"Gentler"
+    </button>
+    if tuning.can_cut {
+      <button class="small" on.click={tuning.cut()}><Icon name={icons.scissors}/>"Cut it"</button>
+    }
+  </div>
+}
+
+view RungButton(rung: Rung, sentence: Sentence) {
+  <li>
+    <button
+      class="plain rung"
+      data-band={band_of(rung.firmness).name}
+      aria-pressed={rung.text == sentence.text}
+      on.click={tuning.use_wording(rung.text)}
+    >
+      <Score firmness={rung.firmness}/>
+      <span>
+        <span class="wording">{rung.text}</span>
+        if rung.is_own { <small>"Your words"</small> }
+      </span>
+    </button>
+  </li>
+}
