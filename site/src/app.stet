@@ -17,9 +17,7 @@ view Page() {
   var listener = shortcuts.Listener()
 
   // With a sentence in focus, the arrow keys work from the first moment.
-  task focus_letter {
-    if tuning.position is some(at) { tuning.select(at) }
-  }
+  task focus_letter { tuning.start_tuning() }
 
   fn press(key: KeyEvent) {
     shortcut = @listener.press(key, commands) else return

@@ -1,5 +1,5 @@
 // In these tests, today is Monday 1 March 2027.
-import test_tabs { css, open_tab }
+import test_tabs { BrowserTab, css, open_tab }
 
 with test_tabs
 
@@ -53,4 +53,56 @@ test "only a sentence with no facts can be cut, and Undo brings it back" {
   expect tab.texts(selected) == ["No rush at all."]
   tab.click("Redo")
   expect tab.count(css(".sentence")) == 4
+}
+
+fn write(tab: BrowserTab, text: Str) {
+  tab.click("Write")
+  tab.type("Draft", text)
+  tab.click("Tune")
+}
+
+test "what she types is read, and it's still there after a reload, with her own words" {
+  tab = open_tab("/")
+  write(tab, "Dear Jo,\nWould you mind paying $90?")
+  tab.click("Firmer")
+  tab.reload()
+  expect tab.texts(selected) == ["Could you please pay $90?"]
+  tab.press("down")
+  expect tab.texts(selected) == ["Would you mind paying $90?"]
+}
+
+test "Enter opens the text, where arrow keys don't reword, and Escape goes back" {
+  tab = open_tab("/")
+  tab.press("enter")
+  expect tab.is_focused("Draft")
+  tab.press("up")
+  tab.press("escape")
+  expect tab.texts(selected) == [own_request]
+  expect tab.is_focused(css(".sentence[aria-pressed=true]"))
+}
+
+test "a spell of typing is one step for Undo, even if it empties the letter" {
+  tab = open_tab("/")
+  tab.press("up")
+  tab.click("Write")
+  for text in ["Pay", "Pay up", ""] { tab.type("Draft", text) }
+  expect not tab.is_visible("Firmer")
+  tab.click("Undo")
+  expect tab.value("Draft").contains("is there any chance you could pay the £850")
+}
+
+test "two tabs share the letter, and Undo in one can't erase the other's work" {
+  (first, second) = (open_tab("/"), open_tab("/"))
+  first.click("Firmer")
+  second.click("Firmer")
+  expect first.texts(selected) == ["It would be great if you could pay the £850 by 15 March."]
+  expect first.is_disabled("Undo")
+}
+
+test "she can go on writing when the browser won't save" {
+  tab = open_tab("/")
+  tab.set_storage_full(true)
+  write(tab, "Please pay.")
+  tab.click("Firmer")
+  expect tab.texts(selected) == ["I need you to pay."]
 }

@@ -1,5 +1,6 @@
 // The letters that are on the desk. Views read them, and change them only through this file.
 import locale
+import storage
 import time { Date }
 import extra/undo
 import ./chase { Chase }
@@ -7,10 +8,13 @@ import ./example { example_chase }
 import ./reading/letter { Letter }
 
 pub var today = local_today()
-var current = example_chase(local_today())
+var example = example_chase(local_today())
 var history = undo.History<Chase>.new(max_steps: 200)
+var is_typing = false
 
-pub live draft = @current.draft
+live store = storage.slot("chase", @example, on.outside_change: forget_history())
+
+pub live draft = @store.value.draft
 pub live letter = Letter(@draft.text, @today)
 pub live can_undo = @history.can_undo()
 pub live can_redo = @history.can_redo()
@@ -18,12 +22,31 @@ pub live can_redo = @history.can_redo()
 fn local_today() -> Date { locale.local_date(Clock.now()) else time.date(Clock.now()) }
 
 // Makes one step that Undo can take back. A change that's refused makes none.
-fn change(make: fn(edit Chase)) { @history.change(edit @current, make) }
+fn change(make: fn(edit Chase)) { save(it => @history.change(edit it, make)) }
+
+fn save(make: fn(edit Chase)) {
+  var next = copy @store.value
+  make(edit next)
+  @store.set(next)
+  @is_typing = false
+}
+
+fn forget_history() {
+  @history.clear()
+  @is_typing = false
+}
+
+// A spell of typing is one step.
+pub fn retype(text: Str) {
+  if not @is_typing { @history.record(@store.value) }
+  save(it => it.draft.retype(text))
+  @is_typing = true
+}
 
 pub fn reword(position: Size, wording: Str) { change(it => _ = it.draft.reword(position, wording)) }
 
 pub fn cut(position: Size) { change(it => _ = it.draft.cut(position)) }
 
-pub fn step_back() { @history.undo(edit @current) }
+pub fn step_back() { save(it => _ = @history.undo(edit it)) }
 
-pub fn step_forward() { @history.redo(edit @current) }
+pub fn step_forward() { save(it => _ = @history.redo(edit it)) }

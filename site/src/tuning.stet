@@ -2,6 +2,12 @@
 import ./desk
 import ./tone/ladder { Direction, Ladder, Rung }
 
+pub table Mode | label: Str {
+  write        | "Write"
+  tune         | "Tune"
+}
+
+pub var mode = Mode.tune
 var picked: Size? = none
 
 // Until a sentence is picked, the request is selected, since it matters most.
@@ -22,8 +28,21 @@ pub live can_cut = @position is some(at) and desk.draft.can_cut(at)
 
 fn is_scored(at: Int) -> Bool { desk.letter.sentences.get(at)?.firmness is not none }
 
+pub fn set_mode(chosen: Mode) { @mode = chosen }
+
+// The caret goes to the end of the selected sentence.
+pub fn start_writing() {
+  @mode = :write
+  Window.focus("draft")
+  Window.place_caret("draft", desk.draft.text[..(@sentence?.span.end else 0)])
+}
+
+pub fn start_tuning() {
+  if @position is some(at) { select(at) } else { start_writing() }
+}
+
 pub fn select(at: Size) {
-  @picked = at
+  (@mode, @picked) = (:tune, at)
   Window.focus("sentence-{at}")
 }
 
@@ -52,7 +71,7 @@ pub fn use_wording(wording: Str) {
 
 pub fn cut() {
   desk.cut(@position else return)
-  if @position is some(at) { select(at) }
+  start_tuning()
 }
 
 // Up and Down move the sentence along its ladder, and Left and Right go to another sentence.

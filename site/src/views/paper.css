@@ -21,6 +21,8 @@ header .end { margin-left: auto }
 
 .sheet { min-height: 19rem; padding: 1rem 0 1.25rem }
 
+.typing { margin: 0 -.75rem; padding: .5rem 0 .75rem }
+
 .sentence {
   padding: .12em .15em;
   margin: 0 -.15em;

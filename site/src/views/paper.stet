@@ -1,13 +1,24 @@
 // The letter itself, with a score after each sentence.
 import icons { Icon }
+import widgets/tabs
 import ../desk
 import ../reading/sentence { Sentence }
-import ../tuning
+import ../tuning { Mode }
 import ./marked { Legend, Marked, Score, gap_before }
+import ./writer { Writer }
 
 pub view Paper() {
   <section class="paper" aria-label="Your letter">
     <header>
+      <tabs.Tabs
+        id="modes"
+        aria-label="Mode"
+        items={Mode.all}
+        selected={tuning.mode}
+        on.select={tuning.set_mode(value)}
+      >
+        view label(mode) { {mode.label} }
+      </tabs.Tabs>
       <button
         class="ghost icon end"
         aria-label="Undo"
@@ -27,13 +38,38 @@ pub view Paper() {
         <Icon name={icons.redo_2}/>
       </button>
     </header>
-    <Tuner/>
+    <tabs.Panel id="modes">
+      match tuning.mode {
+        :write => <DraftWriter/>
+        :tune => <Tuner/>
+      }
+    </tabs.Panel>
     <Legend/>
   </section>
 }
 
+view DraftWriter() {
+  <div class="typing" on.keydown.escape={tuning.start_tuning()}>
+    <Writer
+      id="draft"
+      label="Draft"
+      placeholder="Write it the way it comes out. You can tune it afterward."
+      letter={desk.letter}
+      on.write={desk.retype(value)}
+    />
+  </div>
+}
+
 view Tuner() {
-  <div class="prose sheet" on.keydown={tuning.press(event)}>
+  <div
+    class="prose sheet"
+    on.keydown={tuning.press(event)}
+    on.keydown.enter.prevent={tuning.start_writing()}
+    on.dblclick={tuning.start_writing()}
+  >
+    if desk.letter.sentences.is_empty() {
+      <button class="link" on.click={tuning.start_writing()}>"Write something to tune"</button>
+    }
     for position, sentence in desk.letter.sentences key position {
       {gap_before(desk.letter, position)}
       <TunedSentence sentence={sentence} position={position}/>
