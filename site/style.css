@@ -5,6 +5,8 @@
 :root {
   --font-letter: "Iowan Old Style", Charter, Georgia, "Liberation Serif", serif;
   --font-heading: var(--font-letter);
+  --flag: light-dark(#a8431c, #f2a07b);
+  --good: light-dark(#1f7052, #74cfab);
   --desk: light-dark(#f4efe6, #191715);
   --paper: light-dark(#fffefb, #25221f);
 }
@@ -86,3 +88,5 @@ body { background: var(--desk) }
   .app { padding-bottom: 6rem }
   .desk { grid-template: "writing" "tools" "past" / minmax(0, 1fr) }
 }
+
+.reminder-dialog { width: 42rem; max-width: calc(100vw - 1rem) }

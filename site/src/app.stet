@@ -5,6 +5,7 @@ import ./desk
 import ./tuning
 import ./views/ladder_panel { LadderPanel }
 import ./views/paper { Paper }
+import ./views/reminders { Reminders }
 
 type Shortcut = undo | redo
 
@@ -37,6 +38,7 @@ view Page() {
     <main class="desk">
       <div class="column writing"><Paper/></div>
       <div class="column tools"><LadderPanel/></div>
+      <div class="column past"><Reminders/></div>
     </main>
     <tooltips.Tooltips/>
   </div>

@@ -106,3 +106,50 @@ test "she can go on writing when the browser won't save" {
   tab.click("Firmer")
   expect tab.texts(selected) == ["I need you to pay."]
 }
+
+fn paste_reminder(tab: BrowserTab, sent: Str, text: Str) {
+  tab.click("Paste a reminder")
+  tab.type("What you wrote", text)
+  tab.type("Sent on", sent)
+  tab.click("Save reminder")
+}
+
+test "a pasted reminder takes its place by date, and its deadline is read from that day" {
+  tab = open_tab("/")
+  paste_reminder(tab, "2027-02-01", "Please pay by Friday.")
+  expect tab.texts(css(".reminder .score")) == ["17", "60", "47"]
+  expect tab.texts(css(".reminder small")) == [
+    "Sent 25 January, no deadline",
+    "Sent 1 February, due 5 February",
+    "Sent 8 February, due 22 February",
+    "Quietly undid reminder 2’s deadline",
+  ]
+}
+
+test "a reminder needs its text, and a day that isn't in the future" {
+  tab = open_tab("/")
+  tab.click("Paste a reminder")
+  tab.click("Save reminder")
+  expect tab.is_visible("Paste the reminder’s text first.")
+  tab.type("What you wrote", "Please pay.")
+  for sent in ["", "2027-03-02"] {
+    tab.type("Sent on", sent)
+    tab.click("Save reminder")
+    expect tab.is_visible("Give the day you sent it, which can’t be after today.")
+  }
+
+  tab.click("Cancel")
+  expect tab.count(css(".reminder")) == 2
+}
+
+test "a reminder can be corrected, removed and brought back" {
+  tab = open_tab("/")
+  tab.click(css("b", text: "Reminder 1"))
+  tab.type("What you wrote", "You must pay.")
+  tab.click("Save reminder")
+  tab.click(css("b", text: "Reminder 2"))
+  tab.click("Remove")
+  expect tab.texts(css(".reminder .score")) == ["80"]
+  tab.click("Undo")
+  expect tab.texts(css(".reminder .score")) == ["80", "47"]
+}

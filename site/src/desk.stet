@@ -16,6 +16,8 @@ live store = storage.slot("chase", @example, on.outside_change: forget_history()
 
 pub live draft = @store.value.draft
 pub live letter = Letter(@draft.text, @today)
+pub live reminders = @store.value.reminders
+pub live earlier = @reminders.map(reminder => Letter(reminder.text, reminder.sent))
 pub live can_undo = @history.can_undo()
 pub live can_redo = @history.can_redo()
 
@@ -46,6 +48,12 @@ pub fn retype(text: Str) {
 pub fn reword(position: Size, wording: Str) { change(it => _ = it.draft.reword(position, wording)) }
 
 pub fn cut(position: Size) { change(it => _ = it.draft.cut(position)) }
+
+pub fn put_reminder(id: Int?, sent: Date, text: Str) {
+  change(it => it.put_reminder(id, sent, text))
+}
+
+pub fn remove_reminder(id: Int) { change(it => it.remove_reminder(id)) }
 
 pub fn step_back() { save(it => _ = @history.undo(edit it)) }
 
