@@ -6,6 +6,8 @@ import ./tuning
 import ./views/ladder_panel { LadderPanel }
 import ./views/paper { Paper }
 import ./views/reminders { Reminders }
+import ./views/strands { Strands }
+import ./views/verdict { Verdict }
 
 type Shortcut = undo | redo
 
@@ -36,9 +38,9 @@ view Page() {
       </hgroup>
     </header>
     <main class="desk">
-      <div class="column writing"><Paper/></div>
+      <div class="column writing"><Verdict/><Paper/></div>
       <div class="column tools"><LadderPanel/></div>
-      <div class="column past"><Reminders/></div>
+      <div class="column past"><Reminders/><Strands/></div>
     </main>
     <tooltips.Tooltips/>
   </div>

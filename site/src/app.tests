@@ -153,3 +153,38 @@ test "a reminder can be corrected, removed and brought back" {
   tab.click("Undo")
   expect tab.texts(css(".reminder .score")) == ["80", "47"]
 }
+
+test "the verdict and the chart follow the letter, measured against the last reminder" {
+  tab = open_tab("/")
+  verdict = css(".postmark b, .verdict h2, .verdict p")
+  expect tab.texts(verdict)
+    == ["37", "Backs down", "This letter is 10 points softer than reminder 2."]
+  expect tab.texts(css(".stair .value")) == ["17", "47", "37"]
+  expect tab.attribute(css(".stair.draft path"), "d") == "M206 89V104H280"
+  write(tab, "Please pay.")
+  expect tab.texts(verdict)
+    == ["60", "Steps up", "This letter is 13 points firmer than reminder 2."]
+  expect tab.attribute(css(".stair.draft circle"), "cy") == "70"
+  write(tab, "PAY ME NOW")
+  expect tab.texts(css(".verdict h2")) == ["Jumps too far"]
+}
+
+test "each sentence is measured against the same kind of sentence in earlier reminders" {
+  tab = open_tab("/")
+  expect tab.is_visible("46 points softer than reminder 2’s request.")
+  expect tab.attribute(css("#sentence-3 .trend"), "data-trend") == "backs_down"
+  for _ in 0..5 { tab.press("up") }
+  expect tab.is_visible("12 points firmer than reminder 2’s request.")
+  expect tab.attribute(css("#sentence-3 .trend"), "data-trend") == "steps_up"
+  expect tab.texts(css(".rung:has(.matched) .score")) == ["60"]
+}
+
+test "the tracks separate the kinds of sentence, and a dot selects its sentence" {
+  tab = open_tab("/")
+  expect tab.count(css(".strand[data-kind=hedge] .dot")) == 3
+  expect tab.count(css(".strand[data-kind=consequence] .dot")) == 0
+  expect tab.attribute(css(".strand[data-kind=consequence] .before"), "style") == "left: 57%;"
+  expect tab.attribute("Hedge at 20", "style") == "left: 20%;"
+  tab.click("Hedge at 20")
+  expect tab.texts(selected) == ["No rush at all."]
+}

@@ -1,25 +1,36 @@
 // The selected sentence's rewordings, with the firmest on top.
 import icons { Icon }
 import widgets/shortcuts { KeyCaps }
+import ../desk
 import ../reading/firmness { band_of }
-import ../reading/sentence { Sentence }
+import ../review/trend { Benchmark, sentence_benchmark }
+import ../tone/casing { capitalized }
 import ../tone/ladder { Rung }
 import ../tuning
 import ./marked { Score }
+import ./verdict { comparison }
 
 pub view LadderPanel() {
   <section class="panel ladder" aria-label="Ladder of rewordings" on.keydown={tuning.press(event)}>
     if tuning.sentence is some(sentence) and tuning.current_ladder is some(ladder) {
+      before = sentence_benchmark(desk.earlier, sentence.kinds[0])
       <header>
         <h2>"Reword this {sentence.kinds[0].name}"</h2>
         <small class="keys muted">
           <KeyCaps keys="left"/><KeyCaps keys="right"/>"other sentences"
         </small>
       </header>
+      <p class="muted">
+        if before is some(benchmark) and sentence.firmness is some(firmness) {
+          "{capitalized(comparison(firmness, benchmark))}’s {sentence.kinds[0].name}."
+        } else {
+          "There’s no earlier {sentence.kinds[0].name} to measure it against."
+        }
+      </p>
       <Controls/>
       <ol>
         for rung in ladder.rungs.reversed() key rung.firmness {
-          <RungButton rung={rung} sentence={sentence}/>
+          <RungButton rung={rung} is_current={rung.text == sentence.text} before={before}/>
         }
       </ol>
       if ladder.rungs.size == 1 {
@@ -58,18 +69,21 @@ view Controls() {
   </div>
 }
 
-view RungButton(rung: Rung, sentence: Sentence) {
+view RungButton(rung: Rung, is_current: Bool, before: Benchmark?) {
   <li>
     <button
       class="plain rung"
       data-band={band_of(rung.firmness).name}
-      aria-pressed={rung.text == sentence.text}
+      aria-pressed={is_current}
       on.click={tuning.use_wording(rung.text)}
     >
       <Score firmness={rung.firmness}/>
       <span>
         <span class="wording">{rung.text}</span>
         if rung.is_own { <small>"Your words"</small> }
+        if before is some(benchmark) and benchmark.firmness == rung.firmness {
+          <small class="matched">"As firm as reminder {benchmark.reminder}"</small>
+        }
       </span>
     </button>
   </li>

@@ -3,8 +3,10 @@ import icons { Icon }
 import widgets/tabs
 import ../desk
 import ../reading/sentence { Sentence }
+import ../review/trend { sentence_benchmark, trend_between }
 import ../tuning { Mode }
 import ./marked { Legend, Marked, Score, gap_before }
+import ./verdict { TrendIcon }
 import ./writer { Writer }
 
 pub view Paper() {
@@ -91,7 +93,12 @@ view TunedSentence(sentence: Sentence, position: Size) {
       on.click={tuning.select(position)}
     >
       <span class="words"><Marked sentence={sentence}/></span>
-      <span class="tag"><Score firmness={firmness}/></span>
+      <span class="tag">
+        <Score firmness={firmness}/>
+        if sentence_benchmark(desk.earlier, sentence.kinds[0]) is some(before) {
+          <TrendIcon change={trend_between(before.firmness, firmness)}/>
+        }
+      </span>
     </span>
   } else {
     <Marked sentence={sentence}/>

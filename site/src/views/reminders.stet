@@ -7,6 +7,7 @@ import ../reading/letter { Letter }
 import ../review/undoing { find_undoing }
 import ./marked { Score }
 import ./reminder_dialog { ReminderDialog }
+import ./staircase { Staircase }
 
 type Editing = nothing | new | saved(Reminder)
 
@@ -15,6 +16,7 @@ pub view Reminders() {
 
   <section class="panel">
     <h2>"What you’ve sent so far"</h2>
+    <Staircase/>
     if desk.earlier.is_empty() {
       <p class="muted">
         "Nothing yet. If you’ve chased this invoice before, paste those letters in to measure this one against them."
