@@ -3,6 +3,7 @@ import widgets/shortcuts { Command }
 import widgets/tooltips
 import ./desk
 import ./tuning
+import ./views/checklist { Checklist }
 import ./views/ladder_panel { LadderPanel }
 import ./views/paper { Paper }
 import ./views/reminders { Reminders }
@@ -38,7 +39,7 @@ view Page() {
       </hgroup>
     </header>
     <main class="desk">
-      <div class="column writing"><Verdict/><Paper/></div>
+      <div class="column writing"><Verdict/><Paper/><Checklist/></div>
       <div class="column tools"><LadderPanel/></div>
       <div class="column past"><Reminders/><Strands/></div>
     </main>

@@ -1,5 +1,5 @@
 // In these tests, today is Monday 1 March 2027.
-import test_tabs { BrowserTab, css, open_tab }
+import test_tabs { BrowserTab, css, open_tab, wait }
 
 with test_tabs
 
@@ -187,4 +187,61 @@ test "the tracks separate the kinds of sentence, and a dot selects its sentence"
   expect tab.attribute("Hedge at 20", "style") == "left: 20%;"
   tab.click("Hedge at 20")
   expect tab.texts(selected) == ["No rush at all."]
+}
+
+const unmet = css(".check:not(.met) h3")
+
+test "the example is ready only once each of its four faults is mended" {
+  tab = open_tab("/")
+  expect tab.texts(unmet) == [
+    "Only hints",
+    "The due date isn’t definite",
+    "Undoes an earlier deadline",
+    "Loses its temper",
+  ]
+  expect tab.is_visible(
+    "Reminder 2 said 22 February. This says 15 March, as if they hadn’t missed it."
+  )
+  expect tab.texts(css("#sentence-3 .undoes")) == ["undoes 22 February"]
+  tab.click("Tune the request")
+  for _ in 0..4 { tab.press("up") }
+  tab.click("Say so openly")
+  expect tab.texts(selected)
+    == ["This extends the deadline of Monday 22 February 2027, which has passed."]
+  expect tab.is_visible("Reminder 2 said 22 February. This tells them that there’s no hurry.")
+  tab.click("Tune the hedge")
+  tab.click("Cut it")
+  expect tab.texts(unmet) == ["Loses its temper"] and tab.texts(css(".stamp")) == ["Not ready"]
+  tab.click("Tune the outburst")
+  tab.press("down")
+  expect tab.texts(css(".stamp")) == ["Ready to send"] and tab.is_visible("Monday 15 March 2027.")
+
+  // Softening the request into a hint takes the rating away again.
+  tab.click(css("#sentence-3"))
+  for _ in 0..2 { tab.press("down") }
+  expect tab.texts(unmet) == ["Only hints"] and tab.texts(css(".stamp")) == ["Not ready"]
+}
+
+test "a missing request and due date are added above the signature" {
+  tab = open_tab("/")
+  write(tab, "Hi Tom,\nIt was due on 22 February, and it is unpaid.\nMina")
+  tab.click("Add a request")
+  expect tab.texts(unmet) == ["No due date"] and tab.value("Due date") == "2027-03-08"
+  tab.type("Due date", "2027-03-10")
+  tab.click("Add it")
+  expect tab.texts(css(".stamp")) == ["Ready to send"]
+  tab.click("Write")
+  expect tab.value("Draft")
+    .ends_with("Please pay the invoice. Payment is due by Wednesday 10 March 2027.\nMina")
+}
+
+test "a letter that's left open stops being ready when its due date goes by" {
+  tab = open_tab("/")
+  write(tab, "It was due on 22 February. Please pay by 1 March.")
+  expect tab.texts(css(".stamp")) == ["Ready to send"]
+  wait(16h)
+  expect tab.texts(css(".stamp")) == ["Not ready"]
+    and tab.is_visible("That day has already gone by.")
+  tab.click("Rewrite the date")
+  expect tab.is_focused("Draft")
 }

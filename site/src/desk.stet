@@ -5,7 +5,9 @@ import time { Date }
 import extra/undo
 import ./chase { Chase }
 import ./example { example_chase }
+import ./reading/consequences { Consequence }
 import ./reading/letter { Letter }
+import ./review/readiness { Review }
 
 pub var today = local_today()
 var example = example_chase(local_today())
@@ -18,10 +20,19 @@ pub live draft = @store.value.draft
 pub live letter = Letter(@draft.text, @today)
 pub live reminders = @store.value.reminders
 pub live earlier = @reminders.map(reminder => Letter(reminder.text, reminder.sent))
+pub live review = Review(@letter, @earlier)
 pub live can_undo = @history.can_undo()
 pub live can_redo = @history.can_redo()
 
 fn local_today() -> Date { locale.local_date(Clock.now()) else time.date(Clock.now()) }
+
+// A due date can go by while the page is open.
+task follow_calendar {
+  loop {
+    await sleep(1m)
+    if @today != local_today() { @today = local_today() }
+  }
+}
 
 // Makes one step that Undo can take back. A change that's refused makes none.
 fn change(make: fn(edit Chase)) { save(it => @history.change(edit it, make)) }
@@ -48,6 +59,10 @@ pub fn retype(text: Str) {
 pub fn reword(position: Size, wording: Str) { change(it => _ = it.draft.reword(position, wording)) }
 
 pub fn cut(position: Size) { change(it => _ = it.draft.cut(position)) }
+
+pub fn add(position: Size, sentence: Str, chosen: Consequence?) {
+  change(it => _ = it.draft.add(position, sentence, chosen))
+}
 
 pub fn put_reminder(id: Int?, sent: Date, text: Str) {
   change(it => it.put_reminder(id, sent, text))

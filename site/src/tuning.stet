@@ -1,5 +1,7 @@
 // Which sentence is being tuned, and its ladder.
 import ./desk
+import ./reading/consequences { Consequence }
+import ./review/additions { place_to_add }
 import ./tone/ladder { Direction, Ladder, Rung }
 
 pub table Mode | label: Str {
@@ -72,6 +74,17 @@ pub fn use_wording(wording: Str) {
 pub fn cut() {
   desk.cut(@position else return)
   start_tuning()
+}
+
+// The new sentence is selected, ready to be tuned.
+pub fn add(text: Str, after: Size? = none, chosen: Consequence? = none) {
+  desk.add(after else place_to_add(desk.letter), text, chosen)
+  if desk.letter.sentences.find_last_where(it => it.text == text) is some(at) { select(at) }
+}
+
+pub fn rewrite(at: Size) {
+  @picked = at
+  start_writing()
 }
 
 // Up and Down move the sentence along its ladder, and Left and Right go to another sentence.

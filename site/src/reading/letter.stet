@@ -15,6 +15,12 @@ pub fn Letter.new(text: Str, sent: Date) -> Letter {
   }
 }
 
+// The spaces and line breaks before the sentence at `position`.
+pub fn Letter.gap_before(self, position: Int) -> Str {
+  start = if position == 0 { 0 } else { @sentences[position - 1].span.end }
+  @text[start..@sentences[position].span.start]
+}
+
 // The mean of the scored sentences, to the nearest point. Greetings and small talk don't count.
 pub fn Letter.firmness(self) -> Firmness? {
   scores = @sentences.filter_map(sentence => sentence.firmness)

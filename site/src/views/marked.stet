@@ -1,6 +1,5 @@
 // Highlighted text and scores, as they're drawn all over the page.
 import ../reading/firmness { Firmness, band_of }
-import ../reading/letter { Letter }
 import ../reading/marks { pieces_of }
 import ../reading/sentence { Kind, Sentence }
 
@@ -20,10 +19,4 @@ pub view Legend() {
       <li data-kind={kind.name}>{kind.label}</li>
     }
   </ul>
-}
-
-// The spaces and line breaks before the sentence at `position`.
-pub fn gap_before(letter: Letter, position: Size) -> Str {
-  start = if position == 0 { 0 } else { letter.sentences[position - 1].span.end }
-  letter.text[start..letter.sentences[position].span.start]
 }

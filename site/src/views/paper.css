@@ -37,3 +37,6 @@ header .end { margin-left: auto }
 .sentence:focus { outline: none; box-shadow: 0 0 0 2px var(--primary-text) }
 
 .tag { margin-left: .3rem; white-space: nowrap; vertical-align: .12em; user-select: none }
+
+.undoes { margin-left: .25rem; color: var(--flag); font: 600 .72rem var(--font-sans); white-space: nowrap; vertical-align: .2em; user-select: none }
+.undoes :global(svg) { display: inline; margin-right: .15rem; vertical-align: -.2em }

@@ -2,10 +2,11 @@
 import icons { Icon }
 import widgets/tabs
 import ../desk
+import ../reading/calendar { day_and_month }
 import ../reading/sentence { Sentence }
 import ../review/trend { sentence_benchmark, trend_between }
 import ../tuning { Mode }
-import ./marked { Legend, Marked, Score, gap_before }
+import ./marked { Legend, Marked, Score }
 import ./verdict { TrendIcon }
 import ./writer { Writer }
 
@@ -73,7 +74,7 @@ view Tuner() {
       <button class="link" on.click={tuning.start_writing()}>"Write something to tune"</button>
     }
     for position, sentence in desk.letter.sentences key position {
-      {gap_before(desk.letter, position)}
+      {desk.letter.gap_before(position)}
       <TunedSentence sentence={sentence} position={position}/>
     }
   </div>
@@ -99,6 +100,11 @@ view TunedSentence(sentence: Sentence, position: Size) {
           <TrendIcon change={trend_between(before.firmness, firmness)}/>
         }
       </span>
+      if desk.review.undoing is some(undoing) and undoing.culprit(desk.letter) == position {
+        <span class="undoes">
+          <Icon name={icons.flag}/>"undoes {day_and_month(undoing.standing.due)}"
+        </span>
+      }
     </span>
   } else {
     <Marked sentence={sentence}/>

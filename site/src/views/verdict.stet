@@ -27,6 +27,9 @@ pub view Verdict() {
         <p>"Say what you’re owed, and the letter gets a firmness from 0 to 100."</p>
       </hgroup>
     }
+    <div class="stamp" class.ready={desk.review.is_ready()} role="status">
+      if desk.review.is_ready() { "Ready to send" } else { "Not ready" }
+    </div>
   </section>
 }
 

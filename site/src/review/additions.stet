@@ -1,0 +1,39 @@
+// The sentences that the writer can add with one press, to mend what the review found.
+import time { Date }
+import ../reading/calendar { in_full }
+import ../reading/letter { Letter }
+import ./undoing { Undoing, standing_deadline }
+
+pub const plain_request = "Please pay the invoice."
+
+pub fn due_date_sentence(due: Date) -> Text { "Payment is due by {in_full(due)}." }
+
+// A deadline that's still running is kept. Otherwise the client gets a week.
+pub fn suggested_due_date(earlier: [Letter], today: Date) -> Date? {
+  if standing_deadline(earlier) is some(standing) and standing.due >= today { return standing.due }
+  today.plus_days(7)
+}
+
+// Says openly that the deadline has moved. Nothing can be added that would excuse "no rush".
+pub fn acknowledgment(undoing: Undoing) -> Text? {
+  old_due = in_full(undoing.standing.due)
+  match undoing.change {
+    :reset(_) => "This extends the deadline of {old_due}, which has passed."
+    :extended(_) => "This extends my earlier deadline of {old_due}."
+    :shortened(_) => "This replaces my earlier deadline of {old_due}."
+    :waived => none
+  }
+}
+
+// The sentence that a new one should follow. That's the end of the paragraph that does the asking,
+// which keeps it above the thanks and the signature.
+pub fn place_to_add(letter: Letter) -> Size {
+  sentences = letter.sentences
+  asking = sentences.find_last_where(
+    it => it.kinds.any(kind => kind is :request | :deadline | :consequence)
+  )
+  var at: Size =
+    asking else sentences.find_last_where(it => it.firmness is not none) else sentences.size
+  while at + 1 < sentences.size and not letter.gap_before(at + 1).contains("\n") { at += 1 }
+  at
+}

@@ -1,0 +1,127 @@
+// The four things that a letter needs before it's ready, and a way to mend each.
+import icons { Icon }
+import time { Date }
+import ../desk
+import ../reading/calendar { day_and_month, in_full }
+import ../review/additions
+import ../review/readiness { Flaw }
+import ../review/undoing { Undoing, standing_deadline }
+import ../tuning
+
+pub view Checklist() {
+  <ul class="checklist" aria-label="Before you send">
+    <RequestCheck/>
+    <DueDateCheck/>
+    <DeadlineCheck/>
+    <TemperCheck/>
+  </ul>
+}
+
+view Check(title: Str, detail: Str, is_met: Bool = false, children: view()) {
+  <li class="check" class.met={is_met}>
+    <Icon name={if is_met { icons.circle_check } else { icons.flag }}/>
+    <div>
+      <h3>{title}</h3>
+      <p>{detail}</p>
+      <div class="mends">children()</div>
+    </div>
+  </li>
+}
+
+view RequestCheck() {
+  match desk.review.request {
+    :direct(_) => <Check is_met title="Asks directly" detail="Nobody could miss what you want."/>
+    :indirect(at) => {
+      <Check title="Only hints" detail="Your request leaves room to do nothing.">
+        <button class="link" on.click={tuning.select(at)}>"Tune the request"</button>
+      </Check>
+    }
+    :missing => {
+      <Check title="No direct request" detail="Nothing here plainly asks them to pay.">
+        <button class="link" on.click={tuning.add(additions.plain_request)}>"Add a request"</button>
+      </Check>
+    }
+  }
+}
+
+view DueDateCheck() {
+  match desk.review.due {
+    :definite(day) => <Check is_met title="Has a definite due date" detail="{in_full(day)}."/>
+    :flawed(at, flaw) => {
+      <Check title="The due date isn’t definite" detail={explain_flaw(flaw)}>
+        if flaw is :hedged | :waived {
+          <button class="link" on.click={tuning.select(at)}>"Tune the hedge"</button>
+        } else {
+          <button class="link" on.click={tuning.rewrite(at)}>"Rewrite the date"</button>
+        }
+      </Check>
+    }
+    :missing => {
+      <Check title="No due date" detail="Name the day that you want to be paid by.">
+        suggested = additions.suggested_due_date(desk.earlier, desk.today)
+        <DueDateForm key={suggested} suggested={suggested}/>
+      </Check>
+    }
+  }
+}
+
+table explain_flaw(flaw: Flaw) -> Str {
+  :hedged                   => "It’s hedged, so it reads as a suggestion."
+  :waived                   => "You name a day, but also say that there’s no hurry."
+  :past                     => "That day has already gone by."
+  :doubtful(:relative)      => "It depends on when they read it. Name the day and the month."
+  :doubtful(:ambiguous)     => "Those numbers could mean two different days. Spell out the month."
+  :doubtful(:wrong_weekday) => "The weekday doesn’t match the date."
+  :doubtful(:impossible)    => "There’s no such day in the calendar."
+}
+
+view DueDateForm(suggested: Date?) {
+  var due = suggested
+
+  <form on.submit={if @due is some(day) { tuning.add(additions.due_date_sentence(day)) }}>
+    <input type="date" aria-label="Due date" required value={edit @due}/>
+    <button class="link">"Add it"</button>
+  </form>
+}
+
+view DeadlineCheck() {
+  if desk.review.undoing is some(undoing) {
+    at = undoing.culprit(desk.letter) else return
+    <Check title="Undoes an earlier deadline" detail={explain_undoing(undoing)}>
+      if additions.acknowledgment(undoing) is some(sentence) {
+        <button class="link" on.click={tuning.add(sentence, after: at)}>"Say so openly"</button>
+      } else {
+        <button class="link" on.click={tuning.select(at)}>"Tune that sentence"</button>
+      }
+    </Check>
+  } else if standing_deadline(desk.earlier) is some(standing) {
+    <Check
+      is_met
+      title="No deadline quietly undone"
+      detail="Reminder {standing.reminder} said {day_and_month(standing.due)}."
+    />
+  } else {
+    <Check is_met title="No deadline quietly undone" detail="You haven’t set one before."/>
+  }
+}
+
+fn explain_undoing(undoing: Undoing) -> Text {
+  now: Text = match undoing.change {
+    :reset(due) => "This says {day_and_month(due)}, as if they hadn’t missed it."
+    :extended(due) => "This quietly gives them until {day_and_month(due)}."
+    :shortened(due) => "This quietly brings it forward to {day_and_month(due)}."
+    :waived => "This tells them that there’s no hurry."
+  }
+
+  "Reminder {undoing.standing.reminder} said {day_and_month(undoing.standing.due)}. {now}"
+}
+
+view TemperCheck() {
+  if desk.review.outburst is some(at) {
+    <Check title="Loses its temper" detail="They’ll answer the anger instead of the invoice.">
+      <button class="link" on.click={tuning.select(at)}>"Tune the outburst"</button>
+    </Check>
+  } else {
+    <Check is_met title="Keeps its temper" detail="No shouting or insults were found."/>
+  }
+}
