@@ -4,6 +4,7 @@ import widgets/tooltips
 import ./desk
 import ./tuning
 import ./views/checklist { Checklist }
+import ./views/consequences_panel { ConsequencesPanel }
 import ./views/ladder_panel { LadderPanel }
 import ./views/paper { Paper }
 import ./views/reminders { Reminders }
@@ -40,7 +41,7 @@ view Page() {
     </header>
     <main class="desk">
       <div class="column writing"><Verdict/><Paper/><Checklist/></div>
-      <div class="column tools"><LadderPanel/></div>
+      <div class="column tools"><LadderPanel/><ConsequencesPanel/></div>
       <div class="column past"><Reminders/><Strands/></div>
     </main>
     <tooltips.Tooltips/>

@@ -245,3 +245,26 @@ test "a letter that's left open stops being ready when its due date goes by" {
   tab.click("Rewrite the date")
   expect tab.is_focused("Draft")
 }
+
+test "the firmest wording of every sentence brings in no consequence, and keeps the facts" {
+  tab = open_tab("/")
+  for position in 1..=5 {
+    tab.click(css("#sentence-{position}"))
+    for _ in 0..6 { tab.press("up") }
+  }
+
+  expect tab.texts(css(".paper .score")) == ["56", "56", "80", "56", "91"]
+  expect tab.texts(css(".paper .fact")) == ["#1042", "£850", "15 March"]
+  expect tab.count(css(".chosen")) == 0
+}
+
+test "a consequence goes in once she chooses it, and can be tuned and cut" {
+  tab = open_tab("/")
+  expect tab.texts(css(".choice small")) == ["Reminder 2 warned of this. This letter drops it."]
+  tab.click("Add: A late fee")
+  tab.press("up")
+  expect tab.texts(selected) == ["If payment does not arrive, I will add a late fee."]
+  expect tab.texts(css(".chosen .name")) == ["A late fee"] and not tab.is_visible("Add: A late fee")
+  tab.click("Cut it")
+  expect tab.count(css(".chosen")) == 0
+}
