@@ -30,11 +30,6 @@ body { background: var(--desk) }
 
 .app { max-width: 92rem; margin: 0 auto; padding: 1rem clamp(.75rem, 2vw, 2rem) 3rem }
 
-.masthead { display: flex; flex-wrap: wrap; gap: .5rem 1rem; align-items: center; justify-content: space-between; margin-bottom: 1.25rem }
-.masthead hgroup { display: flex; flex-wrap: wrap; gap: 0 1rem; align-items: baseline }
-.masthead h1 { font-size: 1.9rem }
-.masthead em { font-weight: 400; color: light-dark(#b8452f, #ee9583) }
-
 .prose {
   font: 1.2rem/1.7 var(--font-letter);
   white-space: pre-wrap;

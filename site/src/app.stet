@@ -1,11 +1,14 @@
 // An editor for overdue payment letters, which measures how firm they are.
+import widgets/dialog
 import widgets/shortcuts { Command }
+import widgets/toasts
 import widgets/tooltips
 import ./desk
 import ./tuning
 import ./views/checklist { Checklist }
 import ./views/consequences_panel { ConsequencesPanel }
 import ./views/ladder_panel { LadderPanel }
+import ./views/masthead { Masthead }
 import ./views/paper { Paper }
 import ./views/reminders { Reminders }
 import ./views/strands { Strands }
@@ -33,17 +36,14 @@ view Page() {
   }
 
   <div class="app" on.keydown={press(event)}>
-    <header class="masthead">
-      <hgroup>
-        <h1>"Firm " <em>"but"</em> " Friendly"</h1>
-        <p>"Ask for your money without groveling, and without exploding."</p>
-      </hgroup>
-    </header>
+    <Masthead/>
     <main class="desk">
       <div class="column writing"><Verdict/><Paper/><Checklist/></div>
       <div class="column tools"><LadderPanel/><ConsequencesPanel/></div>
       <div class="column past"><Reminders/><Strands/></div>
     </main>
+    <dialog.ConfirmDialog/>
+    <toasts.ToastList/>
     <tooltips.Tooltips/>
   </div>
 }

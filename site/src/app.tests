@@ -268,3 +268,41 @@ test "a consequence goes in once she chooses it, and can be tuned and cut" {
   tab.click("Cut it")
   expect tab.count(css(".chosen")) == 0
 }
+
+test "she clears the example, writes a letter, copies it, and measures the next against it" {
+  tab = open_tab("/")
+  tab.click("Start my own")
+  expect tab.count(css(".reminder")) == 0 and tab.is_focused("Draft")
+  expect tab.is_disabled("Copy letter") and tab.texts(css(".stamp")) == ["Not ready"]
+  write(tab, "Hi Jo,\n\nAny chance you could pay €1.200,50 by March 9?\n\nAl")
+  expect tab.is_visible("A first reminder")
+  for _ in 0..2 { tab.click("Firmer") }
+  tab.click("Copy letter")
+  expect tab.copied() == "Hi Jo,\n\nCould you please pay €1.200,50 by March 9?\n\nAl"
+  expect tab.is_visible("Copied. Paste it into your mail.")
+  tab.click("Mark as sent")
+  expect tab.texts(css(".reminder small")) == ["Sent 1 March, due 9 March"]
+  expect tab.value("Draft") == "" and tab.is_disabled("Mark as sent")
+  write(tab, "Please pay by March 12.")
+  expect tab.is_visible("This letter is 8 points firmer than reminder 1.")
+  expect tab.is_visible("Reminder 1 said 9 March. This quietly gives them until 12 March.")
+  write(tab, "Please pay by March 5.")
+  expect tab.is_visible("Reminder 1 said 9 March. This quietly brings it forward to 5 March.")
+}
+
+test "her own words are cleared only after she confirms it" {
+  tab = open_tab("/")
+  write(tab, "Please pay.")
+  tab.click("Start afresh")
+  tab.click("Cancel")
+  expect tab.texts(selected) == ["Please pay."]
+  tab.click("Start afresh")
+  tab.click("Clear them")
+  expect tab.value("Draft") == ""
+}
+
+test "a random session doesn't break the page" {
+  set_time_limit(120s)
+  tab = open_tab("/")
+  tab.run_random_steps(80)
+}

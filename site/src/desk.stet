@@ -21,6 +21,7 @@ pub live letter = Letter(@draft.text, @today)
 pub live reminders = @store.value.reminders
 pub live earlier = @reminders.map(reminder => Letter(reminder.text, reminder.sent))
 pub live review = Review(@letter, @earlier)
+pub live is_example = @store.value.is_example
 pub live can_undo = @history.can_undo()
 pub live can_redo = @history.can_redo()
 
@@ -52,7 +53,7 @@ fn forget_history() {
 // A spell of typing is one step.
 pub fn retype(text: Str) {
   if not @is_typing { @history.record(@store.value) }
-  save(it => it.draft.retype(text))
+  save(it => it.retype(text))
   @is_typing = true
 }
 
@@ -69,6 +70,10 @@ pub fn put_reminder(id: Int?, sent: Date, text: Str) {
 }
 
 pub fn remove_reminder(id: Int) { change(it => it.remove_reminder(id)) }
+
+pub fn mark_sent() { change(it => it.mark_sent(@today)) }
+
+pub fn clear() { change(it => it = Chase {}) }
 
 pub fn step_back() { save(it => _ = @history.undo(edit it)) }
 

@@ -37,6 +37,7 @@ pub fn example_chase(today: Date) -> Chase {
       Reminder { id: 2, sent: shifted(today, -21), text: second },
     ],
     draft: Draft(draft),
+    is_example: true,
   }
 }
 

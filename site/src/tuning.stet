@@ -39,6 +39,11 @@ pub fn start_writing() {
   Window.place_caret("draft", desk.draft.text[..(@sentence?.span.end else 0)])
 }
 
+pub fn start_new_letter() {
+  @picked = none
+  start_writing()
+}
+
 pub fn start_tuning() {
   if @position is some(at) { select(at) } else { start_writing() }
 }

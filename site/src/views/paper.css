@@ -16,7 +16,7 @@
   background: repeating-linear-gradient(-45deg, #c9553f 0 14px, transparent 0 24px, #2f6690 0 38px, transparent 0 48px);
 }
 
-header { display: flex; align-items: center; padding-top: .5rem }
+header { display: flex; flex-wrap: wrap; gap: .25rem; align-items: center; padding-top: .5rem }
 header .end { margin-left: auto }
 
 .sheet { min-height: 19rem; padding: 1rem 0 1.25rem }

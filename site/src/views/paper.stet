@@ -7,6 +7,7 @@ import ../reading/sentence { Sentence }
 import ../review/trend { sentence_benchmark, trend_between }
 import ../tuning { Mode }
 import ./marked { Legend, Marked, Score }
+import ./sending { Sending }
 import ./verdict { TrendIcon }
 import ./writer { Writer }
 
@@ -40,6 +41,7 @@ pub view Paper() {
       >
         <Icon name={icons.redo_2}/>
       </button>
+      <Sending/>
     </header>
     <tabs.Panel id="modes">
       match tuning.mode {

@@ -1,0 +1,44 @@
+// The page's title, and the way to clear the desk.
+import widgets/dialog
+import ../desk
+import ../tuning
+
+action start_afresh() {
+  skip if running
+
+  if not desk.is_example {
+    detail = "This clears your draft and your earlier reminders."
+    if not await dialog.confirm(
+      "Chase another invoice?",
+      detail,
+      accept: "Clear them",
+      is_destructive: true,
+    ) {
+      return
+    }
+  }
+
+  desk.clear()
+  tuning.start_new_letter()
+}
+
+pub view Masthead() {
+  <header class="masthead">
+    <hgroup>
+      <h1>"Firm " <em>"but"</em> " Friendly"</h1>
+      <p>"Ask for your money without groveling, and without exploding."</p>
+    </hgroup>
+    <div class="row">
+      <small class="muted">
+        if desk.is_example {
+          "Mina’s letters are an example."
+        } else {
+          "Your letters stay in this browser."
+        }
+      </small>
+      <button class="small" class.primary={desk.is_example} on.click={start_afresh()}>
+        if desk.is_example { "Start my own" } else { "Start afresh" }
+      </button>
+    </div>
+  </header>
+}
