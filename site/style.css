@@ -11,7 +11,12 @@
   --paper: light-dark(#fffefb, #25221f);
 }
 
-body { background: var(--desk) }
+html, body { background: var(--desk) }
+h2 { margin: 0; font-family: var(--font-letter) }
+
+/* The look's plain buttons are nearly the color of the desk. */
+button.small:not(.primary, .ghost) { background: var(--paper); box-shadow: 0 0 0 1px color-mix(in srgb, var(--foreground) 18%, transparent) }
+button.small:not(.primary, .ghost, :disabled, [aria-disabled=true]):hover { box-shadow: 0 0 0 1px var(--primary-text) }
 
 /* Each kind of phrase has a highlighter, and each band of firmness has an ink. */
 [data-kind=request] { --kind: #3f8fe0 }
@@ -31,7 +36,7 @@ body { background: var(--desk) }
 .app { max-width: 92rem; margin: 0 auto; padding: 1rem clamp(.75rem, 2vw, 2rem) 3rem }
 
 .prose {
-  font: 1.2rem/1.7 var(--font-letter);
+  font: 1.2rem/1.55 var(--font-letter);
   white-space: pre-wrap;
   overflow-wrap: anywhere;
 }
@@ -41,7 +46,7 @@ body { background: var(--desk) }
   border-radius: 2px;
 }
 
-.fact { text-decoration: underline double 1px; text-underline-offset: .18em }
+.fact, .locked { text-decoration: underline double 1px var(--muted-foreground); text-underline-offset: .18em }
 
 .score {
   display: inline-block;
@@ -71,7 +76,6 @@ body { background: var(--desk) }
 .tools { grid-area: tools }
 
 .panel { display: grid; gap: .6rem; font-size: .875rem }
-.panel > header { display: flex; flex-wrap: wrap; gap: .25rem .5rem; align-items: center; justify-content: space-between }
 .panel h2 { font-size: 1.15rem }
 .panel p { margin: 0 }
 

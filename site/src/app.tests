@@ -306,3 +306,10 @@ test "a random session doesn't break the page" {
   tab = open_tab("/")
   tab.run_random_steps(80)
 }
+
+test "the page fits a phone, even with a very long word in the letter" {
+  tab = open_tab("/")
+  tab.resize(360, 740)
+  write(tab, "Please pay at {"x".repeat(120)}.")
+  expect not tab.overflows_horizontally(css("html"))
+}

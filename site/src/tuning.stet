@@ -72,7 +72,7 @@ pub fn climb(direction: Direction) {
 
 pub fn use_wording(wording: Str) {
   at = @position else return
-  @picked = at
+  (@mode, @picked) = (:tune, at)
   desk.reword(at, wording)
 }
 

@@ -10,4 +10,5 @@ p { margin: 0; color: var(--muted-foreground); line-height: 1.4 }
 .link { text-decoration: underline }
 
 form { display: flex; flex-flow: row nowrap; gap: .6rem; align-items: center; margin-top: .3rem }
+form .link { align-self: center; margin: 0 }
 form input { width: auto }

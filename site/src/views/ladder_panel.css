@@ -1,4 +1,5 @@
-.keys { display: flex; gap: .25rem; align-items: center }
+.keys { display: flex; flex-wrap: wrap; gap: .25rem .75rem; font-size: .75rem }
+.keys span { display: flex; gap: .25rem; align-items: center }
 
 .controls { display: flex; gap: .4rem }
 .controls button { flex: 1 }

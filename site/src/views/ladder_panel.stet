@@ -14,12 +14,7 @@ pub view LadderPanel() {
   <section class="panel ladder" aria-label="Ladder of rewordings" on.keydown={tuning.press(event)}>
     if tuning.sentence is some(sentence) and tuning.current_ladder is some(ladder) {
       before = sentence_benchmark(desk.earlier, sentence.kinds[0])
-      <header>
-        <h2>"Reword this {sentence.kinds[0].name}"</h2>
-        <small class="keys muted">
-          <KeyCaps keys="left"/><KeyCaps keys="right"/>"other sentences"
-        </small>
-      </header>
+      <h2>"Reword this {sentence.kinds[0].name}"</h2>
       <p class="muted">
         if before is some(benchmark) and sentence.firmness is some(firmness) {
           "{capitalized(comparison(firmness, benchmark))}’s {sentence.kinds[0].name}."
@@ -36,6 +31,11 @@ pub view LadderPanel() {
       if ladder.rungs.size == 1 {
         <p class="muted">"There’s no safe rewording of this one. You can change it under Write."</p>
       }
+      <p class="keys muted">
+        <span><KeyCaps keys="up"/><KeyCaps keys="down"/>"reword"</span>
+        <span><KeyCaps keys="left"/><KeyCaps keys="right"/>"pick a sentence"</span>
+        <span><KeyCaps keys="enter"/>"edit"</span>
+      </p>
       <p class="sr-only" role="status">"{sentence.text} Firmness {sentence.firmness else 0}."</p>
     } else {
       <h2>"Reword a sentence"</h2>
@@ -80,7 +80,7 @@ view RungButton(rung: Rung, is_current: Bool, before: Benchmark?) {
       <Score firmness={rung.firmness}/>
       <span>
         <span class="wording">{rung.text}</span>
-        if rung.is_own { <small>"Your words"</small> }
+        if rung.is_own { <small>"As first written"</small> }
         if before is some(benchmark) and benchmark.firmness == rung.firmness {
           <small class="matched">"As firm as reminder {benchmark.reminder}"</small>
         }

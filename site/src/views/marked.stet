@@ -18,5 +18,8 @@ pub view Legend() {
     for kind in Kind.all if kind != :statement {
       <li data-kind={kind.name}>{kind.label}</li>
     }
+    <li class="locked" data-tip="Tuning never alters an amount, a date or an invoice number.">
+      "Locked"
+    </li>
   </ul>
 }

@@ -19,13 +19,19 @@
 header { display: flex; flex-wrap: wrap; gap: .25rem; align-items: center; padding-top: .5rem }
 header .end { margin-left: auto }
 
+.sending { display: flex; gap: .25rem }
+
+@media (max-width: 30rem) {
+  .sending { width: 100%; justify-content: end }
+}
+
 .sheet { min-height: 19rem; padding: 1rem 0 1.25rem }
 
 .typing { margin: 0 -.75rem; padding: .5rem 0 .75rem }
 
 .sentence {
   padding: .12em .15em;
-  margin: 0 -.15em;
+  margin: 0 .1em 0 -.15em;
   border-radius: 4px;
   cursor: pointer;
   box-decoration-break: clone;

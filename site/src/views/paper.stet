@@ -41,7 +41,7 @@ pub view Paper() {
       >
         <Icon name={icons.redo_2}/>
       </button>
-      <Sending/>
+      <div class="sending"><Sending/></div>
     </header>
     <tabs.Panel id="modes">
       match tuning.mode {
@@ -66,12 +66,7 @@ view DraftWriter() {
 }
 
 view Tuner() {
-  <div
-    class="prose sheet"
-    on.keydown={tuning.press(event)}
-    on.keydown.enter.prevent={tuning.start_writing()}
-    on.dblclick={tuning.start_writing()}
-  >
+  <div class="prose sheet" on.dblclick={tuning.start_writing()}>
     if desk.letter.sentences.is_empty() {
       <button class="link" on.click={tuning.start_writing()}>"Write something to tune"</button>
     }
@@ -94,6 +89,8 @@ view TunedSentence(sentence: Sentence, position: Size) {
       tabindex={if @is_selected { 0 } else { -1 }}
       aria-pressed={@is_selected}
       on.click={tuning.select(position)}
+      on.keydown={tuning.press(event)}
+      on.keydown.enter.prevent={tuning.start_writing()}
     >
       <span class="words"><Marked sentence={sentence}/></span>
       <span class="tag">

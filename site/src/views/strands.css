@@ -1,4 +1,5 @@
 .panel { gap: .2rem }
+h2 { margin-bottom: .35rem }
 
 .strand { display: grid; grid-template-columns: 6.5rem 1fr; align-items: end; font-size: .8rem }
 

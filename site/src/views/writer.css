@@ -1,6 +1,6 @@
 .writer { position: relative; min-height: 17rem }
 
-.highlights, textarea { padding: .5rem .75rem; border: 0; font: 1.2rem/1.7 var(--font-letter) }
+.highlights, textarea { padding: .5rem .75rem; border: 0 }
 .highlights { color: transparent }
 
 textarea {
