@@ -1,5 +1,4 @@
 // The turns of phrase that make a sentence softer or harder than what it says.
-import unicode
 import ./phrases { Phrases }
 import ./words { Span, Token }
 
@@ -108,13 +107,14 @@ const tones = Tone.all.map(tone => (tone, phrases_of(tone)))
 const shoutable = Phrases([
   "pay|paid|unpaid|payment|money|invoice|overdue|late|now|today|tomorrow|still|immediately|again",
   "not|never|must|will|final|last|please|you|your|me|my|this|the|is|by|want|need|weeks|months|days",
+  "for|and|has|was|that|before|within|right",
 ])
 
 // The cues in a sentence, in order. Where two begin together, the longer one counts.
-pub fn find_cues(text: Str, tokens: [Token]) -> List<Cue> {
+pub fn find_cues(tokens: [Token]) -> List<Cue> {
   var cues = List<Cue>(), at = 0
   while at < tokens.size {
-    if cue_at(text, tokens, at) is some(cue) {
+    if cue_at(tokens, at) is some(cue) {
       at = cue.run.end
       cues.push(cue)
     } else {
@@ -125,8 +125,8 @@ pub fn find_cues(text: Str, tokens: [Token]) -> List<Cue> {
   cues
 }
 
-fn cue_at(text: Str, tokens: [Token], at: Int) -> Cue? {
-  if is_shouted(text, tokens, at) {
+fn cue_at(tokens: [Token], at: Int) -> Cue? {
+  if is_shouted(tokens, at) {
     return Cue { tone: :heat, run: Span { start: at, end: at + 1 } }
   }
 
@@ -137,9 +137,6 @@ fn cue_at(text: Str, tokens: [Token], at: Int) -> Cue? {
   cues.max_by(cue => cue.run.end)
 }
 
-pub fn is_shouted(text: Str, tokens: [Token], at: Int) -> Bool {
-  written = text[tokens[at].start..tokens[at].end]
-  not written.is_empty()
-    and written == unicode.upper(written)
-    and shoutable.end_from(tokens, at) is not none
+pub fn is_shouted(tokens: [Token], at: Int) -> Bool {
+  tokens[at].is_capitals and shoutable.end_from(tokens, at) is not none
 }

@@ -1,6 +1,6 @@
 import ./words { tokenize }
 
-fn heard(text: Str) -> List<Tone> { find_cues(text, tokenize(text)).map(cue => cue.tone) }
+fn heard(text: Str) -> List<Tone> { find_cues(tokenize(text)).map(cue => cue.tone) }
 
 expect heard("I’m so sorry, and sorry again") == [:groveling, :apology]
 expect heard("No rush, I know you're busy") == [:waiver, :excuse]

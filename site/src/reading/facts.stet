@@ -2,6 +2,7 @@
 import time { Date }
 import unicode
 import ./calendar { month_number }
+import ./cues { is_shouted }
 import ./dates { find_dates }
 import ./phrases { Phrases }
 import ./words { Span, Token, quote, tokenize, word_at }
@@ -10,14 +11,26 @@ pub type FactKind = amount | date | invoice | number
 
 pub data Fact { kind: FactKind, run: Span }
 
-const currency_marks = Phrases(["£|$|€|¥|₹|₩|₦|₱|gbp|usd|eur|aud|cad|nzd|chf|jpy|inr|sek|nok|dkk"])
+const currency_marks =
+  Phrases(["£|$|€|¥|₹|₩|₦|₱|gbp|usd|eur|aud|cad|nzd|chf|jpy|inr|sek|nok|dkk", "us|au|ca|nz|hk $"])
+
 const currency_names = Phrases(["pound|pounds|quid|dollar|dollars|bucks|euro|euros|yen|rupees|kr"])
 
-const number_words = Phrases([
-  "one|two|three|four|five|six|seven|eight|nine|ten|eleven|twelve|thirteen|fourteen|fifteen",
-  "sixteen|seventeen|eighteen|nineteen|twenty|thirty|forty|fifty|sixty|seventy|eighty|ninety",
-  "hundred|thousand and?",
-])
+const cardinals = """
+  one two three four five six seven eight nine ten eleven twelve thirteen fourteen fifteen sixteen
+  seventeen eighteen nineteen twenty thirty forty fifty sixty seventy eighty ninety
+  hundred thousand million grand half
+  """.words()
+  .list()
+
+const ordinals = """
+  first second third fourth fifth sixth seventh eighth ninth tenth eleventh twelfth thirteenth
+  fourteenth fifteenth sixteenth seventeenth eighteenth nineteenth twentieth thirtieth
+  """.words()
+  .list()
+
+const loose_dates =
+  Phrases(["yesterday|christmas|easter|thanksgiving", "last week|month|year", "new|next year"])
 
 const invoice_labels = Phrases(["invoice|invoices|inv|ref|reference no|number? .|:?"])
 
@@ -54,11 +67,37 @@ fn fact_at(tokens: [Token], at: Int, date_end: Int?) -> (FactKind, Int)? {
   token = tokens[at]
   if amount_end(tokens, at) is some(end) { return (:amount, end) }
   if date_end is some(end) { return (:date, end) }
-  if token.word == "#" and has_digit_at(tokens, at + 1) { return (:invoice, at + 2) }
-  if is_month(tokens, at) { return (:date, at + 1) }
-  if not token.has_digit() { return none }
-  is_invoice = token.word.starts_with("inv") or invoice_labels.start_before(tokens, at) is not none
-  (if is_invoice { :invoice } else { :number }, at + 1)
+  if token.word == "#" and at + 1 < tokens.size { return (:invoice, at + 2) }
+  if loose_dates.end_from(tokens, at) is some(end) { return (:date, end) }
+  if is_month(tokens, at) or is_day_in_words(tokens, at) { return (:date, at + 1) }
+  if is_invoice_number(tokens, at) { return (:invoice, at + 1) }
+  is_number = token.has_digit() or (is_cardinal(token.word) and token.word != "one")
+  if is_number { (:number, at + 1) } else { none }
+}
+
+// Reads "INV-B", and what follows the label in "invoice 12" or "invoice ABC".
+fn is_invoice_number(tokens: [Token], at: Int) -> Bool {
+  token = tokens[at]
+  if token.word.starts_with("inv") and (token.has_digit() or token.word.has('-')) { return true }
+  is_code = token.is_capitals and token.word != "i" and not is_shouted(tokens, at)
+  (token.has_digit() or is_code) and invoice_labels.start_before(tokens, at) is not none
+}
+
+fn is_cardinal(word: Str) -> Bool { word.split('-').all(part => cardinals.has(part)) }
+
+// As in "the fifteenth" or "the twenty-first".
+fn is_day_in_words(tokens: [Token], at: Int) -> Bool {
+  word_at(tokens, at - 1) == "the" and tokens[at].word.split('-').any(part => ordinals.has(part))
+}
+
+fn number_end(tokens: [Token], at: Int) -> Int {
+  if tokens[at].has_digit() { return at + 1 }
+  var end = at
+  while is_cardinal(word_at(tokens, end)) {
+    end += if tokens[end].word == "hundred" and word_at(tokens, end + 1) == "and" { 2 } else { 1 }
+  }
+
+  end
 }
 
 // Reads "£850", "850 EUR" or "eight hundred pounds".
@@ -67,7 +106,7 @@ fn amount_end(tokens: [Token], at: Int) -> Int? {
     return end + 1
   }
 
-  end = if tokens[at].has_digit() { at + 1 } else { number_words.skip(tokens, at) }
+  end = number_end(tokens, at)
   if end == at { return none }
   if currency_marks.end_from(tokens, end) is some(next) and not has_digit_at(tokens, next) {
     return next

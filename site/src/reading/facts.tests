@@ -11,3 +11,5 @@ expect facts_in("Sorry to bother you!") == []
 expect kinds("Invoice 1042 £850") == [:invoice, :amount]
 expect kinds("INV-7 and invoice no. 8 are 30 days late") == [:invoice, :invoice, :date]
 expect kinds("Account 12345678") == [:number]
+expect facts_in("Pay invoice ABC and INV-B, but pay the invoice NOW") == ["ABC", "INV-B"]
+expect facts_in("eighty-five pounds or US$90") == ["eighty-five pounds", "US$90"]

@@ -52,7 +52,7 @@ pub fn Sentence.read(letter: Str, span: Span, sent: Date) -> Sentence {
   tokens = tokenize(text)
   (ask, dates) = (find_ask(tokens), find_dates(tokens, sent))
   deadlines = find_deadlines(tokens, dates, ask)
-  (cues, threats) = (find_cues(text, tokens), find_threats(tokens))
+  (cues, threats) = (find_cues(tokens), find_threats(tokens))
   var sentence = Sentence { span, text, tokens, ask, cues, dates, deadlines, threats }
   sentence.kinds = Kind.all.filter(kind => sentence.fits(kind))
   if not sentence.kinds.is_empty() {

@@ -5,7 +5,7 @@ import unicode
 pub data Span { start: Int, end: Int }
 
 // A word, a number or one mark. `word` is in lower case, and `start` and `end` are byte offsets.
-pub data Token { word: Text, start: Int, end: Int }
+pub data Token { word: Text, start: Int, end: Int, is_capitals: Bool = false }
 
 pub fn Span.has(self, position: Int) -> Bool { @start <= position < @end }
 
@@ -51,7 +51,8 @@ fn is_joiner(chars: [Char], at: Int) -> Bool {
 fn expand(written: Str, start: Int) -> List<Token> {
   end = start + written.size
   word = unicode.lower(written).replace("’", "'")
-  (first, second) = contraction(word) else return [Token { word, start, end }]
+  is_capitals = written != word and written == unicode.upper(written)
+  (first, second) = contraction(word) else return [Token { word, start, end, is_capitals }]
   middle = start + unicode.split_prefix_where(written, unicode.is_word_char).0.size
   [Token { word: first, start, end: middle }, Token { word: second, start: middle, end }]
 }

@@ -91,3 +91,17 @@ test "any jumble of a letter's words has ladders that the draft accepts" (choice
     }
   }
 }
+
+test "a fact that has no digits isn't swept away with the apology around it" {
+  fact = each(
+    "the eight hundred",
+    "eighty-five pounds",
+    "invoice ABC",
+    "#spring",
+    "the twenty-first",
+    "yesterday",
+    "Christmas",
+  )
+  text = "Sorry to bother you about {fact}{each(".", ", but could you pay?")}"
+  expect rungs(text).all(rung => rung.contains(fact)) and not Draft(text).can_cut(0)
+}

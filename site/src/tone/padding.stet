@@ -59,7 +59,7 @@ fn calmed(text: Str) -> Text {
   for at, token in tokens {
     written = text[token.start..token.end]
     is_fixed = facts.any(fact => fact.kind != :date and fact.run.has(at))
-    is_loud = not is_fixed and (is_all_capitals or is_shouted(text, tokens, at))
+    is_loud = not is_fixed and (is_all_capitals or is_shouted(tokens, at))
     calm.add(text[end..token.start])
     calm.add(if is_loud { quiet(written) } else { written })
     end = token.end
@@ -74,7 +74,7 @@ fn without_padding_clauses(text: Str) -> Text {
   while start < tokens.size {
     end = start
       + (tokens[start..].find_where(token => is_clause_break(token.word)) else tokens[start..].size)
-    if is_padding(text, tokens[start..end]) { dropped.push(with_punctuation(tokens, start, end)) }
+    if is_padding(tokens[start..end]) { dropped.push(with_punctuation(tokens, start, end)) }
     start = end + 1
   }
 
@@ -82,8 +82,8 @@ fn without_padding_clauses(text: Str) -> Text {
 }
 
 // A clause that only begins with "if you can" or "ideally" goes on to say something, and stays.
-fn is_padding(text: Str, clause: [Token]) -> Bool {
-  cue = find_cues(text, clause).first() else return false
+fn is_padding(clause: [Token]) -> Bool {
+  cue = find_cues(clause).first() else return false
   has_substance =
     find_ask(clause) is not none or find_facts(clause).size + find_threats(clause).size > 0
   if has_substance or cue.run.start > preambles.skip(clause, 0) { return false }
@@ -130,7 +130,7 @@ fn without_asides(text: Str) -> Text {
 
 fn trimmed(text: Str) -> Text {
   tokens = tokenize(text)
-  start = min(preamble_end(text, tokens), find_ask(tokens)?.run.start else tokens.size)
+  start = min(preamble_end(tokens), find_ask(tokens)?.run.start else tokens.size)
   facts = find_facts(tokens)
   var end = tokens.size
   while end > start and not facts.any(fact => fact.run.end == end) {
@@ -143,9 +143,9 @@ fn trimmed(text: Str) -> Text {
 }
 
 // Any cue that leads into "that" is a preamble too, as in "It is ridiculous that".
-fn preamble_end(text: Str, tokens: [Token]) -> Int {
+fn preamble_end(tokens: [Token]) -> Int {
   start = preambles.skip(tokens, 0)
-  cue = find_cues(text, tokens).first_where(it => it.run.start == start) else return start
+  cue = find_cues(tokens).first_where(it => it.run.start == start) else return start
   if word_at(tokens, cue.run.end) == "that" { cue.run.end + 1 } else { start }
 }
 
