@@ -51,30 +51,32 @@ fn phrases_of(consequence: Consequence) -> Phrases {
 const consequences = Consequence.all.map(consequence => (consequence, phrases_of(consequence)))
 
 const disclaimers = Phrases([
-  "i|we will|would|am|are|have not|never",
+  "i|we will|would|may|might|am|are|have not|never",
   "i|we really? do not want|intend|plan|charge",
   "rather not",
   "hate to",
   "waive|waived|waiving",
-  "be|is no",
 ])
+
+const not_applying = Phrases(["will|would|does|do not"])
 
 // "I won't add a late fee" names a consequence without threatening it, so it's left out.
 pub fn find_threats(tokens: [Token]) -> List<Threat> {
   var threats = List<Threat>()
   for (consequence, phrases) in consequences {
     for run in phrases.find_all(tokens) {
-      if not is_disclaimed(tokens[clause_start(tokens, run.start)..run.start]) {
-        threats.push(Threat { consequence, run })
-      }
+      if not is_disclaimed(tokens, run) { threats.push(Threat { consequence, run }) }
     }
   }
 
   threats.sorted_by(threat => threat.run.start)
 }
 
-// In "if I have not been paid I will add", only the words from the last "I" matter.
-fn is_disclaimed(lead: [Token]) -> Bool {
+fn is_disclaimed(tokens: [Token], run: Span) -> Bool {
+  lead = tokens[clause_start(tokens, run.start)..run.start]
+  if lead.last()?.word == "no" or not_applying.end_from(tokens, run.end) is not none { return true }
+
+  // In "if I have not been paid I will add", only the words from the last "I" matter.
   subject = lead.find_last_where(token => token.word is "i" | "we") else 0
   disclaimers.occur_in(lead[subject..]) and not lead.any(token => token.word == "hesitate")
 }

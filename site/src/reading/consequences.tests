@@ -19,3 +19,8 @@ test "each stock sentence threatens its own consequence alone, and has no figure
   expect consequences_in(consequence.sentence) == [consequence]
   expect facts_in(consequence.sentence) == []
 }
+
+test "a consequence that's ruled out isn't a threat" {
+  text = each("No late fee will apply.", "A late fee will not apply.", "I may not add a late fee.")
+  expect consequences_in(text) == []
+}

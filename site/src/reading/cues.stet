@@ -36,6 +36,7 @@ fn phrases_of(tone: Tone) -> Phrases {
       "whenever you|is|it|suits|works",
       "when you get|have a|the chance|moment|minute|second|time",
       "when you can",
+      "or whenever",
       "please? take your time",
       "at some point",
       "at your convenience|leisure",
@@ -59,7 +60,10 @@ fn phrases_of(tone: Tone) -> Phrases {
       "if at? all? possible",
       "if that|it is ok|okay|alright|convenient with? you?",
       "if it is not too much trouble",
-      "if you can",
+      "if you can|like|wish",
+      "if you are able",
+      "if convenient",
+      "or so|thereabouts|later",
       "or is|would that",
       "if you do|would not mind",
       "if you get|have a|the chance|moment|minute|time",

@@ -24,11 +24,14 @@ const time_of_day = Phrases(["noon|midday|midnight|9am|12pm|3pm|4pm|5pm|6pm|17:0
 
 const retractions = Phrases([
   "was|were|been|fell|became originally|already? due",
-  "asked|promised|said|told|requested|expected|supposed|missed|failed|gave|wanted",
+  "asked|promised|said|told|supposed|missed|failed|gave",
+  "i|we had? requested|expected|wanted payment|it|this|that|the|you|to",
+  "was|were requested|expected",
   "you|we agreed",
   "should have",
   "did|was not",
-  "not need|have|due",
+  "not need|have|due|before",
+  "not pay until",
   "no need",
 ])
 
@@ -43,7 +46,11 @@ const payment = Phrases([
 const other_business = Phrases([
   "let me know",
   "get back to me",
-  "reply|respond|confirm|call|hear|rent|mortgage|away|holiday|vacation",
+  "reply|respond|confirm|call|hear|away",
+  "rent|mortgage|loan payment?",
+  "tax bill|payment|return",
+  "on holiday|vacation",
+  "so that? i|we",
   "i|we have|need to pay",
   "i|we will|can send|deliver|finish|have|get|be it|this?",
   "project|your deadline is|:?",
@@ -53,13 +60,16 @@ const debt = Phrases(["invoice|invoices|balance|amount|fee|total|£|$|€"])
 
 pub fn find_deadlines(tokens: [Token], dates: [Mention], ask: Ask?) -> List<Deadline> {
   var deadlines = List<Deadline>(), last_date_end = 0
-  for date in dates {
+  for index, date in dates {
     if lead_start(tokens, date, ask) is some(start) {
       var from = max(last_date_end, clause_start(tokens, start))
       if ask is some(request) and request.run.end <= start { from = max(from, request.run.end) }
       is_recalled = retractions.occur_in(tokens[from..date.run.start])
       if not is_recalled and is_about_payment(tokens, date.run, ask) {
-        deadlines.push(Deadline { run: Span { start, end: date.run.end }, date })
+        deadlines.push(Deadline {
+          run: Span { start, end: date.run.end },
+          date: with_rival(tokens, date, dates.get(index + 1)),
+        })
       }
     }
 
@@ -67,6 +77,12 @@ pub fn find_deadlines(tokens: [Token], dates: [Mention], ask: Ask?) -> List<Dead
   }
 
   deadlines
+}
+
+// "By 15 January or 20 January" doesn't settle on either.
+fn with_rival(tokens: [Token], date: Mention, next: Mention?) -> Mention {
+  is_either = word_at(tokens, date.run.end) == "or" and next?.run.start == date.run.end + 1
+  if is_either { Mention { ..date, doubt: :ambiguous } } else { date }
 }
 
 fn lead_start(tokens: [Token], date: Mention, ask: Ask?) -> Int? {

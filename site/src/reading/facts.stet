@@ -100,6 +100,10 @@ fn number_end(tokens: [Token], at: Int) -> Int {
   end
 }
 
+pub fn is_amount(tokens: [Token], at: Int) -> Bool {
+  at < tokens.size and amount_end(tokens, at) is not none
+}
+
 // Reads "£850", "850 EUR" or "eight hundred pounds".
 fn amount_end(tokens: [Token], at: Int) -> Int? {
   if currency_marks.end_from(tokens, at) is some(end) and has_digit_at(tokens, end) {

@@ -1,4 +1,5 @@
 // Finds what a sentence asks for, and how directly.
+import ./facts { is_amount }
 import ./phrases { Phrases }
 import ./words { Span, Token, is_clause_break, word_at }
 
@@ -104,7 +105,8 @@ const paying = Phrases([
   "send|sending|make|making|arrange|arranging|process|processing|transfer|transferring|wire|clear|release me|us|over|for? the|my|this|that|a|your? full|outstanding|overdue|remaining|immediate? payment|money|balance|amount|fee|funds|deposit|£|$|€",
   "get|getting this|it|that paid|settled",
   "get|getting the|my|this invoice paid|settled",
-  "make? sure|ensure that? the|my|this? payment|invoice|it is made|paid|settled",
+  "make? sure|ensure that? the|my|this? payment|invoice|balance|it|this is made|paid|settled",
+  "arrange for the|my|this? invoice|balance|it|this to be paid|settled",
 ])
 
 const not_paying = Phrases([
@@ -112,6 +114,8 @@ const not_paying = Phrases([
   "pay me|us? a visit",
   "settle down|for|on",
 ])
+
+const paperwork = Phrases(["details|confirmation|date|schedule|terms|reference|advice|receipt"])
 
 const payment = Phrases([
   "the|my|your|this? full|prompt|immediate|outstanding|overdue|remaining? payment|settlement|balance|£|$|€",
@@ -139,7 +143,11 @@ fn ask_at(tokens: [Token], at: Int) -> Ask? {
   starts_clause = at == 0
     or is_clause_break(tokens[at - 1].word)
     or (at == 1 and tokens[0].word is "just" | "so" | "now")
-  if starts_clause and is_paying(tokens, at) and not tokens[at].word.ends_with("ing") {
+
+  // "Pay online at…" only says how to.
+  is_order = not tokens[at].word.ends_with("ing")
+    and word_at(tokens, at + 1) is not "online" | "here" | "via"
+  if starts_clause and is_order and is_paying(tokens, at) {
     return Ask { opener: :command, run: Span { start: at, end: at }, is_for_payment: true }
   }
 
@@ -155,7 +163,7 @@ fn ask_at(tokens: [Token], at: Int) -> Ask? {
 fn complete(opener: Opener, run: Span, tokens: [Token]) -> Ask? {
   follows = match opener.form {
     :action => (try tokens.get(run.end)).is_word() and courtesies.end_from(tokens, run.end) is none
-    :thing => payment.end_from(tokens, run.end) is not none
+    :thing => payment.end_from(tokens, run.end) is some(end) and not is_paperwork(tokens, end)
     :topic =>
       invoice.end_from(tokens, run.end) is not none or word_at(tokens, run.end).starts_with("inv-")
   }
@@ -176,5 +184,10 @@ fn includes_paying(tokens: [Token], from: Int) -> Bool {
 }
 
 fn is_paying(tokens: [Token], at: Int) -> Bool {
-  paying.end_from(tokens, at) is not none and not_paying.end_from(tokens, at) is none
+  if tokens[at].word is "send" | "transfer" | "wire" and is_amount(tokens, at + 1) { return true }
+  end = paying.end_from(tokens, at) else return false
+  not_paying.end_from(tokens, at) is none and not is_paperwork(tokens, end)
 }
+
+// Asking for "payment details" isn't asking for payment.
+fn is_paperwork(tokens: [Token], at: Int) -> Bool { paperwork.end_from(tokens, at) is not none }

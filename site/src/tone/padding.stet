@@ -32,7 +32,9 @@ const preambles = Phrases([
 const afterthoughts = Phrases([
   "please|thanks|and|but",
   "thank you",
-  "if|when|whenever you can",
+  "if|when|whenever you can|like|wish",
+  "if you are able",
+  "or so|thereabouts|whenever",
   "or else",
   "or is|would that be? too soon|tight|difficult",
   "that|it would be really|so? great|lovely|helpful|amazing|wonderful",

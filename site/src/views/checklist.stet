@@ -70,7 +70,7 @@ table explain_flaw(flaw: Flaw) -> Str {
   :waived                   => "You name a day, but also say that there’s no hurry."
   :past                     => "That day has already gone by."
   :doubtful(:relative)      => "It depends on when they read it. Name the day and the month."
-  :doubtful(:ambiguous)     => "Those numbers could mean two different days. Spell out the month."
+  :doubtful(:ambiguous)     => "That could mean two days. Name one, and spell out its month."
   :doubtful(:wrong_weekday) => "The weekday doesn’t match the date."
   :doubtful(:impossible)    => "There’s no such day in the calendar."
 }
