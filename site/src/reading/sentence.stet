@@ -15,9 +15,9 @@ pub table Kind | label: Str    | plural: Str {
   consequence  | "Consequence" | "Consequences"
   deadline     | "Deadline"    | "Deadlines"
   outburst     | "Outburst"    | "Outbursts"
+  statement    | "Statement"   | "Statements"
   apology      | "Apology"     | "Apologies"
   hedge        | "Hedge"       | "Hedges"
-  statement    | "Statement"   | "Statements"
 }
 
 // `span` is the sentence's place in its letter. The tokens' offsets are within `text`.

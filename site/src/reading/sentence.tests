@@ -22,3 +22,6 @@ expect Sentence("Sorry, but please pay.", today).is_direct_request()
 expect not Sentence("Please pay if you can.", today).is_direct_request()
 expect not Sentence("Please reply.", today).is_direct_request()
 expect not Sentence("Any chance you could pay?", today).is_direct_request()
+
+// Its main kind comes first, so it's measured against earlier statements and not against "No rush".
+expect measure("I think it is overdue.") == "45 statement hedge"
