@@ -85,8 +85,9 @@ test "a spell of typing is one step for Undo, even if it empties the letter" {
   tab = open_tab("/")
   tab.press("up")
   tab.click("Write")
+  expect tab.is_visible("Start tuning")
   for text in ["Pay", "Pay up", ""] { tab.type("Draft", text) }
-  expect not tab.is_visible("Firmer")
+  expect not tab.is_visible("Firmer") and not tab.is_visible("Start tuning")
   tab.click("Undo")
   expect tab.value("Draft").contains("is there any chance you could pay the £850")
 }

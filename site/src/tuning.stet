@@ -72,7 +72,7 @@ pub fn climb(direction: Direction) {
 
 pub fn use_wording(wording: Str) {
   at = @position else return
-  (@mode, @picked) = (:tune, at)
+  @picked = at
   desk.reword(at, wording)
 }
 

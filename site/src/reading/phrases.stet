@@ -4,10 +4,20 @@ import ./words { Span, Token, word_at }
 
 type Slot { choices: List<Text>, is_optional: Bool }
 
-pub type Phrases { patterns: List<List<Slot>> }
+// The whole letter is read at every key, and `openings` rules out most tokens with one lookup.
+// `reach` is the most tokens that a phrase can have.
+pub type Phrases { patterns: List<List<Slot>>, openings: Set<Text>, reach: Int }
 
-pub fn Phrases.new(patterns: [Str]) -> Phrases {
-  Phrases { patterns: patterns.map(pattern => pattern.words().list().map(read_slot)) }
+pub fn Phrases.new(written: [Str]) -> Phrases {
+  patterns = written.map(pattern => pattern.words().list().map(read_slot))
+  openings = Set.of(patterns.flat_map(pattern => first_words(pattern)))
+  reach = patterns.map(pattern => pattern.size).max() else 0
+  Phrases { patterns, openings, reach }
+}
+
+fn first_words(pattern: [Slot]) -> List<Text> {
+  required = pattern.find_where(slot => not slot.is_optional) else panic("a phrase needs a word")
+  pattern[..required + 1].flat_map(slot => copy slot.choices)
 }
 
 fn read_slot(part: Str) -> Slot {
@@ -18,6 +28,7 @@ fn read_slot(part: Str) -> Slot {
 
 // Where the longest phrase that begins at the token `at` ends.
 pub fn Phrases.end_from(self, tokens: [Token], at: Int) -> Int? {
+  if not @openings.has(word_at(tokens, at)) { return none }
   var longest = at
   for pattern in @patterns {
     if match_end(pattern, 0, tokens, at) is some(end) { longest = max(longest, end) }
@@ -37,8 +48,7 @@ fn match_end(pattern: [Slot], matched: Int, tokens: [Token], at: Int) -> Int? {
 
 // Where the longest phrase that stops just before the token `end` begins.
 pub fn Phrases.start_before(self, tokens: [Token], end: Int) -> Int? {
-  reach = try @patterns.map(pattern => pattern.size).max()
-  for start in max(0, end - reach)..end {
+  for start in max(0, end - @reach)..end {
     if @end_from(tokens[start..end], 0) == end - start { return start }
   }
 

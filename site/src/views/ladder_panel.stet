@@ -12,7 +12,9 @@ import ./verdict { comparison }
 
 pub view LadderPanel() {
   <section class="panel ladder" aria-label="Ladder of rewordings" on.keydown={tuning.press(event)}>
-    if tuning.sentence is some(sentence) and tuning.current_ladder is some(ladder) {
+    if tuning.mode == :tune
+        and tuning.sentence is some(sentence)
+        and tuning.current_ladder is some(ladder) {
       before = sentence_benchmark(desk.earlier, sentence.kinds[0])
       <h2>"Reword this {sentence.kinds[0].name}"</h2>
       <p class="muted">
@@ -40,8 +42,11 @@ pub view LadderPanel() {
     } else {
       <h2>"Reword a sentence"</h2>
       <p class="muted">
-        "Once your letter asks, apologizes or warns, its gentler and firmer wordings appear here."
+        "When you tune your letter, each request, apology or warning gets a ladder of wordings here."
       </p>
+      if tuning.position is not none {
+        <button class="primary" on.click={tuning.start_tuning()}>"Start tuning"</button>
+      }
     }
   </section>
 }
