@@ -314,3 +314,19 @@ test "the page fits a phone, even with a very long word in the letter" {
   write(tab, "Please pay at {"x".repeat(120)}.")
   expect not tab.overflows_horizontally(css("html"))
 }
+
+test "the arrow keys work straight after a click on the Tune tab" {
+  tab = open_tab("/")
+  write(tab, "Please pay.")
+  tab.press("up")
+  expect tab.texts(selected) == ["I need you to pay."]
+}
+
+test "a double click cuts one sentence, and clears the example without a question" {
+  tab = open_tab("/")
+  tab.press("right")
+  tab.double_click("Cut it")
+  expect tab.texts(css(".paper .score")) == ["16", "45", "14", "91"]
+  tab.double_click("Start my own")
+  expect tab.count(css("dialog")) == 0 and tab.value("Draft") == ""
+}

@@ -22,6 +22,7 @@ pub live reminders = @store.value.reminders
 pub live earlier = @reminders.map(reminder => Letter(reminder.text, reminder.sent))
 pub live review = Review(@letter, @earlier)
 pub live is_example = @store.value.is_example
+pub live is_empty = @reminders.is_empty() and @draft.text.is_blank()
 pub live can_undo = @history.can_undo()
 pub live can_redo = @history.can_redo()
 

@@ -69,7 +69,10 @@ view Controls() {
       <Icon name={icons.arrow_down}/>"Gentler"
     </button>
     if tuning.can_cut {
-      <button class="small" on.click={tuning.cut()}><Icon name={icons.scissors}/>"Cut it"</button>
+      // The selection moves on after a cut, so a double click would take a second sentence.
+      <button class="small" on.click={if event.click_count < 2 { tuning.cut() }}>
+        <Icon name={icons.scissors}/>"Cut it"
+      </button>
     }
   </div>
 }

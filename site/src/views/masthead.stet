@@ -36,7 +36,12 @@ pub view Masthead() {
           "Your letters stay in this browser."
         }
       </small>
-      <button class="small" class.primary={desk.is_example} on.click={start_afresh()}>
+      <button
+        class="small"
+        class.primary={desk.is_example}
+        disabled={desk.is_empty}
+        on.click={start_afresh()}
+      >
         if desk.is_example { "Start my own" } else { "Start afresh" }
       </button>
     </div>

@@ -13,7 +13,7 @@ import ./writer { Writer }
 
 pub view Paper() {
   <section class="paper" aria-label="Your letter">
-    <header>
+    <header on.keydown.up={resume_tuning(event)} on.keydown.down={resume_tuning(event)}>
       <tabs.Tabs
         id="modes"
         aria-label="Mode"
@@ -51,6 +51,13 @@ pub view Paper() {
     </tabs.Panel>
     <Legend/>
   </section>
+}
+
+// A click on the Tune tab or on Undo leaves the focus in the toolbar, where the keys still work.
+fn resume_tuning(key: KeyEvent) {
+  if tuning.mode == :write { return }
+  tuning.select(tuning.position else return)
+  tuning.press(key)
 }
 
 view DraftWriter() {
