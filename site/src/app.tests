@@ -166,6 +166,7 @@ test "the verdict and the chart follow the letter, measured against the last rem
   expect tab.texts(verdict)
     == ["60", "Steps up", "This letter is 13 points firmer than reminder 2."]
   expect tab.attribute(css(".stair.draft circle"), "cy") == "70"
+  expect tab.texts(css(".postmark small")) == ["Clear"]
   write(tab, "PAY ME NOW")
   expect tab.texts(css(".verdict h2")) == ["Jumps too far"]
 }
@@ -185,6 +186,7 @@ test "the tracks separate the kinds of sentence, and a dot selects its sentence"
   expect tab.count(css(".strand[data-kind=hedge] .dot")) == 3
   expect tab.count(css(".strand[data-kind=consequence] .dot")) == 0
   expect tab.attribute(css(".strand[data-kind=consequence] .before"), "style") == "left: 57%;"
+  expect tab.attribute(css(".strand[data-kind=hedge] .before"), "aria-label") == "Reminder 1: 23"
   expect tab.attribute("Hedge at 20", "style") == "left: 20%;"
   tab.click("Hedge at 20")
   expect tab.texts(selected) == ["No rush at all."]
@@ -216,11 +218,14 @@ test "the example is ready only once each of its four faults is mended" {
   tab.click("Tune the outburst")
   tab.press("down")
   expect tab.texts(css(".stamp")) == ["Ready to send"] and tab.is_visible("Monday 15 March 2027.")
+  expect tab.is_visible("Reminder 2 said 22 February.")
 
   // Softening the request into a hint takes the rating away again.
   tab.click(css("#sentence-3"))
   for _ in 0..2 { tab.press("down") }
   expect tab.texts(unmet) == ["Only hints"] and tab.texts(css(".stamp")) == ["Not ready"]
+  tab.click("Copy letter")
+  expect tab.is_visible("Copied, though it isn’t ready yet.")
 }
 
 test "a missing request and due date are added above the signature" {

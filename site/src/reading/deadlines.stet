@@ -89,7 +89,10 @@ fn lead_start(tokens: [Token], date: Mention, ask: Ask?) -> Int? {
   at = time_of_day.start_before(tokens, date.run.start) else date.run.start
   if leads.start_before(tokens, at) is some(start) { return start }
   if is_time_to_pay(tokens, date.run) { return at }
-  if not (try ask).is_for_payment { return none }
+
+  // "Please pay today" sets a deadline, but "Any news on the invoice today?" doesn't.
+  request = try ask
+  if not request.is_for_payment or request.opener.form == :topic { return none }
   if tokens[at].word is "today" | "tomorrow" | "this" | "next" { return at }
   (try leads_in_a_request.start_before(tokens, at)) + 1
 }

@@ -47,6 +47,9 @@ expect rungs("Please don't ignore this.") == ["48 Please don't ignore this."]
 expect rungs("I'm so sorry I sent the wrong file.")
   == ["16 I'm so sorry I sent the wrong file.", "22 Sorry I sent the wrong file."]
 
+// "Please pay the invoice today" would set a deadline that she never gave.
+expect not rungs("Any news on the invoice today?").any(rung => rung.contains("pay"))
+
 fn pick(choices: [Text], choice: u8) -> Text { choices[choice % choices.size] }
 
 // This looks for the figures as plain text, so it doesn't rely on the page's own reader of facts.
