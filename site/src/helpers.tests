@@ -4,3 +4,8 @@ pub fn day(text: Str) -> Date { Date.parse(text) else panic("the test's date is 
 
 // It's a Friday.
 pub const today = day("2027-01-08")
+
+// It's a Monday, and the day on which the page's tests start.
+pub const first_of_march = day("2027-03-01")
+
+pub fn pick(choices: [Text], choice: u8) -> Text { choices[choice % choices.size] }

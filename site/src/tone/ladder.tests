@@ -1,4 +1,4 @@
-import ../helpers { today }
+import ../helpers { pick, today }
 import ../reading/letter { Letter }
 
 fn rungs(text: Str) -> List<Text> {
@@ -49,8 +49,6 @@ expect rungs("I'm so sorry I sent the wrong file.")
 
 // "Please pay the invoice today" would set a deadline that she never gave.
 expect not rungs("Any news on the invoice today?").any(rung => rung.contains("pay"))
-
-fn pick(choices: [Text], choice: u8) -> Text { choices[choice % choices.size] }
 
 // This looks for the figures as plain text, so it doesn't rely on the page's own reader of facts.
 test "every rung of a padded request has its figures as they were written" (
