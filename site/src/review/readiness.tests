@@ -1,4 +1,4 @@
-import ../helpers { day, today }
+import ../helpers { day, first_of_march, today }
 
 fn review(text: Str) -> Review { Review(Letter(text, today), []) }
 
@@ -62,3 +62,12 @@ test "ordinary firm letters are ready" {
   ]
   expect letters.filter(text => not review(text).is_ready()) == []
 }
+
+fn march_review(text: Str) -> Review { Review(Letter(text, first_of_march), []) }
+
+test "saying that there's no hurry takes the due date away" {
+  aside = each("No big rush!", "There's no need to hurry.")
+  expect march_review("Please pay by 15 March. {aside}").due == :flawed(1, :waived)
+}
+
+expect march_review("Please pay by 15 March. This includes the rush fee.").is_ready()
