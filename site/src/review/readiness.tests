@@ -1,4 +1,4 @@
-import ../helpers { day, first_of_march, today }
+import ../helpers { day, first_of_march, pick, today }
 
 fn review(text: Str) -> Review { Review(Letter(text, today), []) }
 
@@ -71,3 +71,21 @@ test "saying that there's no hurry takes the due date away" {
 }
 
 expect march_review("Please pay by 15 March. This includes the rush fee.").is_ready()
+
+test "a rush waives the due date just when it's denied in its own clause" (
+  choices: [u8; 3],
+  fillers: List<u8>,
+) {
+  denial = pick(
+    ["No", "There's no", "I am not", "I am NOT", "You needn’t", "I don't mean to nag"],
+    choices[0],
+  )
+  words: List<Text> = ["big", "in", "any", "need to", "or", "really", "zzz", "a bit"]
+  between = fillers[..min(fillers.size, 8)].map(choice => " {pick(words, choice)}").join("")
+  haste = pick(["rush", "hurry", "RUSH", "hurry at all", "rush or hurry"], choices[1])
+  stop = pick([",", ";", " —", ".", " but"], choices[2])
+  asked = "Please pay by 15 March."
+  expect march_review("{asked} {denial}{between} {haste}.").due == :flawed(1, :waived)
+  expect march_review("{asked} {denial}{between}{stop} {haste}.").due is :definite(_)
+  expect march_review("{asked} {haste}{between} {denial}.").due is :definite(_)
+}
