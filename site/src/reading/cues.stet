@@ -1,6 +1,6 @@
 // The turns of phrase that make a sentence softer or harder than what it says.
 import ./phrases { Phrases }
-import ./words { Span, Token }
+import ./words { Span, Token, clause_start }
 
 // `shift` is what the phrase adds to its sentence's firmness.
 pub table Tone | shift: Int {
@@ -32,7 +32,7 @@ fn phrases_of(tone: Tone) -> Phrases {
       "i do not mean|want to nag|pester|bother|be",
     ])
     :waiver => Phrases([
-      "there? is? absolutely|really? no great|real? rush|hurry|pressure",
+      "there? is? absolutely|really? no great|real? pressure",
       "whenever you|is|it|suits|works",
       "when you get|have a|the chance|moment|minute|second|time",
       "when you can",
@@ -114,7 +114,12 @@ const shoutable = Phrases([
   "for|and|has|was|that|before|within|right",
 ])
 
-// The cues in a sentence, in order. Where two begin together, the longer one counts.
+const denials = Phrases([
+  "absolutely|really? no|not",
+  "there|it|this|i|we|you|please? is|am|are|do|does|need|can|will|would|should absolutely|really? in? no|not",
+])
+
+// The cues in a sentence, in order. Where two listed phrases begin together, the longer counts.
 pub fn find_cues(tokens: [Token]) -> List<Cue> {
   var cues = List<Cue>(), at = 0
   while at < tokens.size {
@@ -126,7 +131,27 @@ pub fn find_cues(tokens: [Token]) -> List<Cue> {
     }
   }
 
+  (cues + denied_rushes(tokens)).sorted_by(cue => cue.run.start)
+}
+
+// "Rush" or "hurry" after a denial in the same clause means "no rush", whatever lies between them.
+fn denied_rushes(tokens: [Token]) -> List<Cue> {
+  var cues = List<Cue>()
+  for at, token in tokens {
+    if token.word is not "rush" | "hurry" { continue }
+    from = max(clause_start(tokens, at), cues.last()?.run.end else 0)
+    lead = tokens[from..at]
+    denial =
+      denials.find_all(lead).last_where(run => not means_number(lead, run.end - 1)) else continue
+    cues.push(Cue { tone: :waiver, run: Span { start: from + denial.start, end: at + 1 } })
+  }
+
   cues
+}
+
+// As in "invoice no 12".
+fn means_number(tokens: [Token], at: Int) -> Bool {
+  tokens[at].word == "no" and (tokens.get(at + 1)?.has_digit() else false)
 }
 
 fn cue_at(tokens: [Token], at: Int) -> Cue? {

@@ -8,3 +8,6 @@ expect heard("Maybe it slipped through, if that's ok") == [:softener, :doubt, :c
 expect heard("To be clear, this is ridiculous") == [:pressure, :heat]
 expect heard("It is STILL unpaid") == [:heat]
 expect heard("I cannot take BACS from ACME LTD") == []
+expect heard("No rush or hurry") == [:waiver]
+expect heard("I am in no damn hurry") == [:waiver, :heat]
+expect heard("Invoice no 12 includes the rush fee") == []

@@ -24,8 +24,9 @@ pub fn pieces_of(sentence: Sentence) -> List<Piece> {
 }
 
 fn kind_at(sentence: Sentence, at: Int) -> Kind? {
-  cue = sentence.cues.first_where(it => it.run.has(at))
-  if cue is some(found) and kind_of(found.tone) is some(kind) { return kind }
+  // One cue can lie inside another, and then the inner one shows.
+  cues = sentence.cues.filter(cue => cue.run.has(at) and kind_of(cue.tone) is not none)
+  if cues.min_by(cue => cue.run.end - cue.run.start) is some(inner) { return kind_of(inner.tone) }
   if sentence.threats.any(threat => threat.run.has(at)) { return :consequence }
   if sentence.deadlines.any(deadline => deadline.run.has(at)) { return :deadline }
 
