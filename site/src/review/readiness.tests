@@ -89,3 +89,24 @@ test "a rush waives the due date just when it's denied in its own clause" (
   expect march_review("{asked} {denial}{between}{stop} {haste}.").due is :definite(_)
   expect march_review("{asked} {haste}{between} {denial}.").due is :definite(_)
 }
+
+test "a letter that asks on a condition isn't ready" {
+  text = each(
+    "Could you pay the £850 by 15 March, if that's possible?",
+    "Please pay by 15 March, if that works for you.",
+    "Please pay by 15 March if you could.",
+    "Please pay by 15 March, unless that's a problem.",
+  )
+  expect not march_review(text).is_ready()
+  expect Sentence(text, first_of_march).kinds.has(:hedge)
+}
+
+test "a condition that doesn't let the client off leaves a letter ready" {
+  text = each(
+    "If you haven't already, please pay by 15 March.",
+    "I'd be grateful if you could pay by 15 March.",
+    "Please pay by 15 March, and let me know if you have any questions.",
+    "Please pay. Unless it is paid by 15 March, I will add a late fee.",
+  )
+  expect march_review(text).is_ready()
+}

@@ -106,3 +106,13 @@ test "a fact that has no digits isn't swept away with the apology around it" {
   text = "Sorry to bother you about {fact}{each(".", ", but could you pay?")}"
   expect rungs(text).all(rung => rung.contains(fact)) and not Draft(text).can_cut(0)
 }
+
+test "the firmer rungs drop a condition" {
+  expect rungs("Could you pay the £850 by 15 March, if that's possible?")[2..] == [
+    "44 Could you pay the £850 by 15 March, if that's possible?",
+    "52 Could you please pay the £850 by 15 March?",
+    "60 Please pay the £850 by 15 March.",
+    "72 I need you to pay the £850 by 15 March.",
+    "80 I must insist that you pay the £850 by 15 March.",
+  ]
+}
