@@ -1,5 +1,8 @@
 import ../helpers { pick, today }
 import ../reading/letter { Letter }
+import ../reading/marks { pieces_of }
+import ../review/readiness { Review }
+import ./casing { capitalized }
 
 fn rungs(text: Str) -> List<Text> {
   Ladder(Draft(text), 0, text, today).rungs.map(rung => "{rung.firmness} {rung.text}")
@@ -116,3 +119,41 @@ test "the firmer rungs drop a condition" {
     "80 I must insist that you pay the £850 by 15 March.",
   ]
 }
+
+const clause_words: List<Text> = [
+  "that", "works", "you", "can", "could", "isn't", "haven't", "possible", "a problem", "okay",
+  "zzz",
+]
+
+test "a condition in any words is marked, holds the letter back, and is gone higher up" (
+  choices: [u8; 3],
+  first: u8,
+  rest: List<u8>,
+) {
+  words = rest[..min(rest.size, 5)].map(choice => " {pick(clause_words, choice)}").join("")
+  clause = "{pick(["if", "unless"], choices[0])} {pick(clause_words, first)}{words} for Jo"
+  plain = pick(
+    ["please pay the £850 by 15 March", "I need payment by 15 March", "payment is due by 15 March"],
+    choices[1],
+  )
+  text = pick(
+    [
+      "{plain}, {clause}.",
+      "{plain} {clause}.",
+      "{plain} ({clause}).",
+      "{plain} — {clause}!",
+      "{clause}, {plain}.",
+    ],
+    choices[2],
+  )
+  own = Sentence(text, today)
+  expect not is_ready("Please pay. {text}")
+  expect pieces_of(own).filter(piece => piece.kind == :hedge).map(piece => piece.text) == [clause]
+
+  firmness = own.firmness else panic("it asks for payment")
+  firmer = Ladder(Draft(text), 0, text, today).rungs.filter(rung => rung.firmness > firmness)
+  expect firmer.any(rung => rung.text == "{capitalized(plain)}.")
+  expect firmer.all(rung => is_ready("Please pay. {rung.text}") and not rung.text.contains("Jo"))
+}
+
+fn is_ready(text: Str) -> Bool { Review(Letter(text, today), []).is_ready() }
