@@ -223,7 +223,8 @@ test "the example is ready only once each of its four faults is mended" {
   // Softening the request into a hint takes the rating away again.
   tab.click(css("#sentence-3"))
   for _ in 0..2 { tab.press("down") }
-  expect tab.texts(unmet) == ["Only hints"] and tab.texts(css(".stamp")) == ["Not ready"]
+  expect tab.texts(unmet) == ["Only hints", "The due date isn’t definite"]
+  expect tab.texts(css(".stamp")) == ["Not ready"]
   tab.click("Copy letter")
   expect tab.is_visible("Copied, though it isn’t ready yet.")
 }
@@ -334,4 +335,19 @@ test "a double click cuts one sentence, and clears the example without a questio
   expect tab.texts(css(".paper .score")) == ["16", "45", "14", "91"]
   tab.double_click("Start my own")
   expect tab.count(css("dialog")) == 0 and tab.value("Draft") == ""
+}
+
+fn empty_desk() -> BrowserTab {
+  tab = open_tab("/")
+  tab.click("Start my own")
+  tab
+}
+
+test "a condition is highlighted, and the letter is ready once a firmer rung drops it" {
+  tab = empty_desk()
+  write(tab, "Could you pay the £850 by 15 March, if that's possible?")
+  expect tab.texts(css(".paper .piece[data-kind=hedge]")) == ["if that's possible"]
+  expect tab.texts(css(".stamp")) == ["Not ready"]
+  tab.click(css(".wording", text: "Please pay the £850 by 15 March."))
+  expect tab.texts(css(".stamp")) == ["Ready to send"]
 }

@@ -2,7 +2,8 @@
 import ./phrases { Phrases }
 import ./words { Span, Token, clause_start }
 
-// `shift` is what the phrase adds to its sentence's firmness.
+// `shift` is what the phrase adds to its sentence's firmness. A hint is the "if" in an indirect
+// request's opening, whose own firmness already allows for it.
 pub table Tone | shift: Int {
   groveling    | -18
   apology      | -12
@@ -11,6 +12,7 @@ pub table Tone | shift: Int {
   doubt        | -9
   condition    | -8
   softener     | -5
+  hint         | 0
   pressure     | 6
   heat         | 4
 }
@@ -79,6 +81,7 @@ fn phrases_of(tone: Tone) -> Phrases {
       "a little? bit",
       "try to|and",
     ])
+    :hint => Phrases([])
     :pressure => Phrases([
       "to be clear",
       "immediately|urgent|urgently",

@@ -1,7 +1,7 @@
 // Finds what a sentence asks for, and how directly.
 import ./facts { is_amount }
 import ./phrases { Phrases }
-import ./words { Span, Token, is_clause_break, word_at }
+import ./words { Span, Token, clause_start, is_clause_break, word_at }
 
 // What follows a request's opening words: "pay the fee", "payment of the fee" or just "the fee".
 pub type Form = action | thing | topic
@@ -133,10 +133,20 @@ const invoice = Phrases([
 pub fn find_ask(tokens: [Token]) -> Ask? {
   for at in 0..tokens.size {
     if question_words.start_before(tokens, at) is not none { continue }
-    if ask_at(tokens, at) is some(ask) { return ask }
+    if ask_at(tokens, at) is some(ask) and not is_in_condition(tokens, ask) { return ask }
   }
 
   none
+}
+
+// In "If you think you need to check it, please pay", it isn't "you need to" that does the asking.
+fn is_in_condition(tokens: [Token], ask: Ask) -> Bool {
+  (start, end) = (ask.run.start, ask.run.end)
+  stop = end + (tokens[end..].find_where(token => token.word == ",") else return false)
+  tokens[clause_start(tokens, start)..start].any(token => token.word is "if" | "unless")
+    and ask.opener.form == :action
+    and not includes_paying(tokens[..stop], end)
+    and word_at(tokens, stop + 1) == "please"
 }
 
 fn ask_at(tokens: [Token], at: Int) -> Ask? {

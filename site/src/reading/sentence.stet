@@ -1,5 +1,6 @@
 // Puts the readers together, to say what one sentence does and how firm it is.
 import time { Date }
+import ./conditions { with_conditions }
 import ./consequences { Threat, find_resolve, find_threats }
 import ./cues { Cue, Tone, find_cues }
 import ./dates { Mention, find_dates }
@@ -54,6 +55,7 @@ pub fn Sentence.read(letter: Str, span: Span, sent: Date) -> Sentence {
   deadlines = find_deadlines(tokens, dates, ask)
   (cues, threats) = (find_cues(tokens), find_threats(tokens))
   var sentence = Sentence { span, text, tokens, ask, cues, dates, deadlines, threats }
+  sentence.cues = with_conditions(sentence)
   sentence.kinds = Kind.all.filter(kind => sentence.fits(kind))
   if not sentence.kinds.is_empty() {
     points = sentence.base() + sentence.cues.sum(cue => cue.tone.shift)
@@ -72,7 +74,7 @@ pub fn mentions_debt(tokens: [Token]) -> Bool { debt_words.occur_in(tokens) }
 
 pub table kind_of(tone: Tone) -> Kind? {
   :groveling or :apology => :apology
-  :waiver or :excuse or :doubt or :condition or :softener => :hedge
+  :waiver or :excuse or :doubt or :condition or :softener or :hint => :hedge
   :heat                  => :outburst
   :pressure              => none
 }

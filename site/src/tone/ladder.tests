@@ -153,7 +153,10 @@ test "a condition in any words is marked, holds the letter back, and is gone hig
   firmness = own.firmness else panic("it asks for payment")
   firmer = Ladder(Draft(text), 0, text, today).rungs.filter(rung => rung.firmness > firmness)
   expect firmer.any(rung => rung.text == "{capitalized(plain)}.")
-  expect firmer.all(rung => is_ready("Please pay. {rung.text}") and not rung.text.contains("Jo"))
+  expect not firmer.any(rung => rung.text.contains("Jo"))
+
+  // One gentle wording brings a hedge of its own.
+  expect firmer.all(rung => is_ready("Please pay. {rung.text}") != rung.text.contains("ideally"))
 }
 
 fn is_ready(text: Str) -> Bool { Review(Letter(text, today), []).is_ready() }

@@ -1,12 +1,13 @@
 // Takes the apologies, hedges and shouting off a sentence, and leaves what it says in the writer's
 // own words. Each rung of a ladder is built around what's left.
 import unicode
+import ../reading/conditions { has_demand, hedging_clauses, opens_new_point }
 import ../reading/consequences { find_threats }
 import ../reading/cues { find_cues, is_shouted }
 import ../reading/facts { find_facts }
 import ../reading/phrases { Phrases }
 import ../reading/requests { find_ask }
-import ../reading/sentence { mentions_debt }
+import ../reading/sentence { Sentence, mentions_debt }
 import ../reading/words { Span, Token, is_clause_break, quote, tokenize, word_at }
 import ./casing { quiet }
 
@@ -46,6 +47,51 @@ const chasing = Phrases([
 ])
 
 const weary = Phrases(["i am so? fed up with|of", "i am so? sick and? tired? of"])
+
+// These make no sense without the "if" that follows them.
+const leaning = Phrases([
+  "even|only|except|especially",
+  "i? am? not sure",
+  "i do not know",
+  "i? was|am? just? wondering|wondered|wonder|checking",
+  "it looks|seems as",
+  "no worries|problem",
+])
+
+// The sentence without its hedging clauses. One stays if a fact or a consequence would go with it.
+pub fn without_conditions(sentence: Sentence) -> Text {
+  tokens = sentence.tokens
+  kept = find_facts(tokens).map(fact => fact.run) + sentence.threats.map(threat => threat.run)
+  runs = hedging_clauses(sentence)
+    .map(clause => with_dependents(sentence, clause))
+    .filter(run => not kept.any(other => other.start < run.end and run.start < other.end))
+  omit(sentence.text, tokens, runs)
+}
+
+// A clause takes with it the words and marks that it would leave stranded.
+fn with_dependents(sentence: Sentence, clause: Span) -> Span {
+  (tokens, end) = (sentence.tokens, clause.end)
+  start = leaning.start_before(tokens, clause.start) else clause.start
+  before = word_at(tokens, start - 1)
+  is_closed = end == tokens.size or is_clause_break(tokens[end].word)
+
+  // "But if that's hard, we can wait" mustn't become "but we can wait".
+  if is_closed and opens_new_point(tokens, clause) and not has_demand(sentence, end, tokens.size) {
+    return Span { start: clause.start - 1, end: tokens.size }
+  }
+
+  if start == 0 or before is "and" | "but" | "so" | "that" | ";" {
+    return with_punctuation(tokens, start, end)
+  }
+
+  if not (is_closed and is_clause_break(before)) { return Span { start, end } }
+
+  // Both marks go where the clause interrupts another, as in "Pay it, if you can, by Friday".
+  is_interruption = before == "("
+    or word_at(tokens, start - 2) is "and" | "but" | "so" | "you" | "please"
+    or sentence.deadlines.any(deadline => deadline.run.start == end + 1)
+  Span { start: start - 1, end: if is_interruption { end + 1 } else { end } }
+}
 
 // The result has no full stop, and is empty if the sentence was all padding.
 pub fn bare(sentence: Str) -> Text {
@@ -92,7 +138,7 @@ fn is_padding(clause: [Token]) -> Bool {
   match cue.tone {
     :groveling | :apology | :heat => word_at(clause, cue.run.end) != "that"
     :waiver | :excuse | :doubt => not mentions_debt(clause)
-    :condition | :softener | :pressure => cue.run.end == clause.size
+    :condition | :softener | :hint | :pressure => cue.run.end == clause.size
   }
 }
 

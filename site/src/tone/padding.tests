@@ -1,3 +1,5 @@
+import ../helpers { today }
+
 expect bare("I'm so sorry to bother you!") == ""
 expect bare("Sorry to nag, but the invoice is probably late, I think.") == "the invoice is late"
 
@@ -17,3 +19,18 @@ expect bare("Sorry to chase invoice 12, but it is late.")
 expect bare("It is ridiculous that ACME has STILL not paid!!") == "ACME has still not paid"
 expect bare("PAY INV-7 BY FRIDAY OR ELSE") == "pay INV-7 by Friday"
 expect bare("Please pay by Friday, but there's no need to hurry.") == "Please pay by Friday"
+
+fn unhedged(text: Str) -> Text { bare(without_conditions(Sentence(text, today))) }
+
+test unhedged {
+  "Hi Tom, if that works please pay."                   => "Hi Tom, please pay"
+  "Could you, if that's possible, pay?"                 => "Could you pay"
+  "Please pay, if you can manage it, by Friday."        => "Please pay by Friday"
+  "Please pay, if it suits, or I will sue."             => "Please pay, or I will sue"
+  "Please pay, but if that's hard, we can wait."        => "Please pay"
+  "Please pay, but only if you can afford it."          => "Please pay"
+  "I'm not sure if you saw it, but please pay."         => "please pay"
+  "Please pay, if possible by card."                    => "Please pay, by card"
+  "Please pay, unless £850 is too much."                => "Please pay, unless £850 is too much"
+  "Please pay, but if that's hard, call or I will sue." => "Please pay, but if that's hard, call or I will sue"
+}

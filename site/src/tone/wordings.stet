@@ -7,7 +7,7 @@ import ../reading/requests { Ask }
 import ../reading/sentence { Sentence }
 import ../reading/words { Span, quote, word_at }
 import ./casing { capitalized, continued }
-import ./padding { bare }
+import ./padding { bare, without_conditions }
 import ./stock { stock_wordings }
 
 const is_due = Phrases([
@@ -20,7 +20,7 @@ const is_due = Phrases([
 const not_a_subject = Phrases(["i|please|thank|thanks|just|hi|hello|dear|subject|re|here|attached"])
 
 pub fn wordings(sentence: Sentence, today: Date) -> List<Text> {
-  core = Sentence(bare(sentence.text), today)
+  core = Sentence(bare(without_conditions(sentence)), today)
   (framed(core) else (stock_wordings(sentence, core) + stated(sentence, core))).map(
     text => capitalized(text)
   )
