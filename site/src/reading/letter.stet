@@ -28,6 +28,27 @@ pub fn Letter.firmness(self) -> Firmness? {
   Firmness((scores.sum(score => Int(score)) + scores.size / 2) / scores.size)
 }
 
+// In a letter with a request, a plain statement leaves the score as it is, and a consequence with
+// no apology or hedge never lowers it, wherever it's put.
+pub proof fn plain_additions_never_soften(
+  before: Letter,
+  after: Letter,
+  at: Size,
+  added: Sentence,
+) {
+  require before.sentences.any(sentence => sentence.kinds.has(:request))
+  require at <= before.sentences.size and after.sent == before.sent
+  require after.sentences == before.sentences[..at] + [added] + before.sentences[at..]
+  claim if added.kinds == [:statement] and added.cues.is_empty() {
+    after.firmness() == before.firmness()
+  }
+
+  claim if added.kinds.has(:consequence)
+      and not added.kinds.any(kind => kind is :request | :apology | :hedge) {
+    (after.firmness() else 0) >= (before.firmness() else 0)
+  }
+}
+
 pub fn Letter.scores(self, kind: Kind) -> List<Firmness> {
   @sentences.filter_map(sentence => if sentence.kinds.has(kind) { sentence.firmness } else { none })
 }

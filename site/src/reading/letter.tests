@@ -1,4 +1,4 @@
-import ../helpers { day, first_of_march, today }
+import ../helpers { day, first_of_march, pick, today }
 
 test "a letter's firmness is the mean of its scored sentences" {
   letter = Letter("Hi Jo,\nSorry! No rush. Could you pay? Please pay by Friday.\nMina", today)
@@ -34,3 +34,53 @@ test "facts and a warning don't water a request down" {
 }
 
 expect score_of("Sorry to bother you again. {needing}") == 47
+
+const requests: List<Text> = [
+  "Any chance you could pay by 15 March?",
+  "Please pay by 15 March.",
+  needing,
+  "You must pay by 15 March or I will sue.",
+  "PAY by 15 March!",
+]
+
+const plain_facts: List<Text> = [
+  "Invoice 1042 is still unpaid.",
+  "Amount: £850",
+  "It was due on 1 February.",
+  "Invoice 1042 (due 1 February) is for the cover.",
+  "Due date: 15 March",
+]
+
+const warnings: List<Text> = [
+  "I might have to pause work.",
+  "I may need to add a late fee.",
+  "A late fee may apply.",
+  "I will take legal action.",
+  "To be clear, I may need to pause work.",
+  "If it isn't paid by 15 March, I may need to add a late fee.",
+  "If you can't pay, I will need to pause work.",
+]
+
+const paddings: List<Text> = [
+  "Sorry to bother you again.",
+  "No rush!",
+  "I think it is overdue.",
+  "Sorry, but I may need to add a late fee.",
+  "Maybe I might have to pause work.",
+]
+
+test "a fact leaves a letter's score alone, and a warning never lowers it" (
+  choices: [u8; 4],
+  others: List<u8>,
+) {
+  anything = requests + plain_facts + warnings + paddings
+  lines = others[..min(others.size, 6)].map(choice => pick(anything, choice))
+    + [pick(requests, choices[0])]
+  at = choices[1] % (lines.size + 1)
+  (above, below) = (lines[..at].join("\n\n"), lines[at..].join("\n\n"))
+  score = score_of("{above}\n\n{below}")
+  expect score_of("{above}\n\n{pick(plain_facts, choices[2])}\n\n{below}") == score
+  expect score_of("{above}\n\n{pick(warnings, choices[3])}\n\n{below}") >= score
+}
+
+expect paddings.all(padding => score_of("{needing} {padding}") < 72)
