@@ -118,7 +118,7 @@ fn paste_reminder(tab: BrowserTab, sent: Str, text: Str) {
 test "a pasted reminder takes its place by date, and its deadline is read from that day" {
   tab = open_tab("/")
   paste_reminder(tab, "2027-02-01", "Please pay by Friday.")
-  expect tab.texts(css(".reminder .score")) == ["17", "60", "47"]
+  expect tab.texts(css(".reminder .score")) == ["17", "60", "46"]
   expect tab.texts(css(".reminder small")) == [
     "Sent 25 January, no deadline",
     "Sent 1 February, due 5 February",
@@ -152,19 +152,19 @@ test "a reminder can be corrected, removed and brought back" {
   tab.click("Remove")
   expect tab.texts(css(".reminder .score")) == ["80"]
   tab.click("Undo")
-  expect tab.texts(css(".reminder .score")) == ["80", "47"]
+  expect tab.texts(css(".reminder .score")) == ["80", "46"]
 }
 
 test "the verdict and the chart follow the letter, measured against the last reminder" {
   tab = open_tab("/")
   verdict = css(".postmark b, .verdict h2, .verdict p")
   expect tab.texts(verdict)
-    == ["37", "Backs down", "This letter is 10 points softer than reminder 2."]
-  expect tab.texts(css(".stair .value")) == ["17", "47", "37"]
-  expect tab.attribute(css(".stair.draft path"), "d") == "M206 89V104H280"
+    == ["37", "Backs down", "This letter is 9 points softer than reminder 2."]
+  expect tab.texts(css(".stair .value")) == ["17", "46", "37"]
+  expect tab.attribute(css(".stair.draft path"), "d") == "M206 91V104H280"
   write(tab, "Please pay.")
   expect tab.texts(verdict)
-    == ["60", "Steps up", "This letter is 13 points firmer than reminder 2."]
+    == ["60", "Steps up", "This letter is 14 points firmer than reminder 2."]
   expect tab.attribute(css(".stair.draft circle"), "cy") == "70"
   expect tab.texts(css(".postmark small")) == ["Clear"]
   write(tab, "PAY ME NOW")
@@ -350,4 +350,18 @@ test "a condition is highlighted, and the letter is ready once a firmer rung dro
   expect tab.texts(css(".stamp")) == ["Not ready"]
   tab.click(css(".wording", text: "Please pay the £850 by 15 March."))
   expect tab.texts(css(".stamp")) == ["Ready to send"]
+}
+
+test "a letter that repeats its request, with facts and a warning, doesn't back down" {
+  tab = empty_desk()
+  paste_reminder(tab, "2027-02-22", "Please pay invoice 1042 by 15 March. It is overdue.")
+  verdict = css(".postmark b, .verdict h2, .reminder .score")
+  facts = "Invoice 1042 is still unpaid. I've attached the invoice again. The total is £850."
+  write(tab, "{facts} Please pay it by 15 March. If it is not paid, I may need to add a late fee.")
+  expect tab.texts(verdict) == ["60", "Holds steady", "60"]
+  expect tab.texts(css(".paper .score")) == ["50", "50", "50", "60", "57"]
+  write(tab, "{facts} I need you to pay it by 15 March.")
+  expect tab.texts(verdict) == ["72", "Steps up", "60"]
+  write(tab, "Sorry to bother you again. I need you to pay by 15 March.")
+  expect tab.texts(verdict) == ["47", "Backs down", "60"]
 }

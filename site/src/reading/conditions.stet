@@ -63,7 +63,7 @@ const clients_means = Phrases([
 // The sentence's cues, with its conditions among them. A clause takes the place of a listed phrase
 // that it begins with, such as "if you can", so that it counts once.
 pub fn with_conditions(sentence: Sentence) -> List<Cue> {
-  if not wants_payment(sentence) { return sentence.cues }
+  if not wants_payment(sentence) and sentence.threats.is_empty() { return sentence.cues }
   clauses = hedging_clauses(sentence)
   var cues = sentence.cues.filter(
     cue => not clauses.any(run => run.start == cue.run.start)

@@ -113,6 +113,8 @@ fn is_about_payment(tokens: [Token], date: Span, ask: Ask?) -> Bool {
     or (ask?.is_for_payment else false)
 }
 
+pub const plain_deadline = 60
+
 const obliging = Phrases(["must", "has|have to be|arrive|reach"])
 const needing = Phrases(["need|needs|require|required|expect"])
 const wishing = Phrases(["should|could", "would like|love|help|be"])
@@ -121,5 +123,5 @@ const wishing = Phrases(["should|could", "would like|love|help|be"])
 pub fn deadline_firmness(tokens: [Token]) -> Int {
   if obliging.occur_in(tokens) { return 76 }
   if needing.occur_in(tokens) { return 70 }
-  if wishing.occur_in(tokens) { 48 } else { 60 }
+  if wishing.occur_in(tokens) { 48 } else { plain_deadline }
 }

@@ -1,6 +1,7 @@
 // A whole letter, read sentence by sentence.
 import time { Date }
 import ./consequences { Consequence }
+import ./deadlines { deadline_firmness, plain_deadline }
 import ./firmness { Firmness }
 import ./sentence { Kind, Sentence }
 import ./splitting { sentence_spans }
@@ -21,11 +22,68 @@ pub fn Letter.gap_before(self, position: Int) -> Str {
   @text[start..@sentences[position].span.start]
 }
 
-// The mean of the scored sentences, to the nearest point. Greetings and small talk don't count.
+// What a sentence does to its letter's score. One that lifts counts only if it raises the score.
+type Share = counts(Firmness) | lifts(Firmness) | nothing
+
+// The mean of the sentences that count, to the nearest point.
 pub fn Letter.firmness(self) -> Firmness? {
-  scores = @sentences.filter_map(sentence => sentence.firmness)
-  if scores.is_empty() { return none }
-  Firmness((scores.sum(score => Int(score)) + scores.size / 2) / scores.size)
+  shares = @shares()
+  if counts_nothing(shares) { none } else { mean_of(shares) }
+}
+
+// Which shares lift the mean depends on the mean itself. So it's found as the highest level at
+// which the pulls upward make up for the pulls downward.
+fn mean_of(shares: [Share]) -> Firmness {
+  claim result == 0 or total_pull(shares, result) >= 0
+  claim every level: Firmness { level <= result or total_pull(shares, level) < 0 }
+
+  var mean: Firmness = 100
+  while mean > 0 and total_pull(shares, mean) < 0 {
+    invariant every level: Firmness { level <= mean or total_pull(shares, level) < 0 }
+
+    mean -= 1
+  }
+
+  mean
+}
+
+// How far a score lies above the lowest mean that rounds to `level`, in half points.
+fn pull(share: Share, level: Firmness) -> Int {
+  match share {
+    :counts(score) => 2 * (score - level) + 1
+    :lifts(score) => max(0, 2 * (score - level) + 1)
+    :nothing => 0
+  }
+}
+
+fn counts_nothing(shares: [Share]) -> Bool { shares.all(share => share == :nothing) }
+
+fn total_pull(shares: [Share], level: Firmness) -> Int { shares.sum(share => pull(share, level)) }
+
+fn Letter.requests(self) -> List<Sentence> { @sentences.filter(it => it.kinds.has(:request)) }
+
+fn Letter.shares(self) -> List<Share> {
+  requests = @requests()
+  @sentences.map(sentence => share_of(sentence, requests, @sent))
+}
+
+// Greetings and small talk never count, and neither facts nor warnings water a request down.
+fn share_of(sentence: Sentence, requests: [Sentence], sent: Date) -> Share {
+  score = sentence.firmness else return :nothing
+  if requests.is_empty() { return :counts(score) }
+  if is_plain_fact(sentence, requests, sent) { return :nothing }
+  is_mixed = sentence.kinds.any(kind => kind is :request | :apology | :hedge)
+  if sentence.kinds.has(:consequence) and not is_mixed { :lifts(score) } else { :counts(score) }
+}
+
+// "Due date: 15 March" is just a fact too, if that day has gone by or a request already gives it.
+fn is_plain_fact(sentence: Sentence, requests: [Sentence], sent: Date) -> Bool {
+  if not sentence.cues.is_empty() { return false }
+  if sentence.kinds != [:deadline] { return sentence.kinds == [:statement] }
+  deadline_firmness(sentence.tokens) == plain_deadline and sentence.deadlines.all(deadline => {
+    deadline.date.day is some(day)
+      and (day < sent or requests.any(request => request.is_due_on(day)))
+  })
 }
 
 // In a letter with a request, a plain statement leaves the score as it is, and a consequence with
@@ -36,7 +94,7 @@ pub proof fn plain_additions_never_soften(
   at: Size,
   added: Sentence,
 ) {
-  require before.sentences.any(sentence => sentence.kinds.has(:request))
+  require before.sentences.any(it => it.kinds.has(:request) and it.firmness is not none)
   require at <= before.sentences.size and after.sent == before.sent
   require after.sentences == before.sentences[..at] + [added] + before.sentences[at..]
   claim if added.kinds == [:statement] and added.cues.is_empty() {
@@ -47,6 +105,22 @@ pub proof fn plain_additions_never_soften(
       and not added.kinds.any(kind => kind is :request | :apology | :hedge) {
     (after.firmness() else 0) >= (before.firmness() else 0)
   }
+
+  if added.kinds.has(:request) { return }
+
+  // The requests are the same, so the other sentences pull as they did.
+  prove identical(after.requests(), before.requests())
+  share = share_of(added, before.requests(), before.sent)
+  prove after.shares() == before.shares()[..at] + [share] + before.shares()[at..]
+  prove every level: Firmness {
+    total_pull(after.shares(), level) == total_pull(before.shares(), level) + pull(share, level)
+  }
+
+  prove if pull(share, mean_of(before.shares())) >= 0 {
+    mean_of(after.shares()) >= mean_of(before.shares())
+  }
+
+  prove if counts_nothing(after.shares()) { counts_nothing(before.shares()) }
 }
 
 pub fn Letter.scores(self, kind: Kind) -> List<Firmness> {

@@ -84,3 +84,24 @@ test "a fact leaves a letter's score alone, and a warning never lowers it" (
 }
 
 expect paddings.all(padding => score_of("{needing} {padding}") < 72)
+
+test score_of {
+  // With no request, facts and warnings count like any other sentence.
+  "It is overdue. I will sue."                                       => 64
+
+  // The warning of 64 is above the request, but below the mean of 60, 77 and 77.
+  "Please pay. I will sue. I will pause work. A late fee may apply." => 71
+
+  // Pressure, a new deadline and a wishful one aren't plain facts.
+  "I need you to pay. To be clear, it is overdue."                   => 64
+  "I need you to pay. It is due by 15 March."                        => 66
+  "{needing} It should be paid by 15 March."                         => 60
+}
+
+test "where every score counts, the result is their mean, with a half rounded up" (
+  scores: List<Firmness>,
+) {
+  if scores.is_empty() { return }
+  mean = F64(scores.sum(score => Int(score))) / F64(scores.size)
+  expect F64(mean_of(scores.map(score => Share.counts(score)))) == (mean + 0.5).floor()
+}

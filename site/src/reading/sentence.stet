@@ -81,6 +81,10 @@ pub table kind_of(tone: Tone) -> Kind? {
 
 pub fn Sentence.sounds(self, tone: Tone) -> Bool { @cues.any(cue => cue.tone == tone) }
 
+pub fn Sentence.is_due_on(self, day: Date) -> Bool {
+  @deadlines.any(deadline => deadline.date.day == day)
+}
+
 // An apology leaves a request direct, but a hedge such as "if you can" gives the client a way out.
 pub fn Sentence.is_direct_request(self) -> Bool {
   @ask is some(ask) and ask.is_for_payment and ask.opener.is_direct and not @kinds.has(:hedge)

@@ -67,8 +67,7 @@ fn change_to(due: Date, old_due: Date, sent: Date) -> Change {
 // The position of the sentence that does the undoing.
 pub fn Undoing.culprit(self, letter: Letter) -> Size? {
   letter.sentences.find_where(sentence => match @change {
-    :extended(due) | :reset(due) | :shortened(due) =>
-      sentence.deadlines.any(deadline => deadline.date.day == due)
+    :extended(due) | :reset(due) | :shortened(due) => sentence.is_due_on(due)
     :waived => sentence.sounds(:waiver)
   })
 }
