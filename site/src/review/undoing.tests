@@ -1,4 +1,4 @@
-import ../helpers { day, today }
+import ../helpers { day, first_of_march, today }
 
 fn change(before: Str, now: Str) -> Change? {
   find_undoing(Letter(now, today), [
@@ -21,3 +21,10 @@ expect change("Pay within 14 days.", "Pay within 14 days.") == :extended(day("20
 // Seven days from today is 15 January, but this doesn't mention that day.
 expect change("Pay by 15 January.", "It is 7 days late. Pay by 20 January.")
   == :extended(day("2027-01-20"))
+
+test "a deadline at the end of a named month can be undone" {
+  reminder = Letter("Please pay by the end of February.", day("2027-02-08"))
+  expect reminder.due() == day("2027-02-28")
+  undoing = find_undoing(Letter("Please pay by 15 March.", first_of_march), [reminder])
+  expect undoing?.standing.due == day("2027-02-28")
+}
