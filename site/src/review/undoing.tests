@@ -1,4 +1,5 @@
-import ../helpers { day, first_of_march, today }
+import ../helpers { day, first_of_march, pick, today }
+import ../reading/calendar { day_and_month, in_full }
 
 fn change(before: Str, now: Str) -> Change? {
   find_undoing(Letter(now, today), [
@@ -27,4 +28,37 @@ test "a deadline at the end of a named month can be undone" {
   expect reminder.due() == day("2027-02-28")
   undoing = find_undoing(Letter("Please pay by 15 March.", first_of_march), [reminder])
   expect undoing?.standing.due == day("2027-02-28")
+}
+
+test "the end of any month is a deadline on its last day, but not a definite one" (
+  days: u16,
+  ahead: u8,
+  choices: [u8; 2],
+) {
+  sent = today.plus_days(days) else return
+  next_month = sent.plus_months(ahead % 5 + 1)?.with_day(1) else return
+  last = next_month.plus_days(-1) else return
+  name: Text = day_and_month(last)[3..]
+  month = pick(
+    [name, name[..3], name.upper_ascii(), "{name} {last.year}", "the month of {name}"],
+    choices[0],
+  )
+  lead = pick(
+    [
+      "Please pay by the",
+      "Pay by",
+      "I need it before the",
+      "It is due at the",
+      "Please pay at the",
+    ],
+    choices[1],
+  )
+  reminder = Letter("{lead} end of {month}.", sent)
+  expect reminder.due() == last
+  expect not reminder.sentences[0].deadlines[0].date.is_definite(sent)
+
+  moved = "Pay by {in_full(next_month)}."
+  expect find_undoing(Letter(moved, sent), [reminder])?.change == :extended(next_month)
+  expect find_undoing(Letter("Pay by {in_full(last)}.", sent), [reminder]) is none
+  expect find_undoing(Letter("I said the end of {month}. {moved}", sent), [reminder]) is none
 }
