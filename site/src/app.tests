@@ -365,3 +365,15 @@ test "a letter that repeats its request, with facts and a warning, doesn't back 
   write(tab, "Sorry to bother you again. I need you to pay by 15 March.")
   expect tab.texts(verdict) == ["47", "Backs down", "60"]
 }
+
+test "the end of a named month is listed as its last day, and compared, but isn't definite" {
+  tab = empty_desk()
+  paste_reminder(tab, "2027-02-08", "Please pay by the end of February.")
+  expect tab.texts(css(".reminder small")) == ["Sent 8 February, due 28 February"]
+  write(tab, "Please pay by 15 March.")
+  expect tab.texts(unmet) == ["Undoes an earlier deadline"]
+  expect tab.texts(css(".undoes")) == ["undoes 28 February"]
+  write(tab, "It was due by the end of February. Please pay by the end of March.")
+  expect tab.texts(unmet) == ["The due date isn’t definite"]
+  expect tab.is_visible("The end of a month can be read loosely. Name the day.")
+}

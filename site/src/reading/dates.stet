@@ -5,7 +5,7 @@ import ./phrases { Phrases }
 import ./words { Span, Token, word_at }
 
 // Why a client could fairly say that they didn't know which day was meant.
-pub type Doubt = relative | ambiguous | wrong_weekday | impossible
+pub type Doubt = relative | month_end | ambiguous | wrong_weekday | impossible
 
 // Where there's a doubt, `day` is the likeliest reading, if there is one.
 pub data Mention { run: Span, day: Date?, doubt: Doubt? = none }
@@ -26,6 +26,7 @@ const this_week = Phrases(["this week", "the? end of the|this? week"])
 const next_week = Phrases(["next week", "the? end of next week"])
 const this_month = Phrases(["this month", "the? end of the|this? month", "month end"])
 const next_month = Phrases(["next month", "the? end of next month"])
+const end_of = Phrases(["the? end of?", "the? end of the month of"])
 
 // Dates such as "Friday" and "15 January" are read from the day that their letter was sent.
 pub fn find_dates(tokens: [Token], sent: Date) -> List<Mention> {
@@ -44,6 +45,7 @@ pub fn find_dates(tokens: [Token], sent: Date) -> List<Mention> {
 
 fn date_at(tokens: [Token], at: Int, sent: Date) -> Mention? {
   named_day_at(tokens, at, sent)
+    else month_end_at(tokens, at, sent)
     else period_at(tokens, at, sent)
     else named_time_at(tokens, at, sent)
 }
@@ -113,15 +115,28 @@ fn day_of_month(word: Str) -> Int? {
 
 // A date with no year is taken to be the one nearest to the letter.
 fn with_year(tokens: [Token], run: Span, month: Int, day: Int, sent: Date) -> Mention {
-  year_at = after(tokens, run.end, ",")
+  (years, end) = years_at(tokens, run.end, sent)
+  exact(Span { ..run, end }, nearest(years.filter_map(year => Date.of(year, month, day)), sent))
+}
+
+// Returns the years that a date could be in, and the token after the year if one is written.
+fn years_at(tokens: [Token], at: Int, sent: Date) -> (List<Int>, Int) {
+  year_at = after(tokens, at, ",")
   if word_at(tokens, year_at).to_int() is some(year) and 1900 <= year <= 9999 {
-    return exact(Span { ..run, end: year_at + 1 }, Date.of(year, month, day))
+    return ([year], year_at + 1)
   }
 
-  exact(
-    run,
-    nearest([1, 0, -1].filter_map(years => Date.of(Int(sent.year) + years, month, day)), sent),
-  )
+  ([1, 0, -1].map(years => Int(sent.year) + years), at)
+}
+
+// Reads "the end of February". In "the end of March 15", it's the day that ends.
+fn month_end_at(tokens: [Token], at: Int, sent: Date) -> Mention? {
+  name_at = try end_of.end_from(tokens, at)
+  (month, next) = try month_at(tokens, name_at)
+  if calendar_date_at(tokens, name_at, sent) is not none { return none }
+  (years, end) = years_at(tokens, next, sent)
+  day = nearest(years.filter_map(year => Date.of(year, month, 1)?.with_day(31)), sent)
+  Mention { run: Span { start: at, end }, day, doubt: :month_end }
 }
 
 // "03/04/2027" is ambiguous, since a client abroad may put the month first.

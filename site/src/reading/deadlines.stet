@@ -12,14 +12,14 @@ const leads = Phrases([
   "due? by|before|until|till|within the? this|next?",
   "due? no later than this|next?",
   "due? on or before",
-  "due|payable on|in|:? this|next?",
+  "due|payable on|in|at|:? this|next?",
   "in the next",
   "deadline is|:|to now|still?",
   "deadline for payment is",
   "due date is|:|to now|still?",
 ])
 
-const leads_in_a_request = Phrases(["pay|paid|payment|it|me|full on|in"])
+const leads_in_a_request = Phrases(["pay|paid|payment|it|me|full on|in|at"])
 const time_of_day = Phrases(["noon|midday|midnight|9am|12pm|3pm|4pm|5pm|6pm|17:00 on|,?"])
 
 const retractions = Phrases([

@@ -17,6 +17,7 @@ expect review("Please pay soon.").due == :missing
 expect review("Please pay. It was due on 15 January.").due == :missing
 expect review("Please pay by 15 January.").due == :definite(day("2027-01-15"))
 expect review("Please pay by Friday.").due == :flawed(0, :doubtful(:relative))
+expect review("Please pay by the end of March.").due == :flawed(0, :doubtful(:month_end))
 expect review("Please pay by 03/02/2027.").due == :flawed(0, :doubtful(:ambiguous))
 expect review("Please pay by Monday 15 January.").due == :flawed(0, :doubtful(:wrong_weekday))
 expect review("Please pay by 30 February.").due == :flawed(0, :doubtful(:impossible))

@@ -160,3 +160,8 @@ test "a condition in any words is marked, holds the letter back, and is gone hig
 }
 
 fn is_ready(text: Str) -> Bool { Review(Letter(text, today), []).is_ready() }
+
+test "every rung keeps the end of a month as she wrote it" {
+  found = rungs("Please pay by the end of March.")
+  expect found.size == 6 and found.all(rung => rung.contains("by the end of March"))
+}

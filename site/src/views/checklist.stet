@@ -70,6 +70,7 @@ table explain_flaw(flaw: Flaw) -> Str {
   :waived                   => "You name a day, but also say that there’s no hurry."
   :past                     => "That day has already gone by."
   :doubtful(:relative)      => "It depends on when they read it. Name the day and the month."
+  :doubtful(:month_end) => "The end of a month can be read loosely. Name the day."
   :doubtful(:ambiguous)     => "That could mean two days. Name one, and spell out its month."
   :doubtful(:wrong_weekday) => "The weekday doesn’t match the date."
   :doubtful(:impossible)    => "There’s no such day in the calendar."
