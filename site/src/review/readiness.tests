@@ -111,3 +111,11 @@ test "a condition that doesn't let the client off leaves a letter ready" {
   )
   expect march_review(text).is_ready()
 }
+
+test "a letter is ready only if its warning keeps to its due date" {
+  text = "Please pay by 15 March. If it isn't paid by 29 March, I will add a late fee."
+  expect not march_review(text).is_ready()
+  expect march_review(text.replace("29", "15")).is_ready()
+}
+
+expect march_review("Please pay invoice 1042 (due 1 February) by 15 March.").is_ready()
