@@ -20,6 +20,16 @@ pub fn Review.new(letter: Letter, earlier: [Letter]) -> Review {
   // Nor is it ready unless it wants payment by a calendar day that's still to come, and means it.
   claim if result.is_ready() { has_definite_due_date(letter) }
 
+  // The due date that's shown is the one that the letter is listed with once it's sent, and the
+  // letter sets no other definite one.
+  claim if result.due is :definite(day) {
+    letter.due() == day and every sentence in letter.sentences {
+      every deadline in sentence.deadlines {
+        not deadline.date.is_definite(letter.sent) or deadline.date.day == day
+      }
+    }
+  }
+
   // A letter with both is ready, unless it's angry or undoes a deadline.
   claim if asks_directly(letter) and has_definite_due_date(letter) {
     result.is_ready() == (is_calm(letter) and find_undoing(letter, earlier) is none)

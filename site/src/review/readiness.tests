@@ -119,3 +119,44 @@ test "a letter is ready only if its warning keeps to its due date" {
 }
 
 expect march_review("Please pay invoice 1042 (due 1 February) by 15 March.").is_ready()
+
+test "a second day holds a letter back, unless it's the same, gone by or only recalled" (
+  choices: [u8; 4],
+) {
+  other = pick(
+    ["15 March", "28 February", "1 March", "8 March", "2027-03-29", "the end of March"],
+    choices[0],
+  )
+  wanted = pick(
+    [
+      "If it isn't paid by {other}, I will add a late fee.",
+      "If I haven't received it by {other}, I will add a late fee.",
+      "If it hasn't arrived by {other}, I will add a late fee.",
+      "Ideally it would be paid by {other}.",
+      "The rest is due by {other}.",
+      "Pay £400 by {other} and £450 by 15 March.",
+    ],
+    choices[1],
+  )
+  recalled = pick(
+    [
+      "I asked you to pay by {other}.",
+      "This extends my earlier deadline of {other}.",
+      "Invoice 1042, originally due {other}, is unpaid.",
+      "It was meant to be paid by {other}.",
+      "I previously requested payment by {other}.",
+      "My last reminder requested payment by {other}.",
+      "I asked you on 22 February to pay by {other}.",
+      "Payment is due by 15 March instead of by {other}.",
+    ],
+    choices[2],
+  )
+  asked = "Please pay by 15 March."
+  (before, after) = if choices[3] % 2 == 0 { (asked, "") } else { ("", asked) }
+  expect march_review("{before} {wanted} {after}").is_ready()
+    == (other is "15 March" | "28 February")
+
+  letter = Letter("{before} {recalled} {after}", first_of_march)
+  expect Review(letter, []).due == :definite(day("2027-03-15"))
+  expect letter.due() == day("2027-03-15")
+}
