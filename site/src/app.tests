@@ -377,3 +377,27 @@ test "the end of a named month is listed as its last day, and compared, but isn'
   expect tab.texts(unmet) == ["The due date isn’t definite"]
   expect tab.is_visible("The end of a month can be read loosely. Name the day.")
 }
+
+test "a letter with two due dates isn't ready, and goes by the later if it's sent anyway" {
+  tab = empty_desk()
+  write(tab, "Please pay by 15 March. If it isn't paid by 29 March, I will add a late fee.")
+  expect tab.texts(css(".stamp")) == ["Not ready"]
+  expect tab.is_visible(
+    "It wants payment by both Monday 15 March 2027 and Monday 29 March 2027. Keep to one."
+  )
+  tab.click("Mark as sent")
+  expect tab.texts(css(".reminder small")) == ["Sent 1 March, due 29 March"]
+}
+
+test "a deadline that's openly replaced isn't a second due date, before or after it's sent" {
+  tab = empty_desk()
+  replaced = each("8 March", "29 March")
+  paste_reminder(tab, "2027-02-22", "Please pay by {replaced}.")
+  write(tab, "Please pay by 15 March.")
+  expect tab.texts(unmet) == ["Undoes an earlier deadline"]
+  tab.click("Say so openly")
+  expect tab.texts(css(".stamp")) == ["Ready to send"] and tab.is_visible("Monday 15 March 2027.")
+  tab.click("Mark as sent")
+  expect tab.texts(css(".reminder small"))
+    == ["Sent 22 February, due {replaced}", "Sent 1 March, due 15 March"]
+}

@@ -15,6 +15,15 @@ pub fn Mention.is_definite(self, sent: Date) -> Bool {
   @doubt is none and @day is some(day) and day >= sent
 }
 
+// Whether this names a calendar day that's still to come, and can't be `due`. "03/04/2027" can be
+// either of two days, and "within 30 days" names none.
+pub fn Mention.clashes_with(self, due: Date, sent: Date) -> Bool {
+  day = @day else return false
+  is_swapped =
+    @doubt == :ambiguous and day.year == due.year and day.month == due.day and day.day == due.month
+  @doubt != :relative and day >= sent and day != due and not is_swapped
+}
+
 const counts: List<Text> = [
   "one", "two", "three", "four", "five", "six", "seven",
   "eight", "nine", "ten", "eleven", "twelve", "thirteen", "fourteen",

@@ -24,8 +24,11 @@ const time_of_day = Phrases(["noon|midday|midnight|9am|12pm|3pm|4pm|5pm|6pm|17:0
 
 const retractions = Phrases([
   "was|were|been|fell|became originally|already? due",
+  "originally|previously|initially due|payable",
+  "was|were payable",
+  "was|were meant? to be|pay",
   "asked|promised|said|told|supposed|missed|failed|gave",
-  "i|we had? requested|expected|wanted payment|it|this|that|the|you|to",
+  "i|we|reminder|letter|email had? previously|originally? requested|expected|wanted payment|it|this|that|the|you|to",
   "was|were requested|expected",
   "you|we agreed",
   "should have",
@@ -35,9 +38,14 @@ const retractions = Phrases([
   "no need",
 ])
 
+const replacing = Phrases(["instead of", "rather than"])
+const resuming = Phrases(["to pay|settle", "for payment"])
+
 const payment = Phrases([
   "pay|paying|paid|payment|payable|settle|settled|settling|settlement|remit|transfer|money|funds",
-  "have|receive|get|need it|this",
+  "have|receive|received|get|need it|this",
+  "it has|does not arrived|arrive",
+  "rest|remainder|instalment|installment is due",
   "it|this is due",
   "the|my|a? new|final? deadline is|:|to",
   "due date",
@@ -65,6 +73,7 @@ pub fn find_deadlines(tokens: [Token], dates: [Mention], ask: Ask?) -> List<Dead
       var from = max(last_date_end, clause_start(tokens, start))
       if ask is some(request) and request.run.end <= start { from = max(from, request.run.end) }
       is_recalled = retractions.occur_in(tokens[from..date.run.start])
+        or replacing.start_before(tokens, start) is not none
       if not is_recalled and is_about_payment(tokens, date.run, ask) {
         deadlines.push(Deadline {
           run: Span { start, end: date.run.end },
@@ -73,7 +82,8 @@ pub fn find_deadlines(tokens: [Token], dates: [Mention], ask: Ask?) -> List<Dead
       }
     }
 
-    last_date_end = date.run.end
+    // In "I asked you on 1 May to pay by 8 May", the recalling goes on past the first date.
+    if resuming.end_from(tokens, date.run.end) is none { last_date_end = date.run.end }
   }
 
   deadlines

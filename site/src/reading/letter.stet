@@ -1,6 +1,7 @@
 // A whole letter, read sentence by sentence.
 import time { Date }
 import ./consequences { Consequence }
+import ./dates { Mention }
 import ./deadlines { deadline_firmness, plain_deadline }
 import ./firmness { Firmness }
 import ./sentence { Kind, Sentence }
@@ -130,9 +131,27 @@ pub fn Letter.scores(self, kind: Kind) -> List<Firmness> {
 // The last day that the letter allows for payment, since that's the one a client will go by. A day
 // that's named outright counts before a loose one such as "within 30 days".
 pub fn Letter.due(self) -> Date? {
-  dates = @sentences.flat_map(sentence => sentence.deadlines.map(deadline => deadline.date))
-  named = dates.filter(date => date.is_definite(@sent))
-  named.filter_map(date => date.day).max() else dates.filter_map(date => date.day).max()
+  @definite_due() else @due_dates().filter_map(date => date.day).max()
+}
+
+pub fn Letter.definite_due(self) -> Date? {
+  claim if result is some(day) {
+    any sentence in @sentences {
+      any deadline in sentence.deadlines {
+        deadline.date.is_definite(@sent) and deadline.date.day == day
+      }
+    }
+  } else {
+    every sentence in @sentences {
+      every deadline in sentence.deadlines { not deadline.date.is_definite(@sent) }
+    }
+  }
+
+  @due_dates().filter(date => date.is_definite(@sent)).filter_map(date => date.day).max()
+}
+
+fn Letter.due_dates(self) -> List<Mention> {
+  @sentences.flat_map(sentence => sentence.deadlines.map(deadline => deadline.date))
 }
 
 // The position of the first sentence that threatens this consequence.

@@ -9,7 +9,7 @@ import ./undoing { Undoing, find_undoing }
 pub type Request = direct(at: Size) | indirect(at: Size) | missing
 pub type DueDate = definite(Date) | flawed(at: Size, flaw: Flaw) | missing
 
-pub type Flaw = doubtful(Doubt) | past | hedged | waived
+pub type Flaw = doubtful(Doubt) | past | hedged | waived | two_days(Date, Date)
 
 pub data Review { request: Request, due: DueDate, undoing: Undoing?, outburst: Size? }
 
@@ -17,7 +17,7 @@ pub fn Review.new(letter: Letter, earlier: [Letter]) -> Review {
   // A letter is never ready unless one of its sentences asks for payment, directly and unhedged.
   claim if result.is_ready() { asks_directly(letter) }
 
-  // Nor is it ready unless it wants payment by a calendar day that's still to come, and means it.
+  // Nor is it ready unless it wants payment by just one calendar day that's to come, and means it.
   claim if result.is_ready() { has_definite_due_date(letter) }
 
   // The due date that's shown is the one that the letter is listed with once it's sent, and the
@@ -59,11 +59,20 @@ spec fn asks_directly(letter: Letter) -> Bool {
 spec fn has_definite_due_date(letter: Letter) -> Bool {
   is_set = any sentence in letter.sentences {
     not sentence.kinds.has(:hedge) and any deadline in sentence.deadlines {
-      deadline.date.doubt is none and deadline.date.day is some(day) and day >= letter.sent
+      deadline.date.doubt is none
+        and deadline.date.day is some(day)
+        and day >= letter.sent
+        and is_only_day(letter, day)
     }
   }
 
   is_set and every sentence in letter.sentences { not sentence.sounds(:waiver) }
+}
+
+spec fn is_only_day(letter: Letter, day: Date) -> Bool {
+  every sentence in letter.sentences {
+    every deadline in sentence.deadlines { not deadline.date.clashes_with(day, letter.sent) }
+  }
 }
 
 spec fn is_calm(letter: Letter) -> Bool {
@@ -80,6 +89,13 @@ fn find_request(letter: Letter) -> Request {
 }
 
 fn find_due_date(letter: Letter) -> DueDate {
+  claim (result is :definite(_)) == has_definite_due_date(letter)
+  claim if result is :definite(day) { letter.definite_due() == day and is_only_day(letter, day) }
+
+  if letter.definite_due() is some(due) and find_clash(letter, due) is some((at, other)) {
+    return :flawed(at, :two_days(min(due, other), max(due, other)))
+  }
+
   sentences = letter.sentences
   if sentences.first_where(sentence => firm_day(sentence, letter.sent) is not none)
       is some(setter) {
@@ -92,6 +108,18 @@ fn find_due_date(letter: Letter) -> DueDate {
 
   at = sentences.find_last_where(sentence => not sentence.deadlines.is_empty()) else return :missing
   :flawed(at, flaw_in(sentences[at], letter.sent))
+}
+
+// Returns another day that payment is wanted by, and the position of its sentence.
+fn find_clash(letter: Letter, due: Date) -> (Size, Date)? {
+  claim (result is none) == is_only_day(letter, due)
+
+  for at, sentence in letter.sentences {
+    clash = sentence.deadlines.first_where(deadline => deadline.date.clashes_with(due, letter.sent))
+    if clash?.date.day is some(other) { return (at, other) }
+  }
+
+  none
 }
 
 fn firm_day(sentence: Sentence, sent: Date) -> Date? {

@@ -160,3 +160,16 @@ test "a second day holds a letter back, unless it's the same, gone by or only re
   expect Review(letter, []).due == :definite(day("2027-03-15"))
   expect letter.due() == day("2027-03-15")
 }
+
+test "both days are named, with the earlier first" {
+  text = each(
+    "Please pay £400 by 15 March and £450 by 29 March.",
+    "Please pay by 29 March, or ideally by 15 March.",
+    "Please pay by 15 March, and no later than Tuesday 29 March.",
+  )
+  expect march_review(text).due == :flawed(0, :two_days(day("2027-03-15"), day("2027-03-29")))
+}
+
+expect march_review("I expect payment within 30 days. Please pay by 15 March.").is_ready()
+expect march_review("Please pay by 3 April. Due date: 03/04/2027").is_ready()
+expect not march_review("Please pay by 15 March. Due date: 03/04/2027").is_ready()

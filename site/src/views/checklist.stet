@@ -65,15 +65,18 @@ view DueDateCheck() {
   }
 }
 
-table explain_flaw(flaw: Flaw) -> Str {
-  :hedged                   => "It’s hedged, so it reads as a suggestion."
-  :waived                   => "You name a day, but also say that there’s no hurry."
-  :past                     => "That day has already gone by."
-  :doubtful(:relative)      => "It depends on when they read it. Name the day and the month."
-  :doubtful(:month_end) => "The end of a month can be read loosely. Name the day."
-  :doubtful(:ambiguous)     => "That could mean two days. Name one, and spell out its month."
-  :doubtful(:wrong_weekday) => "The weekday doesn’t match the date."
-  :doubtful(:impossible)    => "There’s no such day in the calendar."
+fn explain_flaw(flaw: Flaw) -> Text {
+  match flaw {
+    :hedged => "It’s hedged, so it reads as a suggestion."
+    :waived => "You name a day, but also say that there’s no hurry."
+    :past => "That day has already gone by."
+    :two_days(first, second) => "It wants payment by both {in_full(first)} and {in_full(second)}. Keep to one."
+    :doubtful(:relative) => "It depends on when they read it. Name the day and the month."
+    :doubtful(:month_end) => "The end of a month can be read loosely. Name the day."
+    :doubtful(:ambiguous) => "That could mean two days. Name one, and spell out its month."
+    :doubtful(:wrong_weekday) => "The weekday doesn’t match the date."
+    :doubtful(:impossible) => "There’s no such day in the calendar."
+  }
 }
 
 view DueDateForm(suggested: Date?) {
