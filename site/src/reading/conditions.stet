@@ -45,15 +45,17 @@ const paid = Phrases([
 
 // These leave "paid" unsaid, so they count only if they're the whole clause.
 const unsaid = Phrases([
-  "if you|it still? have|has not yet|already? been? done? so|it|this|that? yet|already?",
+  "if you|it still? have|has|did not yet|already? been? done? so|it|this|that? yet|already?",
   "if you have not yet? had a|the chance yet?",
   "if not yet|already done?",
   "unless you already? have already? done? so|it|this|that? already?",
 ])
 
-// Whether the client can pay, or has been paid themselves, is another matter.
-const clients_means = Phrases([
-  "can|could|able|unable|rather|prefer|waiting",
+// These sound like those, but are about something else, such as whether the client has been paid.
+const other_matters = Phrases([
+  "can|could|able|unable|rather|prefer|waiting|wrong|monthly|quarterly|later",
+  "your own? client|clients|customer|customers|publisher|funding|budget|grant",
+  "invoice has|did not yet? arrived|arrive|reached|reach",
   "you have not? yet|already? been paid",
   "you have not? yet|already? received",
   "you do? not? are|get not? yet? paid",
@@ -153,7 +155,7 @@ fn clause_end(sentence: Sentence, start: Int) -> Int {
 
 fn is_about_being_unpaid(clause: [Token]) -> Bool {
   if unsaid.end_from(clause, 0) == clause.size { return true }
-  if clients_means.occur_in(clause) { return false }
+  if other_matters.occur_in(clause) { return false }
   is_in_doubt = clause.any(token => token.word is "unless" | "not" | "no" | "nothing" | "already")
   unpaid.occur_in(clause) or (is_in_doubt and paid.occur_in(clause))
 }

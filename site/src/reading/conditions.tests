@@ -10,6 +10,11 @@ fn hedges(text: Str) -> Text {
 }
 
 test hedges {
+  "If you could manage it, please pay."                       => "If you could manage it"
+  "Please pay, unless I've got it wrong."                     => "unless I've got it wrong"
+  "Please pay, unless your client hasn't paid."               => "unless your client hasn't paid"
+  "Please pay, unless the invoice hasn't arrived."            => "unless the invoice hasn't arrived"
+  "Please pay, unless you pay monthly."                       => "unless you pay monthly"
   "It is due by 15 March, unless you feel you must wait."     => "unless you feel you must wait"
   "It is due by 15 March, if you could manage it."            => "if you could manage it"
   "Please pay if you can manage it."                          => "if you can manage it"
@@ -31,6 +36,7 @@ test hedges {
 
 test "these conditions let nobody off" {
   text = each(
+    "Please pay if you didn't already.",
     "Please pay unless you've already done so.",
     "Please pay, and if you've already paid, ignore this.",
     "If your accounts team hasn't paid it yet, please pay.",

@@ -38,7 +38,9 @@ const retractions = Phrases([
   "no need",
 ])
 
-const replacing = Phrases(["instead of", "rather than"])
+const replacing =
+  Phrases(["instead of", "rather than", ",|and not", "original|previous|earlier|old"])
+
 const resuming = Phrases(["to pay|settle", "for payment"])
 
 const payment = Phrases([

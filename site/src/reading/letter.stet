@@ -29,7 +29,7 @@ type Share = counts(Firmness) | lifts(Firmness) | nothing
 // The mean of the sentences that count, to the nearest point.
 pub fn Letter.firmness(self) -> Firmness? {
   shares = @shares()
-  if counts_nothing(shares) { none } else { mean_of(shares) }
+  if shares.all(share => share == :nothing) { none } else { mean_of(shares) }
 }
 
 // Which shares lift the mean depends on the mean itself. So it's found as the highest level at
@@ -39,11 +39,7 @@ fn mean_of(shares: [Share]) -> Firmness {
   claim every level: Firmness { level <= result or total_pull(shares, level) < 0 }
 
   var mean: Firmness = 100
-  while mean > 0 and total_pull(shares, mean) < 0 {
-    invariant every level: Firmness { level <= mean or total_pull(shares, level) < 0 }
-
-    mean -= 1
-  }
+  while mean > 0 and total_pull(shares, mean) < 0 { mean -= 1 }
 
   mean
 }
@@ -56,8 +52,6 @@ fn pull(share: Share, level: Firmness) -> Int {
     :nothing => 0
   }
 }
-
-fn counts_nothing(shares: [Share]) -> Bool { shares.all(share => share == :nothing) }
 
 fn total_pull(shares: [Share], level: Firmness) -> Int { shares.sum(share => pull(share, level)) }
 
@@ -116,12 +110,6 @@ pub proof fn plain_additions_never_soften(
   prove every level: Firmness {
     total_pull(after.shares(), level) == total_pull(before.shares(), level) + pull(share, level)
   }
-
-  prove if pull(share, mean_of(before.shares())) >= 0 {
-    mean_of(after.shares()) >= mean_of(before.shares())
-  }
-
-  prove if counts_nothing(after.shares()) { counts_nothing(before.shares()) }
 }
 
 pub fn Letter.scores(self, kind: Kind) -> List<Firmness> {

@@ -143,10 +143,11 @@ pub fn find_ask(tokens: [Token]) -> Ask? {
 fn is_in_condition(tokens: [Token], ask: Ask) -> Bool {
   (start, end) = (ask.run.start, ask.run.end)
   stop = end + (tokens[end..].find_where(token => token.word == ",") else return false)
-  tokens[clause_start(tokens, start)..start].any(token => token.word is "if" | "unless")
+  tokens[clause_start(tokens, start)..start + 1].any(token => token.word is "if" | "unless")
     and ask.opener.form == :action
     and not includes_paying(tokens[..stop], end)
-    and word_at(tokens, stop + 1) == "please"
+    and stop + 1 < tokens.size
+    and (ask_at(tokens, stop + 1)?.is_for_payment else false)
 }
 
 fn ask_at(tokens: [Token], at: Int) -> Ask? {

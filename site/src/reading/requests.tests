@@ -12,6 +12,7 @@ expect asks("Could you please transfer £850?") == (:could, true)
 expect asks("Please check the invoice and pay it.") == (:please, true)
 expect asks("As it is late, I need you to settle it.") == (:needing, true)
 expect asks("If you think you need to check it, please pay.") == (:please, true)
+expect asks("If you could manage it, I need payment.") == (:requiring, true)
 expect asks("Pay me.") == (:command, true)
 expect asks("I'd appreciate payment.") == (:would_like, true)
 expect asks("I need this paid.") == (:requiring, true)

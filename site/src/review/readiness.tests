@@ -143,6 +143,8 @@ test "a second day holds a letter back, unless it's the same, gone by or only re
       "I asked you to pay by {other}.",
       "This extends my earlier deadline of {other}.",
       "Invoice 1042, originally due {other}, is unpaid.",
+      "Original due date: {other}.",
+      "Payment is due by 15 March, not by {other}.",
       "It was meant to be paid by {other}.",
       "I previously requested payment by {other}.",
       "My last reminder requested payment by {other}.",

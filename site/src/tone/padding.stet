@@ -132,8 +132,10 @@ fn without_padding_clauses(text: Str) -> Text {
 // A clause that only begins with "if you can" or "ideally" goes on to say something, and stays.
 fn is_padding(clause: [Token]) -> Bool {
   cue = find_cues(clause).first() else return false
-  has_substance =
-    find_ask(clause) is not none or find_facts(clause).size + find_threats(clause).size > 0
+
+  // "Don't feel you need to rush" asks for nothing.
+  asks = find_ask(clause) is some(ask) and (ask.is_for_payment or not cue.run.has(ask.run.end))
+  has_substance = asks or find_facts(clause).size + find_threats(clause).size > 0
   if has_substance or cue.run.start > preambles.skip(clause, 0) { return false }
   match cue.tone {
     :groveling | :apology | :heat => word_at(clause, cue.run.end) != "that"

@@ -19,6 +19,7 @@ expect bare("Sorry to chase invoice 12, but it is late.")
 expect bare("It is ridiculous that ACME has STILL not paid!!") == "ACME has still not paid"
 expect bare("PAY INV-7 BY FRIDAY OR ELSE") == "pay INV-7 by Friday"
 expect bare("Please pay by Friday, but there's no need to hurry.") == "Please pay by Friday"
+expect bare("Please pay, but don't feel you need to rush.") == "Please pay"
 
 fn unhedged(text: Str) -> Text { bare(without_conditions(Sentence(text, today))) }
 

@@ -70,7 +70,8 @@ fn explain_flaw(flaw: Flaw) -> Text {
     :hedged => "It’s hedged, so it reads as a suggestion."
     :waived => "You name a day, but also say that there’s no hurry."
     :past => "That day has already gone by."
-    :two_days(first, second) => "It wants payment by both {in_full(first)} and {in_full(second)}. Keep to one."
+    :two_days(first, second) =>
+      "It wants payment by both {in_full(first)} and {in_full(second)}. Keep to one."
     :doubtful(:relative) => "It depends on when they read it. Name the day and the month."
     :doubtful(:month_end) => "The end of a month can be read loosely. Name the day."
     :doubtful(:ambiguous) => "That could mean two days. Name one, and spell out its month."
