@@ -34,12 +34,27 @@ pub fn names_day(letter: Letter, day: Date) -> Bool {
 pub fn find_undoing(letter: Letter, earlier: [Letter]) -> Undoing? {
   // A different deadline is always flagged, unless the letter names the one that it replaces.
   claim if standing_deadline(earlier) is some(standing) and letter.due() is some(due) {
-    due == standing.due or names_day(letter, standing.due) or result is not none
+    due == standing.due
+      or spells_out(letter, standing.due)
+      or (result is some(undoing) and undoing.change != :waived)
   }
 
-  // Keeping to a deadline is never flagged as moving it.
+  // Keeping to a deadline is never flagged as moving it, and nor is naming it.
   claim if result is some(undoing) and undoing.change != :waived {
-    letter.due() != undoing.standing.due
+    letter.due() != undoing.standing.due and not spells_out(letter, undoing.standing.due)
+  }
+
+  // Once any reminder has set a deadline, "no rush" is always flagged, whatever days are named.
+  claim if says_no_rush(letter) and (any reminder in earlier { reminder.due() is not none }) {
+    result is not none
+  }
+
+  // A flag tells the truth about both letters. It always has a sentence to point at, without which
+  // the checklist wouldn't draw it.
+  claim if result is some(undoing) {
+    standing_deadline(earlier) == undoing.standing
+      and is_true_of(undoing, letter)
+      and undoing.culprit(letter) is not none
   }
 
   standing = try standing_deadline(earlier)
@@ -51,6 +66,28 @@ pub fn find_undoing(letter: Letter, earlier: [Letter]) -> Undoing? {
     Undoing { standing, change: :waived }
   } else {
     none
+  }
+}
+
+spec fn spells_out(letter: Letter, day: Date) -> Bool {
+  any sentence in letter.sentences {
+    any date in sentence.dates { date.day == day and date.doubt != :relative }
+  }
+}
+
+spec fn says_no_rush(letter: Letter) -> Bool {
+  any sentence in letter.sentences {
+    any cue in sentence.cues { cue.tone == :waiver }
+  }
+}
+
+spec fn is_true_of(undoing: Undoing, letter: Letter) -> Bool {
+  old_due = undoing.standing.due
+  match undoing.change {
+    :extended(due) => letter.due() == due and letter.sent <= old_due < due
+    :reset(due) => letter.due() == due and old_due < due and old_due < letter.sent
+    :shortened(due) => letter.due() == due and due < old_due
+    :waived => says_no_rush(letter)
   }
 }
 

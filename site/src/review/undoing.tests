@@ -16,6 +16,12 @@ expect change("Pay by 15 January.", "Pay by Friday.") is none
 expect change("Please pay.", "Pay by 15 January. No rush!") is none
 expect change("Pay by 4 January.", "It was due on 4 January. Pay by 15 January.") is none
 
+// Neither naming the deadline nor keeping to it excuses "no rush".
+expect change("Pay by 4 January.", "It was due on 4 January. Pay by 15 January. No rush!")
+  == :waived
+
+expect change("Pay by 15 January.", "Pay by 15 January. No rush!") == :waived
+
 // The same words mean a later day in a later letter.
 expect change("Pay within 14 days.", "Pay within 14 days.") == :extended(day("2027-01-22"))
 
