@@ -83,7 +83,10 @@ fn is_disclaimed(tokens: [Token], run: Span) -> Bool {
 
 // The consequences that a text threatens, from the mildest up.
 pub fn consequences_in(text: Str) -> List<Consequence> {
-  threats = find_threats(tokenize(text))
+  consequences_among(find_threats(tokenize(text)))
+}
+
+pub fn consequences_among(threats: [Threat]) -> List<Consequence> {
   Consequence.all.filter(consequence => threats.any(threat => threat.consequence == consequence))
 }
 

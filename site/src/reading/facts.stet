@@ -54,8 +54,9 @@ pub fn find_facts(tokens: [Token]) -> List<Fact> {
 
 // Every fact in a text, in order and as it's written. Only a date's case is ignored, so that
 // "TODAY" can be calmed to "today".
-pub fn facts_in(text: Str) -> List<Text> {
-  tokens = tokenize(text)
+pub fn facts_in(text: Str) -> List<Text> { facts_among(text, tokenize(text)) }
+
+pub fn facts_among(text: Str, tokens: [Token]) -> List<Text> {
   find_facts(tokens).map(fact => {
     written = quote(text, tokens, fact.run.start, fact.run.end)
     if fact.kind == :date { unicode.lower(written) } else { written }

@@ -1,15 +1,28 @@
 // A whole letter, read sentence by sentence.
 import time { Date }
-import ./consequences { Consequence }
+import ./consequences { Consequence, find_threats }
 import ./dates { Mention }
 import ./deadlines { deadline_firmness, plain_deadline }
 import ./firmness { Firmness }
 import ./sentence { Kind, Sentence }
 import ./splitting { sentence_spans }
+import ./words { tokenize }
 
 pub data Letter { text: Text, sent: Date, sentences: List<Sentence> }
 
 pub fn Letter.new(text: Str, sent: Date) -> Letter {
+  claim result.text == text and result.sent == sent
+
+  // No sentence is skipped, and each is read by itself.
+  claim result.sentences.size == sentence_spans(text).size
+  claim every at, span in sentence_spans(text) {
+    result.sentences[at].text == text[span.start..span.end]
+  }
+
+  claim every sentence in result.sentences {
+    sentence.tokens == tokenize(sentence.text) and sentence.threats == find_threats(sentence.tokens)
+  }
+
   Letter {
     text,
     sent,

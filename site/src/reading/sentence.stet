@@ -49,6 +49,9 @@ const plain_statement = 50
 const mere_padding = 34
 
 pub fn Sentence.read(letter: Str, span: Span, sent: Date) -> Sentence {
+  claim result.text == letter[span.start..span.end] and result.tokens == tokenize(result.text)
+  claim result.threats == find_threats(result.tokens)
+
   text = letter[span.start..span.end]
   tokens = tokenize(text)
   (ask, dates) = (find_ask(tokens), find_dates(tokens, sent))

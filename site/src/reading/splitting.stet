@@ -15,8 +15,9 @@ const abbreviations = Phrases([
 ])
 
 // The bytes of each sentence. A greeting or a signature on its own line counts as one.
-pub fn sentence_spans(text: Str) -> List<Span> {
-  tokens = tokenize(text)
+pub fn sentence_spans(text: Str) -> List<Span> { spans_among(text, tokenize(text)) }
+
+pub fn spans_among(text: Str, tokens: [Token]) -> List<Span> {
   var spans = List<Span>(), first = 0
   for at, token in tokens {
     if at + 1 == tokens.size

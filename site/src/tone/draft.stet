@@ -4,6 +4,7 @@ import json { Json }
 import ../reading/consequences { Consequence, consequences_in }
 import ../reading/facts { facts_in }
 import ../reading/splitting { sentence_spans }
+import ../reading/substance { Substance }
 import ../reading/words { Span }
 
 // What the writer had written at `position`, before the page reworded it.
@@ -23,18 +24,21 @@ pub fn Draft.retype(edit self, text: Str) {
 
 // Puts `wording` in place of the sentence at `position`. Returns false if that's refused.
 pub fn Draft.reword(edit self, position: Size, wording: Str) -> Bool {
+  // The letter keeps its facts and its consequences.
   claim facts_in(@text) == facts_in(old @text)
   claim consequences_in(@text) == consequences_in(old @text)
+
+  // So does each sentence by itself, which is how the page reads them.
+  claim Substance(@text).sentences == Substance(old @text).sentences
 
   // Even a figure that the page doesn't understand keeps every digit.
   claim digits_in(@text) == digits_in(old @text)
   claim result or identical(self, old self)
 
-  spans = sentence_spans(@text)
-  span = spans.get(position) else return false
+  before = Substance(@text)
+  span = before.spans.get(position) else return false
   text = spliced(@text, span, wording)
-  is_safe = keeps_facts(@text, text) and consequences_in(text) == consequences_in(@text)
-  if not is_safe or sentence_spans(text).size != spans.size { return false }
+  if not changes_only_tone(before, Substance(text)) { return false }
 
   current = copy @text[span.start..span.end]
   own_words = @own_words(position, current)
@@ -48,17 +52,23 @@ pub fn Draft.reword(edit self, position: Size, wording: Str) -> Bool {
 pub fn Draft.cut(edit self, position: Size) -> Bool {
   claim facts_in(@text) == facts_in(old @text) and digits_in(@text) == digits_in(old @text)
   claim every consequence in consequences_in(@text) { consequences_in(old @text).has(consequence) }
+  claim Substance(@text).shown_facts() == Substance(old @text).shown_facts()
+  claim shows_nothing_unchosen(Substance(old @text), Substance(@text), none)
   claim result or identical(self, old self)
 
-  text = without(@text, sentence_spans(@text).get(position) else return false)
-  if not keeps_facts(@text, text) or adds_unchosen(@text, text, none) { return false }
+  before = Substance(@text)
+  text = without(@text, before.spans.get(position) else return false)
+  after = Substance(text)
+  if not keeps_facts(before, after) or adds_unchosen(before, after, none) { return false }
   @text = text
   true
 }
 
-pub fn Draft.can_reword(self, position: Size, wording: Str) -> Bool {
-  var trial = copy self
-  trial.reword(position, wording)
+// Those of the wordings that `reword` would take. The letter as it stands is read just once.
+pub fn Draft.safe_wordings(self, position: Size, wordings: [Text]) -> List<Text> {
+  before = Substance(@text)
+  span = before.spans.get(position) else return []
+  wordings.filter(wording => changes_only_tone(before, Substance(spliced(@text, span, wording))))
 }
 
 pub fn Draft.can_cut(self, position: Size) -> Bool {
@@ -73,12 +83,13 @@ pub fn Draft.add(edit self, position: Size, sentence: Str, chosen: Consequence?)
     consequences_in(old @text).has(consequence) or chosen == consequence
   }
 
+  claim shows_nothing_unchosen(Substance(old @text), Substance(@text), chosen)
   claim result or identical(self, old self)
 
   end = sentence_spans(@text).get(position)?.end else @text.trim_end().size
   gap = if end == 0 { "" } else if @text[end - 1] is '.' | '!' | '?' { " " } else { "\n\n" }
   text = spliced(@text, Span { start: end, end }, "{gap}{sentence}")
-  if adds_unchosen(@text, text, chosen) { return false }
+  if adds_unchosen(Substance(@text), Substance(text), chosen) { return false }
   @text = text
   true
 }
@@ -98,15 +109,29 @@ fn Draft.find_original(self, position: Size, wording: Str) -> Size? {
   @originals.find(try matching.min_by(original => (Int(original.position) - position).abs()))
 }
 
-fn digits_in(text: Str) -> List<u8> { text.bytes.filter(byte => byte is '0'..='9') }
+spec fn digits_in(text: Str) -> [u8] { text.bytes.filter(byte => byte is '0'..='9') }
 
-fn keeps_facts(before: Str, after: Str) -> Bool {
-  facts_in(after) == facts_in(before) and digits_in(after) == digits_in(before)
+spec fn shows_nothing_unchosen(before: Substance, after: Substance, chosen: Consequence?) -> Bool {
+  every consequence: Consequence {
+    if after.shows(consequence) { before.shows(consequence) or chosen == consequence }
+  }
 }
 
-fn adds_unchosen(before: Str, after: Str, chosen: Consequence?) -> Bool {
-  known = consequences_in(before)
-  consequences_in(after).any(consequence => not known.has(consequence) and chosen != consequence)
+fn changes_only_tone(before: Substance, after: Substance) -> Bool {
+  after.whole == before.whole
+    and after.sentences == before.sentences
+    and after.digits == before.digits
+}
+
+fn keeps_facts(before: Substance, after: Substance) -> Bool {
+  after.whole.facts == before.whole.facts
+    and after.shown_facts() == before.shown_facts()
+    and after.digits == before.digits
+}
+
+fn adds_unchosen(before: Substance, after: Substance, chosen: Consequence?) -> Bool {
+  after.whole.consequences.any(it => not before.whole.consequences.has(it) and chosen != it)
+    or Consequence.all.any(it => after.shows(it) and not before.shows(it) and chosen != it)
 }
 
 fn spliced(text: Str, span: Span, part: Str) -> Text {

@@ -41,3 +41,19 @@ test "a consequence is added only if it's the chosen one" {
   expect draft.add(0, "I will sue.", :legal_action)
   expect draft.text == "Please pay. I will sue.\nMina"
 }
+
+// In these two, reading the text as a whole shows no change.
+test "a cut is refused if the page would then show a new consequence" {
+  text = "Payment is late\nFee: £850\n\nYou are late\nSorry!\nfees are listed above."
+  expect not Draft(text).can_cut(3)
+}
+
+test "the line above can't hide a consequence that a rewording adds or drops" {
+  (own, wording) = each(
+    ("Sorry to bother you.", "A late fee will apply."),
+    ("A late fee will apply.", "Sorry to bother you."),
+  )
+  var draft = Draft("I don't want to nag\n{own}")
+  expect not draft.reword(1, wording)
+  expect not draft.add(0, "Legal action will follow.", none)
+}

@@ -23,11 +23,9 @@ pub fn Ladder.new(draft: Draft, position: Size, wording: Str, today: Date) -> La
   own = Sentence(draft.own_words(position, wording), today)
   firmness = own.firmness else return ladder
   ladder.add(Rung { text: own.text, firmness, is_own: true })
-  for text in wordings(own, today) {
+  for text in draft.safe_wordings(position, wordings(own, today)) {
     proposal = Sentence(text, today)
-    if proposal.firmness is some(score)
-        and is_fair(proposal, own)
-        and draft.can_reword(position, text) {
+    if proposal.firmness is some(score) and is_fair(proposal, own) {
       ladder.add(Rung { text, firmness: score })
     }
   }
