@@ -401,3 +401,22 @@ test "a deadline that's openly replaced isn't a second due date, before or after
   expect tab.texts(css(".reminder small"))
     == ["Sent 22 February, due {replaced}", "Sent 1 March, due 15 March"]
 }
+
+test "a consequence goes after a date that runs over two lines" {
+  tab = empty_desk()
+  write(tab, "Please pay the £850 by 15\nMarch.\nMina")
+  tab.click("Add: A late fee")
+  warning = "If payment does not arrive, I will need to add a late fee."
+  expect tab.texts(selected) == [warning]
+  tab.click("Copy letter")
+  expect tab.copied() == "Please pay the £850 by 15\nMarch. {warning}\nMina"
+}
+
+test "she's told when there's no safe place for a sentence" {
+  tab = empty_desk()
+  write(tab, "Please pay invoice #")
+  tab.click("Add: A late fee")
+  expect tab.is_visible("Adding that would change how the rest reads. You can type it under Write.")
+  tab.click("Write")
+  expect tab.value("Draft") == "Please pay invoice #"
+}

@@ -1,4 +1,5 @@
 // Which sentence is being tuned, and its ladder.
+import widgets/toasts
 import ./desk
 import ./reading/consequences { Consequence }
 import ./review/additions { place_to_add }
@@ -83,7 +84,13 @@ pub fn cut() {
 
 // The new sentence is selected, ready to be tuned.
 pub fn add(text: Str, after: Size? = none, chosen: Consequence? = none) {
+  before = copy desk.draft.text
   desk.add(after else place_to_add(desk.letter), text, chosen)
+  if desk.draft.text == before {
+    toasts.show("Adding that would change how the rest reads. You can type it under Write.")
+    return
+  }
+
   if desk.letter.sentences.find_last_where(it => it.text == text) is some(at) { select(at) }
 }
 

@@ -76,22 +76,41 @@ pub fn Draft.can_cut(self, position: Size) -> Bool {
   trial.cut(position)
 }
 
-// Adds a sentence after the one at `position`, or at the end if there's no such sentence. The only
-// new consequence that it may bring in is `chosen`.
+// Adds a sentence after the one at `position`, or at the end if there's no such sentence. If it
+// would land inside a fact there, as in "by 15⏎March", it goes to the next safe place. The only new
+// consequence that it may bring in is `chosen`.
 pub fn Draft.add(edit self, position: Size, sentence: Str, chosen: Consequence?) -> Bool {
   claim every consequence in consequences_in(@text) {
     consequences_in(old @text).has(consequence) or chosen == consequence
   }
 
   claim shows_nothing_unchosen(Substance(old @text), Substance(@text), chosen)
-  claim result or identical(self, old self)
 
-  end = sentence_spans(@text).get(position)?.end else @text.trim_end().size
-  gap = if end == 0 { "" } else if @text[end - 1] is '.' | '!' | '?' { " " } else { "\n\n" }
-  text = spliced(@text, Span { start: end, end }, "{gap}{sentence}")
-  if adds_unchosen(Substance(@text), Substance(text), chosen) { return false }
-  @text = text
-  true
+  // The letter keeps its facts in their order, and gains only the sentence's own.
+  claim if result {
+    gains_just(facts_in(old @text), facts_in(sentence), facts_in(@text))
+      and gains_just(
+        Substance(old @text).shown_facts(),
+        facts_in(sentence),
+        Substance(@text).shown_facts(),
+      )
+  }
+
+  claim if result { is_put_into(old @text, sentence, @text) } else { identical(self, old self) }
+
+  (before, own) = (Substance(@text), facts_in(sentence))
+  for at in position..=max(position, before.spans.size) {
+    text = with_sentence(@text, at, sentence)
+    after = Substance(text)
+    if adds_only(before.whole.facts, own, after.whole.facts)
+        and adds_only(before.shown_facts(), own, after.shown_facts())
+        and not adds_unchosen(before, after, chosen) {
+      @text = text
+      return true
+    }
+  }
+
+  false
 }
 
 // The writer's own words for the sentence at `position`, which now reads `wording`.
@@ -117,6 +136,19 @@ spec fn shows_nothing_unchosen(before: Substance, after: Substance, chosen: Cons
   }
 }
 
+spec fn gains_just(before: [Text], added: [Text], after: [Text]) -> Bool {
+  any at in 0..=before.size { after == before[..at] + added + before[at..] }
+}
+
+// Every byte of the letter is still there, with the sentence and a gap put in at one place.
+spec fn is_put_into(before: [u8], sentence: [u8], after: [u8]) -> Bool {
+  any at in 0..=before.size {
+    after == before[..at] + sentence + before[at..]
+      or after == before[..at] + " " + sentence + before[at..]
+      or after == before[..at] + "\n\n" + sentence + before[at..]
+  }
+}
+
 fn changes_only_tone(before: Substance, after: Substance) -> Bool {
   after.whole == before.whole
     and after.sentences == before.sentences
@@ -129,6 +161,16 @@ fn keeps_facts(before: Substance, after: Substance) -> Bool {
     and after.digits == before.digits
 }
 
+fn adds_only(before: [Text], added: [Text], after: [Text]) -> Bool {
+  claim result == gains_just(before, added, after)
+
+  for at in 0..=before.size {
+    if after == before[..at] + added + before[at..] { return true }
+  }
+
+  false
+}
+
 fn adds_unchosen(before: Substance, after: Substance, chosen: Consequence?) -> Bool {
   after.whole.consequences.any(it => not before.whole.consequences.has(it) and chosen != it)
     or Consequence.all.any(it => after.shows(it) and not before.shows(it) and chosen != it)
@@ -136,6 +178,14 @@ fn adds_unchosen(before: Substance, after: Substance, chosen: Consequence?) -> B
 
 fn spliced(text: Str, span: Span, part: Str) -> Text {
   "{text[..span.start]}{part}{text[span.end..]}"
+}
+
+fn with_sentence(text: Str, position: Int, sentence: Str) -> Text {
+  claim is_put_into(text, sentence, result)
+
+  end = sentence_spans(text).get(position)?.end else text.trim_end().size
+  gap = if end == 0 { "" } else if text[end - 1] is '.' | '!' | '?' { " " } else { "\n\n" }
+  spliced(text, Span { start: end, end }, "{gap}{sentence}")
 }
 
 // Of the gaps on either side, the taller one stays, so that paragraphs stay apart.

@@ -57,3 +57,10 @@ test "the line above can't hide a consequence that a rewording adds or drops" {
   expect not draft.reword(1, wording)
   expect not draft.add(0, "Legal action will follow.", none)
 }
+
+test "a sentence isn't added in the middle of a fact that runs over two lines" {
+  asked = each("Please pay by 15\nMarch.", "Please pay 850\nEUR.", "Please pay invoice\nABC.")
+  var draft = Draft("{asked}\nMina")
+  expect draft.add(0, "I will sue.", :legal_action)
+  expect draft.text == "{asked} I will sue.\nMina"
+}
