@@ -35,6 +35,12 @@ pub fn Draft.reword(edit self, position: Size, wording: Str) -> Bool {
   claim digits_in(@text) == digits_in(old @text)
   claim result or identical(self, old self)
 
+  // A wording that keeps to all that is never refused, and it replaces just its own sentence.
+  claim result == may_reword(old @text, position, wording)
+  claim if result and sentence_spans(old @text).get(position) is some(span) {
+    @text.bytes == (old @text).bytes[..span.start] + wording.bytes + (old @text).bytes[span.end..]
+  }
+
   before = Substance(@text)
   span = before.spans.get(position) else return false
   text = spliced(@text, span, wording)
@@ -51,10 +57,15 @@ pub fn Draft.reword(edit self, position: Size, wording: Str) -> Bool {
 // Takes out the sentence at `position`, unless a fact would go with it.
 pub fn Draft.cut(edit self, position: Size) -> Bool {
   claim facts_in(@text) == facts_in(old @text) and digits_in(@text) == digits_in(old @text)
-  claim every consequence in consequences_in(@text) { consequences_in(old @text).has(consequence) }
   claim Substance(@text).shown_facts() == Substance(old @text).shown_facts()
-  claim shows_nothing_unchosen(Substance(old @text), Substance(@text), none)
+  claim has_nothing_unchosen(old @text, @text, none)
   claim result or identical(self, old self)
+
+  // A cut that keeps to all that is never refused.
+  claim result == may_cut(old @text, position)
+  claim if result {
+    @text == without(old @text, sentence_spans(old @text)[position])
+  }
 
   before = Substance(@text)
   text = without(@text, before.spans.get(position) else return false)
@@ -66,12 +77,17 @@ pub fn Draft.cut(edit self, position: Size) -> Bool {
 
 // Those of the wordings that `reword` would take. The letter as it stands is read just once.
 pub fn Draft.safe_wordings(self, position: Size, wordings: [Text]) -> List<Text> {
+  claim every wording in wordings { result.has(wording) == may_reword(@text, position, wording) }
+  claim every wording in result { wordings.has(wording) }
+
   before = Substance(@text)
   span = before.spans.get(position) else return []
   wordings.filter(wording => changes_only_tone(before, Substance(spliced(@text, span, wording))))
 }
 
 pub fn Draft.can_cut(self, position: Size) -> Bool {
+  claim result == may_cut(@text, position)
+
   var trial = copy self
   trial.cut(position)
 }
@@ -80,31 +96,24 @@ pub fn Draft.can_cut(self, position: Size) -> Bool {
 // would land inside a fact there, as in "by 15⏎March", it goes to the next safe place. The only new
 // consequence that it may bring in is `chosen`.
 pub fn Draft.add(edit self, position: Size, sentence: Str, chosen: Consequence?) -> Bool {
-  claim every consequence in consequences_in(@text) {
-    consequences_in(old @text).has(consequence) or chosen == consequence
-  }
-
-  claim shows_nothing_unchosen(Substance(old @text), Substance(@text), chosen)
+  claim has_nothing_unchosen(old @text, @text, chosen)
 
   // The letter keeps its facts in their order, and gains only the sentence's own.
-  claim if result {
-    gains_just(facts_in(old @text), facts_in(sentence), facts_in(@text))
-      and gains_just(
-        Substance(old @text).shown_facts(),
-        facts_in(sentence),
-        Substance(@text).shown_facts(),
-      )
-  }
-
+  claim if result { has_just_their_facts(old @text, sentence, @text) }
   claim if result { is_put_into(old @text, sentence, @text) } else { identical(self, old self) }
 
-  (before, own) = (Substance(@text), facts_in(sentence))
-  for at in position..=max(position, before.spans.size) {
-    text = with_sentence(@text, at, sentence)
-    after = Substance(text)
-    if adds_only(before.whole.facts, own, after.whole.facts)
-        and adds_only(before.shown_facts(), own, after.shown_facts())
-        and not adds_unchosen(before, after, chosen) {
+  // If it's safe where it was asked for, that's where it goes. It's refused only if it's safe
+  // nowhere from there on.
+  claim if may_add(old @text, position, sentence, chosen) {
+    result and @text == with_sentence(old @text, position, sentence)
+  }
+
+  claim result or every at in position..=sentence_spans(old @text).size {
+    not may_add(old @text, at, sentence, chosen)
+  }
+
+  for at in position..=max(position, sentence_spans(@text).size) {
+    if safe_addition(@text, at, sentence, chosen) is some(text) {
       @text = text
       return true
     }
@@ -128,12 +137,45 @@ fn Draft.find_original(self, position: Size, wording: Str) -> Size? {
   @originals.find(try matching.min_by(original => (Int(original.position) - position).abs()))
 }
 
+// These three say which edits the rules allow. They're kept apart from the code's own checks, so
+// that a slip in one is caught by the other.
+pub spec fn may_reword(text: Str, position: Size, wording: Str) -> Bool {
+  span = sentence_spans(text).get(position) else return false
+  after = spliced(text, span, wording)
+  facts_in(after) == facts_in(text)
+    and digits_in(after) == digits_in(text)
+    and consequences_in(after) == consequences_in(text)
+    and Substance(after).sentences == Substance(text).sentences
+}
+
+spec fn may_cut(text: Str, position: Size) -> Bool {
+  span = sentence_spans(text).get(position) else return false
+  after = without(text, span)
+  facts_in(after) == facts_in(text)
+    and digits_in(after) == digits_in(text)
+    and Substance(after).shown_facts() == Substance(text).shown_facts()
+    and has_nothing_unchosen(text, after, none)
+}
+
+spec fn may_add(text: Str, position: Int, sentence: Str, chosen: Consequence?) -> Bool {
+  after = with_sentence(text, position, sentence)
+  has_just_their_facts(text, sentence, after) and has_nothing_unchosen(text, after, chosen)
+}
+
 spec fn digits_in(text: Str) -> [u8] { text.bytes.filter(byte => byte is '0'..='9') }
 
-spec fn shows_nothing_unchosen(before: Substance, after: Substance, chosen: Consequence?) -> Bool {
-  every consequence: Consequence {
-    if after.shows(consequence) { before.shows(consequence) or chosen == consequence }
+spec fn has_nothing_unchosen(before: Str, after: Str, chosen: Consequence?) -> Bool {
+  (had, has) = (consequences_in(before), consequences_in(after))
+  (was, now) = (Substance(before), Substance(after))
+  every it: Consequence {
+    chosen == it or (if has.has(it) { had.has(it) }) and (if now.shows(it) { was.shows(it) })
   }
+}
+
+spec fn has_just_their_facts(before: Str, sentence: Str, after: Str) -> Bool {
+  added = facts_in(sentence)
+  gains_just(facts_in(before), added, facts_in(after))
+    and gains_just(Substance(before).shown_facts(), added, Substance(after).shown_facts())
 }
 
 spec fn gains_just(before: [Text], added: [Text], after: [Text]) -> Bool {
@@ -147,6 +189,18 @@ spec fn is_put_into(before: [u8], sentence: [u8], after: [u8]) -> Bool {
       or after == before[..at] + " " + sentence + before[at..]
       or after == before[..at] + "\n\n" + sentence + before[at..]
   }
+}
+
+fn safe_addition(text: Str, position: Int, sentence: Str, chosen: Consequence?) -> Text? {
+  claim (result is not none) == may_add(text, position, sentence, chosen)
+  claim result is none or result == with_sentence(text, position, sentence)
+
+  longer = with_sentence(text, position, sentence)
+  (before, after, added) = (Substance(text), Substance(longer), facts_in(sentence))
+  is_safe = adds_only(before.whole.facts, added, after.whole.facts)
+    and adds_only(before.shown_facts(), added, after.shown_facts())
+    and not adds_unchosen(before, after, chosen)
+  if is_safe { longer } else { none }
 }
 
 fn changes_only_tone(before: Substance, after: Substance) -> Bool {
@@ -190,6 +244,13 @@ fn with_sentence(text: Str, position: Int, sentence: Str) -> Text {
 
 // Of the gaps on either side, the taller one stays, so that paragraphs stay apart.
 fn without(text: Str, span: Span) -> Text {
+  // The words on either side stay, and nothing comes between them but one of those gaps.
+  spec head = text[..span.start].trim_end().bytes
+  spec tail = text[span.end..].trim_start().bytes
+  claim result.bytes == head + tail
+    or result.bytes == text.bytes[..span.start] + tail
+    or result.bytes == head + text.bytes[span.end..]
+
   (before, after) = (text[..span.start].trim_end(), text[span.end..].trim_start())
   if before.is_empty() or after.is_empty() { return "{before}{after}" }
   (left, right) = (text[before.size..span.start], text[span.end..text.size - after.size])

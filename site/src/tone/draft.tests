@@ -1,3 +1,5 @@
+import ../helpers { pick }
+
 const letter = "Hi Jo,\n\nSorry! Pay £850 for INV-7 by 15 January. No rush.\n\nMina"
 
 test "a rewording changes its own sentence and nothing else" {
@@ -63,4 +65,37 @@ test "a sentence isn't added in the middle of a fact that runs over two lines" {
   var draft = Draft("{asked}\nMina")
   expect draft.add(0, "I will sue.", :legal_action)
   expect draft.text == "{asked} I will sue.\nMina"
+}
+
+// Each has a rewording, and says whether it holds a fact.
+const ordinary: List<(Text, Text, Bool)> = [
+  ("Sorry to nag!", "Thank you for your attention.", false),
+  ("No rush.", "I would be glad to have this settled.", false),
+  ("I might pause work.", "I will pause work.", false),
+  ("Could you pay £850 by 15 March?", "Please pay £850 by 15 March.", true),
+  ("I think invoice ABC is unpaid.", "Invoice ABC is unpaid.", true),
+  ("PAY ME TODAY!", "Please pay me today.", true),
+]
+
+// The claims would all hold if the reader found a fact in every word, but then this wouldn't.
+test "in an ordinary letter, each harmless edit is made, and to just its own place" (
+  first: u8,
+  rest: List<u8>,
+  choices: [u8; 3],
+) {
+  rows = ([first] + rest[..min(rest.size, 5)]).map(choice => ordinary[choice % ordinary.size])
+  (lines, at) = (rows.map(row => copy row.0), choices[0] % rows.size)
+  (own, wording, has_fact) = rows[at]
+  gap = pick([" ", "\n", "\n\n"], choices[1])
+  chosen = Consequence.all[choices[2] % Consequence.all.size]
+  (above, below) = (lines[..at], lines[at + 1..])
+
+  var draft = Draft(lines.join(gap))
+  expect draft.reword(at, wording) and draft.text == (above + [wording] + below).join(gap)
+  expect draft.reword(at, own) and draft.cut(at) != has_fact
+  expect draft.text == (if has_fact { lines } else { above + below }).join(gap)
+
+  draft = Draft(lines.join(gap))
+  expect draft.add(at, chosen.sentence, chosen)
+  expect draft.text == (above + ["{own} {chosen.sentence}"] + below).join(gap)
 }
