@@ -41,6 +41,12 @@ pub fn Draft.reword(edit self, position: Size, wording: Str) -> Bool {
     @text.bytes == (old @text).bytes[..span.start] + wording.bytes + (old @text).bytes[span.end..]
   }
 
+  // Her own words are remembered, so that she can go back to them.
+  claim if result and sentence_spans(old @text).get(position) is some(span) {
+    hers = (old self).own_words(position, (old @text)[span.start..span.end])
+    wording == hers or @own_words(position, wording) == hers
+  }
+
   before = Substance(@text)
   span = before.spans.get(position) else return false
   text = spliced(@text, span, wording)
@@ -49,7 +55,12 @@ pub fn Draft.reword(edit self, position: Size, wording: Str) -> Bool {
   current = copy @text[span.start..span.end]
   own_words = @own_words(position, current)
   if @find_original(position, current) is some(index) { _ = @originals.remove(index) }
-  if wording != own_words { @originals.push(Original { position, wording, own_words }) }
+
+  // It goes first, to win a tie with one that was left by a sentence that used to be here.
+  if wording != own_words {
+    @originals.insert(0, Original { position, wording, own_words })
+  }
+
   @text = text
   true
 }

@@ -99,3 +99,9 @@ test "in an ordinary letter, each harmless edit is made, and to just its own pla
   expect draft.add(at, chosen.sentence, chosen)
   expect draft.text == (above + ["{own} {chosen.sentence}"] + below).join(gap)
 }
+
+test "a sentence that takes a cut one's place keeps its own words" {
+  var draft = Draft("Sorry! Apologies!")
+  expect draft.reword(0, "Thank you.") and draft.cut(0) and draft.reword(0, "Thank you.")
+  expect draft.own_words(0, "Thank you.") == "Apologies!"
+}

@@ -2,7 +2,7 @@
 import time { Date }
 import ../reading/firmness { Firmness }
 import ../reading/sentence { Sentence }
-import ./draft { Draft }
+import ./draft { Draft, may_reword }
 import ./wordings { wordings }
 
 pub data Rung { text: Text, firmness: Firmness, is_own: Bool = false }
@@ -19,6 +19,16 @@ pub type Ladder { pub readonly rungs: List<Rung> = [] }
 // writer's own words, so it stays the same as she moves along it, and they're always one of its
 // rungs. The rungs are scored by the same reader as her letter.
 pub fn Ladder.new(draft: Draft, position: Size, wording: Str, today: Date) -> Ladder {
+  spec hers = Sentence(draft.own_words(position, wording), today)
+  claim if hers.firmness is some(score) {
+    result.rungs.has(Rung { text: hers.text, firmness: score, is_own: true })
+  }
+
+  // Any other rung is one that the draft will take.
+  claim every rung in result.rungs {
+    rung.text == hers.text or may_reword(draft.text, position, rung.text)
+  }
+
   var ladder = Ladder {}
   own = Sentence(draft.own_words(position, wording), today)
   firmness = own.firmness else return ladder
