@@ -16,25 +16,64 @@ pub data Chase {
 pub Chase is Json
 
 pub fn Chase.retype(edit self, text: Str) {
+  claim @draft.text == text and @reminders == old @reminders and not @is_example
+
   @draft.retype(text)
   @is_example = false
 }
 
 // Replaces the reminder that has this id, or adds one. They're kept in the order they were sent.
 pub fn Chase.put_reminder(edit self, id: Int?, sent: Date, text: Str) {
+  spec others = (old @reminders).filter(reminder => reminder.id != id)
+  claim @reminders.size == others.size + 1 and every other in others { @reminders.has(other) }
+  claim any put in @reminders {
+    put.text == text and put.sent == sent and not others.has(put)
+  }
+
+  claim every at in 1..@reminders.size { @reminders[at - 1].sent <= @reminders[at].sent }
+  claim identical(@draft, old @draft) and not @is_example
+  claim if id is none and (every other in old @reminders { other.sent <= sent }) {
+    @reminders.last()?.text == text
+  }
+
   kept_id = id else ((@reminders.map(reminder => reminder.id).max() else 0) + 1)
+  prove if id is none {
+    every other in @reminders { other.id < kept_id }
+  }
+
   @remove_reminder(kept_id)
   @reminders.push(Reminder { id: kept_id, sent, text })
   @reminders.sort_by(reminder => (reminder.sent, reminder.id))
+  prove @reminders.has(Reminder { id: kept_id, sent, text })
   @is_example = false
 }
 
 pub fn Chase.remove_reminder(edit self, id: Int) {
+  claim identical(self, Chase { ..old self, reminders: @reminders })
+  claim @reminders == (old @reminders).filter(reminder => reminder.id != id)
+
   @reminders.retain(reminder => reminder.id != id)
 }
 
 // The draft becomes the latest reminder, and a blank page takes its place.
 pub fn Chase.mark_sent(edit self, today: Date) {
+  spec is_blank = (old @draft.text).is_blank()
+  claim if is_blank { identical(self, old self) }
+
+  // The letter is filed byte for byte, and no other reminder is lost or changed.
+  claim if not is_blank {
+    @draft.text == "" and @reminders.size == (old @reminders).size + 1 and any filed in @reminders {
+      filed.text == old @draft.text and filed.sent == today and not (old @reminders).has(filed)
+    }
+  }
+
+  claim every reminder in old @reminders { @reminders.has(reminder) }
+
+  // So it's the one that the next letter is measured against, even if another was sent that day.
+  claim if not is_blank and (every reminder in old @reminders { reminder.sent <= today }) {
+    @reminders.last()?.text == old @draft.text
+  }
+
   if @draft.text.is_blank() { return }
   @put_reminder(none, today, copy @draft.text)
   @draft = Draft("")

@@ -18,6 +18,8 @@ pub fn Draft.new(text: Str) -> Draft { Draft { text } }
 
 // The writer may type whatever she likes.
 pub fn Draft.retype(edit self, text: Str) {
+  claim @text == text
+
   @text = text
   @originals.retain(original => text.contains(original.wording))
 }

@@ -1,0 +1,15 @@
+import ./helpers { day, today }
+
+test "a letter is filed as it is, after any other that was sent that day" {
+  var chase = Chase {}
+  chase.put_reminder(none, today, "Gone")
+  chase.put_reminder(none, today, "This morning")
+  chase.put_reminder(none, day("2026-12-01"), "Pasted late")
+  chase.remove_reminder(1)
+  chase.retype(" Hi Zoë,\r\n\r\nPAY  £850.\n")
+  chase.mark_sent(today)
+  chase.mark_sent(today)
+  chase.put_reminder(2, today, "Corrected")
+  expect chase.reminders.map(reminder => reminder.text)
+    == ["Pasted late", "Corrected", " Hi Zoë,\r\n\r\nPAY  £850.\n"]
+}
