@@ -3,7 +3,11 @@ import widgets/dialog
 import widgets/shortcuts { Command }
 import widgets/toasts
 import widgets/tooltips
+import ./chase { Chase }
 import ./desk
+import ./example { example_chase }
+import ./reading/consequences { Consequence }
+import ./tone/draft { Draft }
 import ./tuning
 import ./views/checklist { Checklist }
 import ./views/consequences_panel { ConsequencesPanel }
@@ -13,6 +17,25 @@ import ./views/paper { Paper }
 import ./views/reminders { Reminders }
 import ./views/strands { Strands }
 import ./views/verdict { Verdict }
+
+// These claims cover every handler, action and task, including any that's added later.
+
+// Text that hasn't been past the draft's guard comes only from the field that she types in, or
+// from the example on a first visit.
+claim never uses Draft.retype except [paper.DraftWriter, example_chase]
+claim never uses example_chase except [desk.example]
+claim before Draft.new(text) { text == "" }
+
+// A consequence counts as chosen only if it comes from the view that drew its Add button.
+claim before Draft.add(_, _, sentence, chosen) {
+  chosen is none or any consequences_panel.add_label(offered) returned _ {
+    chosen == offered and is_stock(sentence, offered)
+  }
+}
+
+spec fn is_stock(sentence: Str, consequence: Consequence) -> Bool {
+  sentence == consequence.sentence
+}
 
 type Shortcut = undo | redo
 

@@ -19,7 +19,7 @@ pub fn example_chase(today: Date) -> Chase {
 
     Mina
     """
-  draft = """
+  typed = """
     Hi Tom,
 
     I’m so sorry to bother you again! I think invoice #1042 for the cover illustration is still unpaid.
@@ -31,12 +31,14 @@ pub fn example_chase(today: Date) -> Chase {
     Best wishes,
     Mina
     """
+  var draft = Draft("")
+  draft.retype(typed)
   Chase {
     reminders: [
       Reminder { id: 1, sent: shifted(today, -35), text: first },
       Reminder { id: 2, sent: shifted(today, -21), text: second },
     ],
-    draft: Draft(draft),
+    draft,
     is_example: true,
   }
 }

@@ -15,6 +15,9 @@ pub view ConsequencesPanel() {
   </section>
 }
 
+// A claim in app.stet ties the consequence that's passed on as chosen to this label.
+fn add_label(consequence: Consequence) -> Text { "Add: {consequence.label}" }
+
 view Choice(consequence: Consequence) {
   live position = desk.letter.find_threat(consequence)
   live last_warning =
@@ -38,7 +41,7 @@ view Choice(consequence: Consequence) {
     } else {
       <button
         class="small"
-        aria-label="Add: {consequence.label}"
+        aria-label={add_label(consequence)}
         on.click={tuning.add(consequence.sentence, chosen: consequence)}
       >
         "Add"
