@@ -37,6 +37,27 @@ spec fn is_stock(sentence: Str, consequence: Consequence) -> Bool {
   sentence == consequence.sentence
 }
 
+// Nothing is saved but by these, and each of the first five claims what it saves.
+claim never uses Storage.set except [desk.keep]
+
+claim never uses desk.keep except [
+  desk.retype,
+  desk.reword,
+  desk.cut,
+  desk.add,
+  desk.mark_sent,
+  desk.put_reminder,
+  desk.remove_reminder,
+  desk.clear,
+  desk.step_back,
+  desk.step_forward,
+]
+
+// Her own letters are cleared only once she has agreed to it.
+claim before desk.clear() {
+  dialog.confirm returned true or desk.has_own_words returned false
+}
+
 type Shortcut = undo | redo
 
 const commands = [

@@ -8,6 +8,7 @@ import ./example { example_chase }
 import ./reading/consequences { Consequence }
 import ./reading/letter { Letter }
 import ./review/readiness { Review }
+import ./tone/draft as drafts { Draft }
 
 pub var today = local_today()
 var example = example_chase(local_today())
@@ -26,6 +27,8 @@ pub live is_empty = @reminders.is_empty() and @draft.text.is_blank()
 pub live can_undo = @history.can_undo()
 pub live can_redo = @history.can_redo()
 
+pub fn has_own_words() -> Bool { not @is_example }
+
 fn local_today() -> Date { locale.local_date(Clock.now()) else time.date(Clock.now()) }
 
 // A due date can go by while the page is open.
@@ -40,10 +43,21 @@ task follow_calendar {
 fn change(make: fn(edit Chase)) { save(it => @history.change(edit it, make)) }
 
 fn save(make: fn(edit Chase)) {
-  var next = copy @store.value
+  var next = load()
   make(edit next)
-  @store.set(next)
+  keep(next)
   @is_typing = false
+}
+
+// The claims name these two, to say what goes into a change and what comes out of it.
+fn load() -> Chase { @store.value }
+
+fn keep(next: Chase) { @store.set(next) }
+
+spec fn is_saved(given: Draft) -> Bool { last load returned saved and given == saved.draft }
+
+spec fn keeps_reminders(next: Chase) -> Bool {
+  last load returned saved and next.reminders == saved.reminders
 }
 
 fn forget_history() {
@@ -53,16 +67,47 @@ fn forget_history() {
 
 // A spell of typing is one step.
 pub fn retype(text: Str) {
+  claim keep.calls.size == 1
+  claim before keep(next) { next.draft.text == text and keeps_reminders(next) }
+
   if not @is_typing { @history.record(@store.value) }
   save(it => it.retype(text))
   @is_typing = true
 }
 
-pub fn reword(position: Size, wording: Str) { change(it => _ = it.draft.reword(position, wording)) }
+pub fn reword(position: Size, wording: Str) {
+  claim Draft.reword.calls.size == 1 and keep.calls.size == 1
+  claim before Draft.reword(given, at, text) {
+    is_saved(given) and at == position and text == wording
+  }
 
-pub fn cut(position: Size) { change(it => _ = it.draft.cut(position)) }
+  claim before keep(next) {
+    keeps_reminders(next) and any Draft.reword(left) returned _ { next.draft == left }
+  }
+
+  change(it => _ = it.draft.reword(position, wording))
+}
+
+pub fn cut(position: Size) {
+  claim Draft.cut.calls.size == 1 and keep.calls.size == 1
+  claim before Draft.cut(given, at) { is_saved(given) and at == position }
+  claim before keep(next) {
+    keeps_reminders(next) and any Draft.cut(left) returned _ { next.draft == left }
+  }
+
+  change(it => _ = it.draft.cut(position))
+}
 
 pub fn add(position: Size, sentence: Str, chosen: Consequence?) {
+  claim Draft.add.calls.size == 1 and keep.calls.size == 1
+  claim before Draft.add(given, at, text) {
+    is_saved(given) and at == position and text == sentence
+  }
+
+  claim before keep(next) {
+    keeps_reminders(next) and any Draft.add(left) returned _ { next.draft == left }
+  }
+
   change(it => _ = it.draft.add(position, sentence, chosen))
 }
 
@@ -72,7 +117,15 @@ pub fn put_reminder(id: Int?, sent: Date, text: Str) {
 
 pub fn remove_reminder(id: Int) { change(it => it.remove_reminder(id)) }
 
-pub fn mark_sent() { change(it => it.mark_sent(@today)) }
+pub fn mark_sent() {
+  claim Chase.mark_sent.calls.size == 1 and keep.calls.size == 1
+  claim before Chase.mark_sent(given) { last load returned saved and given == saved }
+  claim before keep(next) {
+    any Chase.mark_sent(filed) returned _ { next == filed }
+  }
+
+  change(it => it.mark_sent(@today))
+}
 
 pub fn clear() { change(it => it = Chase {}) }
 

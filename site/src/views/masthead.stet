@@ -6,7 +6,7 @@ import ../tuning
 action start_afresh() {
   skip if running
 
-  if not desk.is_example {
+  if desk.has_own_words() {
     detail = "This clears your draft and your earlier reminders."
     if not await dialog.confirm(
       "Chase another invoice?",

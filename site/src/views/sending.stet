@@ -17,6 +17,9 @@ action copy_letter() {
 }
 
 fn mark_sent() {
+  // Nothing touches the letter on its way to being filed.
+  claim desk.mark_sent.calls.size == 1 and desk.keep.calls.size == 1
+
   desk.mark_sent()
   toasts.show("Filed as reminder {desk.reminders.size}. The next letter is measured against it.")
   tuning.start_new_letter()
