@@ -7,6 +7,7 @@ import ./chase { Chase }
 import ./desk
 import ./example { example_chase }
 import ./reading/consequences { Consequence }
+import ./review/readiness { Review }
 import ./tone/draft { Draft }
 import ./tuning
 import ./views/checklist { Checklist }
@@ -57,6 +58,9 @@ claim never uses desk.keep except [
 claim before desk.clear() {
   dialog.confirm returned true or desk.has_own_words returned false
 }
+
+// There's one review, so the stamp and the checklist can't go by different ones.
+claim never uses Review.new except [desk.review_draft]
 
 type Shortcut = undo | redo
 

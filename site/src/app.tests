@@ -420,3 +420,34 @@ test "she's told when there's no safe place for a sentence" {
   tab.click("Write")
   expect tab.value("Draft") == "Please pay invoice #"
 }
+
+// Each row has a sound sentence, a faulty one to put in its place, and the check that it fails.
+const faults: List<(Text, Text, Text)> = [
+  ("Please pay.", "Any chance you could pay?", "Only hints"),
+  ("It is due by 15 March.", "It is due by Friday.", "The due date isn’t definite"),
+  ("It was due on 22 February.", "It is overdue.", "Undoes an earlier deadline"),
+  ("Thank you.", "This is ridiculous.", "Loses its temper"),
+]
+
+test "the stamp, the checklist and Copy agree, whichever of the four faults a letter has" {
+  set_time_limit(120s)
+  tab = open_tab("/")
+  for mix in 0..16 {
+    var text = "", titles = List<Text>()
+    for bit, (sound, faulty, title) in faults {
+      has_fault = ((mix >> bit) & 1) == 1
+      text.add("{if has_fault { faulty } else { sound }}\n")
+      if has_fault { titles.push(title) }
+    }
+
+    write(tab, text)
+    is_ready = titles.is_empty()
+    expect tab.texts(unmet) == titles and tab.count(css(".check")) == 4
+    expect tab.texts(css(".stamp")) == [if is_ready { "Ready to send" } else { "Not ready" }]
+    expect tab.is_visible(css(".stamp.ready")) == is_ready
+    tab.click("Copy letter")
+    expect tab.copied() == text
+    expect tab.is_visible("Copied. Paste it into your mail.") == is_ready
+    wait(30s)  // The notice goes away.
+  }
+}

@@ -21,13 +21,15 @@ pub live draft = @store.value.draft
 pub live letter = Letter(@draft.text, @today)
 pub live reminders = @store.value.reminders
 pub live earlier = @reminders.map(reminder => Letter(reminder.text, reminder.sent))
-pub live review = Review(@letter, @earlier)
+pub live review = review_draft()
 pub live is_example = @store.value.is_example
 pub live is_empty = @reminders.is_empty() and @draft.text.is_blank()
 pub live can_undo = @history.can_undo()
 pub live can_redo = @history.can_redo()
 
 pub fn has_own_words() -> Bool { not @is_example }
+
+fn review_draft() -> Review { Review(@letter, @earlier) }
 
 fn local_today() -> Date { locale.local_date(Clock.now()) else time.date(Clock.now()) }
 

@@ -11,7 +11,13 @@ pub type DueDate = definite(Date) | flawed(at: Size, flaw: Flaw) | missing
 
 pub type Flaw = doubtful(Doubt) | past | hedged | waived | two_days(Date, Date)
 
-pub data Review { request: Request, due: DueDate, undoing: Undoing?, outburst: Size? }
+// No other file can make or change one, so every review keeps the claims below.
+pub type Review {
+  pub readonly request: Request,
+  pub readonly due: DueDate,
+  pub readonly undoing: Undoing?,
+  pub readonly outburst: Size?,
+}
 
 pub fn Review.new(letter: Letter, earlier: [Letter]) -> Review {
   // A letter is never ready unless one of its sentences asks for payment, directly and unhedged.
@@ -35,6 +41,23 @@ pub fn Review.new(letter: Letter, earlier: [Letter]) -> Review {
     result.is_ready() == (is_calm(letter) and find_undoing(letter, earlier) is none)
   }
 
+  // The stamp's words say just that.
+  claim result.stamp()
+    == if asks_directly(letter)
+        and has_definite_due_date(letter)
+        and is_calm(letter)
+        and find_undoing(letter, earlier) is none {
+          "Ready to send"
+        } else {
+          "Not ready"
+        }
+
+  // Each of the four checks is right by itself, even where another holds the letter back.
+  claim (result.request is :direct(_)) == asks_directly(letter)
+  claim (result.due is :definite(_)) == has_definite_due_date(letter)
+  claim result.undoing == find_undoing(letter, earlier)
+  claim (result.outburst is none) == is_calm(letter)
+
   Review {
     request: find_request(letter),
     due: find_due_date(letter),
@@ -45,6 +68,10 @@ pub fn Review.new(letter: Letter, earlier: [Letter]) -> Review {
 
 pub fn Review.is_ready(self) -> Bool {
   @request is :direct(_) and @due is :definite(_) and @undoing is none and @outburst is none
+}
+
+pub fn Review.stamp(self) -> Text {
+  if @is_ready() { "Ready to send" } else { "Not ready" }
 }
 
 spec fn asks_directly(letter: Letter) -> Bool {

@@ -28,7 +28,7 @@ pub view Verdict() {
       </hgroup>
     }
     <div class="stamp" class.ready={desk.review.is_ready()} role="status">
-      if desk.review.is_ready() { "Ready to send" } else { "Not ready" }
+      {desk.review.stamp()}
     </div>
   </section>
 }
