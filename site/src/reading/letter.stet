@@ -132,6 +132,26 @@ pub fn Letter.scores(self, kind: Kind) -> List<Firmness> {
 // The last day that the letter allows for payment, since that's the one a client will go by. A day
 // that's named outright counts before a loose one such as "within 30 days".
 pub fn Letter.due(self) -> Date? {
+  // The claims about undone deadlines go by this, and would all hold if it never found one.
+  claim if result is some(day) {
+    any sentence in @sentences { sentence.is_due_on(day) }
+  } else {
+    every sentence in @sentences {
+      every deadline in sentence.deadlines { deadline.date.day is none }
+    }
+  }
+
+  claim every sentence in @sentences {
+    every deadline in sentence.deadlines {
+      if deadline.date.day is some(day)
+          and (deadline.date.is_definite(@sent) or @definite_due() is none) {
+        result is some(due) and day <= due
+      }
+    }
+  }
+
+  claim @definite_due() is none or result == @definite_due()
+
   @definite_due() else @due_dates().filter_map(date => date.day).max()
 }
 

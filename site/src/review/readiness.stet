@@ -36,6 +36,20 @@ pub fn Review.new(letter: Letter, earlier: [Letter]) -> Review {
     }
   }
 
+  // The claims above share their idea of a clash with the code, and this one doesn't. A client who
+  // gets a ready letter can't point to another day in it that's spelled out and still to come.
+  claim if result.due is :definite(due) {
+    every sentence in letter.sentences {
+      every deadline in sentence.deadlines {
+        if deadline.date.day is some(day)
+            and deadline.date.doubt != :relative
+            and deadline.date.doubt != :ambiguous {
+          day == due or day < letter.sent
+        }
+      }
+    }
+  }
+
   // A letter with both is ready, unless it's angry or undoes a deadline.
   claim if asks_directly(letter) and has_definite_due_date(letter) {
     result.is_ready() == (is_calm(letter) and find_undoing(letter, earlier) is none)

@@ -39,6 +39,9 @@ pub data Benchmark { reminder: Int, firmness: Firmness }
 
 // The latest reminder that has a score.
 pub fn letter_benchmark(earlier: [Letter]) -> Benchmark? {
+  claim every later in (result?.reminder else 0)..earlier.size { earlier[later].firmness() is none }
+  claim if result is some(found) { earlier[found.reminder - 1].firmness() == found.firmness }
+
   for index, letter in reverse earlier {
     if letter.firmness() is some(firmness) { return Benchmark { reminder: index + 1, firmness } }
   }
