@@ -1,5 +1,5 @@
 // In these tests, today is Monday 1 March 2027.
-import test_tabs { BrowserTab, css, open_tab, wait }
+import test_tabs { BrowserTab, css, in_row, open_tab, wait }
 
 with test_tabs
 
@@ -450,4 +450,59 @@ test "the stamp, the checklist and Copy agree, whichever of the four faults a le
     expect tab.is_visible("Copied. Paste it into your mail.") == is_ready
     wait(30s)  // The notice goes away.
   }
+}
+
+// Each consequence's label, and words that only its own sentence has.
+const warnings: List<(Text, Text)> = [
+  ("Pausing work", "pause work"),
+  ("Withholding usage rights", "usage rights"),
+  ("A late fee", "late fee"),
+  ("A collection agency", "collection agency"),
+  ("Legal action", "legal action"),
+]
+
+fn copied_letter(tab: BrowserTab) -> Text {
+  tab.click("Copy letter")
+  tab.copied() else panic("nothing was copied")
+}
+
+test "each Add button puts in the consequence that it's beside, and no other" {
+  tab = open_tab("/")
+  for (label, words) in warnings {
+    tab.click(in_row(label, "Add: {label}"))
+    text = copied_letter(tab)
+    expect warnings.filter(warning => text.contains(warning.1)) == [(label, words)]
+    expect tab.texts(css(".chosen .name")) == [label]
+    tab.click("Undo")
+  }
+}
+
+const tools: List<Text> = ["Firmer", "Say so openly", "Gentler", "Add: A late fee", "Cut it"]
+
+// This looks at the letter as plain text, so it doesn't rely on the page's own reader.
+test "through every kind of edit, her figures stay, no threat slips in, and that letter is filed" {
+  set_time_limit(120s)
+  tab = open_tab("/")
+  asking = "Sorry about invoice\nABC. It is 850\nEUR. Any chance you could pay by 15 March?"
+  write(tab, " Hi Zoë,\n\nSorry! No rush! This is ridiculous.\n\n{asking}\nMina\n")
+  var effective = Set<Text>(), text = copied_letter(tab)
+  for position in [8, 4, 3, 2, 1] {
+    for tool in tools {
+      tab.click(css("#sentence-{position}"))
+      if not tab.is_visible(tool) or tab.is_disabled(tool) { continue }
+      tab.click(tool)
+      before = replace(edit text, copied_letter(tab))
+      if text != before { _ = effective.add(tool) }
+      expect ["invoice\nABC", "850\nEUR", "by 15 March"].all(fact => text.contains(fact))
+      for (label, words) in warnings {
+        expect text.contains(words) == (before.contains(words) or tool == "Add: {label}")
+      }
+    }
+  }
+
+  expect effective.size == tools.size
+  tab.click("Mark as sent")
+  tab.reload()
+  tab.click(css("b", text: "Reminder 3"))
+  expect tab.value("What you wrote") == text and tab.value("Sent on") == "2027-03-01"
 }
