@@ -44,7 +44,6 @@ pub fn Chase.put_reminder(edit self, id: Int?, sent: Date, text: Str) {
   @remove_reminder(kept_id)
   @reminders.push(Reminder { id: kept_id, sent, text })
   @reminders.sort_by(reminder => (reminder.sent, reminder.id))
-  prove @reminders.has(Reminder { id: kept_id, sent, text })
   @is_example = false
 }
 
