@@ -3,7 +3,6 @@ import widgets/dialog
 import widgets/shortcuts { Command }
 import widgets/toasts
 import widgets/tooltips
-import ./chase { Chase }
 import ./desk
 import ./example { example_chase }
 import ./reading/consequences { Consequence }
@@ -38,7 +37,7 @@ spec fn is_stock(sentence: Str, consequence: Consequence) -> Bool {
   sentence == consequence.sentence
 }
 
-// Nothing is saved but by these, and each of the first five claims what it saves.
+// Nothing is saved but by these, and all but Undo and Redo claim what becomes of the draft.
 claim never uses Storage.set except [desk.keep]
 
 claim never uses desk.keep except [

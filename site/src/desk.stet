@@ -114,10 +114,16 @@ pub fn add(position: Size, sentence: Str, chosen: Consequence?) {
 }
 
 pub fn put_reminder(id: Int?, sent: Date, text: Str) {
+  claim before keep(next) { is_saved(next.draft) }
+
   change(it => it.put_reminder(id, sent, text))
 }
 
-pub fn remove_reminder(id: Int) { change(it => it.remove_reminder(id)) }
+pub fn remove_reminder(id: Int) {
+  claim before keep(next) { is_saved(next.draft) }
+
+  change(it => it.remove_reminder(id))
+}
 
 pub fn mark_sent() {
   claim Chase.mark_sent.calls.size == 1 and keep.calls.size == 1
@@ -129,7 +135,11 @@ pub fn mark_sent() {
   change(it => it.mark_sent(@today))
 }
 
-pub fn clear() { change(it => it = Chase {}) }
+pub fn clear() {
+  claim before keep(next) { next.draft.text == "" and next.reminders.is_empty() }
+
+  change(it => it = Chase {})
+}
 
 pub fn step_back() { save(it => _ = @history.undo(edit it)) }
 
