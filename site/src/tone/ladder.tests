@@ -165,3 +165,15 @@ test "every rung keeps the end of a month as she wrote it" {
   found = rungs("Please pay by the end of March.")
   expect found.size == 6 and found.all(rung => rung.contains("by the end of March"))
 }
+
+test "no rung takes a currency or a sign off an amount, or changes a code's capitals" {
+  (text, fact) = each(
+    ("Please pay 850₽.", "850₽"),
+    ("A$850 is overdue.", "A$850"),
+    ("-£50 is the balance.", "-£50"),
+    ("Please pay a bit over £850.", "a bit over £850"),
+    ("PAY 850 ZAR NOW", "850 ZAR"),
+    ("PAY INVOICE 1042 B NOW", "1042 B"),
+  )
+  expect rungs(text).size > 1 and rungs(text).all(rung => rung.contains(fact))
+}
