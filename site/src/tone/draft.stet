@@ -1,6 +1,7 @@
 // The letter that's being written. Its text is read-only outside this file, so every edit that the
 // page makes by itself has to get past the checks here, whatever proposed it.
 import json { Json }
+import unicode
 import ../reading/consequences { Consequence, consequences_in }
 import ../reading/facts { facts_in }
 import ../reading/splitting { sentence_spans }
@@ -33,8 +34,8 @@ pub fn Draft.reword(edit self, position: Size, wording: Str) -> Bool {
   // So does each sentence by itself, which is how the page reads them.
   claim Substance(@text).sentences == Substance(old @text).sentences
 
-  // Even a figure that the page doesn't understand keeps every digit.
-  claim digits_in(@text) == digits_in(old @text)
+  // Even a figure that the page doesn't understand keeps every digit and currency sign.
+  claim figures_in(@text) == figures_in(old @text)
   claim result or identical(self, old self)
 
   // A wording that keeps to all that is never refused, and it replaces just its own sentence.
@@ -69,7 +70,7 @@ pub fn Draft.reword(edit self, position: Size, wording: Str) -> Bool {
 
 // Takes out the sentence at `position`, unless a fact would go with it.
 pub fn Draft.cut(edit self, position: Size) -> Bool {
-  claim facts_in(@text) == facts_in(old @text) and digits_in(@text) == digits_in(old @text)
+  claim facts_in(@text) == facts_in(old @text) and figures_in(@text) == figures_in(old @text)
   claim Substance(@text).shown_facts() == Substance(old @text).shown_facts()
   claim has_nothing_unchosen(old @text, @text, none)
   claim result or identical(self, old self)
@@ -156,7 +157,7 @@ pub spec fn may_reword(text: Str, position: Size, wording: Str) -> Bool {
   span = sentence_spans(text).get(position) else return false
   after = spliced(text, span, wording)
   facts_in(after) == facts_in(text)
-    and digits_in(after) == digits_in(text)
+    and figures_in(after) == figures_in(text)
     and consequences_in(after) == consequences_in(text)
     and Substance(after).sentences == Substance(text).sentences
 }
@@ -165,7 +166,7 @@ spec fn may_cut(text: Str, position: Size) -> Bool {
   span = sentence_spans(text).get(position) else return false
   after = without(text, span)
   facts_in(after) == facts_in(text)
-    and digits_in(after) == digits_in(text)
+    and figures_in(after) == figures_in(text)
     and Substance(after).shown_facts() == Substance(text).shown_facts()
     and has_nothing_unchosen(text, after, none)
 }
@@ -175,7 +176,9 @@ spec fn may_add(text: Str, position: Int, sentence: Str, chosen: Consequence?) -
   has_just_their_facts(text, sentence, after) and has_nothing_unchosen(text, after, chosen)
 }
 
-spec fn digits_in(text: Str) -> [u8] { text.bytes.filter(byte => byte is '0'..='9') }
+spec fn figures_in(text: Str) -> List<Char> {
+  text.char_list().filter(char => unicode.category(char) is :decimal_number | :currency_symbol)
+}
 
 spec fn has_nothing_unchosen(before: Str, after: Str, chosen: Consequence?) -> Bool {
   (had, has) = (consequences_in(before), consequences_in(after))

@@ -177,3 +177,38 @@ test "no rung takes a currency or a sign off an amount, or changes a code's capi
   )
   expect rungs(text).size > 1 and rungs(text).all(rung => rung.contains(fact))
 }
+
+const currency_signs = ["$", "¢", "£", "֏", "৳", "฿", "₡", "₪", "₫", "€", "₴", "₺", "₽", "₿", "＄"]
+
+// The figure stands where padding is trimmed and capitals change: first, last or in a shout.
+test "a figure is on every rung as she wrote it, wherever it stands" (
+  choices: [u8; 4],
+  number: u16,
+) {
+  sign = currency_signs[choices[0] % currency_signs.size]
+  code = pick(["A", "R", "HK", "ZAR", "PLN", "XQ"], choices[1])
+  figure = pick(
+    [
+      "{number}{sign}",
+      "{number} {sign}",
+      "{sign}{number}+",
+      "-{sign}{number}",
+      "{code}{sign}{number}",
+      "{number} {code}",
+      "[{number}]",
+      "{number}-{code}",
+    ],
+    choices[2],
+  )
+  text = pick(
+    [
+      "Please pay {figure}.",
+      "Sorry, but could you pay {figure}, if that's ok?",
+      "{figure} is still overdue.",
+      "I think {figure} is still overdue.",
+      "PAY {figure} NOW!",
+    ],
+    choices[3],
+  )
+  expect rungs(text).size >= 4 and rungs(text).all(rung => rung.contains(figure))
+}
