@@ -11,8 +11,8 @@ pub type FactKind = amount | date | invoice | number
 
 pub data Fact { kind: FactKind, run: Span }
 
-const currency_marks =
-  Phrases(["£|$|€|¥|₹|₩|₦|₱|gbp|usd|eur|aud|cad|nzd|chf|jpy|inr|sek|nok|dkk", "us|au|ca|nz|hk $"])
+const currency_codes =
+  Phrases(["gbp|usd|eur|aud|cad|nzd|chf|jpy|inr|sek|nok|dkk", "us|au|ca|nz|hk $"])
 
 const currency_names = Phrases(["pound|pounds|quid|dollar|dollars|bucks|euro|euros|yen|rupees|kr"])
 
@@ -33,6 +33,12 @@ const loose_dates =
   Phrases(["yesterday|christmas|easter|thanksgiving", "last week|month|year", "new|next year"])
 
 const invoice_labels = Phrases(["invoice|invoices|inv|ref|reference no|number? .|:?"])
+
+// Any other short word in capitals is taken to belong to the figure beside it.
+const short_words = Phrases([
+  "i|am|an|as|at|be|do|if|in|it|no|of|on|or|so|to|up|we",
+  "all|any|are|but|can|due|fee|get|its|new|old|our|out|owe|too|why|yet",
+])
 
 // Where a date stands in a sentence doesn't depend on the day that it's read from.
 const any_day = Date.from_day_number(0)
@@ -73,7 +79,16 @@ fn fact_at(tokens: [Token], at: Int, date_end: Int?) -> (FactKind, Int)? {
   if is_month(tokens, at) or is_day_in_words(tokens, at) { return (:date, at + 1) }
   if is_invoice_number(tokens, at) { return (:invoice, at + 1) }
   is_number = token.has_digit() or (is_cardinal(token.word) and token.word != "one")
-  if is_number { (:number, at + 1) } else { none }
+  if is_number or is_part_of_figure(tokens, at) { (:number, at + 1) } else { none }
+}
+
+// Reads the letters in "850 ZAR" or "invoice 1042 B".
+fn is_part_of_figure(tokens: [Token], at: Int) -> Bool {
+  token = tokens[at]
+  if not token.is_capitals or token.word.size > 3 { return false }
+  is_word = is_shouted(tokens, at) or short_words.end_from(tokens, at) is not none
+  leads_figure = has_digit_at(tokens, at + 1) or is_currency_sign(tokens, at + 1)
+  not is_word and (has_digit_at(tokens, at - 1) or (leads_figure and token.word != "a"))
 }
 
 // Reads "INV-B", and what follows the label in "invoice 12" or "invoice ABC".
@@ -105,19 +120,42 @@ pub fn is_amount(tokens: [Token], at: Int) -> Bool {
   at < tokens.size and amount_end(tokens, at) is not none
 }
 
-// Reads "£850", "850 EUR" or "eight hundred pounds".
+// Reads an amount with its signs, as in "-£50" or "£850+".
 fn amount_end(tokens: [Token], at: Int) -> Int? {
-  if currency_marks.end_from(tokens, at) is some(end) and has_digit_at(tokens, end) {
-    return end + 1
-  }
+  is_signed = tokens[at].word is "-" | "−" | "–" | "+"
+    and touches_next(tokens, at)
+    and not touches_next(tokens, at - 1)
+  end = try unsigned_end(tokens, if is_signed { at + 1 } else { at })
+  if word_at(tokens, end) == "+" and touches_next(tokens, end - 1) { end + 1 } else { end }
+}
+
+// Reads "£850", "850 EUR" or "eight hundred pounds".
+fn unsigned_end(tokens: [Token], at: Int) -> Int? {
+  if currency_end(tokens, at) is some(end) and has_digit_at(tokens, end) { return end + 1 }
 
   end = number_end(tokens, at)
   if end == at { return none }
-  if currency_marks.end_from(tokens, end) is some(next) and not has_digit_at(tokens, next) {
-    return next
-  }
+  if currency_end(tokens, end) is some(next) and not has_digit_at(tokens, next) { return next }
 
   currency_names.end_from(tokens, end)
+}
+
+// Reads "£", "A$" or "EUR".
+fn currency_end(tokens: [Token], at: Int) -> Int? {
+  if is_currency_sign(tokens, at) { return at + 1 }
+  is_prefix = touches_next(tokens, at)
+    and is_currency_sign(tokens, at + 1)
+    and tokens[at].word.size <= 2
+    and tokens[at].word.char_list().all(unicode.is_letter)
+  if is_prefix { at + 2 } else { currency_codes.end_from(tokens, at) }
+}
+
+fn is_currency_sign(tokens: [Token], at: Int) -> Bool {
+  word_at(tokens, at).chars.any(char => unicode.category(char) == :currency_symbol)
+}
+
+fn touches_next(tokens: [Token], at: Int) -> Bool {
+  0 <= at < tokens.size - 1 and tokens[at].end == tokens[at + 1].start
 }
 
 fn is_month(tokens: [Token], at: Int) -> Bool {

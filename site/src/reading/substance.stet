@@ -1,5 +1,6 @@
 // What a letter says, apart from its tone.
 import time { Date }
+import unicode
 import ./consequences { Consequence, consequences_among, consequences_in, find_threats }
 import ./facts { facts_among, facts_in }
 import ./letter { Letter }
@@ -11,7 +12,7 @@ pub data Terms { facts: List<Text>, consequences: List<Consequence> }
 // The text is read both as a whole, and sentence by sentence as the page shows it. The two can
 // differ where a line has no full stop, and either may be right. Only the first sees the date in
 // "by 15⏎March", and only the second sees the threat in "I would rather not⏎A late fee will apply".
-pub data Substance { whole: Terms, sentences: List<Terms>, spans: List<Span>, digits: List<u8> }
+pub data Substance { whole: Terms, sentences: List<Terms>, spans: List<Span>, figures: List<Char> }
 
 pub fn Substance.new(text: Str) -> Substance {
   claim result.whole.facts == facts_in(text) and result.whole.consequences == consequences_in(text)
@@ -26,9 +27,11 @@ pub fn Substance.new(text: Str) -> Substance {
     whole: terms_among(text, tokens),
     sentences: spans.map(span => terms_in(text[span.start..span.end])),
     spans,
-    digits: text.bytes.filter(byte => byte.is_digit()),
+    figures: text.char_list().filter(char => is_figure(char)),
   }
 }
+
+fn is_figure(char: Char) -> Bool { unicode.category(char) is :decimal_number | :currency_symbol }
 
 fn terms_in(text: Str) -> Terms { terms_among(text, tokenize(text)) }
 

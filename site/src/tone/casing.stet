@@ -1,6 +1,7 @@
 // Capital letters, for words that move within a sentence.
 import unicode
 import ../reading/calendar { month_number, weekday_number }
+import ../reading/facts { is_amount }
 import ../reading/phrases { Phrases }
 import ../reading/words { tokenize }
 
@@ -17,7 +18,8 @@ pub fn capitalized(text: Str) -> Text {
 
 // The text as it's written in the middle of a sentence.
 pub fn continued(text: Str) -> Text {
-  if common_openings.end_from(tokenize(text), 0) is none { return text }
+  tokens = tokenize(text)
+  if common_openings.end_from(tokens, 0) is none or is_amount(tokens, 0) { return text }
   first = text.first_chars(1)
   "{unicode.lower(first)}{text[first.size..]}"
 }

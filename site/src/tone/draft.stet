@@ -222,13 +222,13 @@ fn safe_addition(text: Str, position: Int, sentence: Str, chosen: Consequence?) 
 fn changes_only_tone(before: Substance, after: Substance) -> Bool {
   after.whole == before.whole
     and after.sentences == before.sentences
-    and after.digits == before.digits
+    and after.figures == before.figures
 }
 
 fn keeps_facts(before: Substance, after: Substance) -> Bool {
   after.whole.facts == before.whole.facts
     and after.shown_facts() == before.shown_facts()
-    and after.digits == before.digits
+    and after.figures == before.figures
 }
 
 fn adds_only(before: [Text], added: [Text], after: [Text]) -> Bool {

@@ -4,7 +4,7 @@ import unicode
 import ../reading/conditions { has_demand, hedging_clauses, opens_new_point }
 import ../reading/consequences { find_threats }
 import ../reading/cues { find_cues, is_shouted }
-import ../reading/facts { find_facts }
+import ../reading/facts { find_facts, is_amount }
 import ../reading/phrases { Phrases }
 import ../reading/requests { find_ask }
 import ../reading/sentence { Sentence, mentions_debt }
@@ -151,7 +151,12 @@ fn with_punctuation(tokens: [Token], start: Int, end: Int) -> Span {
   }
 
   var next = end
-  while is_clause_break(word_at(tokens, next)) and tokens[next].word != "(" { next += 1 }
+  while is_clause_break(word_at(tokens, next))
+      and tokens[next].word != "("
+      and not is_amount(tokens, next) {
+    next += 1
+  }
+
   Span { start, end: next }
 }
 
@@ -173,19 +178,23 @@ fn leveled(text: Str) -> Text {
 fn without_asides(text: Str) -> Text {
   tokens = tokenize(text)
   opener = find_ask(tokens)?.run else Span { start: 0, end: 0 }
-  runs = asides.find_all(tokens)
-    .filter(run => not opener.has(run.start) and word_at(tokens, run.end) is not "to" | "of")
+  runs = asides.find_all(tokens).filter(
+    run => not opener.has(run.start)
+      and word_at(tokens, run.end) is not "to" | "of" | "over" | "under" | "more" | "less"
+  )
   omit(text, tokens, runs)
 }
 
 fn trimmed(text: Str) -> Text {
   tokens = tokenize(text)
-  start = min(preamble_end(tokens), find_ask(tokens)?.run.start else tokens.size)
   facts = find_facts(tokens)
+  first_kept =
+    min(find_ask(tokens)?.run.start else tokens.size, facts.first()?.run.start else tokens.size)
+  start = min(preamble_end(tokens), first_kept)
   var end = tokens.size
   while end > start and not facts.any(fact => fact.run.end == end) {
     is_stray_mark = not tokens[end - 1].is_word()
-      and tokens[end - 1].word is not ")" | "%" | "”" | "’" | "\"" | "'"
+      and tokens[end - 1].word is not ")" | "]" | "%" | "”" | "’" | "\"" | "'"
     end = if is_stray_mark { end - 1 } else { afterthoughts.start_before(tokens, end) else break }
   }
 
