@@ -212,3 +212,8 @@ test "a figure is on every rung as she wrote it, wherever it stands" (
   )
   expect rungs(text).size >= 4 and rungs(text).all(rung => rung.contains(figure))
 }
+
+test "an apology doesn't take the month of her invoice with it" {
+  text = "Sorry to bother you about the May invoice, but could you pay?"
+  expect rungs(text).all(rung => rung.contains("May"))
+}
