@@ -1,4 +1,5 @@
 import ../helpers { pick, today }
+import ../reading/calendar { in_full }
 import ../reading/letter { Letter }
 import ../reading/marks { pieces_of }
 import ../review/readiness { Review }
@@ -216,4 +217,33 @@ test "a figure is on every rung as she wrote it, wherever it stands" (
 test "an apology doesn't take the month of her invoice with it" {
   text = "Sorry to bother you about the May invoice, but could you pay?"
   expect rungs(text).all(rung => rung.contains("May"))
+}
+
+test "no month or weekday is lost, however it's joined to the words around it" (
+  days: u16,
+  choices: [u8; 2],
+) {
+  day = today.plus_days(days) else return
+  [weekday, _, month, _] = in_full(day).words().list() else panic("a full date has four words")
+  name = pick([weekday, month], choices[0])
+  fact = pick(
+    [
+      "the {name} invoice",
+      "my {name} bill",
+      "{name}'s invoice",
+      "{name}’s work",
+      "mid-{name}",
+      "early {name}",
+      "the work for {name}",
+      "April/{name}",
+      "last month's invoice",
+      "yesterday's invoice",
+      "the weekend",
+      "invoice one",
+    ],
+    choices[1],
+  )
+  for text in ["Sorry to nag about {fact}.", "Sorry to nag about {fact}, but could you pay?"] {
+    expect rungs(text).all(rung => rung.contains(fact)) and not Draft(text).can_cut(0)
+  }
 }
