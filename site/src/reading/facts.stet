@@ -1,7 +1,7 @@
 // Finds the amounts, dates and invoice numbers that a change of tone has to leave alone.
 import time { Date }
 import unicode
-import ./calendar { month_number }
+import ./calendar { month_number, weekday_number }
 import ./cues { is_shouted }
 import ./dates { find_dates }
 import ./phrases { Phrases }
@@ -30,7 +30,18 @@ const ordinals = """
   .list()
 
 const loose_dates =
-  Phrases(["yesterday|christmas|easter|thanksgiving", "last week|month|year", "new|next year"])
+  Phrases(["last week|month|year", "new|next year", "last|this|next week's|month's|year's"])
+
+const named_days = """
+  today tonight tomorrow yesterday weekend christmas easter thanksgiving
+  """.words()
+  .list()
+
+// Anywhere else, "may" is more often the verb.
+const before_may = Phrases([
+  "in|since|of|from|by|until|till|before|after|during|for",
+  "the|my|your|our|last|next|early|mid|late",
+])
 
 const invoice_labels = Phrases(["invoice|invoices|inv|ref|reference no|number? .|:?"])
 
@@ -76,7 +87,7 @@ fn fact_at(tokens: [Token], at: Int, date_end: Int?) -> (FactKind, Int)? {
   if date_end is some(end) { return (:date, end) }
   if token.word == "#" and at + 1 < tokens.size { return (:invoice, at + 2) }
   if loose_dates.end_from(tokens, at) is some(end) { return (:date, end) }
-  if is_month(tokens, at) or is_day_in_words(tokens, at) { return (:date, at + 1) }
+  if names_day_or_month(tokens, at) or is_day_in_words(tokens, at) { return (:date, at + 1) }
   if is_invoice_number(tokens, at) { return (:invoice, at + 1) }
   is_number = token.has_digit() or (is_cardinal(token.word) and token.word != "one")
   if is_number or is_part_of_figure(tokens, at) { (:number, at + 1) } else { none }
@@ -96,7 +107,8 @@ fn is_invoice_number(tokens: [Token], at: Int) -> Bool {
   token = tokens[at]
   if token.word.starts_with("inv") and (token.has_digit() or token.word.has('-')) { return true }
   is_code = token.is_capitals and token.word != "i" and not is_shouted(tokens, at)
-  (token.has_digit() or is_code) and invoice_labels.start_before(tokens, at) is not none
+  (token.has_digit() or is_cardinal(token.word) or is_code)
+    and invoice_labels.start_before(tokens, at) is not none
 }
 
 fn is_cardinal(word: Str) -> Bool { word.split('-').all(part => cardinals.has(part)) }
@@ -158,12 +170,15 @@ fn touches_next(tokens: [Token], at: Int) -> Bool {
   0 <= at < tokens.size - 1 and tokens[at].end == tokens[at + 1].start
 }
 
-fn is_month(tokens: [Token], at: Int) -> Bool {
-  if tokens[at].word == "may" {
-    return word_at(tokens, at - 1) is "in" | "since" | "of" | "from"
-  }
-
-  month_number(tokens[at].word) is not none
+// The name may be part of a longer word, as in "Monday's" or "mid-March".
+fn names_day_or_month(tokens: [Token], at: Int) -> Bool {
+  word = tokens[at].word
+  if word == "may" { return before_may.start_before(tokens, at) is not none }
+  not tokens[at].has_digit() and word.split_in(ascii_set("-/'")).any(part => {
+    month_number(part) is not none
+      or (weekday_number(part) is not none and part.ends_with("day"))
+      or named_days.has(part)
+  })
 }
 
 fn has_digit_at(tokens: [Token], at: Int) -> Bool { tokens.get(at)?.has_digit() else false }
