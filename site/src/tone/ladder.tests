@@ -247,3 +247,11 @@ test "no month or weekday is lost, however it's joined to the words around it" (
     expect rungs(text).all(rung => rung.contains(fact)) and not Draft(text).can_cut(0)
   }
 }
+
+test "a rung doesn't turn a warning into a decision, or an offer into a choice" {
+  (text, condition) = each(
+    ("If you ignore this, I will cancel the contract, so please pay.", "If you ignore this"),
+    ("Please pay £850, or £800 if you pay in cash.", "if you pay in cash"),
+  )
+  expect rungs(text).all(rung => rung.contains(condition))
+}
