@@ -255,3 +255,41 @@ test "a rung doesn't turn a warning into a decision, or an offer into a choice" 
   )
   expect rungs(text).all(rung => rung.contains(condition))
 }
+
+// None of these is a consequence that the reader knows, so the draft's guard can't help.
+const outcomes: List<Text> = [
+  "I will cancel the contract", "we may tell the guild", "the deal is off", "the rate will go up",
+  "I am done", "I'll zzz",
+]
+
+test "whatever she makes depend on a condition is never left without it" (choices: [u8; 3]) {
+  outcome = pick(outcomes, choices[0])
+  condition = pick(["if you ignore this", "unless you act", "if this drags on"], choices[1])
+  text = pick(
+    [
+      "{condition}, {outcome}, so please pay.",
+      "{condition} {outcome}, so please pay.",
+      "{condition}, {outcome} and I need payment.",
+      "Please pay, as {outcome} {condition}.",
+      "Please pay by 15 March because {outcome} {condition}.",
+      "Please pay; {outcome} {condition}.",
+      "Please pay, as {outcome}, {condition}.",
+      "Please pay, and {condition}, {outcome}.",
+      "Please pay, and {condition} {outcome}.",
+    ],
+    choices[2],
+  )
+  for rung in rungs(text).map(rung => rung.lower_ascii()) {
+    is_said = rung.contains(outcome.lower_ascii())
+    expect rung.contains(condition) == is_said
+
+    // What she says that she will do is a consequence, so it isn't dropped either.
+    expect is_said or not (outcome.contains("I will") or outcome.contains("we may"))
+  }
+}
+
+test "another amount or day is never left without its condition" {
+  other = each("or £800", "plus £20", "less 5%", "or by 29 March", "but only £400")
+  offer = "{other}{each("", ",")} if you use a card"
+  expect rungs("Please pay £850 by 15 March, {offer}.").all(rung => rung.contains(offer))
+}
