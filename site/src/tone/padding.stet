@@ -58,14 +58,63 @@ const leaning = Phrases([
   "no worries|problem",
 ])
 
-// The sentence without its hedging clauses. One stays if a fact or a consequence would go with it.
+const undertaking = Phrases(["i|we will|shall|may|might", "i|we am|are going to"])
+const foretelling = Phrases(["will|shall|may|might|would"])
+const stating = Phrases(["am|is|are"])
+
+// The sentence without its hedging clauses. One stays if a fact or a consequence would go with it,
+// or if something besides the request depends on it.
 pub fn without_conditions(sentence: Sentence) -> Text {
   tokens = sentence.tokens
-  kept = find_facts(tokens).map(fact => fact.run) + sentence.threats.map(threat => threat.run)
+
+  // What she says that she will do may be a consequence, though it's not one that's listed.
+  undertakings = undertaking.find_all(tokens).filter(run => word_at(tokens, run.start - 1) != "if")
+  kept = find_facts(tokens).map(fact => fact.run)
+    + sentence.threats.map(threat => threat.run)
+    + undertakings
   runs = hedging_clauses(sentence)
     .map(clause => with_dependents(sentence, clause))
     .filter(run => not kept.any(other => other.start < run.end and run.start < other.end))
+    .filter(run => not governs_earlier(sentence, run) and not governs_later(sentence, run))
   omit(sentence.text, tokens, runs)
+}
+
+// As in "Pay it, as the deal is off if you don't", or "Pay £850, or £800 if you use cash".
+fn governs_earlier(sentence: Sentence, run: Span) -> Bool {
+  tokens = sentence.tokens
+  is_new_point = tokens[run.start].word is ";" | "and" | "but" | "or"
+  if is_new_point or not has_demand(sentence, 0, run.start) { return false }
+  start = point_start(tokens, run.start)
+  point = tokens[start..run.start]
+  is_offer = word_at(tokens, start - 1) is "or" | "but" | "plus" | "less" | "minus"
+    and not find_facts(point).is_empty()
+  is_offer or (has_outcome(point) and not has_demand(sentence, start, run.start))
+}
+
+// As in "If you ignore this, the deal is off, so please pay".
+fn governs_later(sentence: Sentence, run: Span) -> Bool {
+  tokens = sentence.tokens
+  for at in run.end..tokens.size {
+    if has_demand(sentence, at, at + 1) {
+      return has_outcome(tokens[run.end..max(run.end, point_start(tokens, at))])
+    }
+  }
+
+  false
+}
+
+// "The deal is off" has one, but "it is overdue" only gives a reason.
+fn has_outcome(words: [Token]) -> Bool {
+  foretelling.occur_in(words) or (stating.occur_in(words) and not mentions_debt(words))
+}
+
+// Where the point that leads up to the token `at` begins.
+fn point_start(tokens: [Token], at: Int) -> Int {
+  join = tokens[..at].find_last_where(
+    token => is_clause_break(token.word)
+      or token.word is "and" | "or" | "so" | "as" | "because" | "since" | "plus" | "less" | "minus"
+  )
+  (join else -1) + 1
 }
 
 // A clause takes with it the words and marks that it would leave stranded.

@@ -24,14 +24,16 @@ expect bare("Please pay, but don't feel you need to rush.") == "Please pay"
 fn unhedged(text: Str) -> Text { bare(without_conditions(Sentence(text, today))) }
 
 test unhedged {
-  "Hi Tom, if that works please pay."                   => "Hi Tom, please pay"
-  "Could you, if that's possible, pay?"                 => "Could you pay"
-  "Please pay, if you can manage it, by Friday."        => "Please pay by Friday"
-  "Please pay, if it suits, or I will sue."             => "Please pay, or I will sue"
-  "Please pay, but if that's hard, we can wait."        => "Please pay"
-  "Please pay, but only if you can afford it."          => "Please pay"
-  "I'm not sure if you saw it, but please pay."         => "please pay"
-  "Please pay, if possible by card."                    => "Please pay, by card"
-  "Please pay, unless £850 is too much."                => "Please pay, unless £850 is too much"
-  "Please pay, but if that's hard, call or I will sue." => "Please pay, but if that's hard, call or I will sue"
+  "Hi Tom, if that works please pay."                    => "Hi Tom, please pay"
+  "Could you, if that's possible, pay?"                  => "Could you pay"
+  "Please pay, if you can manage it, by Friday."         => "Please pay by Friday"
+  "Please pay, if it suits, or I will sue."              => "Please pay, or I will sue"
+  "Please pay, but if that's hard, we can wait."         => "Please pay"
+  "Please pay, but only if you can afford it."           => "Please pay"
+  "I'm not sure if you saw it, but please pay."          => "please pay"
+  "Please pay, if possible by card."                     => "Please pay, by card"
+  "Please pay, as it is overdue, if that's possible."    => "Please pay, as it is overdue"
+  "Please pay if that works, and I will send the files." => "Please pay, and I will send the files"
+  "Please pay, unless £850 is too much."                 => "Please pay, unless £850 is too much"
+  "Please pay, but if that's hard, call or I will sue."  => "Please pay, but if that's hard, call or I will sue"
 }
