@@ -293,3 +293,8 @@ test "another amount or day is never left without its condition" {
   offer = "{other}{each("", ",")} if you use a card"
   expect rungs("Please pay £850 by 15 March, {offer}.").all(rung => rung.contains(offer))
 }
+
+test "tuning a warning leaves a promise beside it alone" {
+  text = "I will send the files tomorrow, and late fees apply."
+  expect rungs(text).all(rung => rung.contains("I will send the files tomorrow"))
+}
