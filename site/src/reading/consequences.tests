@@ -24,3 +24,14 @@ test "a consequence that's ruled out isn't a threat" {
   text = each("No late fee will apply.", "A late fee will not apply.", "I may not add a late fee.")
   expect consequences_in(text) == []
 }
+
+test "a warning is as sure as its own words, whatever is promised before it" {
+  promise = each("I will send the files", "We might be away", "I may need to call")
+  join = each(", and", " and", ", but", ";", ", so", ", though")
+  warning = each("late fees apply", "a late fee may apply", "interest will accrue", "I might sue")
+  expect sureness("{promise}{join} {warning}.") == sureness("{warning}.")
+}
+
+expect sureness("I may, with regret, add a late fee.") == 64
+expect sureness("I may stop replying and add a late fee.") == 64
+expect sureness("I will have no choice but to add a late fee.") == 70
