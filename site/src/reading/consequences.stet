@@ -1,6 +1,6 @@
 // What can happen if the client doesn't pay, and how to recognize each in a sentence.
 import ./phrases { Phrases }
-import ./words { Span, Token, clause_start, tokenize }
+import ./words { Span, Token, clause_start, tokenize, word_at }
 
 // `sentence` is what goes into the letter when the writer chooses this consequence.
 pub table Consequence | label: Str                 | sentence: Str {
@@ -104,10 +104,14 @@ const modals = Phrases([
 // The nearest such words before the threat, or else those in "a late fee will apply".
 pub fn find_resolve(tokens: [Token], threat: Threat) -> Resolve? {
   runs = modals.find_all(tokens).filter(run => run.start > 0)
+  after = runs.first_where(run => threat.run.end - 1 <= run.start <= threat.run.end)
+  has_own_verb = after is not none or word_at(tokens, threat.run.end) is "apply" | "applies"
   before = runs.last_where(
-    run => run.start <= threat.run.start and tokens[run.start - 1].word is "i" | "we" | "there"
+    run => run.start <= threat.run.start
+      and tokens[run.start - 1].word is "i" | "we" | "there"
+      and not starts_anew(tokens[min(run.end, threat.run.start)..threat.run.start], has_own_verb)
   )
-  run = try (before else runs.first_where(run => threat.run.end - 1 <= run.start <= threat.run.end))
+  run = try (before else after)
   sureness = match tokens[run.start].word {
     "might" | "would" => 58
     "may" => 64
@@ -116,4 +120,12 @@ pub fn find_resolve(tokens: [Token], threat: Threat) -> Resolve? {
 
   is_reluctant = tokens[run.start..run.end].any(token => token.word is "have" | "need")
   Resolve { run, firmness: if is_reluctant { sureness - 7 } else { sureness } }
+}
+
+// "I will call and add a late fee" is one undertaking, but "I will call and late fees apply" isn't.
+fn starts_anew(between: [Token], has_own_verb: Bool) -> Bool {
+  between.any(
+    token => token.word is ";" | "but" | "so" | "though"
+      or (has_own_verb and token.word is "," | "and")
+  )
 }
