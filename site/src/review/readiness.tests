@@ -175,3 +175,7 @@ test "both days are named, with the earlier first" {
 expect march_review("I expect payment within 30 days. Please pay by 15 March.").is_ready()
 expect march_review("Please pay by 3 April. Due date: 03/04/2027").is_ready()
 expect not march_review("Please pay by 15 March. Due date: 03/04/2027").is_ready()
+
+test "a hedge on the next line still holds a letter back" {
+  expect not march_review("Could you pay the £850 by 15 March,\nif you can?").is_ready()
+}

@@ -68,3 +68,8 @@ test "the end of any month is a deadline on its last day, but not a definite one
   expect find_undoing(Letter("Pay by {in_full(last)}.", sent), [reminder]) is none
   expect find_undoing(Letter("I said the end of {month}. {moved}", sent), [reminder]) is none
 }
+
+test "a deadline that runs over two short lines can be undone" {
+  before = each("Pay by\n12 January.", "Pay by 12\nJanuary.")
+  expect change(before, "Pay by 15 January.") == :extended(day("2027-01-15"))
+}
