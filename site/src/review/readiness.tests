@@ -179,3 +179,26 @@ expect not march_review("Please pay by 15 March. Due date: 03/04/2027").is_ready
 test "a hedge on the next line still holds a letter back" {
   expect not march_review("Could you pay the £850 by 15 March,\nif you can?").is_ready()
 }
+
+test "a letter gets the same verdict if a line ends at a comma, or inside its deadline" {
+  marked = each(
+    "Please pay by|15|March,|if that's possible.",
+    "Please pay the invoice,|If you can. It is due on|15|March.",
+    "If that works for you,|please pay before|Monday|15|March.",
+    "Hi Tom,|if possible,|Please pay no later than|March|15.",
+    "Hi Tom,|please pay,|ideally by|the|15th|of|March.",
+    "Please pay by|15|March,|Or whenever.",
+    "Please pay within|14|days.",
+    "Payment is due by|Monday,|15|March,|unless that's a problem. Please pay.",
+    "Dear Tom,|If you haven't already,|please pay by|15|March.",
+  )
+  parts = marked.split_text("|")
+  whole = march_review(parts.join(" "))
+  for at in 1..parts.size {
+    text = "{parts[..at].join(" ")}\n{parts[at..].join(" ")}"
+    broken = march_review(text)
+    expect broken.is_ready() == whole.is_ready()
+    expect (broken.request is :direct(_)) == (whole.request is :direct(_))
+    expect Letter(text, first_of_march).due() == Letter(parts.join(" "), first_of_march).due()
+  }
+}
