@@ -37,6 +37,9 @@ const this_month = Phrases(["this month", "the? end of the|this? month", "month 
 const next_month = Phrases(["next month", "the? end of next month"])
 const end_of = Phrases(["the? end of?", "the? end of the month of"])
 
+// Where a date stands in a sentence doesn't depend on the day that it's read from.
+pub const any_day = Date.from_day_number(0)
+
 // Dates such as "Friday" and "15 January" are read from the day that their letter was sent.
 pub fn find_dates(tokens: [Token], sent: Date) -> List<Mention> {
   var found = List<Mention>(), at = 0

@@ -1,9 +1,8 @@
 // Finds the amounts, dates and invoice numbers that a change of tone has to leave alone.
-import time { Date }
 import unicode
 import ./calendar { month_number, weekday_number }
 import ./cues { is_shouted }
-import ./dates { find_dates }
+import ./dates { any_day, find_dates }
 import ./phrases { Phrases }
 import ./words { Span, Token, quote, tokenize, word_at }
 
@@ -50,9 +49,6 @@ const short_words = Phrases([
   "i|am|an|as|at|be|do|if|in|it|no|of|on|or|so|to|up|we",
   "all|any|are|but|can|due|fee|get|its|new|old|our|out|owe|too|why|yet",
 ])
-
-// Where a date stands in a sentence doesn't depend on the day that it's read from.
-const any_day = Date.from_day_number(0)
 
 pub fn find_facts(tokens: [Token]) -> List<Fact> {
   date_ends = Map.of(find_dates(tokens, any_day), date => (date.run.start, date.run.end))

@@ -1,11 +1,18 @@
 // Finds where a letter's sentences begin and end.
 import unicode
+import ./dates { any_day, find_dates }
 import ./phrases { Phrases }
-import ./words { Span, Token, tokenize, word_at }
+import ./requests { find_ask }
+import ./words { Span, Token, clause_start, tokenize, word_at }
 
 // A line of at least this many bytes that stops in mid-sentence was probably wrapped by a mail
 // program.
 const wrapped_line_size = 55
+
+// In tokens, as in "Monday, the 15th of March".
+const longest_date = 6
+
+const hedge_openings = Phrases(["if|unless|ideally|hopefully|preferably|maybe|perhaps|possibly"])
 
 const titles = Phrases(["mr|mrs|ms|mx|dr|prof|st|e.g|i.e"])
 
@@ -21,7 +28,7 @@ pub fn spans_among(text: Str, tokens: [Token]) -> List<Span> {
   var spans = List<Span>(), first = 0
   for at, token in tokens {
     if at + 1 == tokens.size
-        or ends_with_line(text, token, tokens[at + 1])
+        or ends_with_line(text, tokens, first, at)
         or ends_with_stop(text, tokens, at) {
       spans.push(Span { start: tokens[first].start, end: token.end })
       first = at + 1
@@ -31,7 +38,9 @@ pub fn spans_among(text: Str, tokens: [Token]) -> List<Span> {
   spans
 }
 
-fn ends_with_line(text: Str, token: Token, next: Token) -> Bool {
+// `first` is the first token of the sentence so far.
+fn ends_with_line(text: Str, tokens: [Token], first: Int, at: Int) -> Bool {
+  (token, next) = (tokens[at], tokens[at + 1])
   line_breaks = text[token.end..next.start].count("\n")
   if line_breaks != 1 { return line_breaks > 1 }
   if next.word is "-" | "*" | "•" { return true }
@@ -40,7 +49,36 @@ fn ends_with_line(text: Str, token: Token, next: Token) -> Bool {
     return next.word is "thanks" | "best" | "regards"
   }
 
-  token.word == "," or not starts_in_lower_case(text, next)
+  if splits_deadline(tokens, at) { return false }
+  if token.word == "," { return not splits_hedge(tokens[first..at], next) }
+  not starts_in_lower_case(text, next)
+}
+
+// Whether the words from "by" to the end of its date go on past the token `at`.
+fn splits_deadline(tokens: [Token], at: Int) -> Bool {
+  // Four digits on the next line are more often a house number or a sum than the date's year.
+  next = tokens[at + 1].word
+  if next.size == 4 and next.to_int() is not none { return false }
+  for lead in max(0, at - longest_date)..=at {
+    if tokens[lead].word is not "by" | "before" | "until" | "till" | "than" | "on" | "within"
+        | "due" {
+      continue
+    }
+
+    words = tokens[lead + 1..min(tokens.size, lead + 1 + longest_date)]
+    date = find_dates(words, any_day).first() else continue
+    if date.run.start == 0 and lead + date.run.end > at { return true }
+  }
+
+  false
+}
+
+// A comma at the end of a line usually follows a greeting, but it may also join a hedge to what it
+// hedges.
+fn splits_hedge(line: [Token], next: Token) -> Bool {
+  is_demand = find_ask(line) is not none or not find_dates(line, any_day).is_empty()
+  hedge_openings.end_from(line, clause_start(line, line.size)) is not none
+    or (is_demand and (next.word is "or" | "but" or hedge_openings.end_from([next], 0) is not none))
 }
 
 fn ends_with_stop(text: Str, tokens: [Token], at: Int) -> Bool {

@@ -15,3 +15,14 @@ test "a sentence that a mail program wrapped stays whole" {
   wrapped = "I was wondering whether you could pay the invoice for the cover by\nFriday 15 January."
   expect split("{wrapped}\nThank you.") == [wrapped, "Thank you."]
 }
+
+test "a greeting, a signature or an address is no part of the line beside it" {
+  lines = each(
+    ["Hi Tom,", "If you can, please pay."],
+    ["Please pay by 15 March,", "Mina"],
+    ["Please pay by 15 March", "May"],
+    ["Please pay by 15 March", "2000 High Street"],
+    ["Please pay invoice 12", "May"],
+  )
+  expect split(lines.join("\n")) == lines
+}

@@ -11,7 +11,8 @@ pub data Terms { facts: List<Text>, consequences: List<Consequence> }
 
 // The text is read both as a whole, and sentence by sentence as the page shows it. The two can
 // differ where a line has no full stop, and either may be right. Only the first sees the date in
-// "by 15⏎March", and only the second sees the threat in "I would rather not⏎A late fee will apply".
+// "dated 15⏎March", and only the second sees the threat in "I would rather not⏎A late fee will
+// apply".
 pub data Substance { whole: Terms, sentences: List<Terms>, spans: List<Span>, figures: List<Char> }
 
 pub fn Substance.new(text: Str) -> Substance {

@@ -2,7 +2,7 @@ import ../helpers { pick, today }
 import ./marks { pieces_of }
 
 test "each reading finds something that the other misses" {
-  wrapped = Substance("Please pay by 15\nMarch.")
+  wrapped = Substance("It is dated 15\nMarch.")
   expect wrapped.whole.facts == ["15\nmarch"] and wrapped.shown_facts() == ["15", "march"]
   unstopped = Substance("I would rather not\nA late fee will apply.")
   expect unstopped.whole.consequences == [] and unstopped.shows(:late_fee)

@@ -107,7 +107,7 @@ pub fn Draft.can_cut(self, position: Size) -> Bool {
 }
 
 // Adds a sentence after the one at `position`, or at the end if there's no such sentence. If it
-// would land inside a fact there, as in "by 15⏎March", it goes to the next safe place. The only new
+// would land inside a fact there, as in "850⏎EUR", it goes to the next safe place. The only new
 // consequence that it may bring in is `chosen`.
 pub fn Draft.add(edit self, position: Size, sentence: Str, chosen: Consequence?) -> Bool {
   claim has_nothing_unchosen(old @text, @text, chosen)
