@@ -202,3 +202,8 @@ test "a letter gets the same verdict if a line ends at a comma, or inside its de
     expect Letter(text, first_of_march).due() == Letter(parts.join(" "), first_of_march).due()
   }
 }
+
+test "a date isn't moved to a year in which it would be a good due date" {
+  expect review("Please pay by 29 February.").due == :flawed(0, :doubtful(:impossible))
+  expect not review("Please pay invoice 12, due 1 June last year.").is_ready()
+}
