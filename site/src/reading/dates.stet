@@ -128,7 +128,10 @@ fn day_of_month(word: Str) -> Int? {
 // A date with no year is taken to be the one nearest to the letter.
 fn with_year(tokens: [Token], run: Span, month: Int, day: Int, sent: Date) -> Mention {
   (years, end) = years_at(tokens, run.end, sent)
-  exact(Span { ..run, end }, nearest(years.filter_map(year => Date.of(year, month, day)), sent))
+
+  // The year is settled first, so that 29 February doesn't wander off to a leap year.
+  near = nearest(years.filter_map(year => Date.of(year, month, 1)?.with_day(day)), sent)
+  exact(Span { ..run, end }, if near?.day == day { near } else { none })
 }
 
 // Returns the years that a date could be in, and the token after the year if one is written.
@@ -138,7 +141,19 @@ fn years_at(tokens: [Token], at: Int, sent: Date) -> (List<Int>, Int) {
     return ([year], year_at + 1)
   }
 
+  if word_at(tokens, year_at + 1) == "year"
+      and years_away(word_at(tokens, year_at)) is some(years) {
+    return ([Int(sent.year) + years], year_at + 2)
+  }
+
   ([1, 0, -1].map(years => Int(sent.year) + years), at)
+}
+
+table years_away(word: Str) -> Int? {
+  "last" => -1
+  "this" => 0
+  "next" => 1
+  else   => none
 }
 
 // Reads "the end of February". In "the end of March 15", it's the day that ends.
