@@ -207,3 +207,16 @@ test "a date isn't moved to a year in which it would be a good due date" {
   expect review("Please pay by 29 February.").due == :flawed(0, :doubtful(:impossible))
   expect not review("Please pay invoice 12, due 1 June last year.").is_ready()
 }
+
+test "a letter that offers a second day isn't ready" {
+  letters = [
+    "Please pay by 15 March, or 29 March.",
+    "Please pay by March 15 or 20.",
+    "Please pay £400 by 15 March and £450 on 29 March.",
+    "Please pay by 15 March. You have until 29 March.",
+    "Please pay by 15 March. If it isn't paid by the 29th, I will add a late fee.",
+    "Please pay by 15 March. If it isn't paid by the end of the month, I will add a late fee.",
+    "Please pay by 15 March. If it isn't paid by 02/04/2027, I will add a late fee.",
+  ]
+  expect letters.filter(text => march_review(text).is_ready()) == []
+}
