@@ -1,4 +1,5 @@
 import ../helpers { day, first_of_march, pick, today }
+import ../reading/calendar { day_and_month, in_full }
 
 fn review(text: Str) -> Review { Review(Letter(text, today), []) }
 
@@ -219,4 +220,65 @@ test "a letter that offers a second day isn't ready" {
     "Please pay by 15 March. If it isn't paid by 02/04/2027, I will add a late fee.",
   ]
   expect letters.filter(text => march_review(text).is_ready()) == []
+}
+
+// In each of these ways, the day is still to come and no other day is as likely.
+fn spelled(day: Date, choice: u8) -> Text {
+  is_near = day.month == 3 and 4 <= day.day <= 20
+  pick(
+    [
+      day_and_month(day),
+      in_full(day),
+      "{day}",
+      if is_near { "the {day.day}th" } else { "{day}" },
+      if day == day.with_day(31) and day.month == 3 { "the end of the month" } else { "{day}" },
+    ],
+    choice,
+  )
+}
+
+test "however a second day is joined on and written, it holds the letter back and counts" (
+  choices: [u8; 3],
+) {
+  other =
+    day(pick(["2027-03-08", "2027-03-15", "2027-03-20", "2027-03-31", "2027-04-02"], choices[0]))
+  written = spelled(other, choices[1])
+  rest = pick(
+    [
+      " or {written}.",
+      ", or {written}.",
+      " (or {written}).",
+      " — or by {written}.",
+      " or, failing that, {written}.",
+      ", or at the latest {written}.",
+      " and £450 on {written}.",
+      ", and the rest on {written}.",
+      ". You have until {written}.",
+      ". If it isn't paid by {written}, I will add a late fee.",
+    ],
+    choices[2],
+  )
+  due = day("2027-03-15")
+  letter = Letter("Please pay £400 by 15 March{rest}", first_of_march)
+  expect (Review(letter, []).due is :definite(_)) == (other == due)
+  if not written.starts_with("the") { expect letter.due() == max(due, other) }
+}
+
+test "a date in figures that could be a later day is never taken as gone by" {
+  (first, second) = (each(1..=12), each(1..=12))
+  warning = "If it isn't paid by {first}/{second}/2027, I will add a late fee."
+  expect march_review("Please pay by 15 March. {warning}").is_ready() == (max(first, second) < 3)
+}
+
+test "a day that's no deadline, or could be the same one, leaves a letter ready" {
+  text = each(
+    "Please pay by 15 March or 10% interest will apply.",
+    "Please pay by 15 March, or I will call you on 29 March.",
+    "Please pay by 15 March, and the prints will go out on 29 March.",
+    "Please pay by 15 April. If it isn't paid by the 15th, I will add a late fee.",
+    "I asked you to pay by 04/02/2027. Please pay by 15 March.",
+    "Please pay invoice 12 (due 04/02/2027) by 15 March.",
+    "Please pay by 15 March. You have until 29 March to order prints.",
+  )
+  expect march_review(text).is_ready()
 }
