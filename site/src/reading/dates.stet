@@ -4,8 +4,9 @@ import ./calendar { days_between, month_number, weekday_number }
 import ./phrases { Phrases }
 import ./words { Span, Token, word_at }
 
-// Why a client could fairly say that they didn't know which day was meant.
-pub type Doubt = relative | month_end | ambiguous | wrong_weekday | impossible
+// Why a client could fairly say that they didn't know which day was meant. "The 29th" and "the
+// end of the month" have no month, and "Friday" and "7 days" are relative.
+pub type Doubt = relative | no_month | month_end | ambiguous | wrong_weekday | impossible
 
 // Where there's a doubt, `day` is the likeliest reading, if there is one.
 pub data Mention { run: Span, day: Date?, doubt: Doubt? = none }
@@ -16,12 +17,26 @@ pub fn Mention.is_definite(self, sent: Date) -> Bool {
 }
 
 // Whether this names a calendar day that's still to come, and can't be `due`. "03/04/2027" can be
-// either of two days, and "within 30 days" names none.
+// either of two days, "the 15th" can be in any month, and "within 30 days" names none.
 pub fn Mention.clashes_with(self, due: Date, sent: Date) -> Bool {
   day = @day else return false
   is_swapped =
     @doubt == :ambiguous and day.year == due.year and day.month == due.day and day.day == due.month
-  @doubt != :relative and day >= sent and day != due and not is_swapped
+  could_be_due = day == due or is_swapped or (@doubt == :no_month and day.day == due.day)
+  @doubt != :relative and day >= sent and not could_be_due
+}
+
+// If "02/04/2027" was read as a day that has gone by, this reads it the other way round.
+pub fn Mention.looking_ahead(self, sent: Date) -> Mention {
+  if @doubt == :ambiguous
+      and @day is some(day)
+      and day < sent
+      and Date.of(day.year, day.day, day.month) is some(other)
+      and other >= sent {
+    return Mention { ..self, day: other }
+  }
+
+  self
 }
 
 const counts: List<Text> = [
@@ -33,8 +48,10 @@ const today = Phrases(["today|tonight|eod", "the? end of the? day", "close of bu
 const tomorrow = Phrases(["tomorrow"])
 const this_week = Phrases(["this week", "the? end of the|this? week"])
 const next_week = Phrases(["next week", "the? end of next week"])
-const this_month = Phrases(["this month", "the? end of the|this? month", "month end"])
-const next_month = Phrases(["next month", "the? end of next month"])
+const this_month = Phrases(["this month"])
+const next_month = Phrases(["next month"])
+const end_of_this_month = Phrases(["the? end of the|this? month", "month end"])
+const end_of_next_month = Phrases(["the? end of next month"])
 const end_of = Phrases(["the? end of?", "the? end of the month of"])
 
 // Where a date stands in a sentence doesn't depend on the day that it's read from.
@@ -107,7 +124,7 @@ fn calendar_date_at(tokens: [Token], at: Int, sent: Date) -> Mention? {
   }
 
   month = if day < sent.day { sent.plus_months(1) } else { sent }
-  relative(at, day_at + 1, month?.with_day(day))
+  without_month(at, day_at + 1, month?.with_day(day))
 }
 
 // Returns the month's number and the token after its name.
@@ -120,7 +137,7 @@ fn month_at(tokens: [Token], at: Int) -> (Int, Int)? {
   (month, if is_cut_short and goes_on { at + 2 } else { at + 1 })
 }
 
-fn day_of_month(word: Str) -> Int? {
+pub fn day_of_month(word: Str) -> Int? {
   day = try word.trim_suffix("st").trim_suffix("nd").trim_suffix("rd").trim_suffix("th").to_int()
   if 1 <= day <= 31 { day } else { none }
 }
@@ -234,8 +251,11 @@ fn named_time_at(tokens: [Token], at: Int, sent: Date) -> Mention? {
     return relative(at, end, sent.plus_days(to_friday + 7))
   }
 
-  if this_month.end_from(tokens, at) is some(end) { return relative(at, end, sent.with_day(31)) }
-  relative(at, try next_month.end_from(tokens, at), sent.plus_months(1)?.with_day(31))
+  (this_end, next_end) = (sent.with_day(31), sent.plus_months(1)?.with_day(31))
+  if this_month.end_from(tokens, at) is some(end) { return relative(at, end, this_end) }
+  if next_month.end_from(tokens, at) is some(end) { return relative(at, end, next_end) }
+  if end_of_this_month.end_from(tokens, at) is some(end) { return without_month(at, end, this_end) }
+  without_month(at, try end_of_next_month.end_from(tokens, at), next_end)
 }
 
 // Steps over `word` if it's there.
@@ -251,4 +271,8 @@ fn exact(run: Span, day: Date?) -> Mention {
 
 fn relative(start: Int, end: Int, day: Date?) -> Mention {
   Mention { run: Span { start, end }, day, doubt: :relative }
+}
+
+fn without_month(start: Int, end: Int, day: Date?) -> Mention {
+  Mention { run: Span { start, end }, day, doubt: :no_month }
 }

@@ -33,11 +33,11 @@ expect dates("Friday or last Friday") == "2027-01-15 relative, 2027-01-01 relati
 expect dates("today or tomorrow") == "2027-01-08 relative, 2027-01-09 relative"
 expect dates("close of business on 15 January") == "2027-01-15 exact"
 expect dates("this week or next week") == "2027-01-08 relative, 2027-01-15 relative"
-expect dates("the end of the month, next month") == "2027-01-31 relative, 2027-02-28 relative"
+expect dates("the end of the month, next month") == "2027-01-31 no_month, 2027-02-28 relative"
 expect dates("the end of December") == "2026-12-31 month_end"
 expect dates("the end of Feb. 2028") == "2028-02-29 month_end"
 expect dates("the end of March 15") == "2027-03-15 exact"
-expect dates("the 20th or the 3rd") == "2027-01-20 relative, 2027-02-03 relative"
+expect dates("the 20th or the 3rd") == "2027-01-20 no_month, 2027-02-03 no_month"
 expect dates("10 days or two weeks") == "2027-01-18 relative, 2027-01-22 relative"
 expect dates("three working days") == "2027-01-13 relative"
 expect dates("Invoice 12 may have sat there for the 3rd time") == ""

@@ -1,9 +1,11 @@
 // Tells a date by which payment is wanted from any other date, such as the day that an invoice was
 // sent, a deadline that's only being recalled, or the day that the writer's rent is due.
-import ./dates { Mention }
+import time { Date }
+import ./dates { Mention, day_of_month }
+import ./facts { is_amount }
 import ./phrases { Phrases }
 import ./requests { Ask }
-import ./words { Span, Token, clause_start, word_at }
+import ./words { Span, Token, clause_start, is_clause_break, word_at }
 
 // `run` includes the words that lead up to the date, such as "no later than".
 pub data Deadline { run: Span, date: Mention }
@@ -43,6 +45,14 @@ const replacing =
 
 const resuming = Phrases(["to pay|settle", "for payment"])
 
+const or_else = Phrases([
+  ",|(|-|–|—? or ,? else? failing? that? ,? at? the? very? latest? ,? by|on|before|within|in?",
+])
+
+const and_then = Phrases([",? and then?"])
+const the_rest = Phrases(["the rest|remainder|balance"])
+const allowing = Phrases(["you have until|till"])
+
 const payment = Phrases([
   "pay|paying|paid|payment|payable|settle|settled|settling|settlement|remit|transfer|money|funds",
   "have|receive|received|get|need it|this",
@@ -68,18 +78,23 @@ const other_business = Phrases([
 
 const debt = Phrases(["invoice|invoices|balance|amount|fee|total|£|$|€"])
 
-pub fn find_deadlines(tokens: [Token], dates: [Mention], ask: Ask?) -> List<Deadline> {
+pub fn find_deadlines(tokens: [Token], dates: [Mention], ask: Ask?, sent: Date) -> List<Deadline> {
   var deadlines = List<Deadline>(), last_date_end = 0
-  for index, date in dates {
-    if lead_start(tokens, date, ask) is some(start) {
+  for date in dates {
+    if deadlines.last() is some(first) and joins_second_day(tokens[first.run.end..date.run.start]) {
+      deadlines.push(Deadline { run: date.run, date: date.looking_ahead(sent) })
+    } else if lead_start(tokens, date, ask) is some(start) {
       var from = max(last_date_end, clause_start(tokens, start))
       if ask is some(request) and request.run.end <= start { from = max(from, request.run.end) }
       is_recalled = retractions.occur_in(tokens[from..date.run.start])
         or replacing.start_before(tokens, start) is not none
       if not is_recalled and is_about_payment(tokens, date.run, ask) {
+        // An invoice that's "due 04/02/2027" may well be overdue, but "by" looks ahead.
+        looks_ahead =
+          word_at(tokens, date.run.start - 1) is "by" | "before" | "until" | "till" | "than"
         deadlines.push(Deadline {
           run: Span { start, end: date.run.end },
-          date: with_rival(tokens, date, dates.get(index + 1)),
+          date: if looks_ahead { date.looking_ahead(sent) } else { date },
         })
       }
     }
@@ -88,13 +103,41 @@ pub fn find_deadlines(tokens: [Token], dates: [Mention], ask: Ask?) -> List<Dead
     if resuming.end_from(tokens, date.run.end) is none { last_date_end = date.run.end }
   }
 
-  deadlines
+  deadlines.map(deadline => with_rivals(tokens, deadline, deadlines, sent))
 }
 
-// "By 15 January or 20 January" doesn't settle on either.
-fn with_rival(tokens: [Token], date: Mention, next: Mention?) -> Mention {
-  is_either = word_at(tokens, date.run.end) == "or" and next?.run.start == date.run.end + 1
-  if is_either { Mention { ..date, doubt: :ambiguous } } else { date }
+// Whether these words, between a deadline and another date, make that a deadline too.
+fn joins_second_day(between: [Token]) -> Bool {
+  if offers_choice(between) { return true }
+  part = and_then.end_from(between, 0) else return false
+  between.last()?.word == "on"
+    and ((is_amount(between, part) and between.size - part <= 3)
+      or the_rest.end_from(between, part) == between.size - 1)
+}
+
+fn offers_choice(between: [Token]) -> Bool { or_else.end_from(between, 0) == between.size }
+
+// "By 15 March or Friday" and "by March 15 or 20" don't settle on a day. Where both days are
+// definite, it's left to the review to name the two.
+fn with_rivals(tokens: [Token], deadline: Deadline, all: [Deadline], sent: Date) -> Deadline {
+  date = deadline.date
+  has_loose_rival = all.any(other => {
+    (start, end) =
+      (min(date.run.end, other.date.run.end), max(date.run.start, other.date.run.start))
+    other.date.day != date.day
+      and not other.date.is_definite(sent)
+      and offers_choice(tokens[start..end])
+  })
+
+  has_bare_rival = or_else.end_from(tokens, date.run.end) is some(at)
+    and tokens[at - 1].word != "the"
+    and day_of_month(word_at(tokens, at)) is not none
+    and (at + 1 == tokens.size or is_clause_break(tokens[at + 1].word))
+  if date.doubt is none and (has_loose_rival or has_bare_rival) {
+    Deadline { ..deadline, date: Mention { ..date, doubt: :ambiguous } }
+  } else {
+    deadline
+  }
 }
 
 fn lead_start(tokens: [Token], date: Mention, ask: Ask?) -> Int? {
@@ -109,9 +152,11 @@ fn lead_start(tokens: [Token], date: Mention, ask: Ask?) -> Int? {
   (try leads_in_a_request.start_before(tokens, at)) + 1
 }
 
-// As in "you have 7 days to pay".
+// As in "you have 7 days to pay", or "you have until 15 March" with nothing after it.
 fn is_time_to_pay(tokens: [Token], date: Span) -> Bool {
-  word_at(tokens, date.end) == "to" and word_at(tokens, date.end + 1) is "pay" | "settle"
+  next = word_at(tokens, date.end)
+  if next == "to" { return word_at(tokens, date.end + 1) is "pay" | "settle" }
+  allowing.start_before(tokens, date.start) is not none and (next == "" or is_clause_break(next))
 }
 
 // A date belongs to whichever subject was raised last before it.

@@ -5,7 +5,7 @@ import ./words { tokenize }
 
 fn due(text: Str) -> List<Text> {
   tokens = tokenize(text)
-  found = find_deadlines(tokens, find_dates(tokens, helpers.today), find_ask(tokens))
+  found = find_deadlines(tokens, find_dates(tokens, helpers.today), find_ask(tokens), helpers.today)
   found.filter_map(deadline => deadline.date.day?.text())
 }
 

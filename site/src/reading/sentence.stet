@@ -55,7 +55,7 @@ pub fn Sentence.read(letter: Str, span: Span, sent: Date) -> Sentence {
   text = letter[span.start..span.end]
   tokens = tokenize(text)
   (ask, dates) = (find_ask(tokens), find_dates(tokens, sent))
-  deadlines = find_deadlines(tokens, dates, ask)
+  deadlines = find_deadlines(tokens, dates, ask, sent)
   (cues, threats) = (find_cues(tokens), find_threats(tokens))
   var sentence = Sentence { span, text, tokens, ask, cues, dates, deadlines, threats }
   sentence.cues = with_conditions(sentence)

@@ -12,6 +12,7 @@ const wrapped_line_size = 55
 // In tokens, as in "Monday, the 15th of March".
 const longest_date = 6
 
+const date_leads = Phrases(["by|before|until|till|than|on|within|due|or"])
 const hedge_openings = Phrases(["if|unless|ideally|hopefully|preferably|maybe|perhaps|possibly"])
 
 const titles = Phrases(["mr|mrs|ms|mx|dr|prof|st|e.g|i.e"])
@@ -60,11 +61,7 @@ fn splits_deadline(tokens: [Token], at: Int) -> Bool {
   next = tokens[at + 1].word
   if next.size == 4 and next.to_int() is not none { return false }
   for lead in max(0, at - longest_date)..=at {
-    if tokens[lead].word is not "by" | "before" | "until" | "till" | "than" | "on" | "within"
-        | "due" {
-      continue
-    }
-
+    if date_leads.end_from(tokens, lead) is none { continue }
     words = tokens[lead + 1..min(tokens.size, lead + 1 + longest_date)]
     date = find_dates(words, any_day).first() else continue
     if date.run.start == 0 and lead + date.run.end > at { return true }

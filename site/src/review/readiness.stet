@@ -44,7 +44,9 @@ pub fn Review.new(letter: Letter, earlier: [Letter]) -> Review {
         if deadline.date.day is some(day)
             and deadline.date.doubt != :relative
             and deadline.date.doubt != :ambiguous {
-          day == due or day < letter.sent
+          day == due
+            or day < letter.sent
+            or (deadline.date.doubt == :no_month and day.day == due.day)
         }
       }
     }

@@ -190,6 +190,7 @@ test "a letter gets the same verdict if a line ends at a comma, or inside its de
     "Hi Tom,|please pay,|ideally by|the|15th|of|March.",
     "Please pay by|15|March,|Or whenever.",
     "Please pay within|14|days.",
+    "Please pay by 15 March,|or|29|March.",
     "Payment is due by|Monday,|15|March,|unless that's a problem. Please pay.",
     "Dear Tom,|If you haven't already,|please pay by|15|March.",
   )

@@ -26,7 +26,9 @@ pub fn standing_deadline(earlier: [Letter]) -> Standing? {
 // "7 days late" doesn't name a day, even if it happens to add up to that one.
 pub fn names_day(letter: Letter, day: Date) -> Bool {
   letter.sentences.any(
-    sentence => sentence.dates.any(date => date.day == day and date.doubt != :relative)
+    sentence => sentence.dates.any(
+      date => date.day == day and date.doubt is not some(:relative | :no_month)
+    )
   )
 }
 
@@ -71,7 +73,9 @@ pub fn find_undoing(letter: Letter, earlier: [Letter]) -> Undoing? {
 
 spec fn spells_out(letter: Letter, day: Date) -> Bool {
   any sentence in letter.sentences {
-    any date in sentence.dates { date.day == day and date.doubt != :relative }
+    any date in sentence.dates {
+      date.day == day and date.doubt is not some(:relative | :no_month)
+    }
   }
 }
 
