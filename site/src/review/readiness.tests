@@ -283,3 +283,14 @@ test "a day that's no deadline, or could be the same one, leaves a letter ready"
   )
   expect march_review(text).is_ready()
 }
+
+test "a letter that mentions paying, but doesn't ask for it, isn't ready" {
+  letters = [
+    "I have to buy paint, pay my assistant and cover the rent.",
+    "Please reply so I can buy paint and pay my rent.",
+    "I expect the payment is already on its way.",
+    "Don't feel you need to pay.",
+    "Which account will you pay from?",
+  ]
+  expect letters.filter(text => march_review("{text} It is due by 15 March.").is_ready()) == []
+}
