@@ -41,3 +41,46 @@ test "these only look like requests" {
   )
   expect asks(text) is none
 }
+
+fn demands_payment(text: Str) -> Bool {
+  asks(text) is some((opener, is_for_payment)) and opener.is_direct and is_for_payment
+}
+
+test "paying that someone else does, or is only allowed, isn't asked for" {
+  who = each(
+    "I have to",
+    "We need to",
+    "Please reply so I can",
+    "Please call, as I must",
+    "You can",
+  )
+  join = each(",", " and", ", then", ", and then")
+  paying = each("pay my rent", "settle the bill", "send the deposit")
+  expect not demands_payment("{who} check the books{join} {paying}.")
+  expect demands_payment("{who} check the books, so please {paying}.")
+  expect demands_payment("Please check the books{join} {paying}.") or join == ","
+}
+
+test "a request that's denied or asked about isn't made" {
+  (lead, opening) = each(
+    ("I don't think", "you need to"),
+    ("Please don't feel that", "you have to"),
+    ("I'm not saying", "you must"),
+    ("I never said", "I need you to"),
+    ("Which account", "will you"),
+    ("By what date", "can you"),
+    ("Tom, what day of the week", "could you"),
+  )
+  paying = each("pay", "settle the invoice", "send £850")
+  expect not demands_payment("{lead} {opening} {paying}.")
+  expect demands_payment("As I have not been paid {opening} {paying}.")
+}
+
+test "a guess about the payment isn't a demand for it" {
+  payment = each("payment", "the payment", "the £850", "your full payment")
+  guess = each("is on its way", "was sent", "has been delayed", "will arrive soon", "got held up")
+  expect not demands_payment("I expect {payment} {guess}.")
+  expect demands_payment(
+    "I expect {payment} {each("by Friday", "to be made", "is made by Friday")}."
+  )
+}
