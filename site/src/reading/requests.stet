@@ -91,6 +91,16 @@ const fillers =
 
 const question_words = Phrases(["when|why|how|what|where|if|unless|whether|do|not", "how soon"])
 
+const denying =
+  Phrases(["not|never think|feel|believe|say|saying|said|mean|suggest|suggesting that?"])
+
+// What follows these is a list of things that the writer has to do, or that the client may.
+const listing = Phrases([
+  "i|we really|still|also? have|need|want got? to",
+  "i|we really|still|also? can|could|must",
+  "you can|could|may",
+])
+
 // These follow "please" or "would you" without asking for anything.
 const courtesies = Phrases([
   "note|find|see|accept|forgive|excuse|ignore|disregard|like|prefer|rather|be|have|think|understand|and",
@@ -117,6 +127,8 @@ const not_paying = Phrases([
 
 const paperwork = Phrases(["details|confirmation|date|schedule|terms|reference|advice|receipt"])
 
+const guessing = Phrases(["is|was|has|got|went|will|must|may|might be?"])
+
 const payment = Phrases([
   "the|my|your|this? full|prompt|immediate|outstanding|overdue|remaining? payment|settlement|balance|£|$|€",
   "the|my money by|before|now|today|within|!",
@@ -132,11 +144,27 @@ const invoice = Phrases([
 // invoice and pay it".
 pub fn find_ask(tokens: [Token]) -> Ask? {
   for at in 0..tokens.size {
-    if question_words.start_before(tokens, at) is not none { continue }
+    if is_only_discussed(tokens, at) { continue }
     if ask_at(tokens, at) is some(ask) and not is_in_condition(tokens, ask) { return ask }
   }
 
   none
+}
+
+// As in "When can you pay", "Which account will you pay from" or "I don't think you need to pay".
+fn is_only_discussed(tokens: [Token], at: Int) -> Bool {
+  if question_words.start_before(tokens, at) is not none
+      or denying.start_before(tokens, at) is not none {
+    return true
+  }
+
+  if word_at(tokens, at + 1) != "you" or tokens[at].word is not "can" | "could" | "will" | "would" {
+    return false
+  }
+
+  clause = tokens[clause_start(tokens, at)..at]
+  first = if word_at(clause, 0) is "by" | "on" | "from" | "so" | "and" { 1 } else { 0 }
+  word_at(clause, first) is "which" | "what"
 }
 
 // In "If you think you need to check it, please pay", it isn't "you need to" that does the asking.
@@ -158,7 +186,7 @@ fn ask_at(tokens: [Token], at: Int) -> Ask? {
   // "Pay online at…" only says how to.
   is_order = not tokens[at].word.ends_with("ing")
     and word_at(tokens, at + 1) is not "online" | "here" | "via"
-  if starts_clause and is_order and is_paying(tokens, at) {
+  if starts_clause and is_order and is_paying(tokens, at) and not is_in_list(tokens, 0, at) {
     return Ask { opener: :command, run: Span { start: at, end: at }, is_for_payment: true }
   }
 
@@ -174,7 +202,9 @@ fn ask_at(tokens: [Token], at: Int) -> Ask? {
 fn complete(opener: Opener, run: Span, tokens: [Token]) -> Ask? {
   follows = match opener.form {
     :action => (try tokens.get(run.end)).is_word() and courtesies.end_from(tokens, run.end) is none
-    :thing => payment.end_from(tokens, run.end) is some(end) and not is_paperwork(tokens, end)
+    :thing => payment.end_from(tokens, run.end) is some(end)
+      and not is_paperwork(tokens, end)
+      and not is_guess(tokens, end)
     :topic =>
       invoice.end_from(tokens, run.end) is not none or word_at(tokens, run.end).starts_with("inv-")
   }
@@ -187,11 +217,19 @@ fn includes_paying(tokens: [Token], from: Int) -> Bool {
   for at in from..tokens.size {
     if tokens[at].word is "not" | "never" | "when" | "if" | "whether" { return false }
     if (at == from or tokens[at - 1].word is "and" | "then" | "please") and is_paying(tokens, at) {
-      return true
+      return not is_in_list(tokens, from, at)
     }
   }
 
   false
+}
+
+// As in "I have to buy paint, pay my rent and eat".
+fn is_in_list(tokens: [Token], from: Int, at: Int) -> Bool {
+  before = tokens[from..at]
+  word_at(tokens, at - 1) is "," | "and" | "then"
+    and word_at(tokens, at + 1) is not "me" | "us" | "up"
+    and listing.find_all(before).any(run => word_at(before, run.end) != "not")
 }
 
 fn is_paying(tokens: [Token], at: Int) -> Bool {
@@ -202,3 +240,15 @@ fn is_paying(tokens: [Token], at: Int) -> Bool {
 
 // Asking for "payment details" isn't asking for payment.
 fn is_paperwork(tokens: [Token], at: Int) -> Bool { paperwork.end_from(tokens, at) is not none }
+
+// "I expect the £850 is on its way" is one, but "I request payment is made" isn't.
+fn is_guess(tokens: [Token], after_payment: Int) -> Bool {
+  at = if tokens.get(after_payment)?.has_digit() else false {
+    after_payment + 1
+  } else {
+    after_payment
+  }
+
+  guessing.end_from(tokens, at) is some(end)
+    and word_at(tokens, end) is not "made" | "paid" | "settled"
+}

@@ -84,3 +84,6 @@ test "a guess about the payment isn't a demand for it" {
     "I expect {payment} {each("by Friday", "to be made", "is made by Friday")}."
   )
 }
+
+expect demands_payment("I can't wait any longer, pay the invoice.")
+expect demands_payment("I have to close my books, pay me.")
