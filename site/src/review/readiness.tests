@@ -294,3 +294,12 @@ test "a letter that mentions paying, but doesn't ask for it, isn't ready" {
   ]
   expect letters.filter(text => march_review("{text} It is due by 15 March.").is_ready()) == []
 }
+
+test "a letter whose only date is about something else isn't ready" {
+  letters = [
+    "Please pay the invoice, I sent it on 1 March.",
+    "Please pay for the cover that you ordered from me on 1 August.",
+    "Please pay the invoice, as I'm travelling until 15 March.",
+  ]
+  expect letters.filter(text => march_review(text).is_ready()) == []
+}
