@@ -38,3 +38,26 @@ test "these dates aren't deadlines for payment" {
   )
   expect due(text) == []
 }
+
+test "\"on\" and \"until\" set a deadline only after words about paying or waiting" {
+  verb = each("sent", "emailed", "drew", "finished", "zzzed")
+  expect due("Please pay the invoice, I {verb} it on 15 January.") == []
+  expect due("Please pay for what you {verb} me on 15 January.") == []
+  absence = each("travelling", "on leave", "in Rome", "out of the studio", "zzzing")
+  expect due("Please pay the invoice, as I'm {absence} {each("until", "till")} 15 January.") == []
+}
+
+test "these want payment on 15 January, or wait for it until then" {
+  text = each(
+    "Please pay it on 15 January.",
+    "Please pay me on 15 January.",
+    "Please settle it on 15 January.",
+    "Please pay in full on 15 January.",
+    "Please pay, you have until 15 January.",
+    "Please pay, I can wait until 15 January.",
+    "I will give you until 15 January to pay.",
+    "I have extended the payment deadline until 15 January.",
+    "You've got until 15 January to settle the invoice.",
+  )
+  expect due(text) == ["2027-01-15"]
+}
