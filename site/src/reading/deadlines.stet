@@ -21,7 +21,16 @@ const leads = Phrases([
   "due date is|:|to now|still?",
 ])
 
-const leads_in_a_request = Phrases(["pay|paid|payment|it|me|full on|in|at"])
+const leads_in_a_request = Phrases([
+  "pay|paid|payment|full on|in|at",
+  "pay|settle|send|transfer|clear|have|receive it|me on|in|at",
+])
+
+// After any other word, "until" says how long something else lasts.
+const waiting = Phrases([
+  "have|has|got|you|wait|extend|extended|extension|deadline|date|due|payable|payment|it|off",
+])
+
 const time_of_day = Phrases(["noon|midday|midnight|9am|12pm|3pm|4pm|5pm|6pm|17:00 on|,?"])
 
 const retractions = Phrases([
@@ -142,14 +151,19 @@ fn with_rivals(tokens: [Token], deadline: Deadline, all: [Deadline], sent: Date)
 
 fn lead_start(tokens: [Token], date: Mention, ask: Ask?) -> Int? {
   at = time_of_day.start_before(tokens, date.run.start) else date.run.start
-  if leads.start_before(tokens, at) is some(start) { return start }
+  if leads.start_before(tokens, at) is some(start) {
+    is_duration =
+      tokens[start].word is "until" | "till" and waiting.start_before(tokens, start) is none
+    if not is_duration { return start }
+  }
+
   if is_time_to_pay(tokens, date.run) { return at }
 
   // "Please pay today" sets a deadline, but "Any news on the invoice today?" doesn't.
   request = try ask
   if not request.is_for_payment or request.opener.form == :topic { return none }
   if tokens[at].word is "today" | "tomorrow" | "this" | "next" { return at }
-  (try leads_in_a_request.start_before(tokens, at)) + 1
+  if leads_in_a_request.start_before(tokens, at) is not none { at - 1 } else { none }
 }
 
 // As in "you have 7 days to pay", or "you have until 15 March" with nothing after it.
