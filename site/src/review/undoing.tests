@@ -73,3 +73,13 @@ test "a deadline that runs over two short lines can be undone" {
   before = each("Pay by\n12 January.", "Pay by 12\nJanuary.")
   expect change(before, "Pay by 15 January.") == :extended(day("2027-01-15"))
 }
+
+test "a reminder that quotes the invoice's old due date doesn't cancel a running deadline" {
+  earlier = [
+    Letter("Please pay by 15 March.", day("2027-02-22")),
+    Letter("Just a reminder about invoice 1042 (due 1 February).", day("2027-02-25")),
+  ]
+  letter = Letter("Please pay invoice 1042 (due 1 February) by 29 March.", first_of_march)
+  expect find_undoing(letter, earlier)?.change == :extended(day("2027-03-29"))
+  expect find_undoing(earlier[1], earlier[..1]) is none
+}
