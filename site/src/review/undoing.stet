@@ -19,6 +19,15 @@ pub fn standing_deadline(earlier: [Letter]) -> Standing? {
       and every later in standing.reminder..earlier.size { earlier[later].due() is none }
   }
 
+  // A deadline that the client had time to meet is only ever replaced by another such.
+  claim every at, letter in earlier {
+    if gives_time(letter) {
+      result is some(standing)
+        and standing.reminder > at
+        and gives_time(earlier[standing.reminder - 1])
+    }
+  }
+
   index = try earlier.find_last_where(letter => letter.due() is not none)
   Standing { reminder: index + 1, due: try earlier[index].due() }
 }
@@ -41,9 +50,12 @@ pub fn find_undoing(letter: Letter, earlier: [Letter]) -> Undoing? {
       or (result is some(undoing) and undoing.change != :waived)
   }
 
-  // Keeping to a deadline is never flagged as moving it, and nor is naming it.
+  // Keeping to a deadline is never flagged as moving it. Nor is naming it, or quoting a day that
+  // has gone by.
   claim if result is some(undoing) and undoing.change != :waived {
-    letter.due() != undoing.standing.due and not spells_out(letter, undoing.standing.due)
+    gives_time(letter)
+      and letter.due() != undoing.standing.due
+      and not spells_out(letter, undoing.standing.due)
   }
 
   // Once any reminder has set a deadline, "no rush" is always flagged, whatever days are named.
@@ -70,6 +82,8 @@ pub fn find_undoing(letter: Letter, earlier: [Letter]) -> Undoing? {
     none
   }
 }
+
+spec fn gives_time(letter: Letter) -> Bool { letter.due() is some(due) and due >= letter.sent }
 
 spec fn spells_out(letter: Letter, day: Date) -> Bool {
   any sentence in letter.sentences {
