@@ -10,13 +10,17 @@ pub type Change = extended(Date) | reset(Date) | shortened(Date) | waived
 
 pub data Undoing { standing: Standing, change: Change }
 
-// The deadline of the latest reminder that set one.
+// The deadline of the latest reminder that set one. A day that had gone by when its reminder was
+// sent, as in "invoice 12 (due 1 February)", stands only if there's no other.
 pub fn standing_deadline(earlier: [Letter]) -> Standing? {
   claim (result is none) == every letter in earlier { letter.due() is none }
   claim if result is some(standing) {
     1 <= standing.reminder <= earlier.size
       and earlier[standing.reminder - 1].due() == standing.due
-      and every later in standing.reminder..earlier.size { earlier[later].due() is none }
+      and every later in standing.reminder..earlier.size {
+        earlier[later].due() is none
+          or (gives_time(earlier[standing.reminder - 1]) and not gives_time(earlier[later]))
+      }
   }
 
   // A deadline that the client had time to meet is only ever replaced by another such.
@@ -28,7 +32,8 @@ pub fn standing_deadline(earlier: [Letter]) -> Standing? {
     }
   }
 
-  index = try earlier.find_last_where(letter => letter.due() is not none)
+  setting = earlier.find_last_where(letter => letter.due() is some(due) and due >= letter.sent)
+  index = try (setting else earlier.find_last_where(letter => letter.due() is not none))
   Standing { reminder: index + 1, due: try earlier[index].due() }
 }
 
@@ -43,9 +48,11 @@ pub fn names_day(letter: Letter, day: Date) -> Bool {
 
 // Moving a deadline is the writer's right. It's only flagged if she doesn't mention the old one.
 pub fn find_undoing(letter: Letter, earlier: [Letter]) -> Undoing? {
-  // A different deadline is always flagged, unless the letter names the one that it replaces.
+  // A different deadline that's still to come is always flagged, unless the letter names the one
+  // that it replaces.
   claim if standing_deadline(earlier) is some(standing) and letter.due() is some(due) {
     due == standing.due
+      or due < letter.sent
       or spells_out(letter, standing.due)
       or (result is some(undoing) and undoing.change != :waived)
   }
@@ -72,7 +79,10 @@ pub fn find_undoing(letter: Letter, earlier: [Letter]) -> Undoing? {
   }
 
   standing = try standing_deadline(earlier)
-  if letter.due() is some(due) and due != standing.due and not names_day(letter, standing.due) {
+  if letter.due() is some(due)
+      and due >= letter.sent
+      and due != standing.due
+      and not names_day(letter, standing.due) {
     return Undoing { standing, change: change_to(due, standing.due, letter.sent) }
   }
 
