@@ -506,3 +506,13 @@ test "through every kind of edit, her figures stay, no threat slips in, and that
   tab.click(css("b", text: "Reminder 3"))
   expect tab.value("What you wrote") == text and tab.value("Sent on") == "2027-03-01"
 }
+
+test "Undo brings back a letter that a slip of the keys wiped out" {
+  tab = empty_desk()
+  text = "Hi Jo, please pay the £850 by 15 March."
+  write(tab, text)
+  tab.click("Write")
+  tab.type("Draft", "x")
+  tab.click("Undo")
+  expect tab.value("Draft") == text
+}
