@@ -516,3 +516,26 @@ test "Undo brings back a letter that a slip of the keys wiped out" {
   tab.click("Undo")
   expect tab.value("Draft") == text
 }
+
+test "Undo goes back through every letter that she typed and then lost, however she lost it" {
+  set_time_limit(120s)
+  (first, second) =
+    ("Hi Jo, please pay the £850 by 15 March.", "Dear Al, that invoice of mine is still unpaid.")
+  tab = empty_desk()
+  tab.paste("Draft", first)
+  match each("emptied", "pasted over", "rubbed out") {
+    "emptied" => tab.type("Draft", "")
+    "pasted over" => tab.press("ctrl+a")
+    else => for _ in 0..first.size { tab.press("backspace") }
+  }
+
+  tab.paste("Draft", second)
+  tab.type("Draft", "x")
+  var seen = List<Text>()
+  while not tab.is_disabled("Undo") {
+    tab.click("Undo")
+    seen.push(tab.value("Draft"))
+  }
+
+  expect seen.filter(text => text == first or text == second) == [second, first]
+}
