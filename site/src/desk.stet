@@ -9,11 +9,14 @@ import ./reading/consequences { Consequence }
 import ./reading/letter { Letter }
 import ./review/readiness { Review }
 import ./tone/draft as drafts { Draft }
+import ./typing { loses_much }
 
 pub var today = local_today()
 var example = example_chase(local_today())
 var history = undo.History<Chase>.new(max_steps: 200)
-var is_typing = false
+
+// During a spell of typing, this is the desk as it was when the letter was at its longest.
+var fullest: Chase? = none
 
 live store = storage.slot("chase", @example, on.outside_change: forget_history())
 
@@ -48,7 +51,7 @@ fn save(make: fn(edit Chase)) {
   var next = load()
   make(edit next)
   keep(next)
-  @is_typing = false
+  @fullest = none
 }
 
 // The claims name these two, to say what goes into a change and what comes out of it.
@@ -64,17 +67,19 @@ spec fn keeps_reminders(next: Chase) -> Bool {
 
 fn forget_history() {
   @history.clear()
-  @is_typing = false
+  @fullest = none
 }
 
-// A spell of typing is one step.
+// A spell of typing is one step, until she deletes or types over much of what it added.
 pub fn retype(text: Str) {
   claim keep.calls.size == 1
   claim before keep(next) { next.draft.text == text and keeps_reminders(next) }
 
-  if not @is_typing { @history.record(@store.value) }
+  before = copy @fullest else load()
+  is_new_step = @fullest is none or loses_much(before.draft.text, text)
+  if is_new_step { @history.record(before) }
   save(it => it.retype(text))
-  @is_typing = true
+  @fullest = if is_new_step or text.size >= before.draft.text.size { load() } else { before }
 }
 
 pub fn reword(position: Size, wording: Str) {
