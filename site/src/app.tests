@@ -539,3 +539,12 @@ test "Undo goes back through every letter that she typed and then lost, however 
 
   expect seen.filter(text => text == first or text == second) == [second, first]
 }
+
+test "a reminder that's open in one tab doesn't take the place of a letter filed in another" {
+  (first, second) = (open_tab("/"), open_tab("/"))
+  for tab in [first, second] { tab.click(css("b", text: "Reminder 2")) }
+  second.click("Remove")
+  second.click("Mark as sent")
+  first.click(each("Save reminder", "Remove"))
+  expect first.texts(css(".reminder small")).has("Sent 1 March, due 15 March")
+}
