@@ -3,7 +3,7 @@ import locale
 import storage
 import time { Date }
 import extra/undo
-import ./chase { Chase }
+import ./chase { Chase, Reminder }
 import ./example { example_chase }
 import ./reading/consequences { Consequence }
 import ./reading/letter { Letter }
@@ -65,6 +65,11 @@ spec fn keeps_reminders(next: Chase) -> Bool {
   last load returned saved and next.reminders == saved.reminders
 }
 
+spec fn keeps_all_but(next: Chase, opened: Reminder?) -> Bool {
+  last load returned saved
+    and every reminder in saved.reminders { opened == reminder or next.reminders.has(reminder) }
+}
+
 fn forget_history() {
   @history.clear()
   @fullest = none
@@ -118,16 +123,17 @@ pub fn add(position: Size, sentence: Str, chosen: Consequence?) {
   change(it => _ = it.draft.add(position, sentence, chosen))
 }
 
-pub fn put_reminder(id: Int?, sent: Date, text: Str) {
-  claim before keep(next) { is_saved(next.draft) }
+// `opened` is the reminder as she saw it, which another tab may have changed or removed since.
+pub fn put_reminder(opened: Reminder?, sent: Date, text: Str) {
+  claim before keep(next) { is_saved(next.draft) and keeps_all_but(next, opened) }
 
-  change(it => it.put_reminder(id, sent, text))
+  change(it => it.put_reminder(opened?.id, sent, text))
 }
 
-pub fn remove_reminder(id: Int) {
-  claim before keep(next) { is_saved(next.draft) }
+pub fn remove_reminder(opened: Reminder) {
+  claim before keep(next) { is_saved(next.draft) and keeps_all_but(next, opened) }
 
-  change(it => it.remove_reminder(id))
+  change(it => it.remove_reminder(opened.id))
 }
 
 pub fn mark_sent() {

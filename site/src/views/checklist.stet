@@ -72,7 +72,8 @@ fn explain_flaw(flaw: Flaw) -> Text {
     :past => "That day has already gone by."
     :two_days(first, second) =>
       "It wants payment by both {in_full(first)} and {in_full(second)}. Keep to one."
-    :doubtful(:relative | :no_month) => "It depends on when they read it. Name the day and the month."
+    :doubtful(:relative | :no_month) =>
+      "It depends on when they read it. Name the day and the month."
     :doubtful(:month_end) => "The end of a month can be read loosely. Name the day."
     :doubtful(:ambiguous) => "That could mean two days. Name one, and spell out its month."
     :doubtful(:wrong_weekday) => "The weekday doesn’t match the date."

@@ -19,15 +19,15 @@ pub view ReminderDialog(reminder: Reminder?, on.close) {
     if @text.is_blank() {
       @problem = "Paste the reminder’s text first."
     } else if @sent is some(day) and day <= desk.today {
-      desk.put_reminder(reminder?.id, day, @text)
+      desk.put_reminder(reminder, day, @text)
       on.close()
     } else {
       @problem = "Give the day you sent it, which can’t be after today."
     }
   }
 
-  fn remove(id: Int) {
-    desk.remove_reminder(id)
+  fn remove(opened: Reminder) {
+    desk.remove_reminder(opened)
     on.close()
   }
 
@@ -50,7 +50,7 @@ pub view ReminderDialog(reminder: Reminder?, on.close) {
       if not @problem.is_empty() { <p class="danger" role="alert">{@problem}</p> }
       <footer>
         if reminder is some(saved) {
-          <button type="button" class="ghost danger" on.click={remove(saved.id)}>"Remove"</button>
+          <button type="button" class="ghost danger" on.click={remove(saved)}>"Remove"</button>
         }
         <button type="button" on.click={on.close()}>"Cancel"</button>
         <button class="primary">"Save reminder"</button>
