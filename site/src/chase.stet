@@ -22,36 +22,36 @@ pub fn Chase.retype(edit self, text: Str) {
   @is_example = false
 }
 
-// Replaces the reminder that has this id, or adds one. They're kept in the order they were sent.
-pub fn Chase.put_reminder(edit self, id: Int?, sent: Date, text: Str) {
-  spec others = (old @reminders).filter(reminder => reminder.id != id)
+// Adds a reminder, in place of `replaced` if that's still there as it was. They're kept in the
+// order they were sent.
+pub fn Chase.put_reminder(edit self, replaced: Reminder?, sent: Date, text: Str) {
+  spec others = (old @reminders).filter(reminder => replaced != reminder)
   claim @reminders.size == others.size + 1 and every other in others { @reminders.has(other) }
   claim any put in @reminders {
-    put.text == text and put.sent == sent and not others.has(put)
+    put.text == text and put.sent == sent and (replaced is not none or not others.has(put))
   }
 
   claim every at in 1..@reminders.size { @reminders[at - 1].sent <= @reminders[at].sent }
   claim identical(@draft, old @draft) and not @is_example
-  claim if id is none and (every other in old @reminders { other.sent <= sent }) {
+  claim if replaced is none and (every other in old @reminders { other.sent <= sent }) {
     @reminders.last()?.text == text
   }
 
-  kept_id = id else ((@reminders.map(reminder => reminder.id).max() else 0) + 1)
-  prove if id is none {
-    every other in @reminders { other.id < kept_id }
-  }
+  new_id = (@reminders.map(reminder => reminder.id).max() else 0) + 1
+  prove every other in @reminders { other.id < new_id }
 
-  @remove_reminder(kept_id)
-  @reminders.push(Reminder { id: kept_id, sent, text })
+  id = if replaced is some(earlier) and @reminders.has(earlier) { earlier.id } else { new_id }
+  @reminders.retain(reminder => replaced != reminder)
+  @reminders.push(Reminder { id, sent, text })
   @reminders.sort_by(reminder => (reminder.sent, reminder.id))
   @is_example = false
 }
 
-pub fn Chase.remove_reminder(edit self, id: Int) {
+pub fn Chase.remove_reminder(edit self, removed: Reminder) {
   claim identical(self, Chase { ..old self, reminders: @reminders })
-  claim @reminders == (old @reminders).filter(reminder => reminder.id != id)
+  claim @reminders == (old @reminders).filter(reminder => reminder != removed)
 
-  @reminders.retain(reminder => reminder.id != id)
+  @reminders.retain(reminder => reminder != removed)
 }
 
 // The draft becomes the latest reminder, and a blank page takes its place.

@@ -5,11 +5,11 @@ test "a letter is filed as it is, after any other that was sent that day" {
   chase.put_reminder(none, today, "Gone")
   chase.put_reminder(none, today, "This morning")
   chase.put_reminder(none, day("2026-12-01"), "Pasted late")
-  chase.remove_reminder(1)
+  chase.remove_reminder(copy chase.reminders[1])
   chase.retype(" Hi Zoë,\r\n\r\nPAY  £850.\n")
   chase.mark_sent(today)
   chase.mark_sent(today)
-  chase.put_reminder(2, today, "Corrected")
+  chase.put_reminder(copy chase.reminders[1], today, "Corrected")
   expect chase.reminders.map(reminder => reminder.text)
     == ["Pasted late", "Corrected", " Hi Zoë,\r\n\r\nPAY  £850.\n"]
 }

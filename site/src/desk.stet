@@ -127,13 +127,13 @@ pub fn add(position: Size, sentence: Str, chosen: Consequence?) {
 pub fn put_reminder(opened: Reminder?, sent: Date, text: Str) {
   claim before keep(next) { is_saved(next.draft) and keeps_all_but(next, opened) }
 
-  change(it => it.put_reminder(opened?.id, sent, text))
+  change(it => it.put_reminder(opened, sent, text))
 }
 
 pub fn remove_reminder(opened: Reminder) {
   claim before keep(next) { is_saved(next.draft) and keeps_all_but(next, opened) }
 
-  change(it => it.remove_reminder(opened.id))
+  change(it => it.remove_reminder(opened))
 }
 
 pub fn mark_sent() {
