@@ -30,7 +30,11 @@ pub live is_empty = @reminders.is_empty() and @draft.text.is_blank()
 pub live can_undo = @history.can_undo()
 pub live can_redo = @history.can_redo()
 
-pub fn has_own_words() -> Bool { not @is_example }
+pub fn has_own_words() -> Bool {
+  claim last load returned saved and result != saved.is_example
+
+  not load().is_example
+}
 
 fn review_draft() -> Review { Review(@letter, @earlier) }
 
@@ -61,8 +65,11 @@ fn keep(next: Chase) { @store.set(next) }
 
 spec fn is_saved(given: Draft) -> Bool { last load returned saved and given == saved.draft }
 
+// Her own letters never get the example's mark back, which would let them be cleared unasked.
 spec fn keeps_reminders(next: Chase) -> Bool {
-  last load returned saved and next.reminders == saved.reminders
+  last load returned saved
+    and next.reminders == saved.reminders
+    and (saved.is_example or not next.is_example)
 }
 
 spec fn keeps_all_but(next: Chase, opened: Reminder?) -> Bool {
@@ -78,7 +85,9 @@ fn forget_history() {
 // A spell of typing is one step, until she deletes or types over much of what it added.
 pub fn retype(text: Str) {
   claim keep.calls.size == 1
-  claim before keep(next) { next.draft.text == text and keeps_reminders(next) }
+  claim before keep(next) {
+    next.draft.text == text and keeps_reminders(next) and not next.is_example
+  }
 
   before = copy @fullest else load()
   is_new_step = @fullest is none or loses_much(before.draft.text, text)
@@ -126,6 +135,10 @@ pub fn add(position: Size, sentence: Str, chosen: Consequence?) {
 // `opened` is the reminder as she saw it, which another tab may have changed or removed since.
 pub fn put_reminder(opened: Reminder?, sent: Date, text: Str) {
   claim before keep(next) { is_saved(next.draft) and keeps_all_but(next, opened) }
+  claim keep.calls.size == 1
+  claim before keep(next) {
+    not next.is_example and any put in next.reminders { put.text == text and put.sent == sent }
+  }
 
   change(it => it.put_reminder(opened, sent, text))
 }
