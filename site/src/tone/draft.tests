@@ -105,3 +105,10 @@ test "a sentence that takes a cut one's place keeps its own words" {
   expect draft.reword(0, "Thank you.") and draft.cut(0) and draft.reword(0, "Thank you.")
   expect draft.own_words(0, "Thank you.") == "Apologies!"
 }
+
+test "a sentence doesn't take the own words of another that reads the same" {
+  var draft = Draft("Thank you. Sorry!")
+  expect draft.reword(1, "Thank you.") and draft.reword(0, "Thanks.")
+  expect draft.own_words(0, "Thanks.") == "Thank you."
+  expect draft.own_words(1, "Thank you.") == "Sorry!"
+}
