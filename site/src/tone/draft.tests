@@ -112,3 +112,31 @@ test "a sentence doesn't take the own words of another that reads the same" {
   expect draft.own_words(0, "Thanks.") == "Thank you."
   expect draft.own_words(1, "Thank you.") == "Sorry!"
 }
+
+const alike: List<Text> = ["Thank you.", "Sorry!", "No rush."]
+
+// Each row of the model is a sentence as it reads now, and as she wrote it.
+test "through any run of edits, each sentence keeps its own words" (steps: List<[u8; 3]>) {
+  var rows = alike.map(text => (copy text, copy text))
+  var draft = Draft(alike.join(" "))
+  for step in steps[..min(steps.size, 12)] {
+    (at, wording) = (step[1] % rows.size, pick(alike, step[2]))
+    match step[0] % 5 {
+      0 if rows.size > 1 => {
+        expect draft.cut(at)
+        _ = rows.remove(at)
+      }
+      1 => {
+        expect draft.add(at, wording, none)
+        rows.insert(at + 1, (copy wording, copy wording))
+      }
+      2 => {
+        rows.insert(at, ("Hello {rows.size}.", "Hello {rows.size}."))
+        draft.retype(rows.map(row => copy row.0).join(" "))
+      }
+      else => if draft.reword(at, wording) { rows[at].0 = wording }
+    }
+
+    for position, (now, written) in rows { expect draft.own_words(position, now) == written }
+  }
+}
