@@ -7,6 +7,7 @@ import ../reading/facts { facts_in }
 import ../reading/splitting { sentence_spans }
 import ../reading/substance { Substance }
 import ../reading/words { Span }
+import ../typing { shared_start }
 
 // What the writer had written at `position`, before the page reworded it.
 data Original { position: Size, wording: Text, own_words: Text }
@@ -21,8 +22,10 @@ pub fn Draft.new(text: Str) -> Draft { Draft { text } }
 pub fn Draft.retype(edit self, text: Str) {
   claim @text == text
 
-  @text = text
   @originals.retain(original => text.contains(original.wording))
+  unchanged = shared_start(@text, text)
+  @renumber(sentence_spans(@text).count(span => span.end <= unchanged), text)
+  @text = text
 }
 
 // Puts `wording` in place of the sentence at `position`. Returns false if that's refused.
@@ -85,6 +88,8 @@ pub fn Draft.cut(edit self, position: Size) -> Bool {
   text = without(@text, before.spans.get(position) else return false)
   after = Substance(text)
   if not keeps_facts(before, after) or adds_unchosen(before, after, none) { return false }
+  @originals.retain(original => original.position != position)
+  @renumber(position + 1, text)
   @text = text
   true
 }
@@ -128,6 +133,7 @@ pub fn Draft.add(edit self, position: Size, sentence: Str, chosen: Consequence?)
 
   for at in position..=max(position, sentence_spans(@text).size) {
     if safe_addition(@text, at, sentence, chosen) is some(text) {
+      @renumber(at + 1, text)
       @text = text
       return true
     }
@@ -145,10 +151,30 @@ pub fn Draft.own_words(self, position: Size, wording: Str) -> Text {
   }
 }
 
-// Sentences shift as others are typed or cut, so the position only settles a tie.
+// Typing can leave a position out of date, so the nearest will do, unless it's another sentence's.
 fn Draft.find_original(self, position: Size, wording: Str) -> Size? {
-  matching = @originals.filter(original => original.wording == wording)
+  exact =
+    @originals.find_where(original => original.wording == wording and original.position == position)
+  if exact is not none { return exact }
+  matching = @originals.filter(
+    original => original.wording == wording and not @reads(original.position, wording)
+  )
   @originals.find(try matching.min_by(original => (Int(original.position) - position).abs()))
+}
+
+fn Draft.reads(self, position: Size, wording: Str) -> Bool {
+  sentence_spans(@text).get(position) is some(span) and @text[span.start..span.end] == wording
+}
+
+// Her own words for the sentences from `first` on follow them to their places in `next`.
+fn Draft.renumber(edit self, first: Int, next: Str) {
+  claim @text == old @text
+
+  if @originals.is_empty() { return }
+  shift = sentence_spans(next).size - sentence_spans(@text).size
+  for edit original in @originals {
+    if original.position >= first { original.position = Size(max(0, original.position + shift)) }
+  }
 }
 
 // These three say which edits the rules allow. They're kept apart from the code's own checks, so

@@ -131,7 +131,7 @@ test "through any run of edits, each sentence keeps its own words" (steps: List<
         rows.insert(at + 1, (copy wording, copy wording))
       }
       2 => {
-        rows.insert(at, ("Hello {rows.size}.", "Hello {rows.size}."))
+        rows.insert(at, ("Hello there.", "Hello there."))
         draft.retype(rows.map(row => copy row.0).join(" "))
       }
       else => if draft.reword(at, wording) { rows[at].0 = wording }
