@@ -548,3 +548,21 @@ test "a reminder that's open in one tab doesn't take the place of a letter filed
   first.click(each("Save reminder", "Remove"))
   expect first.texts(css(".reminder small")).has("Sent 1 March, due 15 March")
 }
+
+test "Escape asks before it throws away what's been put in a reminder" {
+  tab = open_tab("/")
+  tab.click(each(css("b", text: "Reminder 1"), css("button", text: "Paste a reminder")))
+  (field, value) = each(("What you wrote", "You must pay."), ("Sent on", "2027-02-02"))
+  tab.type(field, value)
+  tab.press("escape")
+  tab.click("Keep editing")
+  expect tab.value(field) == value
+  tab.press("escape")
+  tab.click("Discard")
+  expect tab.count(css("dialog")) == 0 and tab.texts(css(".reminder .score")) == ["17", "46"]
+
+  // With nothing to lose, it just closes.
+  tab.click(css("b", text: "Reminder 1"))
+  tab.press("escape")
+  expect tab.count(css("dialog")) == 0
+}
