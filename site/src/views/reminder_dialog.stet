@@ -31,7 +31,17 @@ pub view ReminderDialog(reminder: Reminder?, on.close) {
     on.close()
   }
 
-  <dialog.AlertDialog class="reminder-dialog" aria-label={@title} on.close={on.close()}>
+  // Escape keeps her text when she leaves the draft's field, so she may expect that here too.
+  action dismiss() {
+    skip if running
+
+    is_changed = @text != (reminder?.text else "") or @sent != reminder?.sent
+    if not is_changed or await dialog.confirm("Discard your changes?", accept: "Discard", decline: "Keep editing", is_destructive: true) {
+      await on.close()
+    }
+  }
+
+  <dialog.AlertDialog class="reminder-dialog" aria-label={@title} on.close={dismiss()}>
     <form on.submit={save()} on.input={@problem = ""}>
       <h2>{@title}</h2>
       <Writer
