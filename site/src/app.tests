@@ -566,3 +566,11 @@ test "Escape asks before it throws away what's been put in a reminder" {
   tab.press("escape")
   expect tab.count(css("dialog")) == 0
 }
+
+test "the keyboard can reach every tooltip" {
+  tab = open_tab("/")
+  expect tab.texts(css("[data-tip]:not(button):not([tabindex='0'])")) == []
+  tab.focus(css(".strand[data-kind=consequence] .before"))
+  wait(1s)
+  expect tab.texts(css("[role=tooltip]")) == ["Reminder 2: 57"]
+}
