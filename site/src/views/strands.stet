@@ -28,6 +28,7 @@ view Strand(kind: Kind) {
         <span
           class="before"
           role="img"
+          tabindex="0"
           aria-label={label}
           data-tip={label}
           style.left="{firmness}%"
