@@ -158,9 +158,8 @@ fn years_at(tokens: [Token], at: Int, sent: Date) -> (List<Int>, Int) {
     return ([year], year_at + 1)
   }
 
-  if word_at(tokens, year_at + 1) == "year"
-      and years_away(word_at(tokens, year_at)) is some(years) {
-    return ([Int(sent.year) + years], year_at + 2)
+  if word_at(tokens, at + 1) == "year" and years_away(word_at(tokens, at)) is some(years) {
+    return ([Int(sent.year) + years], at + 2)
   }
 
   ([1, 0, -1].map(years => Int(sent.year) + years), at)

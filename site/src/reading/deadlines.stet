@@ -28,7 +28,7 @@ const leads_in_a_request = Phrases([
 
 // After any other word, "until" says how long something else lasts.
 const waiting = Phrases([
-  "have|has|got|you|wait|extend|extended|extension|deadline|date|due|payable|payment|it|off",
+  "have|has|got|you|wait|extend|extended|extension|deadline|date|due|payable|payment|it|off|open",
 ])
 
 const time_of_day = Phrases(["noon|midday|midnight|9am|12pm|3pm|4pm|5pm|6pm|17:00 on|,?"])
@@ -90,7 +90,9 @@ const debt = Phrases(["invoice|invoices|balance|amount|fee|total|£|$|€"])
 pub fn find_deadlines(tokens: [Token], dates: [Mention], ask: Ask?, sent: Date) -> List<Deadline> {
   var deadlines = List<Deadline>(), last_date_end = 0
   for date in dates {
-    if deadlines.last() is some(first) and joins_second_day(tokens[first.run.end..date.run.start]) {
+    if deadlines.last() is some(first)
+        and joins_second_day(tokens[first.run.end..date.run.start])
+        and not opens_clause(tokens, date.run) {
       deadlines.push(Deadline { run: date.run, date: date.looking_ahead(sent) })
     } else if lead_start(tokens, date, ask) is some(start) {
       var from = max(last_date_end, clause_start(tokens, start))
@@ -122,6 +124,13 @@ fn joins_second_day(between: [Token]) -> Bool {
   between.last()?.word == "on"
     and ((is_amount(between, part) and between.size - part <= 3)
       or the_rest.end_from(between, part) == between.size - 1)
+}
+
+// As in "or on 16 March I will add a late fee".
+fn opens_clause(tokens: [Token], date: Span) -> Bool {
+  is_set_off = word_at(tokens, date.start - 1) is "on" | "in" and word_at(tokens, date.end) == ","
+  word_at(tokens, if is_set_off { date.end + 1 } else { date.end }) is "i" | "we" | "there" | "a"
+    | "later"
 }
 
 fn offers_choice(between: [Token]) -> Bool { or_else.end_from(between, 0) == between.size }

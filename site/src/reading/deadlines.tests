@@ -55,6 +55,7 @@ test "these want payment on 15 January, or wait for it until then" {
     "Please pay in full on 15 January.",
     "Please pay, you have until 15 January.",
     "Please pay, I can wait until 15 January.",
+    "I will hold the invoice open until 15 January.",
     "I will give you until 15 January to pay.",
     "I have extended the payment deadline until 15 January.",
     "You've got until 15 January to settle the invoice.",

@@ -229,7 +229,7 @@ fn is_in_list(tokens: [Token], from: Int, at: Int) -> Bool {
   before = tokens[from..at]
   word_at(tokens, at - 1) is "," | "and" | "then"
     and word_at(tokens, at + 1) is not "me" | "us" | "up"
-    and listing.find_all(before).any(run => word_at(before, run.end) != "not")
+    and listing.find_all(before).any(run => word_at(before, run.end) is not "not" | "and" | ",")
 }
 
 fn is_paying(tokens: [Token], at: Int) -> Bool {

@@ -87,3 +87,5 @@ test "a guess about the payment isn't a demand for it" {
 
 expect demands_payment("I can't wait any longer, pay the invoice.")
 expect demands_payment("I have to close my books, pay me.")
+
+expect demands_payment("Please check what you can and pay.")

@@ -275,6 +275,9 @@ test "a day that's no deadline, or could be the same one, leaves a letter ready"
   text = each(
     "Please pay by 15 March or 10% interest will apply.",
     "Please pay by 15 March, or I will call you on 29 March.",
+    "Please pay by 15 March, or on 16 March I will add a late fee.",
+    "Please pay by 15 March or a week later I will pause work.",
+    "Please pay by 15 March, last year you were late.",
     "Please pay by 15 March, and the prints will go out on 29 March.",
     "Please pay by 15 April. If it isn't paid by the 15th, I will add a late fee.",
     "I asked you to pay by 04/02/2027. Please pay by 15 March.",

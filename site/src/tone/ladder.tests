@@ -81,7 +81,7 @@ test "every rung of a padded request has its figures as they were written" (
   expect found.all(rung => rung.contains("pay {amount} for invoice {invoice} by {date}{threat}"))
 }
 
-const vocabulary = "sorry|I'll|won't|not|please|could you|pay|the invoice|is due|by|Friday|15 January|£5|late fee|may|but|if you can|if|unless|rush|end of|maybe|NOW|ridiculous|that|(|)|,|.|?|—|\n|é".split_text(
+const vocabulary = "sorry|I'll|won't|not|please|could you|pay|the invoice|is due|by|Friday|15 January|£5|late fee|may|but|if you can|if|unless|rush|end of|maybe|NOW|ridiculous|that|(|)|,|.|?|—|\n|é|-|+|₽|ZAR|or|and|as|on|until|20|the 29th|2/4/2027|next year|I expect|I can|what".split_text(
   "|"
 )
 

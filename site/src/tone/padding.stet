@@ -83,8 +83,8 @@ pub fn without_conditions(sentence: Sentence) -> Text {
 fn governs_earlier(sentence: Sentence, run: Span) -> Bool {
   tokens = sentence.tokens
   is_new_point = tokens[run.start].word is ";" | "and" | "but" | "or"
-  if is_new_point or not has_demand(sentence, 0, run.start) { return false }
   start = point_start(tokens, run.start)
+  if is_new_point or not has_demand(sentence, 0, start) { return false }
   point = tokens[start..run.start]
   is_offer = word_at(tokens, start - 1) is "or" | "but" | "plus" | "less" | "minus"
     and not find_facts(point).is_empty()

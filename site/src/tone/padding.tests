@@ -34,6 +34,7 @@ test unhedged {
   "Please pay, if possible by card."                     => "Please pay, by card"
   "Please pay, as it is overdue, if that's possible."    => "Please pay, as it is overdue"
   "Please pay if that works, and I will send the files." => "Please pay, and I will send the files"
+  "It is hard, but please pay £850 if that works."       => "It is hard, but please pay £850"
   "Please pay, unless £850 is too much."                 => "Please pay, unless £850 is too much"
   "Please pay, but if that's hard, call or I will sue."  => "Please pay, but if that's hard, call or I will sue"
 }
