@@ -18,7 +18,11 @@ pub view Legend() {
     for kind in Kind.all if kind != :statement {
       <li data-kind={kind.name}>{kind.label}</li>
     }
-    <li class="locked" tabindex="0" data-tip="Tuning never alters an amount, a date or an invoice number.">
+    <li
+      class="locked"
+      tabindex="0"
+      data-tip="Tuning never alters an amount, a date or an invoice number."
+    >
       "Locked"
     </li>
   </ul>

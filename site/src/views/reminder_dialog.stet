@@ -36,7 +36,13 @@ pub view ReminderDialog(reminder: Reminder?, on.close) {
     skip if running
 
     is_changed = @text != (reminder?.text else "") or @sent != reminder?.sent
-    if not is_changed or await dialog.confirm("Discard your changes?", accept: "Discard", decline: "Keep editing", is_destructive: true) {
+    if not is_changed
+        or await dialog.confirm(
+          "Discard your changes?",
+          accept: "Discard",
+          decline: "Keep editing",
+          is_destructive: true,
+        ) {
       await on.close()
     }
   }
