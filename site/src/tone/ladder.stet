@@ -34,6 +34,11 @@ pub fn Ladder.new(draft: Draft, position: Size, wording: Str, today: Date) -> La
   firmness = own.firmness else return ladder
   ladder.add(Rung { text: own.text, firmness, is_own: true })
   for text in draft.safe_wordings(position, wordings(own, today)) {
+    invariant every rung in ladder.rungs {
+      rung.text == own.text or may_reword(draft.text, position, rung.text)
+    }
+
+    prove may_reword(draft.text, position, text)
     proposal = Sentence(text, today)
     if proposal.firmness is some(score) and is_fair(proposal, own) {
       ladder.add(Rung { text, firmness: score })
