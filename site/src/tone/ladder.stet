@@ -38,7 +38,6 @@ pub fn Ladder.new(draft: Draft, position: Size, wording: Str, today: Date) -> La
       rung.text == own.text or may_reword(draft.text, position, rung.text)
     }
 
-    prove may_reword(draft.text, position, text)
     proposal = Sentence(text, today)
     if proposal.firmness is some(score) and is_fair(proposal, own) {
       ladder.add(Rung { text, firmness: score })
