@@ -1,4 +1,4 @@
-import ../helpers { pick, today }
+import ../helpers { first_of_march, pick, today }
 import ../reading/calendar { in_full }
 import ../reading/letter { Letter }
 import ../reading/marks { pieces_of }
@@ -297,4 +297,22 @@ test "another amount or day is never left without its condition" {
 test "tuning a warning leaves a promise beside it alone" {
   text = "I will send the files tomorrow, and late fees apply."
   expect rungs(text).all(rung => rung.contains("I will send the files tomorrow"))
+}
+
+test "tuning doesn't give away a discount, or charge a fee that may not apply" {
+  (text, condition) = each(
+    ("If you pay in cash, please pay £800 by 15 March.", "if you pay in cash"),
+    ("Please pay £870 by 15 March if you're paying by card.", "if you're paying by card"),
+  )
+  expect rungs(text).size >= 6 and rungs(text).all(rung => rung.lower_ascii().contains(condition))
+  expect Sentence(text, first_of_march).kinds.has(:hedge)
+}
+
+test "a condition goes if it isn't about paying, or its sentence has no amount" {
+  (plain, condition) = each(
+    ("Please pay £850 by 15 March", "if your budget allows"),
+    ("Please pay invoice 12 by 15 March", "if you pay in cash"),
+    ("Please pay for the 3 sketches by 15 March", "if you pay in cash"),
+  )
+  expect rungs("{plain} {condition}.").has("60 {plain}.")
 }
