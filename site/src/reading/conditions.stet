@@ -2,6 +2,7 @@
 // hold them all, so every such clause counts, and it's the harmless ones that are listed.
 import ./consequences { find_resolve }
 import ./cues { Cue }
+import ./facts { has_amount }
 import ./phrases { Phrases }
 import ./sentence { Sentence, kind_of }
 import ./words { Span, Token, clause_start, is_clause_break, word_at }
@@ -62,6 +63,8 @@ const other_matters = Phrases([
   "paid|pay you",
 ])
 
+const forms_of_pay = Phrases(["pay|pays|paid|paying|payment|payments|payable"])
+
 // The sentence's cues, with its conditions among them. A clause takes the place of a listed phrase
 // that it begins with, such as "if you can", so that it counts once.
 pub fn with_conditions(sentence: Sentence) -> List<Cue> {
@@ -92,6 +95,13 @@ pub fn hedging_clauses(sentence: Sentence) -> List<Span> {
   }
 
   clauses
+}
+
+// The hedging clauses that an amount may depend on, as in "If you pay in cash, please pay £800".
+pub fn price_conditions(sentence: Sentence) -> List<Span> {
+  if not has_amount(sentence.tokens) { return [] }
+  hedging_clauses(sentence)
+    .filter(run => forms_of_pay.occur_in(sentence.tokens[run.start..run.end]))
 }
 
 // Whether the clause is a condition on what follows it, as in "but if that's hard, call me".

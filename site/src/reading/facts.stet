@@ -44,6 +44,8 @@ const before_may = Phrases([
 
 const invoice_labels = Phrases(["invoice|invoices|inv|ref|reference no|number? .|:?"])
 
+const before_sum = Phrases(["pay|paying|send|transfer me|us? the?", "payment of"])
+
 // Any other short word in capitals is taken to belong to the figure beside it.
 const short_words = Phrases([
   "i|am|an|as|at|be|do|if|in|it|no|of|on|or|so|to|up|we",
@@ -126,6 +128,15 @@ fn number_end(tokens: [Token], at: Int) -> Int {
 
 pub fn is_amount(tokens: [Token], at: Int) -> Bool {
   at < tokens.size and amount_end(tokens, at) is not none
+}
+
+// An amount counts here even if its currency isn't known, as in "800 ZAR" or "pay 800".
+pub fn has_amount(tokens: [Token]) -> Bool {
+  find_facts(tokens).any(fact => {
+    is_sum = before_sum.start_before(tokens, fact.run.start) is not none
+      or (fact.run.end < tokens.size and is_part_of_figure(tokens, fact.run.end))
+    fact.kind == :amount or (fact.kind == :number and is_sum)
+  })
 }
 
 // Reads an amount with its signs, as in "-£50" or "£850+".

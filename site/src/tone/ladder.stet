@@ -1,7 +1,9 @@
 // The rewordings of one sentence, from the gentlest to the firmest.
 import time { Date }
+import ../reading/conditions { price_conditions }
 import ../reading/firmness { Firmness }
 import ../reading/sentence { Sentence }
+import ../reading/words { Token, tokenize }
 import ./draft { Draft, may_reword }
 import ./wordings { wordings }
 
@@ -29,6 +31,9 @@ pub fn Ladder.new(draft: Draft, position: Size, wording: Str, today: Date) -> La
     rung.text == hers.text or may_reword(draft.text, position, rung.text)
   }
 
+  // No rung gives a price without the way of paying that it depends on, word for word.
+  claim every rung in result.rungs { rung.text == hers.text or keeps_price(rung.text, hers) }
+
   var ladder = Ladder {}
   own = Sentence(draft.own_words(position, wording), today)
   firmness = own.firmness else return ladder
@@ -46,6 +51,16 @@ pub fn Ladder.new(draft: Draft, position: Size, wording: Str, today: Date) -> La
 
   ladder
 }
+
+spec fn keeps_price(wording: Str, hers: Sentence) -> Bool {
+  said = words_of(tokenize(wording))
+  every run in price_conditions(hers) {
+    condition = words_of(hers.tokens[run.start..run.end])
+    any at in 0..=said.size - condition.size { said[at..at + condition.size] == condition }
+  }
+}
+
+fn words_of(tokens: [Token]) -> List<Text> { tokens.map(token => token.word) }
 
 // The page doesn't put anger in her mouth, or turn a date that she only mentioned into a deadline.
 fn is_fair(proposal: Sentence, own: Sentence) -> Bool {

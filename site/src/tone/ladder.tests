@@ -316,3 +316,36 @@ test "a condition goes if it isn't about paying, or its sentence has no amount" 
   )
   expect rungs("{plain} {condition}.").has("60 {plain}.")
 }
+
+// Some of these begin with a listed hedge, or with the opening of a request, which are taken off in
+// other ways than a whole clause is.
+const ways_of_paying: List<Text> = [
+  "if you pay in cash", "unless you're paying by card", "if Jo pays by cheque",
+  "if it's paid in cash", "if payment is by card", "if it's payable abroad",
+  "if you could pay in cash", "if you can possibly pay in cash", "if you like that way of paying",
+  "if that's okay and you pay in cash", "if you pay in cash please",
+]
+
+test "whichever way of paying a price depends on is on every rung, wherever it stands" (
+  choices: [u8; 3],
+) {
+  condition = pick(ways_of_paying, choices[0])
+  price = pick(["£800", "800 EUR", "eight hundred pounds", "800 ZAR", "800"], choices[1])
+  text = pick(
+    [
+      "{condition}, please pay {price} by 15 March.",
+      "Please pay {price} by 15 March {condition}.",
+      "Could you pay {price} by 15 March ({condition})?",
+      "Please pay {price}, {condition}, by 15 March.",
+      "Sorry to nag, but {condition}, I need you to pay {price}.",
+      "Please pay {price} by 15 March, sorry {condition}.",
+      "Please pay {price} {condition}, if that suits.",
+      "Please pay {price}, but if that's hard, call me, {condition}.",
+      "Payment of {price} is due by 15 March {condition}.",
+    ],
+    choices[2],
+  )
+  expect rungs(text).all(rung => rung.lower_ascii().contains(condition.lower_ascii()))
+  expect rungs(text).size >= 5
+  expect Sentence(text, today).kinds.has(:hedge)
+}
