@@ -1,5 +1,5 @@
 // Finds what a sentence asks for, and how directly.
-import ./facts { is_amount }
+import ./facts { has_amount, is_amount }
 import ./phrases { Phrases }
 import ./words { Span, Token, clause_start, is_clause_break, word_at }
 
@@ -94,6 +94,11 @@ const question_words = Phrases(["when|why|how|what|where|if|unless|whether|do|no
 const denying =
   Phrases(["not|never think|feel|believe|say|saying|said|mean|suggest|suggesting that?"])
 
+const gladness = Phrases([
+  "would be really|so|very|much? great|lovely|nice|good|helpful|amazing|wonderful|grateful|appreciated",
+  "would really|greatly? appreciate|help",
+])
+
 // What follows these is a list of things that the writer has to do, or that the client may.
 const listing = Phrases([
   "i|we really|still|also? have|need|want got? to",
@@ -144,7 +149,7 @@ const invoice = Phrases([
 // invoice and pay it".
 pub fn find_ask(tokens: [Token]) -> Ask? {
   for at in 0..tokens.size {
-    if is_only_discussed(tokens, at) { continue }
+    if is_only_discussed(tokens, at) or qualifies_price(tokens, at) { continue }
     if ask_at(tokens, at) is some(ask) and not is_in_condition(tokens, ask) { return ask }
   }
 
@@ -167,13 +172,22 @@ fn is_only_discussed(tokens: [Token], at: Int) -> Bool {
   word_at(clause, first) is "which" | "what"
 }
 
+// "If you could pay" asks, but not in "It is £800 if you could pay in cash", or "If you could pay
+// in cash, it is £800". It still asks in "If you could pay, that would be great, as it is £800".
+fn qualifies_price(tokens: [Token], at: Int) -> Bool {
+  if tokens[at].word != "if" or word_at(tokens, at - 1) is "and" | "but" | "so" { return false }
+  stop = at + (tokens[at..].find_where(token => token.word == ",") else tokens.size - at)
+  has_amount(tokens[clause_start(tokens, at)..at])
+    or (has_amount(tokens[stop..]) and not gladness.occur_in(tokens[at..]))
+}
+
 // In "If you think you need to check it, please pay", it isn't "you need to" that does the asking.
 fn is_in_condition(tokens: [Token], ask: Ask) -> Bool {
   (start, end) = (ask.run.start, ask.run.end)
   stop = end + (tokens[end..].find_where(token => token.word == ",") else return false)
   tokens[clause_start(tokens, start)..start + 1].any(token => token.word is "if" | "unless")
     and ask.opener.form == :action
-    and not includes_paying(tokens[..stop], end)
+    and (not includes_paying(tokens[..stop], end) or has_amount(tokens))
     and stop + 1 < tokens.size
     and (ask_at(tokens, stop + 1)?.is_for_payment else false)
 }

@@ -9,6 +9,8 @@ pub data Token { word: Text, start: Int, end: Int, is_capitals: Bool = false }
 
 pub fn Span.has(self, position: Int) -> Bool { @start <= position < @end }
 
+pub fn Span.overlaps(self, other: Span) -> Bool { @start < other.end and other.start < @end }
+
 pub fn Token.has_digit(self) -> Bool { @word.bytes.any(byte => byte.is_digit()) }
 
 pub fn Token.is_word(self) -> Bool { @word.char_list().any(unicode.is_word_char) }

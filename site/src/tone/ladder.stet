@@ -43,8 +43,10 @@ pub fn Ladder.new(draft: Draft, position: Size, wording: Str, today: Date) -> La
       rung.text == own.text or may_reword(draft.text, position, rung.text)
     }
 
+    invariant every rung in ladder.rungs { rung.text == own.text or keeps_price(rung.text, own) }
+
     proposal = Sentence(text, today)
-    if proposal.firmness is some(score) and is_fair(proposal, own) {
+    if proposal.firmness is some(score) and is_fair(proposal, own) and has_conditions(text, own) {
       ladder.add(Rung { text, firmness: score })
     }
   }
@@ -58,6 +60,21 @@ spec fn keeps_price(wording: Str, hers: Sentence) -> Bool {
     condition = words_of(hers.tokens[run.start..run.end])
     any at in 0..=said.size - condition.size { said[at..at + condition.size] == condition }
   }
+}
+
+fn has_conditions(wording: Str, own: Sentence) -> Bool {
+  claim result == keeps_price(wording, own)
+
+  said = words_of(tokenize(wording))
+  price_conditions(own).all(run => has_run(said, words_of(own.tokens[run.start..run.end])))
+}
+
+fn has_run(said: [Text], words: [Text]) -> Bool {
+  for at in 0..=said.size - words.size {
+    if said[at..at + words.size] == words { return true }
+  }
+
+  false
 }
 
 fn words_of(tokens: [Token]) -> List<Text> { tokens.map(token => token.word) }

@@ -323,7 +323,7 @@ const ways_of_paying: List<Text> = [
   "if you pay in cash", "unless you're paying by card", "if Jo pays by cheque",
   "if it's paid in cash", "if payment is by card", "if it's payable abroad",
   "if you could pay in cash", "if you can possibly pay in cash", "if you like that way of paying",
-  "if that's okay and you pay in cash", "if you pay in cash please",
+  "if that's okay and you pay in cash", "if you pay in cash thanks",
 ]
 
 test "whichever way of paying a price depends on is on every rung, wherever it stands" (
@@ -348,4 +348,17 @@ test "whichever way of paying a price depends on is on every rung, wherever it s
   expect rungs(text).all(rung => rung.lower_ascii().contains(condition.lower_ascii()))
   expect rungs(text).size >= 5
   expect Sentence(text, today).kinds.has(:hedge)
+}
+
+test "\"if you could pay\" is reworded where it asks, but not where it sets the price" {
+  for text in [
+    "It is £800 if you could pay in cash.",
+    "If you could pay £800 in cash, please pay today.",
+  ] {
+    expect rungs(text).all(rung => rung.lower_ascii().contains("if you could pay"))
+  }
+
+  expect rungs("If you could pay £850 by Friday.").has("60 Please pay £850 by Friday.")
+  expect rungs("It is £850, if you could pay by Friday that would be great.")
+    .has("60 It is £850, please pay by Friday.")
 }

@@ -1,9 +1,10 @@
 // Takes the apologies, hedges and shouting off a sentence, and leaves what it says in the writer's
 // own words. Each rung of a ladder is built around what's left.
 import unicode
-import ../reading/conditions { has_demand, hedging_clauses, opens_new_point }
+import ../reading/conditions { has_demand, hedging_clauses, opens_new_point, price_conditions }
 import ../reading/consequences { find_threats }
 import ../reading/cues { find_cues, is_shouted }
+import ../reading/dates { any_day }
 import ../reading/facts { find_facts, is_amount }
 import ../reading/phrases { Phrases }
 import ../reading/requests { find_ask }
@@ -74,7 +75,7 @@ pub fn without_conditions(sentence: Sentence) -> Text {
     + undertakings
   runs = hedging_clauses(sentence)
     .map(clause => with_dependents(sentence, clause))
-    .filter(run => not kept.any(other => other.start < run.end and run.start < other.end))
+    .filter(run => not kept.any(other => other.overlaps(run)))
     .filter(run => not governs_earlier(sentence, run) and not governs_later(sentence, run))
   omit(sentence.text, tokens, runs)
 }
@@ -236,12 +237,14 @@ fn without_asides(text: Str) -> Text {
 
 fn trimmed(text: Str) -> Text {
   tokens = tokenize(text)
-  facts = find_facts(tokens)
-  first_kept =
-    min(find_ask(tokens)?.run.start else tokens.size, facts.first()?.run.start else tokens.size)
+  kept = find_facts(tokens).map(fact => fact.run) + price_conditions(Sentence(text, any_day))
+  first_kept = min(
+    find_ask(tokens)?.run.start else tokens.size,
+    kept.map(run => run.start).min() else tokens.size,
+  )
   start = min(preamble_end(tokens), first_kept)
   var end = tokens.size
-  while end > start and not facts.any(fact => fact.run.end == end) {
+  while end > start and not kept.any(run => run.end == end) {
     is_stray_mark = not tokens[end - 1].is_word()
       and tokens[end - 1].word is not ")" | "]" | "%" | "”" | "’" | "\"" | "'"
     end = if is_stray_mark { end - 1 } else { afterthoughts.start_before(tokens, end) else break }
@@ -257,11 +260,14 @@ fn preamble_end(tokens: [Token]) -> Int {
   if word_at(tokens, cue.run.end) == "that" { cue.run.end + 1 } else { start }
 }
 
-// Each token that stays keeps the space that was before it.
+// Each token that stays keeps the space that was before it. A run stays if it would take any of a
+// condition that the price depends on.
 fn omit(text: Str, tokens: [Token], runs: [Span]) -> Text {
+  conditions = price_conditions(Sentence(text, any_day))
+  dropped = runs.filter(run => not conditions.any(condition => condition.overlaps(run)))
   var kept = "", end = 0
   for at, token in tokens {
-    if not runs.any(run => run.has(at)) { kept.add(text[end..token.end]) }
+    if not dropped.any(run => run.has(at)) { kept.add(text[end..token.end]) }
     end = token.end
   }
 
