@@ -306,3 +306,16 @@ test "a letter whose only date is about something else isn't ready" {
   ]
   expect letters.filter(text => march_review(text).is_ready()) == []
 }
+
+test "an invoice's old due date doesn't pass for the coming one" {
+  expect march_review("Please pay invoice 12 (due 1 August).").due == :flawed(0, :past)
+  overdue = march_review("Invoice 12 (due 1 August) is overdue. Please pay by 15 March.")
+  expect overdue.is_ready() and overdue.due == :definite(day("2027-03-15"))
+}
+
+test "a due date needs its year if it's more than 90 days away" {
+  expect march_review("Please pay by 30 May.").due == :definite(day("2027-05-30"))
+  expect march_review("Please pay by 31 May.").due == :flawed(0, :past)
+  expect march_review("Please pay by 31 May 2027.").is_ready()
+  expect Letter("Please pay by 5 January.", day("2026-12-15")).due() == day("2027-01-05")
+}
