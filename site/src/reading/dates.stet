@@ -142,8 +142,12 @@ pub fn day_of_month(word: Str) -> Int? {
   if 1 <= day <= 31 { day } else { none }
 }
 
-// A date with no year is taken to be the one nearest to the letter.
 fn with_year(tokens: [Token], run: Span, month: Int, day: Int, sent: Date) -> Mention {
+  // A day and month with no year after it is never more than 90 days after its letter.
+  claim if result.run.end == run.end and result.day is some(taken) {
+    days_between(sent, taken) <= 90
+  }
+
   (years, end) = years_at(tokens, run.end, sent)
 
   // The year is settled first, so that 29 February doesn't wander off to a leap year.

@@ -1,5 +1,5 @@
 import ../helpers
-import ./calendar { in_full }
+import ./calendar { day_and_month, in_full }
 import ./words { tokenize }
 
 fn dates(text: Str) -> Text {
@@ -61,3 +61,24 @@ test "a date is in the year that's said, or else within half a year of its lette
 fn day_in(text: Str, sent: Date) -> Date? { find_dates(tokenize(text), sent)[0].day }
 
 expect day_in("29 February", helpers.day("2027-12-01")) == helpers.day("2028-02-29")
+
+test "a date with no year is the coming one within 90 days, and else the one that has gone by" (
+  days: u16,
+) {
+  sent = helpers.today.plus_days(days) else return
+  for ahead in [-274, -183, -1, 0, 1, 89, 90] {
+    day = sent.plus_days(ahead) else return
+    expect day_in(day_and_month(day), sent) == day
+    month = day_and_month(day.with_day(1))[2..]
+    if day == day.with_day(31) { expect day_in("the end of {month}", sent) == day }
+  }
+
+  for ahead in [91, 92, 182, 364] {
+    day = sent.plus_days(ahead) else return
+    expect day_in(day_and_month(day), sent) == Date.of(day.year - 1, day.month, day.day)
+    if day == day.with_day(31) {
+      month = day_and_month(day.with_day(1))[2..]
+      expect day_in("the end of {month}", sent) == day.plus_months(-12)?.with_day(31)
+    }
+  }
+}
