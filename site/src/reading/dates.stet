@@ -39,6 +39,9 @@ pub fn Mention.looking_ahead(self, sent: Date) -> Mention {
   self
 }
 
+// How long after its letter a date with no year can be.
+const most_days_ahead = 90
+
 const counts: List<Text> = [
   "one", "two", "three", "four", "five", "six", "seven",
   "eight", "nine", "ten", "eleven", "twelve", "thirteen", "fourteen",
@@ -148,25 +151,34 @@ fn with_year(tokens: [Token], run: Span, month: Int, day: Int, sent: Date) -> Me
     days_between(sent, taken) <= 90
   }
 
-  (years, end) = years_at(tokens, run.end, sent)
+  if year_at(tokens, run.end, sent) is some((year, end)) {
+    return exact(Span { ..run, end }, Date.of(year, month, day))
+  }
 
-  // The year is settled first, so that 29 February doesn't wander off to a leap year.
-  near = nearest(years.filter_map(year => Date.of(year, month, 1)?.with_day(day)), sent)
-  exact(Span { ..run, end }, if near?.day == day { near } else { none })
+  exact(run, Date.of(assume_year(month, day, sent), month, day))
 }
 
-// Returns the years that a date could be in, and the token after the year if one is written.
-fn years_at(tokens: [Token], at: Int, sent: Date) -> (List<Int>, Int) {
-  year_at = after(tokens, at, ",")
-  if word_at(tokens, year_at).to_int() is some(year) and 1900 <= year <= 9999 {
-    return ([year], year_at + 1)
+// A date with no year is the coming one if that's near enough, and else the one that has gone by.
+// A day past the month's end goes by its last, so that 29 February doesn't wander off to a leap
+// year.
+fn assume_year(month: Int, day: Int, sent: Date) -> Int {
+  for year in [Int(sent.year) + 1, Int(sent.year)] {
+    date = Date.of(year, month, 1)?.with_day(day) else continue
+    if days_between(sent, date) <= most_days_ahead { return year }
   }
 
-  if word_at(tokens, at + 1) == "year" and years_away(word_at(tokens, at)) is some(years) {
-    return ([Int(sent.year) + years], at + 2)
+  Int(sent.year) - 1
+}
+
+// Returns the year that's written here, and the token after it.
+fn year_at(tokens: [Token], at: Int, sent: Date) -> (Int, Int)? {
+  start = after(tokens, at, ",")
+  if word_at(tokens, start).to_int() is some(year) and 1900 <= year <= 9999 {
+    return (year, start + 1)
   }
 
-  ([1, 0, -1].map(years => Int(sent.year) + years), at)
+  if word_at(tokens, at + 1) != "year" { return none }
+  (Int(sent.year) + try years_away(word_at(tokens, at)), at + 2)
 }
 
 table years_away(word: Str) -> Int? {
@@ -181,8 +193,8 @@ fn month_end_at(tokens: [Token], at: Int, sent: Date) -> Mention? {
   name_at = try end_of.end_from(tokens, at)
   (month, next) = try month_at(tokens, name_at)
   if calendar_date_at(tokens, name_at, sent) is not none { return none }
-  (years, end) = years_at(tokens, next, sent)
-  day = nearest(years.filter_map(year => Date.of(year, month, 1)?.with_day(31)), sent)
+  (year, end) = year_at(tokens, next, sent) else (assume_year(month, 31, sent), next)
+  day = Date.of(year, month, 1)?.with_day(31)
   Mention { run: Span { start: at, end }, day, doubt: :month_end }
 }
 

@@ -47,10 +47,10 @@ test "a date that the page writes reads back as that day" (days: u16) {
   expect dates(in_full(day)) == "{day} exact"
 }
 
-test "a date is in the year that's said, or else within half a year of its letter" (days: u16) {
+test "a date is in the year that's said, or else within a year of its letter" (days: u16) {
   sent = helpers.today.plus_days(days) else return
   for written in ["1 January", "28 February", "29 February", "1 July", "31 December"] {
-    if day_in(written, sent) is some(day) { expect days_between(sent, day).abs() <= 184 }
+    if day_in(written, sent) is some(day) { expect -275 <= days_between(sent, day) <= 90 }
     expect written == "29 February" or day_in(written, sent) is not none
     for (year, offset) in [("last", -1), ("this", 0), ("next", 1)] {
       expect day_in("{written} {year} year", sent) == day_in("{written} {sent.year + offset}", sent)

@@ -1,5 +1,5 @@
 import ../helpers { day, first_of_march, pick, today }
-import ../reading/calendar { day_and_month, in_full }
+import ../reading/calendar { day_and_month, days_between, in_full }
 
 fn change(before: Str, now: Str) -> Change? {
   find_undoing(Letter(now, today), [
@@ -39,16 +39,15 @@ test "a deadline at the end of a named month can be undone" {
 test "the end of any month is a deadline on its last day, but not a definite one" (
   days: u16,
   ahead: u8,
-  choices: [u8; 2],
+  choices: [u8; 3],
 ) {
   sent = today.plus_days(days) else return
   next_month = sent.plus_months(ahead % 5 + 1)?.with_day(1) else return
   last = next_month.plus_days(-1) else return
   name: Text = day_and_month(last)[3..]
-  month = pick(
-    [name, name[..3], name.upper_ascii(), "{name} {last.year}", "the month of {name}"],
-    choices[0],
-  )
+  spelled = pick([name, name[..3], name.upper_ascii(), "the month of {name}"], choices[0])
+  has_year = choices[2] % 2 == 0 or days_between(sent, last) > 90
+  month = if has_year { "{spelled} {last.year}" } else { spelled }
   lead = pick(
     [
       "Please pay by the",
