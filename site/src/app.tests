@@ -574,3 +574,33 @@ test "the keyboard can reach every tooltip" {
   wait(1s)
   expect tab.texts(css("[role=tooltip]")) == ["Reminder 2: 57"]
 }
+
+const due_check = css(".check:nth-child(2) p")
+
+test "where the year that was assumed leaves no due date, the check shows it" {
+  tab = empty_desk()
+  gone = "That day has already gone by."
+  (text, flaw, taken) = each(
+    ("Please pay invoice 12 (due 1 August).", gone, "1 August 2026"),
+    ("Please pay by 31 May.", gone, "31 May 2026"),
+    ("Please pay by Monday 31 May.", "The weekday doesn’t match the date.", "31 May 2026"),
+    ("Please pay by 29 February.", "There’s no such day in the calendar.", "2027"),
+    ("Please pay by 31 May. Due date: 1 February", gone, "31 May 2026 and 1 February 2027"),
+  )
+  write(tab, text)
+  expect tab.texts(css(".stamp")) == ["Not ready"]
+  expect tab.texts(due_check)
+    == [flaw, "With no year given, the page took {taken}. You can write the year."]
+}
+
+test "the check says nothing of the year if she wrote it, or it isn't what's wrong" {
+  tab = empty_desk()
+  (text, detail) = each(
+    ("Please pay by 31 May 2026.", "That day has already gone by."),
+    ("Please pay by 31 May 2027.", "Monday 31 May 2027."),
+    ("Please pay by Tuesday 15 March.", "The weekday doesn’t match the date."),
+    ("Pay it (due 1 August) by 15 March, ideally.", "It’s hedged, so it reads as a suggestion."),
+  )
+  write(tab, text)
+  expect tab.texts(due_check) == [detail]
+}

@@ -8,8 +8,9 @@ import ./words { Span, Token, word_at }
 // end of the month" have no month, and "Friday" and "7 days" are relative.
 pub type Doubt = relative | no_month | month_end | ambiguous | wrong_weekday | impossible
 
-// Where there's a doubt, `day` is the likeliest reading, if there is one.
-pub data Mention { run: Span, day: Date?, doubt: Doubt? = none }
+// Where there's a doubt, `day` is the likeliest reading, if there is one. `assumed_year` is the year
+// that was taken for a month that has none written.
+pub data Mention { run: Span, day: Date?, doubt: Doubt? = none, assumed_year: Int? = none }
 
 // Whether this is one calendar day, beyond doubt, that hasn't gone by when the letter is sent.
 pub fn Mention.is_definite(self, sent: Date) -> Bool {
@@ -92,7 +93,7 @@ fn weekday_at(tokens: [Token], at: Int, weekday: Int, sent: Date) -> Mention? {
   if calendar_date_at(tokens, after(tokens, at + 1, ","), sent) is some(date) {
     is_wrong = date.doubt is none and date.day?.weekday() != weekday
     run = Span { start: at, end: date.run.end }
-    return Mention { run, day: date.day, doubt: if is_wrong { :wrong_weekday } else { date.doubt } }
+    return Mention { ..date, run, doubt: if is_wrong { :wrong_weekday } else { date.doubt } }
   }
 
   // By themselves, "sat" and "sun" are more often ordinary words.
@@ -155,7 +156,8 @@ fn with_year(tokens: [Token], run: Span, month: Int, day: Int, sent: Date) -> Me
     return exact(Span { ..run, end }, Date.of(year, month, day))
   }
 
-  exact(run, Date.of(assume_year(month, day, sent), month, day))
+  year = assume_year(month, day, sent)
+  Mention { ..exact(run, Date.of(year, month, day)), assumed_year: year }
 }
 
 // A date with no year is the coming one if that's near enough, and else the one that has gone by.
@@ -193,9 +195,11 @@ fn month_end_at(tokens: [Token], at: Int, sent: Date) -> Mention? {
   name_at = try end_of.end_from(tokens, at)
   (month, next) = try month_at(tokens, name_at)
   if calendar_date_at(tokens, name_at, sent) is not none { return none }
-  (year, end) = year_at(tokens, next, sent) else (assume_year(month, 31, sent), next)
+  written = year_at(tokens, next, sent)
+  (year, end) = written else (assume_year(month, 31, sent), next)
+  assumed_year = if written is none { year } else { none }
   day = Date.of(year, month, 1)?.with_day(31)
-  Mention { run: Span { start: at, end }, day, doubt: :month_end }
+  Mention { run: Span { start: at, end }, day, doubt: :month_end, assumed_year }
 }
 
 // "03/04/2027" is ambiguous, since a client abroad may put the month first.

@@ -171,6 +171,13 @@ pub fn Letter.definite_due(self) -> Date? {
   @due_dates().filter(date => date.is_definite(@sent)).filter_map(date => date.day).max()
 }
 
+// The due dates that have gone by, or don't exist, in the year that was assumed for them.
+pub fn Letter.lost_to_year(self) -> List<Mention> {
+  @due_dates().filter(
+    date => date.assumed_year is not none and not (date.day is some(day) and day >= @sent)
+  )
+}
+
 fn Letter.due_dates(self) -> List<Mention> {
   @sentences.flat_map(sentence => sentence.deadlines.map(deadline => deadline.date))
 }

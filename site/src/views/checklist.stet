@@ -3,6 +3,7 @@ import icons { Icon }
 import time { Date }
 import ../desk
 import ../reading/calendar { day_and_month, in_full }
+import ../reading/letter { Letter }
 import ../review/additions
 import ../review/readiness { Flaw }
 import ../review/undoing { Undoing, standing_deadline }
@@ -49,6 +50,7 @@ view DueDateCheck() {
     :definite(day) => <Check is_met title="Has a definite due date" detail="{in_full(day)}."/>
     :flawed(at, flaw) => {
       <Check title="The due date isn’t definite" detail={explain_flaw(flaw)}>
+        if explain_years(desk.letter) is some(hint) { <p>{hint}</p> }
         if flaw is :hedged | :waived {
           <button class="link" on.click={tuning.select(at)}>"Tune the hedge"</button>
         } else {
@@ -79,6 +81,17 @@ fn explain_flaw(flaw: Flaw) -> Text {
     :doubtful(:wrong_weekday) => "The weekday doesn’t match the date."
     :doubtful(:impossible) => "There’s no such day in the calendar."
   }
+}
+
+fn explain_years(letter: Letter) -> Text? {
+  dates = letter.lost_to_year()
+  if dates.is_empty() or letter.definite_due() is not none { return none }
+  taken = dates.map(date => {
+    year = date.assumed_year else panic("its year was assumed")
+    if date.day is some(day) { "{day_and_month(day)} {year}" } else { "{year}" }
+  })
+
+  "With no year given, the page took {taken.join(" and ")}. You can write the year."
 }
 
 view DueDateForm(suggested: Date?) {
