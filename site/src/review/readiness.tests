@@ -319,3 +319,11 @@ test "a due date needs its year if it's more than 90 days away" {
   expect march_review("Please pay by 31 May 2027.").is_ready()
   expect Letter("Please pay by 5 January.", day("2026-12-15")).due() == day("2027-01-05")
 }
+
+test "a date that's wrong on its face isn't ready" {
+  expect march_review("Please pay by 15 March '26.").due == :flawed(0, :past)
+  expect march_review("Please pay by 15 March (Tuesday).").due
+    == :flawed(0, :doubtful(:wrong_weekday))
+  expect march_review("Please pay by 15 March '27.").is_ready()
+  expect march_review("Please pay by 15 March (Monday).").is_ready()
+}
