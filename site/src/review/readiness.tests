@@ -327,3 +327,42 @@ test "a date that's wrong on its face isn't ready" {
   expect march_review("Please pay by 15 March '27.").is_ready()
   expect march_review("Please pay by 15 March (Monday).").is_ready()
 }
+
+test "a date is ready just when its year is to come and its weekday is right, however written" (
+  ahead: u8,
+  choices: [u8; 5],
+) {
+  due = first_of_march.plus_days(ahead % 60) else return
+  named = due.plus_days(choices[0] % 2) else return
+  [weekday, ..] = in_full(named).words().list() else panic("a full date has four words")
+  [number, month] = day_and_month(due).words().list() else panic("a day and month has two")
+  date = pick(
+    ["{number} {month}", "{month} {number}", "{number} {month[..3]}.", "the {number}th of {month}"],
+    choices[1],
+  )
+  year = pick(
+    ["", " 2027", " '27", " ’27", " ‘27", "\n'27", " '26", " ’26", " ‘26", "\n'26"],
+    choices[2],
+  )
+  written = pick(
+    [
+      "{weekday} {date}{year}",
+      "{date}{year} ({weekday})",
+      "{date}{year}\n({weekday})",
+      "{date}{year} ({weekday[..3]})",
+      "{date}{year} ({weekday[..3]}.)",
+      "{date}{year} (a {weekday})",
+      "{date}{year} ({weekday}, 5pm)",
+      "{date}{year}, {weekday}",
+      "{date}{year} — {weekday}",
+    ],
+    choices[3],
+  )
+
+  // A full stop after a month may end the sentence, unless a year or a bracket follows it.
+  if written.contains(".,") or written.contains(". —") { return }
+  rest = pick([".", "", ", or I will add a late fee."], choices[4])
+  found = march_review("Please pay by {written}{rest}")
+  expect found.is_ready() == (named == due and not year.ends_with("26"))
+  expect not found.is_ready() or found.due == :definite(due)
+}
