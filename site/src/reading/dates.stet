@@ -2,14 +2,14 @@
 import time { Date }
 import ./calendar { days_between, month_number, weekday_number }
 import ./phrases { Phrases }
-import ./words { Span, Token, word_at }
+import ./words { Span, Token, is_clause_break, touches_next, word_at }
 
 // Why a client could fairly say that they didn't know which day was meant. "The 29th" and "the
 // end of the month" have no month, and "Friday" and "7 days" are relative.
 pub type Doubt = relative | no_month | month_end | ambiguous | wrong_weekday | impossible
 
-// Where there's a doubt, `day` is the likeliest reading, if there is one. `assumed_year` is the year
-// that was taken for a month that has none written.
+// Where there's a doubt, `day` is the likeliest reading, if there is one. `assumed_year` is the
+// year that was taken for a month that has none written.
 pub data Mention { run: Span, day: Date?, doubt: Doubt? = none, assumed_year: Int? = none }
 
 // Whether this is one calendar day, beyond doubt, that hasn't gone by when the letter is sent.
@@ -57,6 +57,7 @@ const next_month = Phrases(["next month"])
 const end_of_this_month = Phrases(["the? end of the|this? month", "month end"])
 const end_of_next_month = Phrases(["the? end of next month"])
 const end_of = Phrases(["the? end of?", "the? end of the month of"])
+const weekday_leads = Phrases(["(|,|-|–|— a|this|next?", "(|,|-|–|— which|that is a?"])
 
 // Where a date stands in a sentence doesn't depend on the day that it's read from.
 pub const any_day = Date.from_day_number(0)
@@ -84,16 +85,49 @@ fn date_at(tokens: [Token], at: Int, sent: Date) -> Mention? {
 }
 
 fn named_day_at(tokens: [Token], at: Int, sent: Date) -> Mention? {
-  weekday = weekday_number(word_at(tokens, at)) else return calendar_date_at(tokens, at, sent)
-  weekday_at(tokens, at, weekday, sent)
+  date = try if weekday_number(word_at(tokens, at)) is some(weekday) {
+    weekday_at(tokens, at, weekday, sent)
+  } else {
+    calendar_date_at(tokens, at, sent)
+  }
+
+  (weekday, end) = weekday_after(tokens, date.run.end) else return date
+  on_weekday(date, weekday, Span { start: at, end })
+}
+
+fn on_weekday(date: Mention, weekday: Int, run: Span) -> Mention {
+  is_wrong = date.doubt is none and date.day?.weekday() != weekday
+  Mention { ..date, run, doubt: if is_wrong { :wrong_weekday } else { date.doubt } }
+}
+
+// Reads the weekday in "15 March (Monday)" or "15 March, a Monday". Returns it and the date's new
+// end, since a bracket that holds nothing else is part of the date.
+fn weekday_after(tokens: [Token], date_end: Int) -> (Int, Int)? {
+  at = weekday_leads.end_from(tokens, date_end) else date_end
+  weekday = try weekday_number(word_at(tokens, at))
+  is_bracketed = tokens[date_end].word == "("
+  close = after(tokens, at + 1, ".")
+  if is_bracketed and word_at(tokens, close) == ")" { return (weekday, close + 1) }
+
+  // In "by 15 March, Friday is my banking day", it's the subject of a new clause.
+  ends_clause = at + 1 == tokens.size or is_clause_break(tokens[at + 1].word)
+  if tokens[at].word.ends_with("day") and (is_bracketed or ends_clause) {
+    (weekday, date_end)
+  } else {
+    none
+  }
+}
+
+// Whether a date that's followed by this token goes on, as "15 Mar." does in "15 Mar. (Monday)".
+pub fn continues_date(tokens: [Token], at: Int) -> Bool {
+  short_year_at(tokens, at) is not none
+    or (word_at(tokens, at) == "(" and weekday_after(tokens, at) is not none)
 }
 
 // Reads "Friday" or "Friday, 15 January".
 fn weekday_at(tokens: [Token], at: Int, weekday: Int, sent: Date) -> Mention? {
   if calendar_date_at(tokens, after(tokens, at + 1, ","), sent) is some(date) {
-    is_wrong = date.doubt is none and date.day?.weekday() != weekday
-    run = Span { start: at, end: date.run.end }
-    return Mention { ..date, run, doubt: if is_wrong { :wrong_weekday } else { date.doubt } }
+    return on_weekday(date, weekday, Span { start: at, end: date.run.end })
   }
 
   // By themselves, "sat" and "sun" are more often ordinary words.
@@ -137,7 +171,7 @@ fn month_at(tokens: [Token], at: Int) -> (Int, Int)? {
   month = try month_number(word)
   if word == "may" and word_at(tokens, at + 1) is "be" | "have" | "not" | "need" { return none }
   is_cut_short = word.size <= 4 and word_at(tokens, at + 1) == "."
-  goes_on = tokens.get(at + 2)?.has_digit() else false
+  goes_on = (tokens.get(at + 2)?.has_digit() else false) or continues_date(tokens, at + 2)
   (month, if is_cut_short and goes_on { at + 2 } else { at + 1 })
 }
 
@@ -179,8 +213,16 @@ fn year_at(tokens: [Token], at: Int, sent: Date) -> (Int, Int)? {
     return (year, start + 1)
   }
 
+  if short_year_at(tokens, start) is some(year) { return (year, start + 2) }
   if word_at(tokens, at + 1) != "year" { return none }
   (Int(sent.year) + try years_away(word_at(tokens, at)), at + 2)
+}
+
+// Reads "'27". A word processor may curl its apostrophe either way.
+fn short_year_at(tokens: [Token], at: Int) -> Int? {
+  if word_at(tokens, at) is not "'" | "‘" or not touches_next(tokens, at) { return none }
+  digits = tokens[at + 1].word
+  if digits.size == 2 { 2000 + try digits.to_int() } else { none }
 }
 
 table years_away(word: Str) -> Int? {

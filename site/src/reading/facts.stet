@@ -4,7 +4,7 @@ import ./calendar { month_number, weekday_number }
 import ./cues { is_shouted }
 import ./dates { any_day, find_dates }
 import ./phrases { Phrases }
-import ./words { Span, Token, quote, tokenize, word_at }
+import ./words { Span, Token, quote, tokenize, touches_next, word_at }
 
 pub type FactKind = amount | date | invoice | number
 
@@ -171,10 +171,6 @@ fn currency_end(tokens: [Token], at: Int) -> Int? {
 
 fn is_currency_sign(tokens: [Token], at: Int) -> Bool {
   word_at(tokens, at).chars.any(char => unicode.category(char) == :currency_symbol)
-}
-
-fn touches_next(tokens: [Token], at: Int) -> Bool {
-  0 <= at < tokens.size - 1 and tokens[at].end == tokens[at + 1].start
 }
 
 // The name may be part of a longer word, as in "Monday's" or "mid-March".

@@ -173,9 +173,8 @@ pub fn Letter.definite_due(self) -> Date? {
 
 // The due dates that have gone by, or don't exist, in the year that was assumed for them.
 pub fn Letter.lost_to_year(self) -> List<Mention> {
-  @due_dates().filter(
-    date => date.assumed_year is not none and not (date.day is some(day) and day >= @sent)
-  )
+  @due_dates()
+    .filter(date => date.assumed_year is not none and not (date.day is some(day) and day >= @sent))
 }
 
 fn Letter.due_dates(self) -> List<Mention> {

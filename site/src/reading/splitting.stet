@@ -1,6 +1,6 @@
 // Finds where a letter's sentences begin and end.
 import unicode
-import ./dates { any_day, find_dates }
+import ./dates { any_day, continues_date, find_dates }
 import ./phrases { Phrases }
 import ./requests { find_ask }
 import ./words { Span, Token, clause_start, tokenize, word_at }
@@ -9,8 +9,8 @@ import ./words { Span, Token, clause_start, tokenize, word_at }
 // program.
 const wrapped_line_size = 55
 
-// In tokens, as in "Monday, the 15th of March".
-const longest_date = 6
+// In tokens, as in "the 15th of March, '27 (a Monday)".
+const longest_date = 11
 
 const date_leads = Phrases(["by|before|until|till|than|on|within|due|or"])
 const hedge_openings = Phrases(["if|unless|ideally|hopefully|preferably|maybe|perhaps|possibly"])
@@ -87,6 +87,7 @@ fn ends_with_stop(text: Str, tokens: [Token], at: Int) -> Bool {
     "." if titles.end_from(tokens, stop - 1) is not none => false
     "." if abbreviations.end_from(tokens, stop - 1) is not none => {
       not (next.has_digit() or next.word == "#" or starts_in_lower_case(text, next))
+        and not continues_date(tokens, at + 1)
     }
     "." => true
     else => false

@@ -80,6 +80,10 @@ pub fn word_at(tokens: [Token], at: Int) -> Str {
   if 0 <= at < tokens.size { tokens[at].word } else { "" }
 }
 
+pub fn touches_next(tokens: [Token], at: Int) -> Bool {
+  0 <= at < tokens.size - 1 and tokens[at].end == tokens[at + 1].start
+}
+
 // The bytes that a run of one or more tokens covers.
 pub fn bytes_of(tokens: [Token], run: Span) -> Span {
   Span { start: tokens[run.start].start, end: tokens[run.end - 1].end }

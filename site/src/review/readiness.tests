@@ -366,3 +366,7 @@ test "a date is ready just when its year is to come and its weekday is right, ho
   expect found.is_ready() == (named == due and not year.ends_with("26"))
   expect not found.is_ready() or found.due == :definite(due)
 }
+
+expect not march_review("Please pay by 15 March (Monday) or 29 March.").is_ready()
+expect march_review("Please pay by 15 March, Friday is my banking day.").is_ready()
+expect march_review("Please pay 'by 15 March' 26 days after the invoice.").is_ready()
