@@ -370,3 +370,13 @@ test "a date is ready just when its year is to come and its weekday is right, ho
 expect not march_review("Please pay by 15 March (Monday) or 29 March.").is_ready()
 expect march_review("Please pay by 15 March, Friday is my banking day.").is_ready()
 expect march_review("Please pay 'by 15 March' 26 days after the invoice.").is_ready()
+
+test "paying no later than a day is a request for payment" {
+  text = each(
+    "Please pay no later than 15 March.",
+    "Could you pay no later than 15 March?",
+    "I need you to pay no later than 15 March.",
+  )
+  expect march_review(text).is_ready() and march_review(text).due == :definite(day("2027-03-15"))
+  expect march_review("Please pay no attention to my last email.").request == :missing
+}
