@@ -89,3 +89,10 @@ expect demands_payment("I can't wait any longer, pay the invoice.")
 expect demands_payment("I have to close my books, pay me.")
 
 expect demands_payment("Please check what you can and pay.")
+
+test "the words that lead to a deadline never change what's asked for" {
+  opening = each("", "Please", "Could you", "You must", "Any chance you could", "Please check and")
+  paying = each("pay", "pay me", "settle", "remit", "send £850", "make payment")
+  lead = each("by", "before", "on or before", "no later than", "not later than", "within a week of")
+  expect asks("{opening} {paying} {lead} 15 March.") == asks("{opening} {paying}.")
+}
