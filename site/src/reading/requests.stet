@@ -130,6 +130,8 @@ const not_paying = Phrases([
   "settle down|for|on",
 ])
 
+const in_time = Phrases(["no later than", "on or before"])
+
 const paperwork = Phrases(["details|confirmation|date|schedule|terms|reference|advice|receipt"])
 
 const guessing = Phrases(["is|was|has|got|went|will|must|may|might be?"])
@@ -249,7 +251,8 @@ fn is_in_list(tokens: [Token], from: Int, at: Int) -> Bool {
 fn is_paying(tokens: [Token], at: Int) -> Bool {
   if tokens[at].word is "send" | "transfer" | "wire" and is_amount(tokens, at + 1) { return true }
   end = paying.end_from(tokens, at) else return false
-  not_paying.end_from(tokens, at) is none and not is_paperwork(tokens, end)
+  is_idiom = not_paying.end_from(tokens, at) is not none and in_time.end_from(tokens, end) is none
+  not is_idiom and not is_paperwork(tokens, end)
 }
 
 // Asking for "payment details" isn't asking for payment.
