@@ -380,3 +380,9 @@ test "paying no later than a day is a request for payment" {
   expect march_review(text).is_ready() and march_review(text).due == :definite(day("2027-03-15"))
   expect march_review("Please pay no attention to my last email.").request == :missing
 }
+
+test "a rush job that's unpaid doesn't mean that there's no rush" {
+  unpaid = each("I still haven't been paid for the rush job.", "You haven't paid the rush fees.")
+  expect march_review("{unpaid} Please pay {each("", "the £850 ")}by 15 March.").is_ready()
+  expect not march_review("Please pay by 15 March. I'm not in a rush.").is_ready()
+}
