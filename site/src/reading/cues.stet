@@ -1,6 +1,6 @@
 // The turns of phrase that make a sentence softer or harder than what it says.
 import ./phrases { Phrases }
-import ./words { Span, Token, clause_start }
+import ./words { Span, Token, clause_start, word_at }
 
 // `shift` is what the phrase adds to its sentence's firmness. A hint is the "if" in an indirect
 // request's opening, whose own firmness already allows for it.
@@ -141,7 +141,7 @@ pub fn find_cues(tokens: [Token]) -> List<Cue> {
 fn denied_rushes(tokens: [Token]) -> List<Cue> {
   var cues = List<Cue>()
   for at, token in tokens {
-    if token.word is not "rush" | "hurry" { continue }
+    if token.word is not "rush" | "hurry" or names_rush_work(tokens, at) { continue }
     from = max(clause_start(tokens, at), cues.last()?.run.end else 0)
     lead = tokens[from..at]
     denial =
@@ -150,6 +150,12 @@ fn denied_rushes(tokens: [Token]) -> List<Cue> {
   }
 
   cues
+}
+
+// As in "the rush job" or "your rush fees".
+fn names_rush_work(tokens: [Token], at: Int) -> Bool {
+  thing = word_at(tokens, at + 1).trim_suffix("'s").trim_suffix("s")
+  tokens[at].word == "rush" and thing is "job" | "fee" | "order" | "charge" | "rate" | "work"
 }
 
 // As in "invoice no 12".
