@@ -604,3 +604,13 @@ test "the check says nothing of the year if she wrote it, or it isn't what's wro
   write(tab, text)
   expect tab.texts(due_check) == [detail]
 }
+
+test "a loose date in her reason isn't a second due date, before or after it's sent" {
+  tab = empty_desk()
+  write(tab, "Please pay by 15 March, or by the end of the month.")
+  expect tab.texts(css(".stamp")) == ["Not ready"]
+  write(tab, "Please pay by 15 March, as I need to close my books by the end of the month.")
+  expect tab.texts(css(".stamp")) == ["Ready to send"] and tab.is_visible("Monday 15 March 2027.")
+  tab.click("Mark as sent")
+  expect tab.texts(css(".reminder small")) == ["Sent 1 March, due 15 March"]
+}
