@@ -386,3 +386,67 @@ test "a rush job that's unpaid doesn't mean that there's no rush" {
   expect march_review("{unpaid} Please pay {each("", "the £850 ")}by 15 March.").is_ready()
   expect not march_review("Please pay by 15 March. I'm not in a rush.").is_ready()
 }
+
+const loose_dates: List<Text> = ["the end of the month", "the end of March", "the 29th"]
+
+test "a loose date in a reason is never a second due date, but a named day still is" (
+  choices: [u8; 4],
+) {
+  join = pick(["as", "because", "since"], choices[0])
+  need = pick(
+    [
+      "I need to close my books by",
+      "we need the money by",
+      "my accounts must be settled by",
+      "payroll is due by",
+      "I need to buy paint and pay my assistant by",
+      "I need it by Friday or",
+    ],
+    choices[1],
+  )
+  text = pick(
+    [
+      "Please pay by DUE, REASON.",
+      "Please pay by DUE REASON.",
+      "Please pay by DUE (REASON).",
+      "REASON, please pay by DUE.",
+      "REASON please pay by DUE.",
+      "Please pay, REASON. Payment is due by DUE.",
+    ],
+    choices[2],
+  )
+  reasoned = text.replace("REASON", "{join} {need} {pick(loose_dates, choices[3])}")
+  letter = Letter(reasoned.replace("DUE", "15 March"), first_of_march)
+  expect Review(letter, []).is_ready() and letter.due() == day("2027-03-15")
+  expect Letter(reasoned.replace("DUE", "tomorrow"), first_of_march).due() == day("2027-03-02")
+  named = text.replace("REASON", "{join} {need} 29 March").replace("DUE", "15 March")
+  expect not march_review(named).is_ready()
+}
+
+test "a loose date that only stands near \"as\", \"because\" or \"since\" is still a second one" {
+  rest = each(
+    ", as I need the money, or by",
+    " because I need the money or by",
+    ", or as soon as you can before",
+    " as I need it and the rest is due by",
+    " as I need it and £450 by",
+    " as I need it and if it isn't paid by",
+    " as I need it so you must pay by",
+    ". As agreed payment is due by",
+    ". As you know payment is due by",
+    ". As it is late please pay by",
+    ". It has been unpaid since January and must be paid by",
+    ". It has been unpaid since the 1st and must be paid by",
+  )
+  for date in loose_dates {
+    expect march_review("Please pay £400 by 15 March{rest} {date}.").due
+      is :flawed(_, :two_days(_, _))
+  }
+}
+
+test "a loose date in a reason is the deadline if the letter gives no other" {
+  text =
+    "Please pay{each("", " invoice 12 (due 1 February)")}, as I need it by the end of the month."
+  expect march_review(text).due == :flawed(0, :doubtful(:no_month))
+  expect Letter(text, first_of_march).due() == day("2027-03-31")
+}
