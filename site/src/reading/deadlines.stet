@@ -4,11 +4,17 @@ import time { Date }
 import ./dates { Mention, day_of_month }
 import ./facts { is_amount }
 import ./phrases { Phrases }
+import ./reasons { is_in_reason }
 import ./requests { Ask }
 import ./words { Span, Token, clause_start, is_clause_break, word_at }
 
 // `run` includes the words that lead up to the date, such as "no later than".
-pub data Deadline { run: Span, date: Mention }
+pub data Deadline { run: Span, date: Mention, is_in_reason: Bool }
+
+// A loose date in her reason for asking is never a second due date, though it may be the only one.
+pub fn Deadline.is_aside(self) -> Bool {
+  @is_in_reason and @date.doubt is some(:relative | :no_month | :month_end)
+}
 
 const leads = Phrases([
   "due? by|before|until|till|within the? this|next?",
@@ -93,7 +99,11 @@ pub fn find_deadlines(tokens: [Token], dates: [Mention], ask: Ask?, sent: Date) 
     if deadlines.last() is some(first)
         and joins_second_day(tokens[first.run.end..date.run.start])
         and not opens_clause(tokens, date.run) {
-      deadlines.push(Deadline { run: date.run, date: date.looking_ahead(sent) })
+      deadlines.push(Deadline {
+        run: date.run,
+        date: date.looking_ahead(sent),
+        is_in_reason: first.is_in_reason and offers_choice(tokens[first.run.end..date.run.start]),
+      })
     } else if lead_start(tokens, date, ask) is some(start) {
       var from = max(last_date_end, clause_start(tokens, start))
       if ask is some(request) and request.run.end <= start { from = max(from, request.run.end) }
@@ -106,6 +116,7 @@ pub fn find_deadlines(tokens: [Token], dates: [Mention], ask: Ask?, sent: Date) 
         deadlines.push(Deadline {
           run: Span { start, end: date.run.end },
           date: if looks_ahead { date.looking_ahead(sent) } else { date },
+          is_in_reason: is_in_reason(tokens, date.run.start, ask),
         })
       }
     }

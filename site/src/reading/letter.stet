@@ -130,7 +130,8 @@ pub fn Letter.scores(self, kind: Kind) -> List<Firmness> {
 }
 
 // The last day that the letter allows for payment, since that's the one a client will go by. A day
-// that's named outright counts before a loose one such as "within 30 days".
+// that's named outright counts before a loose one such as "within 30 days", and a loose one in her
+// reason for asking counts only if no other is still to come.
 pub fn Letter.due(self) -> Date? {
   // The claims about undone deadlines go by this, and would all hold if it never found one.
   claim if result is some(day) {
@@ -144,7 +145,8 @@ pub fn Letter.due(self) -> Date? {
   claim every sentence in @sentences {
     every deadline in sentence.deadlines {
       if deadline.date.day is some(day)
-          and (deadline.date.is_definite(@sent) or @definite_due() is none) {
+          and (deadline.date.is_definite(@sent) or @definite_due() is none)
+          and (not deadline.is_aside() or @coming_due() is none) {
         result is some(due) and day <= due
       }
     }
@@ -152,7 +154,42 @@ pub fn Letter.due(self) -> Date? {
 
   claim @definite_due() is none or result == @definite_due()
 
-  @definite_due() else @due_dates().filter_map(date => date.day).max()
+  @definite_due() else @coming_due() else @last_due()
+}
+
+fn Letter.last_due(self) -> Date? {
+  claim if result is some(due) {
+    any sentence in @sentences { sentence.is_due_on(due) }
+  }
+
+  claim every sentence in @sentences {
+    every deadline in sentence.deadlines {
+      if deadline.date.day is some(day) { result is some(due) and day <= due }
+    }
+  }
+
+  @due_dates().filter_map(date => date.day).max()
+}
+
+// The last due date that's still to come, apart from the loose ones in her reasons.
+fn Letter.coming_due(self) -> Date? {
+  claim if result is some(due) {
+    due >= @sent and any sentence in @sentences { sentence.is_due_on(due) }
+  }
+
+  claim every sentence in @sentences {
+    every deadline in sentence.deadlines {
+      if deadline.date.day is some(day) and day >= @sent and not deadline.is_aside() {
+        result is some(due) and day <= due
+      }
+    }
+  }
+
+  @sentences
+    .flat_map(sentence => sentence.deadlines.filter(deadline => not deadline.is_aside()))
+    .filter_map(deadline => deadline.date.day)
+    .filter(day => day >= @sent)
+    .max()
 }
 
 pub fn Letter.definite_due(self) -> Date? {

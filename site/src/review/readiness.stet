@@ -37,7 +37,8 @@ pub fn Review.new(letter: Letter, earlier: [Letter]) -> Review {
   }
 
   // The claims above share their idea of a clash with the code, and this one doesn't. A client who
-  // gets a ready letter can't point to another day in it that's spelled out and still to come.
+  // gets a ready letter can't point to another day in it that's spelled out and still to come,
+  // except a loose one in her reason for asking.
   claim if result.due is :definite(due) {
     every sentence in letter.sentences {
       every deadline in sentence.deadlines {
@@ -47,6 +48,7 @@ pub fn Review.new(letter: Letter, earlier: [Letter]) -> Review {
           day == due
             or day < letter.sent
             or (deadline.date.doubt == :no_month and day.day == due.day)
+            or (deadline.is_in_reason and deadline.date.doubt is some(:no_month | :month_end))
         }
       }
     }
@@ -114,7 +116,9 @@ spec fn has_definite_due_date(letter: Letter) -> Bool {
 
 spec fn is_only_day(letter: Letter, day: Date) -> Bool {
   every sentence in letter.sentences {
-    every deadline in sentence.deadlines { not deadline.date.clashes_with(day, letter.sent) }
+    every deadline in sentence.deadlines {
+      deadline.is_aside() or not deadline.date.clashes_with(day, letter.sent)
+    }
   }
 }
 
@@ -158,7 +162,9 @@ fn find_clash(letter: Letter, due: Date) -> (Size, Date)? {
   claim (result is none) == is_only_day(letter, due)
 
   for at, sentence in letter.sentences {
-    clash = sentence.deadlines.first_where(deadline => deadline.date.clashes_with(due, letter.sent))
+    clash = sentence.deadlines.first_where(
+      deadline => not deadline.is_aside() and deadline.date.clashes_with(due, letter.sent)
+    )
     if clash?.date.day is some(other) { return (at, other) }
   }
 
