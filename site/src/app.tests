@@ -614,3 +614,14 @@ test "a loose date in her reason isn't a second due date, before or after it's s
   tab.click("Mark as sent")
   expect tab.texts(css(".reminder small")) == ["Sent 1 March, due 15 March"]
 }
+
+test "asking permission is a hedge, which a firmer rung drops along with \"let me know\"" {
+  tab = empty_desk()
+  write(tab, "Please pay by 12 March, and let me know if anything is unclear.")
+  expect tab.texts(css(".stamp")) == ["Ready to send"]
+  write(tab, "Please pay by 12 March, let me know if that's okay.")
+  expect tab.texts(css(".stamp")) == ["Not ready"]
+  expect tab.texts(css(".paper .piece[data-kind=hedge]")) == ["if that's okay"]
+  tab.click(css(".wording", text: "Please pay by 12 March."))
+  expect tab.texts(css(".stamp")) == ["Ready to send"]
+}
