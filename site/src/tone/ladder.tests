@@ -362,3 +362,37 @@ test "\"if you could pay\" is reworded where it asks, but not where it sets the 
   expect rungs("It is £850, if you could pay by Friday that would be great.")
     .has("60 It is £850, please pay by Friday.")
 }
+
+const listed_conditions: List<Text> = [
+  "if possible", "if at all possible", "if that's okay", "if it is convenient", "if you can",
+  "if that's alright with you", "if it's not too much trouble", "if you like", "if you wish",
+  "if you're able", "if convenient", "if you don't mind", "if you get a chance",
+  "if that's ok for you", "if you can manage that", "if you can meet the deadline",
+]
+
+test "a listed hedge is still one after \"let me know\", and the two go together" (
+  choices: [u8; 3],
+) {
+  condition = pick(listed_conditions, choices[0])
+  invitation = pick(
+    ["let me know", "please let me know", "just let us know", "could you let me know"],
+    choices[1],
+  )
+  (before, after) = each(
+    ("Please pay by 12 March", "."),
+    ("Please pay by 12 March, as I am closing my books", "."),
+    ("Please pay by 12 March", ", or I will add a late fee."),
+    ("Payment is due by 12 March", "."),
+  )
+  join = pick([", ", ", and ", " and ", ", but ", "; ", " — ", " ("], choices[2])
+  text = "{before}{join}{invitation} {condition}{if join == " (" { ")" } else { "" }}{after}"
+  own = Sentence(text, today)
+  expect not is_ready("Please pay. {text}")
+  expect pieces_of(own).filter(piece => piece.kind == :hedge).map(piece => piece.text)
+    == [condition]
+
+  others = Ladder(Draft(text), 0, text, today).rungs.filter(rung => not rung.is_own)
+  expect others.any(rung => rung.text == "{before}{after}")
+    and is_ready("Please pay. {before}{after}")
+  expect not others.any(rung => rung.text.contains("know"))
+}
