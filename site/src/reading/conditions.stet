@@ -1,13 +1,16 @@
 // Finds the "if" and "unless" clauses that hedge a request for payment, or its date. No list could
 // hold them all, so every such clause counts, and it's the harmless ones that are listed.
 import ./consequences { find_resolve }
-import ./cues { Cue }
+import ./cues { Cue, find_cues }
 import ./facts { has_amount }
 import ./phrases { Phrases }
-import ./sentence { Sentence, kind_of }
+import ./sentence { Sentence, kind_of, mentions_debt }
 import ./words { Span, Token, clause_start, is_clause_break, word_at }
 
 const inviting = Phrases(["let me|us know"])
+
+const determiners = Phrases(["a|an|the|my|your|any|some"])
+const terms = Phrases(["date|day|time|amount|fee|funds|transfer"])
 
 const thanking =
   Phrases(["would be very|really|so? grateful", "would really|greatly? appreciate it?"])
@@ -68,7 +71,7 @@ const forms_of_pay = Phrases(["pay|pays|paid|paying|payment|payments|payable"])
 // The sentence's cues, with its conditions among them. A clause takes the place of a listed phrase
 // that it begins with, such as "if you can", so that it counts once.
 pub fn with_conditions(sentence: Sentence) -> List<Cue> {
-  if not wants_payment(sentence) and sentence.threats.is_empty() { return sentence.cues }
+  if not makes_demand(sentence) { return sentence.cues }
   clauses = hedging_clauses(sentence)
   var cues = sentence.cues.filter(
     cue => not clauses.any(run => run.start == cue.run.start)
@@ -81,12 +84,17 @@ pub fn with_conditions(sentence: Sentence) -> List<Cue> {
 
 pub fn hedging_clauses(sentence: Sentence) -> List<Span> {
   var clauses = List<Span>()
-  if not wants_payment(sentence) { return clauses }
+  if not makes_demand(sentence) { return clauses }
   tokens = sentence.tokens
   for at, token in tokens {
     if token.word is not "if" | "unless" or is_in_opening(sentence, at) { continue }
     run = Span { start: at, end: clause_end(sentence, at) }
-    is_harmless = inviting.start_before(tokens, at) is not none
+    if inviting.start_before(tokens, at) is not none {
+      if asks_permission(tokens[at..run.end]) { clauses.push(run) }
+      continue
+    }
+
+    is_harmless = not wants_payment(sentence)
       or (thanking.start_before(tokens, at) is not none and has_demand(sentence, at, run.end))
       or is_about_being_unpaid(tokens[at..run.end])
       or leads_to_threat(sentence, run)
@@ -114,13 +122,30 @@ fn wants_payment(sentence: Sentence) -> Bool {
   (sentence.ask?.is_for_payment else false) or not sentence.deadlines.is_empty()
 }
 
+fn makes_demand(sentence: Sentence) -> Bool {
+  wants_payment(sentence) or not sentence.threats.is_empty()
+}
+
+// After "let me know", only a listed hedge counts, as "if that's okay" does.
+fn asks_permission(clause: [Token]) -> Bool {
+  listed = find_cues(clause).first_where(cue => cue.run.start == 0) else return false
+  rest = clause[listed.run.end..]
+
+  // "If you can use a card" and "if you like the sketches" only begin like one.
+  is_about_something_else = clause[1].word == "you"
+    and determiners.occur_in(rest)
+    and not (mentions_debt(rest) or terms.occur_in(rest))
+  word_at(rest, 0) != "not" and not is_about_something_else
+}
+
 // Whether the request or a deadline begins from the token `start` up to `end`.
 pub fn has_demand(sentence: Sentence, start: Int, end: Int) -> Bool {
   (sentence.ask is some(ask) and start <= ask.run.start < end)
     or sentence.deadlines.any(deadline => start <= deadline.run.start < end)
 }
 
-// The list hears "if you can" in "let me know if you can", and in "if you can't".
+// The list hears "if you can" in "if you can't". After "let me know", it's the clause that's
+// judged.
 fn is_misheard(tokens: [Token], cue: Cue) -> Bool {
   tokens[cue.run.start].word == "if"
     and (inviting.start_before(tokens, cue.run.start) is not none

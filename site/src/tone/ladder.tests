@@ -264,7 +264,10 @@ const outcomes: List<Text> = [
 
 test "whatever she makes depend on a condition is never left without it" (choices: [u8; 3]) {
   outcome = pick(outcomes, choices[0])
-  condition = pick(["if you ignore this", "unless you act", "if this drags on"], choices[1])
+  condition = pick(
+    ["if you ignore this", "unless you act", "if this drags on", "if you don't let me know"],
+    choices[1],
+  )
   text = pick(
     [
       "{condition}, {outcome}, so please pay.",

@@ -59,6 +59,13 @@ const leaning = Phrases([
   "no worries|problem",
 ])
 
+// These go with the hedge that follows them, and nothing else in the sentence depends on the two.
+const inviting = Phrases([
+  ";? and|but|so? please? just|do? let me|us know",
+  ";? and|but|so? please? can|could|would|will you please|just? let me|us know",
+  ";? and|but|so? please? feel free to let me|us know",
+])
+
 const undertaking = Phrases(["i|we will|shall|may|might", "i|we am|are going to"])
 const foretelling = Phrases(["will|shall|may|might|would"])
 const stating = Phrases(["am|is|are"])
@@ -73,10 +80,14 @@ pub fn without_conditions(sentence: Sentence) -> Text {
   kept = find_facts(tokens).map(fact => fact.run)
     + sentence.threats.map(threat => threat.run)
     + undertakings
-  runs = hedging_clauses(sentence)
-    .map(clause => with_dependents(sentence, clause))
-    .filter(run => not kept.any(other => other.overlaps(run)))
-    .filter(run => not governs_earlier(sentence, run) and not governs_later(sentence, run))
+  runs = hedging_clauses(sentence).filter_map(clause => {
+    run = with_dependents(sentence, clause)
+    is_invited = inviting.start_before(tokens, clause.start) is not none
+    is_needed = kept.any(other => other.overlaps(run))
+      or (not is_invited and (governs_earlier(sentence, run) or governs_later(sentence, run)))
+    if is_needed { none } else { run }
+  })
+
   omit(sentence.text, tokens, runs)
 }
 
@@ -121,7 +132,9 @@ fn point_start(tokens: [Token], at: Int) -> Int {
 // A clause takes with it the words and marks that it would leave stranded.
 fn with_dependents(sentence: Sentence, clause: Span) -> Span {
   (tokens, end) = (sentence.tokens, clause.end)
-  start = leaning.start_before(tokens, clause.start) else clause.start
+  start = leaning.start_before(tokens, clause.start)
+    else inviting.start_before(tokens, clause.start)
+    else clause.start
   before = word_at(tokens, start - 1)
   is_closed = end == tokens.size or is_clause_break(tokens[end].word)
 
