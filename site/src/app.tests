@@ -1,5 +1,5 @@
 // In these tests, today is Monday 1 March 2027.
-import test_tabs { BrowserTab, css, in_row, open_tab, wait }
+import test_tabs { BrowserTab, css, in_row, open_blank_tab, open_tab, wait }
 
 with test_tabs
 
@@ -624,4 +624,28 @@ test "asking permission is a hedge, which a firmer rung drops along with \"let m
   expect tab.texts(css(".paper .piece[data-kind=hedge]")) == ["if that's okay"]
   tab.click(css(".wording", text: "Please pay by 12 March."))
   expect tab.texts(css(".stamp")) == ["Ready to send"]
+}
+
+fn open_with_saved(text: Str) -> BrowserTab {
+  tab = open_blank_tab()
+  tab.store(:local, "chase", text)
+  tab.visit("/")
+  tab
+}
+
+fn tells_of_loss(tab: BrowserTab) -> Bool {
+  tab.screen().contains("Your saved letters couldn’t be read.")
+}
+
+test "she's told if her saved letters couldn't be read" {
+  tab = open_with_saved("not a letter")
+  expect tells_of_loss(tab) and tab.texts(selected) == [own_request]
+}
+
+test "a first visit, and a reload after a save, tell of no loss" {
+  tab = open_tab("/")
+  expect not tells_of_loss(tab)
+  write(tab, "Please pay.")
+  tab.reload()
+  expect not tells_of_loss(tab) and tab.texts(selected) == ["Please pay."]
 }
