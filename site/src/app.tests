@@ -649,3 +649,27 @@ test "a first visit, and a reload after a save, tell of no loss" {
   tab.reload()
   expect not tells_of_loss(tab) and tab.texts(selected) == ["Please pay."]
 }
+
+test "however a save is damaged, the example never takes its place unexplained" (at: u16) {
+  set_time_limit(120s)
+  tab = open_tab("/")
+  write(tab, "Please pay.")
+  saved = tab.stored(:local, "chase") else panic("nothing was saved")
+  damaged = match each("cut short", "wrong date", "wrong type", "wrong shape") {
+    "cut short" => saved.first_bytes(at % saved.size)
+    "wrong date" => saved.replace("2027-01-25", "2027-01-32")
+    "wrong type" => saved.replace(`"Please pay."`, "{at}")
+    else => "[{saved}]"
+  }
+
+  // She's told both while the page is open and when she comes back.
+  tab.store(:local, "chase", damaged)
+  wait(1s)
+  expect tells_of_loss(tab)
+  tab.reload()
+  expect tells_of_loss(tab)
+
+  // Starting again ends the notice, and doesn't destroy what couldn't be read.
+  tab.click("Start my own")
+  expect not tells_of_loss(tab) and tab.stored(:local, "chase.unread") == damaged
+}
