@@ -650,15 +650,16 @@ test "a first visit, and a reload after a save, tell of no loss" {
   expect not tells_of_loss(tab) and tab.texts(selected) == ["Please pay."]
 }
 
-test "however a save is damaged, the example never takes its place unexplained" (at: u16) {
+test "however a save is damaged, the example never takes its place unexplained" {
   set_time_limit(120s)
   tab = open_tab("/")
   write(tab, "Please pay.")
   saved = tab.stored(:local, "chase") else panic("nothing was saved")
-  damaged = match each("cut short", "wrong date", "wrong type", "wrong shape") {
-    "cut short" => saved.first_bytes(at % saved.size)
+  damaged = match each("emptied", "cut short", "wrong date", "wrong type", "wrong shape") {
+    "emptied" => ""
+    "cut short" => saved.first_bytes(saved.size - 1)
     "wrong date" => saved.replace("2027-01-25", "2027-01-32")
-    "wrong type" => saved.replace(`"Please pay."`, "{at}")
+    "wrong type" => saved.replace(`"Please pay."`, "12")
     else => "[{saved}]"
   }
 

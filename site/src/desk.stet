@@ -26,6 +26,7 @@ pub live reminders = @store.value.reminders
 pub live earlier = @reminders.map(reminder => Letter(reminder.text, reminder.sent))
 pub live review = review_draft()
 pub live is_example = @store.value.is_example
+pub live is_unreadable = @store.is_unreadable
 pub live is_empty = @reminders.is_empty() and @draft.text.is_blank()
 pub live can_undo = @history.can_undo()
 pub live can_redo = @history.can_redo()

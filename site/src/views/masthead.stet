@@ -1,4 +1,4 @@
-// The page's title, and the way to clear the desk.
+// The page's title, the way to clear the desk, and word of any letters that couldn't be read.
 import widgets/dialog
 import ../desk
 import ../tuning
@@ -46,4 +46,9 @@ pub view Masthead() {
       </button>
     </div>
   </header>
+  if desk.is_unreadable {
+    <p class="alert warning unreadable" role="alert">
+      "Your saved letters couldn’t be read. The letters below are only an example."
+    </p>
+  }
 }
