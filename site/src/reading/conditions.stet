@@ -131,8 +131,8 @@ fn asks_permission(clause: [Token]) -> Bool {
   listed = find_cues(clause).first_where(cue => cue.run.start == 0) else return false
   rest = clause[listed.run.end..]
 
-  // "If you can use a card" and "if you like the sketches" only begin like one.
-  is_about_something_else = clause[1].word == "you"
+  // "If you can use a card" and "if it's okay to post the prints" only begin like one.
+  is_about_something_else = (clause[1].word == "you" or word_at(rest, 0) == "to")
     and determiners.occur_in(rest)
     and not (mentions_debt(rest) or terms.occur_in(rest))
   word_at(rest, 0) != "not" and not is_about_something_else

@@ -51,6 +51,8 @@ test "these conditions let nobody off" {
     "I will add a late fee, unless the money is with me by 15 March.",
     "I'd be grateful if payment could be made by 15 March.",
     "Please pay, and let me know if you can use a card.",
+    "Please pay, and let me know if it's okay to post the prints.",
+    "Please pay, and let me know if you can't.",
     "If you have any questions, please call.",
   )
   expect hedges(text) == ""
