@@ -45,6 +45,8 @@ pub fn Ladder.new(draft: Draft, position: Size, wording: Str, today: Date) -> La
 
     invariant every rung in ladder.rungs { rung.text == own.text or keeps_price(rung.text, own) }
 
+    prove may_reword(draft.text, position, text)
+
     proposal = Sentence(text, today)
     if proposal.firmness is some(score) and is_fair(proposal, own) and has_conditions(text, own) {
       ladder.add(Rung { text, firmness: score })
