@@ -605,6 +605,17 @@ test "the check says nothing of the year if she wrote it, or it isn't what's wro
   expect tab.texts(due_check) == [detail]
 }
 
+test "a far-off second date holds the letter back, and the check shows the year that it took" {
+  tab = empty_desk()
+  write(tab, "Please pay £400 by 15 March and £450 by 30 June.")
+  expect tab.texts(css(".stamp")) == ["Not ready"]
+  expect tab.texts(due_check)
+    == ["With no year given, the page took 30 June 2026. You can write the year."]
+  write(tab, "Please pay the £850, which was due by 30 June, by 15 March.")
+  expect tab.texts(css(".stamp")) == ["Ready to send"]
+  expect tab.texts(due_check) == ["Monday 15 March 2027."]
+}
+
 test "a loose date in her reason isn't a second due date, before or after it's sent" {
   tab = empty_desk()
   write(tab, "Please pay by 15 March, or by the end of the month.")

@@ -94,7 +94,7 @@ const other_business = Phrases([
 const debt = Phrases(["invoice|invoices|balance|amount|fee|total|£|$|€"])
 
 pub fn find_deadlines(tokens: [Token], dates: [Mention], ask: Ask?, sent: Date) -> List<Deadline> {
-  var deadlines = List<Deadline>(), last_date_end = 0
+  var deadlines = List<Deadline>()
   for date in dates {
     if deadlines.last() is some(first)
         and joins_second_day(tokens[first.run.end..date.run.start])
@@ -105,11 +105,7 @@ pub fn find_deadlines(tokens: [Token], dates: [Mention], ask: Ask?, sent: Date) 
         is_in_reason: first.is_in_reason and offers_choice(tokens[first.run.end..date.run.start]),
       })
     } else if lead_start(tokens, date, ask) is some(start) {
-      var from = max(last_date_end, clause_start(tokens, start))
-      if ask is some(request) and request.run.end <= start { from = max(from, request.run.end) }
-      is_recalled = retractions.occur_in(tokens[from..date.run.start])
-        or replacing.start_before(tokens, start) is not none
-      if not is_recalled and is_about_payment(tokens, date.run, ask) {
+      if not is_recalled(tokens, dates, date, start, ask) and is_about_payment(tokens, date.run, ask) {
         // An invoice that's "due 04/02/2027" may well be overdue, but "by" looks ahead.
         looks_ahead =
           word_at(tokens, date.run.start - 1) is "by" | "before" | "until" | "till" | "than"
@@ -120,12 +116,34 @@ pub fn find_deadlines(tokens: [Token], dates: [Mention], ask: Ask?, sent: Date) 
         })
       }
     }
-
-    // In "I asked you on 1 May to pay by 8 May", the recalling goes on past the first date.
-    if resuming.end_from(tokens, date.run.end) is none { last_date_end = date.run.end }
   }
 
   deadlines.map(deadline => with_rivals(tokens, deadline, deadlines, sent))
+}
+
+// The dates after "by" that aren't only recalled, whatever is wanted by then. "Before" and the like
+// have other uses, so they count only where payment is wanted.
+pub fn find_by_dates(tokens: [Token], dates: [Mention], ask: Ask?) -> List<Mention> {
+  dates.filter(date => {
+    start = lead_start(tokens, date, ask) else return false
+    lead = tokens[start..date.run.start]
+    is_by = lead.any(token => token.word == "by")
+      or (lead.any(token => token.word is "before" | "until" | "till" | "than")
+        and is_about_payment(tokens, date.run, ask))
+    is_by and not is_recalled(tokens, dates, date, start, ask)
+  })
+}
+
+// `start` is where the words that lead up to the date begin.
+fn is_recalled(tokens: [Token], dates: [Mention], date: Mention, start: Int, ask: Ask?) -> Bool {
+  // In "I asked you on 1 May to pay by 8 May", the recalling goes on past the first date.
+  previous = dates.last_where(
+    other => other.run.end <= date.run.start and resuming.end_from(tokens, other.run.end) is none
+  )
+  var from = max(previous?.run.end else 0, clause_start(tokens, start))
+  if ask is some(request) and request.run.end <= start { from = max(from, request.run.end) }
+  retractions.occur_in(tokens[from..date.run.start])
+    or replacing.start_before(tokens, start) is not none
 }
 
 // Whether these words, between a deadline and another date, make that a deadline too.

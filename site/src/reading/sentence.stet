@@ -4,7 +4,7 @@ import ./conditions { with_conditions }
 import ./consequences { Threat, find_resolve, find_threats }
 import ./cues { Cue, Tone, find_cues }
 import ./dates { Mention, find_dates }
-import ./deadlines { Deadline, deadline_firmness, find_deadlines }
+import ./deadlines { Deadline, deadline_firmness, find_by_dates, find_deadlines }
 import ./firmness { Firmness, score }
 import ./phrases { Phrases }
 import ./requests { Ask, find_ask }
@@ -30,6 +30,7 @@ pub data Sentence {
   cues: List<Cue>,
   dates: List<Mention>,
   deadlines: List<Deadline>,
+  by_dates: List<Mention>,
   threats: List<Threat>,
   kinds: List<Kind> = [],
   firmness: Firmness? = none,
@@ -56,8 +57,9 @@ pub fn Sentence.read(letter: Str, span: Span, sent: Date) -> Sentence {
   tokens = tokenize(text)
   (ask, dates) = (find_ask(tokens), find_dates(tokens, sent))
   deadlines = find_deadlines(tokens, dates, ask, sent)
+  by_dates = find_by_dates(tokens, dates, ask)
   (cues, threats) = (find_cues(tokens), find_threats(tokens))
-  var sentence = Sentence { span, text, tokens, ask, cues, dates, deadlines, threats }
+  var sentence = Sentence { span, text, tokens, ask, cues, dates, deadlines, by_dates, threats }
   sentence.cues = with_conditions(sentence)
   sentence.kinds = Kind.all.filter(kind => sentence.fits(kind))
   if not sentence.kinds.is_empty() {

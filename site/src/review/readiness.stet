@@ -1,5 +1,6 @@
 // Decides whether a letter is ready to send, and if it isn't, what stands in the way.
 import time { Date }
+import ../reading/calendar { days_between }
 import ../reading/dates { Doubt }
 import ../reading/letter { Letter }
 import ../reading/sentence { Sentence }
@@ -9,7 +10,10 @@ import ./undoing { Undoing, find_undoing }
 pub type Request = direct(at: Size) | indirect(at: Size) | missing
 pub type DueDate = definite(Date) | flawed(at: Size, flaw: Flaw) | missing
 
-pub type Flaw = doubtful(Doubt) | past | hedged | waived | two_days(Date, Date)
+pub type Flaw = doubtful(Doubt) | past | hedged | waived | two_days(Date, Date) | far_off(Date)
+
+// A day that's asked for, and is read as longer ago than this, was probably meant to be to come.
+const most_days_ago = 180
 
 // No other file can make or change one, so every review keeps the claims below.
 pub type Review {
@@ -53,6 +57,9 @@ pub fn Review.new(letter: Letter, earlier: [Letter]) -> Review {
       }
     }
   }
+
+  // Nor is it ready if a request has a "by" date that the page put over 180 days in the past.
+  claim if result.is_ready() { not asks_by_far_off_day(letter) }
 
   // A letter with both is ready, unless it's angry or undoes a deadline.
   claim if asks_directly(letter) and has_definite_due_date(letter) {
@@ -111,7 +118,19 @@ spec fn has_definite_due_date(letter: Letter) -> Bool {
     }
   }
 
-  is_set and every sentence in letter.sentences { not sentence.sounds(:waiver) }
+  is_set
+    and not asks_by_far_off_day(letter)
+    and every sentence in letter.sentences { not sentence.sounds(:waiver) }
+}
+
+spec fn asks_by_far_off_day(letter: Letter) -> Bool {
+  any sentence in letter.sentences {
+    sentence.ask is not none and any date in sentence.by_dates {
+      date.assumed_year is not none
+        and date.day is some(day)
+        and days_between(day, letter.sent) > 180
+    }
+  }
 }
 
 spec fn is_only_day(letter: Letter, day: Date) -> Bool {
@@ -150,6 +169,7 @@ fn find_due_date(letter: Letter) -> DueDate {
       return :flawed(at, :waived)
     }
 
+    if find_far_off(letter) is some((at, day)) { return :flawed(at, :far_off(day)) }
     if firm_day(setter, letter.sent) is some(day) { return :definite(day) }
   }
 
@@ -166,6 +186,23 @@ fn find_clash(letter: Letter, due: Date) -> (Size, Date)? {
       deadline => not deadline.is_aside() and deadline.date.clashes_with(due, letter.sent)
     )
     if clash?.date.day is some(other) { return (at, other) }
+  }
+
+  none
+}
+
+// Returns a far-off day in a request, and the position of that request.
+fn find_far_off(letter: Letter) -> (Size, Date)? {
+  claim (result is not none) == asks_by_far_off_day(letter)
+
+  for at, sentence in letter.sentences {
+    if sentence.ask is none { continue }
+    for date in sentence.by_dates {
+      day = date.day else continue
+      if date.assumed_year is not none and days_between(day, letter.sent) > most_days_ago {
+        return (at, day)
+      }
+    }
   }
 
   none

@@ -450,3 +450,40 @@ test "a loose date in a reason is the deadline if the letter gives no other" {
   expect march_review(text).due == :flawed(0, :doubtful(:no_month))
   expect Letter(text, first_of_march).due() == day("2027-03-31")
 }
+
+test "a far-off day in a request holds a letter back, however it's led up to" {
+  rest = each(
+    " and £450 by 30 June.",
+    " and £450 by Wednesday 30 June.",
+    " and £450 by 5pm on June 30.",
+    " and £450 by the end of June.",
+    " and £450 no later than 30 June.",
+    " and £450 on or before 30 June.",
+    ", and reply by 30 June.",
+  )
+  expect march_review("Please pay £400 by 15 March{rest}").due
+    == :flawed(0, :far_off(day("2026-06-30")))
+}
+
+test "a far-off day leaves a letter ready if it's recalled, has its year or isn't asked for" {
+  text = each(
+    "I asked you to pay by 30 June. Please pay by 15 March.",
+    "Please pay the £850, which was due by 30 June, by 15 March.",
+    "I asked you on 1 June to pay by 30 June, so please pay by 15 March.",
+    "Please pay by 15 March instead of by 30 June.",
+    "Please pay £400 by 15 March and £450 by 30 June 2026.",
+    "Please pay invoice 12 (due 30 June) by 15 March.",
+    "Please pay by 15 March, as I'm away until 30 June.",
+    "Please pay by 15 March. The prints will be ready by 30 June.",
+  )
+  found = march_review(text)
+  expect found.is_ready() and found.due == :definite(day("2027-03-15"))
+}
+
+test "of all the days in a year, only those from 180 days ago to yesterday can be a second one" {
+  for offset in -274..=90 {
+    other = first_of_march.plus_days(offset) else panic("that's in the calendar")
+    text = "Please pay £400 by 15 March and £450 by {day_and_month(other)}."
+    expect march_review(text).is_ready() == (-180 <= offset < 0 or offset == 14)
+  }
+}

@@ -74,6 +74,8 @@ fn explain_flaw(flaw: Flaw) -> Text {
     :past => "That day has already gone by."
     :two_days(first, second) =>
       "It wants payment by both {in_full(first)} and {in_full(second)}. Keep to one."
+    :far_off(day) =>
+      "With no year given, the page took {day_and_month(day)} {day.year}. You can write the year."
     :doubtful(:relative | :no_month) =>
       "It depends on when they read it. Name the day and the month."
     :doubtful(:month_end) => "The end of a month can be read loosely. Name the day."
