@@ -297,14 +297,14 @@ test "she clears the example, writes a letter, copies it, and measures the next 
   expect tab.is_visible("Reminder 1 said 9 March. This quietly brings it forward to 5 March.")
 }
 
-test "her own words are cleared only after she confirms it" {
+test "her own words are deleted only after she confirms it" {
   tab = open_tab("/")
   write(tab, "Please pay.")
-  tab.click("Start afresh")
+  tab.click("Delete this invoice")
   tab.click("Cancel")
   expect tab.texts(selected) == ["Please pay."]
-  tab.click("Start afresh")
-  tab.click("Clear them")
+  tab.click("Delete this invoice")
+  tab.click("Delete")
   expect tab.value("Draft") == ""
 }
 
@@ -684,4 +684,78 @@ test "however a save is damaged, the example never takes its place unexplained" 
   // Starting again ends the notice, and doesn't destroy what couldn't be read.
   tab.click("Start my own")
   expect not tells_of_loss(tab) and tab.stored(:local, "chase.unread") == damaged
+}
+
+const heading = css(".invoice-bar h2")
+
+test "\"New invoice\" erases the example only if it's untouched" {
+  tab = open_tab("/")
+  expect tab.texts(heading) == ["Tom, invoice 1042"]
+  touch = each("nothing", "tuned", "typed")
+  if touch == "tuned" { tab.click("Firmer") }
+  if touch == "typed" { write(tab, "Please pay.") }
+  tab.click("New invoice")
+  expect tab.texts(heading) == ["Unnamed invoice"] and tab.is_focused("Draft")
+  expect tab.count(css(".reminder")) == 0 and tab.is_disabled("Undo")
+  tab.click("Delete this invoice")
+  tab.click("Delete")
+  expect tab.texts(heading)
+    == [if touch == "nothing" { "Unnamed invoice" } else { "Tom, invoice 1042" }]
+}
+
+// This is what the page saved before it had a book.
+const old_save = `{"reminders":[{"id":2,"sent":"2027-01-25","text":"Sorry! Please pay."},{"id":1,"sent":"2027-02-08","text":"Please pay £850 by 22 February."}],"draft":{"text":"It was due on 22 February. Please pay £580 by 15 March.","originals":[{"position":1,"wording":"Please pay £580 by 15 March.","own_words":"Kindly pay £580 by 15 March."}]},"is_example":false}`
+
+test "letters that were saved before the book open as one invoice with blank details" {
+  tab = open_with_saved(old_save)
+  for _ in 0..2 {
+    expect tab.texts(heading) == ["Unnamed invoice"] and not tells_of_loss(tab)
+    expect copied_letter(tab) == "It was due on 22 February. Please pay £580 by 15 March."
+    expect tab.texts(css(".reminder small"))
+      == ["Sent 25 January, no deadline", "Sent 8 February, due 22 February"]
+
+    expect tab.texts(css(".stamp, .verdict h2")) == ["Holds steady", "Ready to send"]
+    expect tab.is_visible("Kindly pay £580 by 15 March.")
+
+    // This saves it in the new layout.
+    tab.click("Firmer")
+    tab.click("Undo")
+    tab.reload()
+  }
+}
+
+test "two tabs on different invoices each keep to their own, with their own Undo" {
+  first = open_tab("/")
+  write(first, "For Tom.")
+  second = open_tab("/")
+  second.click("New invoice")
+  for text in ["Please pay", "Please pay me."] {
+    write(first, "Tom: {text}")
+    write(second, "Ana: {text}")
+  }
+
+  first.click("Undo")
+  expect copied_letter(first).starts_with("Hi Tom,")
+  first.click("Redo")
+  for tab in [first, second] { tab.reload() }
+  expect copied_letter(first) == "Tom: Please pay me."
+  expect copied_letter(second) == "Ana: Please pay me."
+}
+
+test "when another tab deletes the open invoice, what she was doing doesn't reach the next" {
+  first = open_tab("/")
+  write(first, "For Tom.")
+  first.click("New invoice")
+  first.type("Draft", "For Ana.")
+  second = open_tab("/")
+  pending = each("typing", "reminder", "deleting")
+  if pending == "reminder" { first.click("Paste a reminder") }
+  if pending == "deleting" { first.click("Delete this invoice") }
+  second.click("Delete this invoice")
+  second.click("Delete")
+  if pending == "deleting" { first.click("Delete") }
+  expect first.is_visible("The invoice that was open here has been deleted in another tab.")
+  expect first.count(css("dialog")) == 0
+  if pending == "typing" { expect not first.is_focused("Draft") }
+  expect copied_letter(first) == "For Tom."
 }

@@ -1,41 +1,56 @@
-// The letters that are on the desk. Views read them, and change them only through this file.
+// The book, and the invoice that's open on the desk. Views read them, and change them only through
+// this file.
 import locale
 import storage
 import time { Date }
+import widgets/toasts
 import extra/undo
 import ./chase { Chase, Reminder }
-import ./example { example_chase }
+import ./example { example_invoice }
+import ./ledger/book as books { Book }
 import ./reading/consequences { Consequence }
 import ./reading/letter { Letter }
 import ./review/readiness { Review }
 import ./tone/draft as drafts { Draft }
 import ./typing { loses_much }
 
+const open_key = "open-invoice"
+
+// An invoice's steps for Undo, and its letters as this tab last left them.
+data Trail { history: undo.History<Chase>, left: Chase }
+
 pub var today = local_today()
-var example = example_chase(local_today())
-var history = undo.History<Chase>.new(max_steps: 200)
+var example = example_invoice(local_today())
+var trails = Map<Int, Trail>()
 
 // During a spell of typing, this is the desk as it was when the letter was at its longest.
 var fullest: Chase? = none
 
-live store = storage.slot("chase", @example, on.outside_change: forget_history())
+// A reload goes back to this tab's own invoice, and a new tab starts on the last one opened.
+var chosen_id = (Storage.get(:session, open_key) else Storage.get(:local, open_key))?.to_int()
 
-pub live draft = @store.value.draft
+live store = storage.slot("chase", Book(@example), on.outside_change: follow_other_tab())
+
+pub live invoices = @store.value.invoices
+
+pub live open_id: Int = if @chosen_id is some(id) and @invoices.has(id) {
+  id
+} else {
+  @invoices.keys().max() else panic("a book is never empty")
+}
+
+live invoice = @invoices[@open_id]
+
+pub live account = @invoice.account
+pub live draft = @invoice.chase.draft
 pub live letter = Letter(@draft.text, @today)
-pub live reminders = @store.value.reminders
+pub live reminders = @invoice.chase.reminders
 pub live earlier = @reminders.map(reminder => Letter(reminder.text, reminder.sent))
 pub live review = review_draft()
-pub live is_example = @store.value.is_example
+pub live is_example = @invoice.is_example()
 pub live is_unreadable = @store.is_unreadable
-pub live is_empty = @reminders.is_empty() and @draft.text.is_blank()
-pub live can_undo = @history.can_undo()
-pub live can_redo = @history.can_redo()
-
-pub fn has_own_words() -> Bool {
-  claim last load returned saved and result != saved.is_example
-
-  not load().is_example
-}
+pub live can_undo = @trails.get(@open_id)?.history.can_undo() else false
+pub live can_redo = @trails.get(@open_id)?.history.can_redo() else false
 
 fn review_draft() -> Review { Review(@letter, @earlier) }
 
@@ -49,20 +64,50 @@ task follow_calendar {
   }
 }
 
-// Makes one step that Undo can take back. A change that's refused makes none.
-fn change(make: fn(edit Chase)) { save(it => @history.change(edit it, make)) }
+// Whichever invoice opens is then the chosen one, so that another tab's new one can't displace it.
+task remember_open_invoice {
+  restart on @open_id
 
-fn save(make: fn(edit Chase)) {
+  open(@open_id)
+}
+
+pub fn open(id: Int) {
+  (@chosen_id, @fullest) = (id, none)
+  _ = Storage.set(:session, open_key, "{id}")
+  _ = Storage.set(:local, open_key, "{id}")
+}
+
+// Undo mustn't erase another tab's work, so the invoices whose letters it changed lose their steps.
+fn follow_other_tab() {
+  @trails.retain((id, trail) => @invoices.get(id)?.chase == trail.left)
+  if not @trails.has(@open_id) { @fullest = none }
+  if @chosen_id != @open_id and not @is_unreadable {
+    toasts.show("The invoice that was open here has been deleted in another tab.")
+  }
+}
+
+// Makes one step that Undo can take back. A change that's refused makes none.
+fn change(make: fn(edit Chase)) { save((it, history) => history.change(edit it, make)) }
+
+fn save(make: fn(edit Chase, edit undo.History<Chase>)) {
   var next = load()
-  make(edit next)
+  if not @trails.has(@open_id) {
+    @trails[@open_id] = Trail { history: undo.History<Chase>.new(max_steps: 200), left: next }
+  }
+
+  make(edit next, edit @trails[@open_id].history)
+  @trails[@open_id].left = next
   keep(next)
   @fullest = none
 }
 
 // The claims name these two, to say what goes into a change and what comes out of it.
-fn load() -> Chase { @store.value }
+fn load() -> Chase { @invoice.chase }
 
-fn keep(next: Chase) { @store.set(next) }
+fn keep(next: Chase) {
+  id = @open_id
+  @store.change(book => book.set_chase(id, next))
+}
 
 spec fn is_saved(given: Draft) -> Bool { last load returned saved and given == saved.draft }
 
@@ -78,11 +123,6 @@ spec fn keeps_all_but(next: Chase, opened: Reminder?) -> Bool {
     and every reminder in saved.reminders { opened == reminder or next.reminders.has(reminder) }
 }
 
-fn forget_history() {
-  @history.clear()
-  @fullest = none
-}
-
 // A spell of typing is one step, until she deletes or types over much of what it added.
 pub fn retype(text: Str) {
   claim keep.calls.size == 1
@@ -92,8 +132,11 @@ pub fn retype(text: Str) {
 
   before = copy @fullest else load()
   is_new_step = @fullest is none or loses_much(before.draft.text, text)
-  if is_new_step { @history.record(before) }
-  save(it => it.retype(text))
+  save((it, history) => {
+    if is_new_step { history.record(before) }
+    it.retype(text)
+  })
+
   @fullest = if is_new_step or text.size >= before.draft.text.size { load() } else { before }
 }
 
@@ -160,12 +203,22 @@ pub fn mark_sent() {
   change(it => it.mark_sent(@today))
 }
 
-pub fn clear() {
-  claim before keep(next) { next.draft.text == "" and next.reminders.is_empty() }
+pub fn step_back() { save((it, history) => _ = history.undo(edit it)) }
 
-  change(it => it = Chase {})
+pub fn step_forward() { save((it, history) => _ = history.redo(edit it)) }
+
+pub fn add_invoice() {
+  if @invoice == @example { return replace_example() }
+  open(@store.change(book => book.add()))
 }
 
-pub fn step_back() { save(it => _ = @history.undo(edit it)) }
+pub fn replace_example() {
+  id = @open_id
+  open(@store.change(book => book.replace_example(id)))
+  @trails.retain((kept, _) => @invoices.has(kept))
+}
 
-pub fn step_forward() { save(it => _ = @history.redo(edit it)) }
+pub fn delete_invoice(id: Int) {
+  @store.change(book => book.remove(id))
+  @trails.swap_remove(id)
+}

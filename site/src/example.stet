@@ -1,10 +1,19 @@
 // What a first visit shows. Its dates follow today's, so the story never goes stale.
 import time { Date }
 import ./chase { Chase, Reminder }
+import ./ledger/account { Account, Details }
+import ./ledger/book { Invoice }
 import ./reading/calendar { day_and_month }
 import ./tone/draft { Draft }
 
-pub fn example_chase(today: Date) -> Chase {
+pub fn example_invoice(today: Date) -> Invoice {
+  Invoice {
+    chase: example_chase(today),
+    account: Account(Details { client: "Tom", number: "1042", total: 850 }),
+  }
+}
+
+fn example_chase(today: Date) -> Chase {
   first = """
     Hi Tom,
 

@@ -45,6 +45,11 @@ pub fn start_new_letter() {
   start_writing()
 }
 
+pub fn start_on_invoice() {
+  @picked = none
+  start_tuning()
+}
+
 pub fn start_tuning() {
   if @position is some(at) { select(at) } else { start_writing() }
 }

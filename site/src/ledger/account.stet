@@ -37,6 +37,12 @@ pub fn number_key(number: Str) -> Text {
 
 pub fn Details.has_number(self) -> Bool { not number_key(@number).is_empty() }
 
+// As in "Tom, invoice 1042".
+pub fn Details.title(self) -> Text {
+  if not @has_number() { return if @client.is_blank() { "Unnamed invoice" } else { @client } }
+  if @client.is_blank() { "Invoice {@number}" } else { "{@client}, invoice {@number}" }
+}
+
 pub fn Account.money(self, sum: Sum) -> Money { Money { currency: @details.currency, sum } }
 
 fn Account.paid(self) -> Sum { Sum.units(@payments.sum(payment => payment.amount.units)) }

@@ -1,24 +1,9 @@
-// The page's title, the way to clear the desk, and word of any letters that couldn't be read.
-import widgets/dialog
+// The page's title, the way out of the example, and word of any letters that couldn't be read.
 import ../desk
 import ../tuning
 
-action start_afresh() {
-  skip if running
-
-  if desk.has_own_words() {
-    detail = "This clears your draft and your earlier reminders."
-    if not await dialog.confirm(
-      "Chase another invoice?",
-      detail,
-      accept: "Clear them",
-      is_destructive: true,
-    ) {
-      return
-    }
-  }
-
-  desk.clear()
+fn start_own() {
+  desk.replace_example()
   tuning.start_new_letter()
 }
 
@@ -36,14 +21,9 @@ pub view Masthead() {
           "Your letters stay in this browser."
         }
       </small>
-      <button
-        class="small"
-        class.primary={desk.is_example}
-        disabled={desk.is_empty}
-        on.click={start_afresh()}
-      >
-        if desk.is_example { "Start my own" } else { "Start afresh" }
-      </button>
+      if desk.is_example {
+        <button class="small primary" on.click={start_own()}>"Start my own"</button>
+      }
     </div>
   </header>
   if desk.is_unreadable {

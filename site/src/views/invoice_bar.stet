@@ -1,0 +1,47 @@
+// Says which invoice is open, and leads to the others.
+import icons { Icon }
+import widgets/dialog
+import ../desk
+import ../tuning
+
+fn add_invoice() {
+  desk.add_invoice()
+  tuning.start_new_letter()
+}
+
+action delete_invoice() {
+  skip if running
+
+  // Another invoice may be open by the time that she answers.
+  id = desk.open_id
+  if await dialog.confirm(
+    "Delete this invoice?",
+    "{desk.account.details.title()} will go for good, with its draft, reminders and payments.",
+    accept: "Delete",
+    is_destructive: true,
+  ) {
+    desk.delete_invoice(id)
+    tuning.start_on_invoice()
+  }
+}
+
+pub view InvoiceBar() {
+  <section class="invoice-bar" aria-label="Open invoice">
+    <hgroup><h2>{desk.account.details.title()}</h2></hgroup>
+    <div class="buttons">
+      <button
+        class="ghost icon"
+        aria-label="Delete this invoice"
+        data-tip="Delete this invoice"
+        on.click={delete_invoice()}
+      >
+        <Icon name={icons.trash_2}/>
+      </button>
+    </div>
+    <div class="buttons book">
+      <button class="small" on.click={if event.click_count < 2 { add_invoice() }}>
+        <Icon name={icons.plus}/>"New invoice"
+      </button>
+    </div>
+  </section>
+}
