@@ -47,6 +47,9 @@ claim never uses Storage.set except [
   desk.add_invoice,
   desk.replace_example,
   desk.delete_invoice,
+  desk.set_details,
+  desk.pay,
+  desk.remove_payment,
 ]
 
 // Only these change an invoice's letters, and all but Undo and Redo claim what becomes of the

@@ -748,8 +748,9 @@ test "when another tab deletes the open invoice, what she was doing doesn't reac
   first.click("New invoice")
   first.type("Draft", "For Ana.")
   second = open_tab("/")
-  pending = each("typing", "reminder", "deleting")
+  pending = each("typing", "reminder", "details", "deleting")
   if pending == "reminder" { first.click("Paste a reminder") }
+  if pending == "details" { first.click("Details") }
   if pending == "deleting" { first.click("Delete this invoice") }
   second.click("Delete this invoice")
   second.click("Delete")
@@ -758,4 +759,98 @@ test "when another tab deletes the open invoice, what she was doing doesn't reac
   expect first.count(css("dialog")) == 0
   if pending == "typing" { expect not first.is_focused("Draft") }
   expect copied_letter(first) == "For Tom."
+}
+
+const balance = css(".invoice-bar hgroup p")
+const refusal = css("dialog [role=alert]")
+
+fn give_details(tab: BrowserTab, client: Str, number: Str, total: Str, currency: Str = "£") {
+  tab.click("Details")
+  tab.type("Client", client)
+  tab.type("Invoice number", number)
+  tab.type("Currency", currency)
+  tab.type("Total", total)
+  tab.click("Save details")
+}
+
+// Returns why it was refused, if it was.
+fn record_payment(tab: BrowserTab, amount: Str, day: Str = "2027-03-01") -> Text? {
+  tab.click("Payments")
+  tab.type(css("dialog [inputmode=decimal]"), amount)
+  tab.type("Paid on", day)
+  tab.click("Record payment")
+  why = tab.texts(refusal).first()
+  tab.click("Close")
+  why
+}
+
+test "a change that's refused says why, and changes nothing" {
+  tab = empty_desk()
+  expect tab.texts(balance) == ["No total yet"] and not tab.is_visible("Payments")
+  give_details(tab, "", "A7", "100.30")
+  expect record_payment(tab, "100.10") is none
+  expect tab.texts(balance) == ["£0.20 owed of £100.30"]
+  saved = tab.stored(:local, "chase")
+  expect record_payment(tab, "0.21") == "That’s more than the £0.20 that’s owed."
+  expect record_payment(tab, "£0") == "A payment has to be above zero."
+  expect record_payment(tab, "0.005") == "A payment can have at most two decimals."
+  expect record_payment(tab, "0.10", day: "2027-03-02") == "A payment’s date can’t be after today."
+  expect record_payment(tab, "0.10", day: "") == "Give the day that it was paid."
+  too_low = "£100.10 has been paid, so the total can’t be blank or less than that."
+  for (total, why) in [
+    ("100", too_low),
+    ("", too_low),
+    ("1000000000", "A total has to be under a billion."),
+  ] {
+    give_details(tab, "Changed", "A8", total)
+    expect tab.texts(refusal) == [why]
+    tab.click("Cancel")
+  }
+
+  expect tab.stored(:local, "chase") == saved
+  expect record_payment(tab, "0.20") is none and tab.texts(balance) == ["£100.30 paid in full"]
+  tab.click("New invoice")
+  give_details(tab, "Ana", "#a7", "5")
+  expect tab.texts(refusal) == ["Another invoice already has that number."]
+  expect tab.texts(heading) == ["Unnamed invoice"]
+}
+
+test "payments are listed, kept and removed one at a time, and leave the letter alone" {
+  tab = open_tab("/")
+  before = (copied_letter(tab), tab.texts(css(".score, .reminder small")))
+  for day in ["2027-02-10", "2027-03-01"] { expect record_payment(tab, "400", day: day) is none }
+  give_details(tab, "Thomas", "1043", "1.200,50", currency: "€")
+  tab.reload()
+  expect (copied_letter(tab), tab.texts(css(".score, .reminder small"))) == before
+  expect tab.texts(heading) == ["Thomas, invoice 1043"]
+  expect tab.texts(balance) == ["€400.50 owed of €1,200.50"]
+  tab.click("Payments")
+  tab.click("Remove €400 of 10 February 2027")
+  expect tab.texts(css(".payments b, .payments small")) == ["€400", "1 March 2027"]
+  expect tab.texts(balance) == ["€800.50 owed of €1,200.50"]
+}
+
+test "Undo leaves a payment alone, and can't make its invoice the example again" {
+  tab = open_tab("/")
+  write(tab, "Please pay.")
+  expect record_payment(tab, "400") is none
+  tab.click("Undo")
+  expect tab.texts(selected) == [own_request] and tab.texts(balance) == ["£450 owed of £850"]
+  expect not tab.is_visible("Start my own")
+}
+
+test "two tabs with forms open can't overpay an invoice, or give two the same number" {
+  (first, second) = (open_tab("/"), open_tab("/"))
+  first.click("Payments")
+  first.type("Amount in £", "500")
+  expect record_payment(second, "500") is none
+  first.click("Record payment")
+  expect first.texts(refusal) == ["That’s more than the £350 that’s owed."]
+  first.click("Close")
+  first.click("Details")
+  first.type("Invoice number", "B2")
+  second.click("New invoice")
+  give_details(second, "", "b2", "")
+  first.click("Save details")
+  expect first.texts(refusal) == ["Another invoice already has that number."]
 }

@@ -7,7 +7,8 @@ import widgets/toasts
 import extra/undo
 import ./chase { Chase, Reminder }
 import ./example { example_invoice }
-import ./ledger/book as books { Book }
+import ./ledger/account as accounts { Details, Payment }
+import ./ledger/book { Book }
 import ./reading/consequences { Consequence }
 import ./reading/letter { Letter }
 import ./review/readiness { Review }
@@ -106,7 +107,7 @@ fn load() -> Chase { @invoice.chase }
 
 fn keep(next: Chase) {
   id = @open_id
-  @store.change(book => book.set_chase(id, next))
+  @store.change(it => it.set_chase(id, next))
 }
 
 spec fn is_saved(given: Draft) -> Bool { last load returned saved and given == saved.draft }
@@ -209,16 +210,31 @@ pub fn step_forward() { save((it, history) => _ = history.redo(edit it)) }
 
 pub fn add_invoice() {
   if @invoice == @example { return replace_example() }
-  open(@store.change(book => book.add()))
+  open(@store.change(it => it.add()))
 }
 
 pub fn replace_example() {
   id = @open_id
-  open(@store.change(book => book.replace_example(id)))
+  open(@store.change(it => it.replace_example(id)))
   @trails.retain((kept, _) => @invoices.has(kept))
 }
 
 pub fn delete_invoice(id: Int) {
-  @store.change(book => book.remove(id))
+  @store.change(it => it.remove(id))
   @trails.swap_remove(id)
+}
+
+pub fn set_details(details: Details) {
+  id = @open_id
+  @store.change(it => it.set_details(id, details))
+}
+
+pub fn pay(payment: Payment) {
+  (id, day) = (@open_id, @today)
+  @store.change(it => it.pay(id, payment, day))
+}
+
+pub fn remove_payment(payment: Payment) {
+  id = @open_id
+  @store.change(it => it.remove_payment(id, payment))
 }

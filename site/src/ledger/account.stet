@@ -60,6 +60,14 @@ pub fn Account.owed(self) -> Money? {
 
 pub fn Account.is_paid(self) -> Bool { @owed() is some(owed) and owed.sum == 0 }
 
+// As in "£450 owed of £850".
+pub fn Account.balance(self) -> Text {
+  (some(owed), some(total)) = (@owed(), @details.total) else return "No total yet"
+  if @payments.is_empty() { return "{owed.text()} owed" }
+  if @is_paid() { return "{@money(total).text()} paid in full" }
+  "{owed.text()} owed of {@money(total).text()}"
+}
+
 pub fn Account.set_details(edit self, details: Details) {
   claim succeeds
     == if details.total is some(total) {

@@ -3,6 +3,10 @@ import icons { Icon }
 import widgets/dialog
 import ../desk
 import ../tuning
+import ./details_dialog { DetailsDialog }
+import ./payments_dialog { PaymentsDialog }
+
+type Showing = nothing | details | payments
 
 fn add_invoice() {
   desk.add_invoice()
@@ -26,9 +30,25 @@ action delete_invoice() {
 }
 
 pub view InvoiceBar() {
+  var showing = Showing.nothing
+
+  // A dialog is about one invoice, so it goes if another tab deletes that.
+  task close_dialog {
+    restart on desk.open_id
+
+    @showing = :nothing
+  }
+
   <section class="invoice-bar" aria-label="Open invoice">
-    <hgroup><h2>{desk.account.details.title()}</h2></hgroup>
+    <hgroup>
+      <h2>{desk.account.details.title()}</h2>
+      <p>{desk.account.balance()}</p>
+    </hgroup>
     <div class="buttons">
+      <button class="small" on.click={@showing = :details}>"Details"</button>
+      if desk.account.details.total is not none {
+        <button class="small" on.click={@showing = :payments}>"Payments"</button>
+      }
       <button
         class="ghost icon"
         aria-label="Delete this invoice"
@@ -44,4 +64,9 @@ pub view InvoiceBar() {
       </button>
     </div>
   </section>
+  match @showing {
+    :nothing => {}
+    :details => <DetailsDialog on.close={@showing = :nothing}/>
+    :payments => <PaymentsDialog on.close={@showing = :nothing}/>
+  }
 }
