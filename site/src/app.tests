@@ -1,5 +1,8 @@
 // In these tests, today is Monday 1 March 2027.
+import json
 import test_tabs { BrowserTab, css, in_row, open_blank_tab, open_tab, wait }
+import ./helpers { first_of_march }
+import ./ledger/account { Details }
 
 with test_tabs
 
@@ -853,4 +856,95 @@ test "two tabs with forms open can't overpay an invoice, or give two the same nu
   give_details(second, "", "b2", "")
   first.click("Save details")
   expect first.texts(refusal) == ["Another invoice already has that number."]
+}
+
+fn listed(tab: BrowserTab) -> List<Text> {
+  tab.click("Invoices")
+  cells = tab.texts(css(".invoice-list td"))
+  tab.click("Close")
+  cells.chunks(4).map(row => row.join(" | "))
+}
+
+fn switch_to(tab: BrowserTab, client: Str) {
+  tab.click("Invoices")
+  tab.click(client)
+}
+
+test "the list has those to chase now, then those that are waiting, and then those that are paid" {
+  set_time_limit(120s)
+  tab = open_tab("/")
+  deadlines: List<(Text, Text)> = [
+    ("A", "1 February"),
+    ("B", "15 March"),
+    ("C", ""),
+    ("D", "22 February"),
+    ("E", "1 March"),
+    ("F", "5 January"),
+  ]
+  for at, (client, deadline) in deadlines {
+    tab.click("New invoice")
+    give_details(tab, client, "{at + 1}", "{at + 1}00")
+    if deadline != "" {
+      paste_reminder(tab, "2027-01-04", "Please pay by {deadline}.")
+    }
+
+    if client is "A" | "B" { expect record_payment(tab, "100") is none }
+  }
+
+  expect listed(tab) == [
+    "F | 6 | £600 | Chase now",
+    "D | 4 | £400 | Chase now",
+    "C | 3 | £300 | Chase now",
+    "E | 5 | £500 | Waiting until 1 March",
+    "B | 2 | £100 | Waiting until 15 March",
+    "A | 1 | £0 | Paid",
+  ]
+  expect tab.is_visible("3 to chase now")
+  switch_to(tab, "D")
+  write(tab, "Please pay by 8 March.")
+  tab.click("Mark as sent")
+  expect listed(tab).map(row => row.first_chars(1)).join("") == "FCEDBA"
+  wait(24h)
+  expect listed(tab)[1] == "E | 5 | £500 | Chase now"
+}
+
+test "each invoice keeps its own steps for Undo, and switching doesn't switch another tab" {
+  first = open_tab("/")
+  write(first, "Please pay.")
+  first.click("New invoice")
+  second = open_tab("/")
+  expect listed(first) == ["Tom | 1042 | £850 | Chase now", "No client | — | — | Chase now"]
+  switch_to(first, "Tom")
+  expect first.is_focused(css(".sentence[aria-pressed=true]"))
+  first.click("Undo")
+  expect first.texts(selected) == [own_request]
+  for tab in [first, second] { tab.reload() }
+  expect first.texts(heading) == ["Tom, invoice 1042"]
+    and second.texts(heading) == ["Unnamed invoice"]
+}
+
+fn open_with_invoices(count: Int) -> BrowserTab {
+  example = example_invoice(first_of_march)
+  var book = Book(example)
+  for number in 1..count {
+    id = book.add()
+    book.set_chase(id, example.chase)
+    client = "Featherstonehaugh Publishing {number}"
+    book.set_details(id, Details { client, number: "INV-2027-{number}", total: 999_999_999.99 })
+  }
+
+  open_with_saved(json.encode(book))
+}
+
+test "thirty invoices leave the letter on a phone's first screen, and each can be reached" {
+  set_time_limit(120s)
+  tab = open_with_invoices(30)
+  tab.resize(360, 740)
+  expect tab.bounding_box(css("#sentence-1")).y < 600
+  expect not tab.overflows_horizontally(css("html"))
+  tab.click("Invoices")
+  expect not tab.overflows_horizontally(css(".invoice-list"))
+  tab.scroll_by(css(".invoice-list table"), 0, 5000)
+  tab.click("Featherstonehaugh Publishing 28")
+  expect tab.texts(heading) == ["Featherstonehaugh Publishing 28, invoice INV-2027-28"]
 }

@@ -3,12 +3,13 @@
 import locale
 import storage
 import time { Date }
-import widgets/toasts
 import extra/undo
+import widgets/toasts
 import ./chase { Chase, Reminder }
 import ./example { example_invoice }
 import ./ledger/account as accounts { Details, Payment }
 import ./ledger/book { Book }
+import ./ledger/listing { Line, deadline_of, in_order, state_of }
 import ./reading/consequences { Consequence }
 import ./reading/letter { Letter }
 import ./review/readiness { Review }
@@ -52,6 +53,15 @@ pub live is_example = @invoice.is_example()
 pub live is_unreadable = @store.is_unreadable
 pub live can_undo = @trails.get(@open_id)?.history.can_undo() else false
 pub live can_redo = @trails.get(@open_id)?.history.can_redo() else false
+
+// Reading every reminder is slow, so it's done only when one of them has changed.
+live all_reminders = Map.of(@invoices.keys(), id => (id, copy @invoices[id].chase.reminders))
+live deadlines = Map.of(@all_reminders.keys(), id => (id, deadline_of(@all_reminders[id])))
+
+pub live lines = in_order(@invoices.map((id, it) => Line {
+  id,
+  state: state_of(it.account, @deadlines[id], @today),
+}))
 
 fn review_draft() -> Review { Review(@letter, @earlier) }
 

@@ -39,7 +39,10 @@ pub fn Details.has_number(self) -> Bool { not number_key(@number).is_empty() }
 
 // As in "Tom, invoice 1042".
 pub fn Details.title(self) -> Text {
-  if not @has_number() { return if @client.is_blank() { "Unnamed invoice" } else { @client } }
+  if not @has_number() {
+    return if @client.is_blank() { "Unnamed invoice" } else { @client }
+  }
+
   if @client.is_blank() { "Invoice {@number}" } else { "{@client}, invoice {@number}" }
 }
 

@@ -105,7 +105,8 @@ pub fn find_deadlines(tokens: [Token], dates: [Mention], ask: Ask?, sent: Date) 
         is_in_reason: first.is_in_reason and offers_choice(tokens[first.run.end..date.run.start]),
       })
     } else if lead_start(tokens, date, ask) is some(start) {
-      if not is_recalled(tokens, dates, date, start, ask) and is_about_payment(tokens, date.run, ask) {
+      if not is_recalled(tokens, dates, date, start, ask)
+          and is_about_payment(tokens, date.run, ask) {
         // An invoice that's "due 04/02/2027" may well be overdue, but "by" looks ahead.
         looks_ahead =
           word_at(tokens, date.run.start - 1) is "by" | "before" | "until" | "till" | "than"

@@ -41,7 +41,9 @@ pub view DetailsDialog(on.close) {
   <dialog.AlertDialog aria-label="Invoice details" on.close={on.close()}>
     <form on.submit={save()} on.input={@problem = ""}>
       <h2>"Invoice details"</h2>
-      <p class="muted">"Each letter is checked against the number and the total, if you give them."</p>
+      <p class="muted">
+        "Each letter is checked against the number and the total, if you give them."
+      </p>
       <label>"Client" <input autocomplete="off" value={edit @client}/></label>
       <label>"Invoice number" <input autocomplete="off" value={edit @number}/></label>
       <div class="pair">

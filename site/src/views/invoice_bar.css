@@ -5,3 +5,9 @@ h2 { max-width: min(100%, 28rem); font-size: 1.15rem; overflow: hidden; text-ove
 
 .buttons { display: flex; flex-wrap: wrap; gap: .4rem; align-items: center }
 .book { margin-left: auto }
+
+@media (max-width: 46rem) {
+  .invoice-bar { margin-bottom: .75rem }
+  .book { order: -1; width: 100% }
+  .book small { flex: 1 }
+}

@@ -4,9 +4,10 @@ import widgets/dialog
 import ../desk
 import ../tuning
 import ./details_dialog { DetailsDialog }
+import ./invoice_list { InvoiceList }
 import ./payments_dialog { PaymentsDialog }
 
-type Showing = nothing | details | payments
+type Showing = nothing | details | payments | list
 
 fn add_invoice() {
   desk.add_invoice()
@@ -32,11 +33,19 @@ action delete_invoice() {
 pub view InvoiceBar() {
   var showing = Showing.nothing
 
+  live to_chase = desk.lines.count(line => line.state is :chase_now(_))
+
   // A dialog is about one invoice, so it goes if another tab deletes that.
   task close_dialog {
     restart on desk.open_id
 
     @showing = :nothing
+  }
+
+  fn switch_to(id: Int) {
+    @showing = :nothing
+    desk.open(id)
+    tuning.start_on_invoice()
   }
 
   <section class="invoice-bar" aria-label="Open invoice">
@@ -59,6 +68,10 @@ pub view InvoiceBar() {
       </button>
     </div>
     <div class="buttons book">
+      <small class="muted">"{@to_chase} to chase now"</small>
+      <button class="small" on.click={@showing = :list}>
+        <Icon name={icons.list}/>"Invoices"
+      </button>
       <button class="small" on.click={if event.click_count < 2 { add_invoice() }}>
         <Icon name={icons.plus}/>"New invoice"
       </button>
@@ -66,6 +79,7 @@ pub view InvoiceBar() {
   </section>
   match @showing {
     :nothing => {}
+    :list => <InvoiceList on.pick={switch_to(value)} on.close={@showing = :nothing}/>
     :details => <DetailsDialog on.close={@showing = :nothing}/>
     :payments => <PaymentsDialog on.close={@showing = :nothing}/>
   }

@@ -69,6 +69,7 @@ pub view PaymentsDialog(on.close) {
 view PaymentRow(payment: Payment, on.remove) {
   sum = desk.account.money(payment.amount).text()
   day = "{day_and_month(payment.day)} {payment.day.year}"
+
   <li>
     <div><b>{sum}</b><small>{day}</small></div>
     // The next payment moves up, so a double click would take that too.
