@@ -10,6 +10,9 @@ pub type FactKind = amount | date | invoice | number
 
 pub data Fact { kind: FactKind, run: Span }
 
+// An amount or an invoice number, with what it means if that's known. `start` is a byte offset.
+pub data Figure<T> { written: Text, start: Int, value: T? }
+
 const currency_codes =
   Phrases(["gbp|usd|eur|aud|cad|nzd|chf|jpy|inr|sek|nok|dkk", "us|au|ca|nz|hk $"])
 
@@ -109,7 +112,7 @@ fn is_invoice_number(tokens: [Token], at: Int) -> Bool {
     and invoice_labels.start_before(tokens, at) is not none
 }
 
-fn is_cardinal(word: Str) -> Bool { word.split('-').all(part => cardinals.has(part)) }
+pub fn is_cardinal(word: Str) -> Bool { word.split('-').all(part => cardinals.has(part)) }
 
 // As in "the fifteenth" or "the twenty-first".
 fn is_day_in_words(tokens: [Token], at: Int) -> Bool {
