@@ -33,7 +33,8 @@ pub fn find_numbers(text: Str, tokens: [Token], own: Str) -> List<Figure<Text>> 
     next = if has_suffix(tokens, facts, end) { end + 1 } else { end }
     written = quote(text, tokens, at, next)
     key: Text = if is_own and next == end { own } else { bare_key(written) }
-    found.push(Figure { written, start: token.start, value: key })
+    first = if word_at(tokens, at - 1) == "#" { tokens[at - 1] } else { token }
+    found.push(Figure { written, start: first.start, value: key })
     is_plural = label is some(start) and tokens[start].word == "invoices"
     list_end = if is_listed or is_plural { next } else { none }
   }

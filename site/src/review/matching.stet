@@ -1,0 +1,103 @@
+// Checks a letter's figures against its invoice.
+import ../ledger/account { Account, number_key }
+import ../ledger/money { Money }
+import ../reading/amounts { find_amounts }
+import ../reading/facts { Figure }
+import ../reading/letter { Letter }
+import ../reading/numbers { find_numbers }
+import ../reading/words { Token, tokenize }
+
+// A figure is wrong if the request at `at` has only others. Otherwise, if it's missing, `written`
+// is whatever the letter has of its kind.
+pub type Finding = fine | wrong(at: Size, written: List<Text>) | missing(written: List<Text>)
+
+pub data Matching { is_paid: Bool, amount: Finding, number: Finding }
+
+pub fn Matching.new(letter: Letter, account: Account) -> Matching {
+  claim result.is_met() == matches_invoice(letter, account)
+  claim result.is_paid == (account.owed() is some(owed) and owed.sum == 0)
+
+  key = number_key(account.details.number)
+  Matching {
+    is_paid: account.is_paid(),
+    amount: if account.owed() is some(owed) {
+      check(letter, amounts_in(letter), owed)
+    } else {
+      :fine
+    },
+    number: if key.is_empty() { :fine } else { check(letter, numbers_in(letter, key), key) },
+  }
+}
+
+pub fn Matching.is_met(self) -> Bool { not @is_paid and @amount == :fine and @number == :fine }
+
+// The position of a request that she has to correct herself.
+pub fn Matching.wrong_request(self) -> Size? {
+  if @amount is :wrong(at, _) { return at }
+  if @number is :wrong(at, _) { at } else { none }
+}
+
+pub spec fn matches_invoice(letter: Letter, account: Account) -> Bool {
+  key = number_key(account.details.number)
+  (key.is_empty() or gives(letter, numbers_in(letter, key), key))
+    and if account.owed() is some(owed) { owed.sum > 0 and gives(letter, amounts_in(letter), owed) }
+}
+
+// The letter has the right figure, and so does each request for payment that has any.
+spec fn gives<T: Equal>(letter: Letter, figures: [List<Figure<T>>], right: T) -> Bool {
+  is_given = any row in figures {
+    any figure in row { figure.value == right }
+  }
+
+  is_given and every at, row in figures {
+    if letter.sentences[at].ask is some(ask) and ask.is_for_payment and not row.is_empty() {
+      any figure in row { figure.value == right }
+    }
+  }
+}
+
+fn check<T: Equal>(letter: Letter, figures: [List<Figure<T>>], right: T) -> Finding {
+  require figures.size == letter.sentences.size
+  claim (result == :fine) == gives(letter, figures, right)
+
+  for at, row in figures {
+    is_request = letter.sentences[at].ask?.is_for_payment else false
+    if is_request and not row.is_empty() and not row.any(figure => figure.value == right) {
+      return :wrong(at, row.map(figure => figure.written))
+    }
+  }
+
+  if figures.any(row => row.any(figure => figure.value == right)) { return :fine }
+  :missing(figures.flat_map(row => row.map(figure => figure.written)))
+}
+
+// These two have a row for each sentence.
+pub fn amounts_in(letter: Letter) -> List<List<Figure<Money>>> {
+  List.filled_by(letter.sentences.size, at => {
+    figures_at(letter, at, (text, tokens) => find_amounts(text, tokens))
+  })
+}
+
+pub fn numbers_in(letter: Letter, key: Str) -> List<List<Figure<Text>>> {
+  List.filled_by(letter.sentences.size, at => {
+    figures_at(letter, at, (text, tokens) => find_numbers(text, tokens, key))
+  })
+}
+
+// A short line ends its sentence, but "Please pay⏎£580" still asks for £580. So a request with no
+// full stop and no figure takes one that opens the next line.
+fn figures_at<T: Owned + Copy>(
+  letter: Letter,
+  at: Int,
+  find: fn(Str, [Token]) -> List<Figure<T>>,
+) -> List<Figure<T>> {
+  sentence = letter.sentences[at]
+  own = find(sentence.text, sentence.tokens)
+  next = letter.sentences.get(at + 1) else return own
+  is_complete = sentence.ask is none
+    or sentence.tokens.last()?.word is some("." | "!" | "?")
+    or own.any(figure => figure.value is not none)
+  if is_complete { return own }
+  both = letter.text[sentence.span.start..next.span.end]
+  find(both, tokenize(both)).filter(it => sentence.span.start + it.start <= next.span.start)
+}

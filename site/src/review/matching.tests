@@ -1,0 +1,75 @@
+import ../helpers { first_of_march, pick }
+import ../ledger/account { Details, Payment }
+import ../ledger/money { Amount, Sum, figure_of }
+
+fn toms(paid: Amount? = none) -> Account {
+  var account = Account(Details { client: "Tom", number: "1042", total: 850 })
+  if paid is some(amount) {
+    account.pay(Payment { amount, day: first_of_march }, first_of_march)
+  }
+
+  account
+}
+
+fn matching(text: Str, account: Account) -> Matching {
+  Matching(Letter(text, first_of_march), account)
+}
+
+const asked = "Please pay £850 for invoice 1042 by 15 March."
+
+test "the right figures match, however they're written" {
+  text = asked.replace("£850", each("£850", "£850.00", "850 GBP", "850 pounds"))
+  expect matching(text.replace("1042", each("1042", "#1042")), toms()).is_met()
+}
+
+test "any other amount in a request is wrong, even if the right one is elsewhere" {
+  amount = each("£580", "$850", "eight hundred and fifty pounds", "£8500", "£85.0", "850")
+  text = "{each("", "Invoice 1042 for £850 is overdue. ")}{asked.replace("£850", amount)}"
+  expect matching(text, toms()).amount is :wrong(_, written) and written == [amount]
+}
+
+test "any other number in a request is wrong, even if the right one is elsewhere" {
+  number = each("1024", "10420", "104")
+  text = "{asked.replace("1042", number)}{each("", " Invoice 1042 is attached.")}"
+  expect matching(text, toms()).number == :wrong(0, [number])
+}
+
+test "other figures can stand outside a request, or beside the right one" {
+  expect matching("Thanks for paying invoice 1040. {asked}", toms()).is_met()
+  text = each(
+    "Thanks for the £400. Please pay the remaining £450 of invoice 1042 by 15 March.",
+    "Please pay £450 for invoice 1042 by 15 March. If it isn't paid by then, I will add a £40 late fee.",
+    "Please pay the last £450 of the £850 for invoices 1040 and 1042 by 15 March.",
+  )
+  expect matching(text, toms(paid: 400)).is_met() and not matching(asked, toms(paid: 400)).is_met()
+}
+
+test "a request keeps a figure that a line break cuts off" {
+  rest = each("\n£580", " this:\n\n£580", " invoice\n1024", " £850 for\n#1024")
+  expect not matching("Invoice 1042 is for £850.\nPlease pay{rest}", toms()).is_met()
+  expect matching("Invoice 1042: please pay 850\nGBP", toms()).is_met()
+  expect matching("Please pay £850 for invoice 1042\n120 High Street", toms()).is_met()
+}
+
+expect matching("Thanks for the £400. Please pay.", toms(paid: 400))
+  == Matching { is_paid: false, amount: :missing(["£400"]), number: :missing([]) }
+
+expect not matching("Please pay £0 for invoice 1042.", toms(paid: 850)).is_met()
+
+test "what's blank isn't checked" {
+  expect matching("Please pay $5 for invoice 9.", Account()).is_met()
+  expect matching("Please pay $5 for invoice 1042.", Account(Details { number: "1042" })).is_met()
+  expect matching("Please pay £850 for invoice 9.", Account(Details { total: 850 })).is_met()
+}
+
+test "a request matches just when it has what's owed, to the penny" (
+  total: Amount,
+  choices: [u8; 2],
+) {
+  slip = [0, 1, 10, 100, total.units * 9][choices[0] % 5]
+  figure = figure_of(Sum.units(total.units + slip))
+  swapped = figure.replace(",", "_").replace(".", ",").replace("_", ".")
+  written = pick(["€{figure}", "€{swapped}", "{figure.replace(",", "")} euros"], choices[1])
+  account = Account(Details { currency: :euros, total })
+  expect matching("Please pay {written} by 15 March.", account).is_met() == (slip == 0)
+}
