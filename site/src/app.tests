@@ -234,6 +234,7 @@ test "the example is ready only once each of its four faults is mended" {
 
 test "a missing request and due date are added above the signature" {
   tab = open_tab("/")
+  give_details(tab, "Tom", "", "")
   write(tab, "Hi Tom,\nIt was due on 22 February, and it is unpaid.\nMina")
   tab.click("Add a request")
   expect tab.texts(unmet) == ["No due date"] and tab.value("Due date") == "2027-03-08"
@@ -247,6 +248,7 @@ test "a missing request and due date are added above the signature" {
 
 test "a letter that's left open stops being ready when its due date goes by" {
   tab = open_tab("/")
+  give_details(tab, "Tom", "", "")
   write(tab, "It was due on 22 February. Please pay by 1 March.")
   expect tab.texts(css(".stamp")) == ["Ready to send"]
   wait(16h)
@@ -430,12 +432,14 @@ const faults: List<(Text, Text, Text)> = [
   ("It is due by 15 March.", "It is due by Friday.", "The due date isn’t definite"),
   ("It was due on 22 February.", "It is overdue.", "Undoes an earlier deadline"),
   ("Thank you.", "This is ridiculous.", "Loses its temper"),
+  ("Invoice 1042 is for £850.", "Invoice 1042 is for £580.", "Doesn’t match the invoice"),
 ]
 
-test "the stamp, the checklist and Copy agree, whichever of the four faults a letter has" {
+test "the stamp, the checklist and Copy agree, whichever of the five faults a letter has" {
   set_time_limit(120s)
   tab = open_tab("/")
-  for mix in 0..16 {
+  first = each(0, 8, 16, 24)
+  for mix in first..first + 8 {
     var text = "", titles = List<Text>()
     for bit, (sound, faulty, title) in faults {
       has_fault = ((mix >> bit) & 1) == 1
@@ -445,7 +449,7 @@ test "the stamp, the checklist and Copy agree, whichever of the four faults a le
 
     write(tab, text)
     is_ready = titles.is_empty()
-    expect tab.texts(unmet) == titles and tab.count(css(".check")) == 4
+    expect tab.texts(unmet) == titles and tab.count(css(".check")) == 5
     expect tab.texts(css(".stamp")) == [if is_ready { "Ready to send" } else { "Not ready" }]
     expect tab.is_visible(css(".stamp.ready")) == is_ready
     tab.click("Copy letter")
@@ -947,4 +951,85 @@ test "thirty invoices leave the letter on a phone's first screen, and each can b
   tab.scroll_by(css(".invoice-list table"), 0, 5000)
   tab.click("Featherstonehaugh Publishing 28")
   expect tab.texts(heading) == ["Featherstonehaugh Publishing 28, invoice INV-2027-28"]
+}
+
+const stamp = css(".stamp")
+const invoice_check = css(".check:nth-child(5) p")
+const toms_letter = "Please pay £850 for invoice 1042 by 15 March."
+
+fn toms_invoice() -> BrowserTab {
+  tab = empty_desk()
+  give_details(tab, "Tom", "1042", "850")
+  tab
+}
+
+test "a second invoice is measured by itself, and nothing done to it changes the first" {
+  tab = toms_invoice()
+  paste_reminder(tab, "2027-02-08", "Please pay £850 for invoice 1042 by 22 February.")
+  write(tab, toms_letter)
+  shown = css(".invoice-bar hgroup, .verdict, .sheet, .checklist, .reminder")
+  toms = tab.texts(shown)
+  tab.click("New invoice")
+  give_details(tab, "Ana", "INV-7", "1,200.50", currency: "€")
+  write(tab, "Please pay €1.200,50 for invoice inv-7 by 15 March.")
+  expect tab.is_visible("A first reminder") and tab.texts(stamp) == ["Ready to send"]
+  tab.click("Mark as sent")
+  while not tab.is_disabled("Undo") { tab.click("Undo") }
+  tab.reload()
+  expect tab.texts(heading) == ["Ana, invoice INV-7"] and tab.count(css(".reminder")) == 0
+  tab.click("Delete this invoice")
+  expect tab.is_visible("Delete this invoice?")
+  tab.click("Delete")
+  expect tab.texts(shown) == toms and listed(tab) == ["Tom | 1042 | £850 | Chase now"]
+}
+
+test "the check shows the right figure beside a wrong one, which she corrects herself" {
+  tab = toms_invoice()
+  write(tab, toms_letter)
+  expect tab.texts(stamp) == ["Ready to send"] and tab.is_visible("Matches the invoice")
+  write(tab, toms_letter.replace("1042", "1024"))
+  expect tab.texts(invoice_check)
+    == ["£850 is owed. Your request says 1024, but this is invoice 1042."]
+  write(tab, "Invoice 1042 for £850 is overdue. Please pay £580 by 15 March.")
+  expect tab.texts(invoice_check)
+    == ["Your request says £580, but £850 is owed. This is invoice 1042."]
+  expect tab.texts(stamp) == ["Not ready"] and not tab.is_visible("Add what’s missing")
+  tab.click("Correct the request")
+  expect tab.is_focused("Draft")
+}
+
+test "a payment holds the same letter back, until it's removed" {
+  tab = toms_invoice()
+  write(tab, toms_letter)
+  expect record_payment(tab, "400") is none and tab.texts(balance) == ["£450 owed of £850"]
+  expect tab.texts(selected) == [toms_letter] and tab.texts(css(".postmark b")) == ["60"]
+  expect tab.texts(stamp) == ["Not ready"]
+  tab.click("Payments")
+  tab.click("Remove £400 of 1 March 2027")
+  tab.click("Close")
+  expect tab.texts(stamp) == ["Ready to send"]
+}
+
+test "one press adds the figures that are missing, and blank details need none" {
+  tab = toms_invoice()
+  expect record_payment(tab, "400") is none
+  write(tab, "Please pay by 15 March.")
+  expect tab.texts(unmet) == ["Doesn’t match the invoice"]
+  tab.click("Add what’s missing")
+  expect copied_letter(tab)
+    == "Please pay by 15 March. The amount outstanding on invoice 1042 is £450."
+  expect tab.texts(stamp) == ["Ready to send"] and tab.texts(css(".postmark b")) == ["60"]
+  tab.click("New invoice")
+  write(tab, "Please pay by 15 March.")
+  expect tab.texts(stamp) == ["Ready to send"]
+}
+
+test "no letter about a paid invoice is ready" {
+  tab = empty_desk()
+  give_details(tab, "", "A7", "100.30")
+  for amount in ["100.10", "0.20"] { expect record_payment(tab, amount) is none }
+  write(tab, "Please pay invoice A7 by 15 March.")
+  expect tab.texts(stamp) == ["Not ready"] and listed(tab) == ["No client | A7 | £0 | Paid"]
+  expect tab.texts(invoice_check) == ["This invoice is paid, so there’s nothing to chase."]
+  expect tab.count(css(".check button")) == 0
 }

@@ -63,7 +63,7 @@ pub live lines = in_order(@invoices.map((id, it) => Line {
   state: state_of(it.account, @deadlines[id], @today),
 }))
 
-fn review_draft() -> Review { Review(@letter, @earlier) }
+fn review_draft() -> Review { Review(@letter, @earlier, @account) }
 
 fn local_today() -> Date { locale.local_date(Clock.now()) else time.date(Clock.now()) }
 

@@ -1,5 +1,6 @@
 // The sentences that the writer can add with one press, to mend what the review found.
 import time { Date }
+import ../ledger/account { Account }
 import ../reading/calendar { in_full }
 import ../reading/letter { Letter }
 import ./undoing { Undoing, standing_deadline }
@@ -23,6 +24,14 @@ pub fn acknowledgment(undoing: Undoing) -> Text? {
     :shortened(_) => "This replaces my earlier deadline of {old_due}."
     :waived => none
   }
+}
+
+// Gives whichever of the invoice's number and what's owed aren't blank.
+pub fn figures_sentence(account: Account) -> Text {
+  invoice = "invoice {account.details.number}"
+  owed = account.owed() else return "This is about {invoice}."
+  subject: Text = if account.details.has_number() { " on {invoice}" } else { "" }
+  "The amount outstanding{subject} is {owed.text()}."
 }
 
 // The sentence that a new one should follow. That's the end of the paragraph that does the asking,

@@ -1,9 +1,11 @@
 // Decides whether a letter is ready to send, and if it isn't, what stands in the way.
 import time { Date }
+import ../ledger/account { Account }
 import ../reading/calendar { days_between }
 import ../reading/dates { Doubt }
 import ../reading/letter { Letter }
 import ../reading/sentence { Sentence }
+import ./matching { Matching, amounts_in, matches_invoice }
 import ./undoing { Undoing, find_undoing }
 
 // In these, `at` is the position of the sentence that the finding is about.
@@ -21,9 +23,10 @@ pub type Review {
   pub readonly due: DueDate,
   pub readonly undoing: Undoing?,
   pub readonly outburst: Size?,
+  pub readonly matching: Matching,
 }
 
-pub fn Review.new(letter: Letter, earlier: [Letter]) -> Review {
+pub fn Review.new(letter: Letter, earlier: [Letter], account: Account) -> Review {
   // A letter is never ready unless one of its sentences asks for payment, directly and unhedged.
   claim if result.is_ready() { asks_directly(letter) }
 
@@ -61,9 +64,29 @@ pub fn Review.new(letter: Letter, earlier: [Letter]) -> Review {
   // Nor is it ready if a request has a "by" date that the page put over 180 days in the past.
   claim if result.is_ready() { not asks_by_far_off_day(letter) }
 
-  // A letter with both is ready, unless it's angry or undoes a deadline.
+  // Nor if it doesn't match its invoice.
+  claim if result.is_ready() { matches_invoice(letter, account) }
+
+  // So a client is never chased for an invoice that they've paid, and if a request has just one
+  // amount, paying that settles the invoice to the penny.
+  claim if result.is_ready() and account.details.total is some(total) {
+    paid = account.payments.sum(payment => payment.amount.units)
+    paid < total.units and every at, row in amounts_in(letter) {
+      if row is [only] and letter.sentences[at].is_direct_request() {
+        only.value is some(asked)
+          and asked.currency == account.details.currency
+          and paid + asked.sum.units == total.units
+      }
+    }
+  }
+
+  // A letter with a request and a due date is ready, unless it's angry, undoes a deadline or
+  // doesn't match.
   claim if asks_directly(letter) and has_definite_due_date(letter) {
-    result.is_ready() == (is_calm(letter) and find_undoing(letter, earlier) is none)
+    result.is_ready()
+      == (is_calm(letter)
+        and find_undoing(letter, earlier) is none
+        and matches_invoice(letter, account))
   }
 
   // The stamp's words say just that.
@@ -71,28 +94,35 @@ pub fn Review.new(letter: Letter, earlier: [Letter]) -> Review {
     == if asks_directly(letter)
         and has_definite_due_date(letter)
         and is_calm(letter)
-        and find_undoing(letter, earlier) is none {
+        and find_undoing(letter, earlier) is none
+        and matches_invoice(letter, account) {
           "Ready to send"
         } else {
           "Not ready"
         }
 
-  // Each of the four checks is right by itself, even where another holds the letter back.
+  // Each of the five checks is right by itself, even where another holds the letter back.
   claim (result.request is :direct(_)) == asks_directly(letter)
   claim (result.due is :definite(_)) == has_definite_due_date(letter)
   claim result.undoing == find_undoing(letter, earlier)
   claim (result.outburst is none) == is_calm(letter)
+  claim result.matching.is_met() == matches_invoice(letter, account)
 
   Review {
     request: find_request(letter),
     due: find_due_date(letter),
     undoing: find_undoing(letter, earlier),
     outburst: letter.sentences.find_where(sentence => sentence.kinds.has(:outburst)),
+    matching: Matching(letter, account),
   }
 }
 
 pub fn Review.is_ready(self) -> Bool {
-  @request is :direct(_) and @due is :definite(_) and @undoing is none and @outburst is none
+  @request is :direct(_)
+    and @due is :definite(_)
+    and @undoing is none
+    and @outburst is none
+    and @matching.is_met()
 }
 
 pub fn Review.stamp(self) -> Text {

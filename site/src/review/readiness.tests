@@ -1,15 +1,19 @@
 import ../helpers { day, first_of_march, pick, today }
+import ../ledger/account { Details, Payment }
 import ../reading/calendar { day_and_month, in_full }
 
-fn review(text: Str) -> Review { Review(Letter(text, today), []) }
+fn review(text: Str) -> Review { Review(Letter(text, today), [], Account()) }
 
 expect review("Please pay by 15 January.").is_ready()
 expect review("Sorry! Could you pay? It is due on 8 January.").is_ready()
 expect not review("").is_ready()
 expect not review("Pay by 15 January. This is ridiculous.").is_ready()
 
-expect not Review(Letter("Pay by 15 January.", today), [Letter("Pay by 9 January.", today)])
-  .is_ready()
+expect not Review(
+  Letter("Pay by 15 January.", today),
+  [Letter("Pay by 9 January.", today)],
+  Account(),
+).is_ready()
 
 expect review("Payment is due by 15 January. Please reply.").request == :missing
 expect review("Hello. Any chance you could pay?").request == :indirect(1)
@@ -65,7 +69,7 @@ test "ordinary firm letters are ready" {
   expect letters.filter(text => not review(text).is_ready()) == []
 }
 
-fn march_review(text: Str) -> Review { Review(Letter(text, first_of_march), []) }
+fn march_review(text: Str) -> Review { Review(Letter(text, first_of_march), [], Account()) }
 
 test "saying that there's no hurry takes the due date away" {
   aside = each("No big rush!", "There's no need to hurry.")
@@ -160,7 +164,7 @@ test "a second day holds a letter back, unless it's the same, gone by or only re
     == (other is "15 March" | "28 February")
 
   letter = Letter("{before} {recalled} {after}", first_of_march)
-  expect Review(letter, []).due == :definite(day("2027-03-15"))
+  expect Review(letter, [], Account()).due == :definite(day("2027-03-15"))
   expect letter.due() == day("2027-03-15")
 }
 
@@ -261,7 +265,7 @@ test "however a second day is joined on and written, it holds the letter back an
   )
   due = day("2027-03-15")
   letter = Letter("Please pay £400 by 15 March{rest}", first_of_march)
-  expect (Review(letter, []).due is :definite(_)) == (other == due)
+  expect (Review(letter, [], Account()).due is :definite(_)) == (other == due)
   if not written.starts_with("the") { expect letter.due() == max(due, other) }
 }
 
@@ -417,7 +421,7 @@ test "a loose date in a reason is never a second due date, but a named day still
   )
   reasoned = text.replace("REASON", "{join} {need} {pick(loose_dates, choices[3])}")
   letter = Letter(reasoned.replace("DUE", "15 March"), first_of_march)
-  expect Review(letter, []).is_ready() and letter.due() == day("2027-03-15")
+  expect Review(letter, [], Account()).is_ready() and letter.due() == day("2027-03-15")
   expect Letter(reasoned.replace("DUE", "tomorrow"), first_of_march).due() == day("2027-03-02")
   named = text.replace("REASON", "{join} {need} 29 March").replace("DUE", "15 March")
   expect not march_review(named).is_ready()
@@ -486,4 +490,18 @@ test "of all the days in a year, only those from 180 days ago to yesterday can b
     text = "Please pay £400 by 15 March and £450 by {day_and_month(other)}."
     expect march_review(text).is_ready() == (-180 <= offset < 0 or offset == 14)
   }
+}
+
+test "a letter is ready when it matches, whatever other figures stand outside its request" {
+  var account = Account(Details { number: "1042", total: 850 })
+  thanks = "Thanks for paying invoice 1040. Please pay £850 for invoice 1042 by 15 March."
+  expect Review(Letter(thanks, first_of_march), [], account).is_ready()
+  account.pay(Payment { amount: 400, day: first_of_march }, first_of_march)
+  expect not Review(Letter(thanks, first_of_march), [], account).is_ready()
+  fee = "If it isn't paid by then, I will add a £40 late fee."
+  text = each(
+    "Thanks for the £400. Please pay the remaining £450 of invoice 1042 by 15 March.",
+    "Please pay £450 for invoice 1042 by 15 March. {fee}",
+  )
+  expect Review(Letter(text, first_of_march), [], account).is_ready()
 }

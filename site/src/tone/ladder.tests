@@ -1,4 +1,5 @@
 import ../helpers { first_of_march, pick, today }
+import ../ledger/account { Account }
 import ../reading/calendar { in_full }
 import ../reading/letter { Letter }
 import ../reading/marks { pieces_of }
@@ -160,7 +161,7 @@ test "a condition in any words is marked, holds the letter back, and is gone hig
   expect firmer.all(rung => is_ready("Please pay. {rung.text}") != rung.text.contains("ideally"))
 }
 
-fn is_ready(text: Str) -> Bool { Review(Letter(text, today), []).is_ready() }
+fn is_ready(text: Str) -> Bool { Review(Letter(text, today), [], Account()).is_ready() }
 
 test "every rung keeps the end of a month as she wrote it" {
   found = rungs("Please pay by the end of March.")

@@ -1,12 +1,15 @@
-// The four things that a letter needs before it's ready, and a way to mend each.
+// The five things that a letter needs before it's ready, and a way to mend each.
 import icons { Icon }
 import time { Date }
 import ../desk
+import ../ledger/account { Account }
 import ../reading/calendar { day_and_month, in_full }
 import ../reading/letter { Letter }
 import ../review/additions
+import ../review/matching { Finding, Matching }
 import ../review/readiness { Flaw }
 import ../review/undoing { Undoing, standing_deadline }
+import ../tone/casing { capitalized }
 import ../tuning
 
 pub view Checklist() {
@@ -15,6 +18,7 @@ pub view Checklist() {
     <DueDateCheck/>
     <DeadlineCheck/>
     <TemperCheck/>
+    <InvoiceCheck/>
   </ul>
 }
 
@@ -144,5 +148,51 @@ view TemperCheck() {
     </Check>
   } else {
     <Check is_met title="Keeps its temper" detail="No shouting or insults were found."/>
+  }
+}
+
+view InvoiceCheck() {
+  matching = desk.review.matching
+  detail = explain_matching(matching, desk.account)
+
+  if matching.is_met() {
+    <Check is_met title="Matches the invoice" detail={detail}/>
+  } else if matching.is_paid {
+    <Check title="Doesn’t match the invoice" detail={detail}/>
+  } else {
+    <Check title="Doesn’t match the invoice" detail={detail}>
+      if matching.wrong_request() is some(at) {
+        <button class="link" on.click={tuning.rewrite(at)}>"Correct the request"</button>
+      } else {
+        <button class="link" on.click={tuning.add(additions.figures_sentence(desk.account))}>
+          "Add what’s missing"
+        </button>
+      }
+    </Check>
+  }
+}
+
+fn explain_matching(matching: Matching, account: Account) -> Text {
+  if matching.is_paid { return "This invoice is paid, so there’s nothing to chase." }
+  var parts = List<Text>()
+  if account.owed() is some(owed) {
+    parts.push(explain_finding(matching.amount, "amount", "{owed.text()} is owed"))
+  }
+
+  if account.details.has_number() {
+    right = "this is invoice {account.details.number}"
+    parts.push(explain_finding(matching.number, "invoice number", right))
+  }
+
+  if parts.is_empty() { "There’s no number or total to check." } else { parts.join(" ") }
+}
+
+// `right` says what the invoice has, as in "£850 is owed".
+fn explain_finding(finding: Finding, kind: Str, right: Str) -> Text {
+  match finding {
+    :fine => "{capitalized(right)}."
+    :wrong(_, written) => "Your request says {written.join(" and ")}, but {right}."
+    :missing([]) => "The letter gives no {kind}, though {right}."
+    :missing(written) => "The letter gives only {written.join(" and ")}, but {right}."
   }
 }
