@@ -1033,3 +1033,21 @@ test "no letter about a paid invoice is ready" {
   expect tab.texts(invoice_check) == ["This invoice is paid, so there’s nothing to chase."]
   expect tab.count(css(".check button")) == 0
 }
+
+test "tuning keeps the invoice's number and what's owed, whatever the number looks like" {
+  tab = empty_desk()
+  number = each("inv-7", "spring")
+  give_details(tab, "", number, "1200.50")
+  write(tab, "Sorry to bother you about invoice {number}. Please pay by 15 March.")
+  tab.click("Add what’s missing")
+  for position in [0, 2] {
+    tab.click(css("#sentence-{position}"))
+    expect not tab.is_visible("Cut it")
+    expect tab.texts(css(".wording")).all(rung => rung.contains("invoice {number}"))
+    for _ in 0..3 { tab.press("up") }
+  }
+
+  expect tab.texts(selected)
+    == ["To be clear, the amount outstanding on invoice {number} is £1,200.50."]
+  expect tab.texts(stamp) == ["Ready to send"]
+}

@@ -7,7 +7,7 @@ import extra/undo
 import widgets/toasts
 import ./chase { Chase, Reminder }
 import ./example { example_invoice }
-import ./ledger/account as accounts { Details, Payment }
+import ./ledger/account as accounts { Details, Payment, number_key }
 import ./ledger/book { Book }
 import ./ledger/listing { Line, deadline_of, in_order, state_of }
 import ./reading/consequences { Consequence }
@@ -44,6 +44,7 @@ pub live open_id: Int = if @chosen_id is some(id) and @invoices.has(id) {
 live invoice = @invoices[@open_id]
 
 pub live account = @invoice.account
+pub live number = number_key(@account.details.number)
 pub live draft = @invoice.chase.draft
 pub live letter = Letter(@draft.text, @today)
 pub live reminders = @invoice.chase.reminders
@@ -161,7 +162,8 @@ pub fn reword(position: Size, wording: Str) {
     keeps_reminders(next) and any Draft.reword(left) returned _ { next.draft == left }
   }
 
-  change(it => _ = it.draft.reword(position, wording))
+  key = copy @number
+  change(it => _ = it.draft.reword(position, wording, number: key))
 }
 
 pub fn cut(position: Size) {
@@ -171,7 +173,8 @@ pub fn cut(position: Size) {
     keeps_reminders(next) and any Draft.cut(left) returned _ { next.draft == left }
   }
 
-  change(it => _ = it.draft.cut(position))
+  key = copy @number
+  change(it => _ = it.draft.cut(position, number: key))
 }
 
 pub fn add(position: Size, sentence: Str, chosen: Consequence?) {

@@ -42,6 +42,13 @@ pub fn find_numbers(text: Str, tokens: [Token], own: Str) -> List<Figure<Text>> 
   found
 }
 
+// Each time that a text gives the invoice's own number, as it's written, if that has no digit. Only
+// the invoice can tell that "abc" is a number, whereas any with a digit is one of the text's facts.
+pub fn lettered_numbers(text: Str, own: Str) -> List<Text> {
+  if own.is_empty() or own.bytes.any(byte => byte.is_digit()) { return [] }
+  find_numbers(text, tokenize(text), own).filter(it => it.value == own).map(it => it.written)
+}
+
 fn has_words(tokens: [Token], at: Int, words: [Text]) -> Bool {
   not words.is_empty()
     and words.size <= tokens.size - at

@@ -4,6 +4,7 @@ import json { Json }
 import unicode
 import ../reading/consequences { Consequence, consequences_in }
 import ../reading/facts { facts_in }
+import ../reading/numbers { lettered_numbers }
 import ../reading/splitting { sentence_spans }
 import ../reading/substance { Substance }
 import ../reading/words { Span }
@@ -28,8 +29,9 @@ pub fn Draft.retype(edit self, text: Str) {
   @text = text
 }
 
-// Puts `wording` in place of the sentence at `position`. Returns false if that's refused.
-pub fn Draft.reword(edit self, position: Size, wording: Str) -> Bool {
+// Puts `wording` in place of the sentence at `position`. Returns false if that's refused. Here
+// and below, `number` is the key of the invoice's number.
+pub fn Draft.reword(edit self, position: Size, wording: Str, number: Str = "") -> Bool {
   // The letter keeps its facts and its consequences.
   claim facts_in(@text) == facts_in(old @text)
   claim consequences_in(@text) == consequences_in(old @text)
@@ -39,10 +41,11 @@ pub fn Draft.reword(edit self, position: Size, wording: Str) -> Bool {
 
   // Even a figure that the page doesn't understand keeps every digit and currency sign.
   claim figures_in(@text) == figures_in(old @text)
+  claim lettered_numbers(@text, number) == lettered_numbers(old @text, number)
   claim result or identical(self, old self)
 
   // A wording that keeps to all that is never refused, and it replaces just its own sentence.
-  claim result == may_reword(old @text, position, wording)
+  claim result == may_reword(old @text, position, wording, number)
   claim if result and sentence_spans(old @text).get(position) is some(span) {
     @text.bytes == (old @text).bytes[..span.start] + wording.bytes + (old @text).bytes[span.end..]
   }
@@ -57,6 +60,7 @@ pub fn Draft.reword(edit self, position: Size, wording: Str) -> Bool {
   span = before.spans.get(position) else return false
   text = spliced(@text, span, wording)
   if not changes_only_tone(before, Substance(text)) { return false }
+  if not keeps_number(@text, text, number) { return false }
 
   current = copy @text[span.start..span.end]
   own_words = @own_words(position, current)
@@ -72,14 +76,15 @@ pub fn Draft.reword(edit self, position: Size, wording: Str) -> Bool {
 }
 
 // Takes out the sentence at `position`, unless a fact would go with it.
-pub fn Draft.cut(edit self, position: Size) -> Bool {
+pub fn Draft.cut(edit self, position: Size, number: Str = "") -> Bool {
   claim facts_in(@text) == facts_in(old @text) and figures_in(@text) == figures_in(old @text)
   claim Substance(@text).shown_facts() == Substance(old @text).shown_facts()
+  claim lettered_numbers(@text, number) == lettered_numbers(old @text, number)
   claim has_nothing_unchosen(old @text, @text, none)
   claim result or identical(self, old self)
 
   // A cut that keeps to all that is never refused.
-  claim result == may_cut(old @text, position)
+  claim result == may_cut(old @text, position, number)
   claim if result {
     @text == without(old @text, sentence_spans(old @text)[position])
   }
@@ -88,6 +93,7 @@ pub fn Draft.cut(edit self, position: Size) -> Bool {
   text = without(@text, before.spans.get(position) else return false)
   after = Substance(text)
   if not keeps_facts(before, after) or adds_unchosen(before, after, none) { return false }
+  if not keeps_number(@text, text, number) { return false }
   @originals.retain(original => original.position != position)
   @renumber(position + 1, text)
   @text = text
@@ -95,20 +101,26 @@ pub fn Draft.cut(edit self, position: Size) -> Bool {
 }
 
 // Those of the wordings that `reword` would take. The letter as it stands is read just once.
-pub fn Draft.safe_wordings(self, position: Size, wordings: [Text]) -> List<Text> {
-  claim every wording in wordings { result.has(wording) == may_reword(@text, position, wording) }
+pub fn Draft.safe_wordings(self, position: Size, wordings: [Text], number: Str) -> List<Text> {
+  claim every wording in wordings {
+    result.has(wording) == may_reword(@text, position, wording, number)
+  }
+
   claim every wording in result { wordings.has(wording) }
 
   before = Substance(@text)
   span = before.spans.get(position) else return []
-  wordings.filter(wording => changes_only_tone(before, Substance(spliced(@text, span, wording))))
+  wordings.filter(wording => {
+    text = spliced(@text, span, wording)
+    changes_only_tone(before, Substance(text)) and keeps_number(@text, text, number)
+  })
 }
 
-pub fn Draft.can_cut(self, position: Size) -> Bool {
-  claim result == may_cut(@text, position)
+pub fn Draft.can_cut(self, position: Size, number: Str = "") -> Bool {
+  claim result == may_cut(@text, position, number)
 
   var trial = copy self
-  trial.cut(position)
+  trial.cut(position, number: number)
 }
 
 // Adds a sentence after the one at `position`, or at the end if there's no such sentence. If it
@@ -179,20 +191,22 @@ fn Draft.renumber(edit self, first: Int, next: Str) {
 
 // These three say which edits the rules allow. They're kept apart from the code's own checks, so
 // that a slip in one is caught by the other.
-pub spec fn may_reword(text: Str, position: Size, wording: Str) -> Bool {
+pub spec fn may_reword(text: Str, position: Size, wording: Str, number: Str) -> Bool {
   span = sentence_spans(text).get(position) else return false
   after = spliced(text, span, wording)
   facts_in(after) == facts_in(text)
     and figures_in(after) == figures_in(text)
+    and lettered_numbers(after, number) == lettered_numbers(text, number)
     and consequences_in(after) == consequences_in(text)
     and Substance(after).sentences == Substance(text).sentences
 }
 
-spec fn may_cut(text: Str, position: Size) -> Bool {
+spec fn may_cut(text: Str, position: Size, number: Str) -> Bool {
   span = sentence_spans(text).get(position) else return false
   after = without(text, span)
   facts_in(after) == facts_in(text)
     and figures_in(after) == figures_in(text)
+    and lettered_numbers(after, number) == lettered_numbers(text, number)
     and Substance(after).shown_facts() == Substance(text).shown_facts()
     and has_nothing_unchosen(text, after, none)
 }
@@ -249,6 +263,10 @@ fn changes_only_tone(before: Substance, after: Substance) -> Bool {
   after.whole == before.whole
     and after.sentences == before.sentences
     and after.figures == before.figures
+}
+
+fn keeps_number(before: Str, after: Str, number: Str) -> Bool {
+  lettered_numbers(after, number) == lettered_numbers(before, number)
 }
 
 fn keeps_facts(before: Substance, after: Substance) -> Bool {

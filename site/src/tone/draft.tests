@@ -140,3 +140,14 @@ test "through any run of edits, each sentence keeps its own words" (steps: List<
     for position, (now, written) in rows { expect draft.own_words(position, now) == written }
   }
 }
+
+test "an invoice's number is kept even if it looks like an ordinary word" {
+  var draft = Draft("Sorry to chase invoice spring. Please pay.")
+  expect draft.can_cut(0) and not draft.cut(0, number: "spring")
+  expect not draft.reword(
+    0,
+    each("Sorry to chase this.", "Sorry to chase invoice Spring."),
+    number: "spring",
+  )
+  expect draft.reword(0, "I am chasing invoice spring.", number: "spring")
+}

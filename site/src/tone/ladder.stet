@@ -20,7 +20,13 @@ pub type Ladder { pub readonly rungs: List<Rung> = [] }
 // The ladder for the draft's sentence at `position`, which now reads `wording`. It's built from the
 // writer's own words, so it stays the same as she moves along it, and they're always one of its
 // rungs. The rungs are scored by the same reader as her letter.
-pub fn Ladder.new(draft: Draft, position: Size, wording: Str, today: Date) -> Ladder {
+pub fn Ladder.new(
+  draft: Draft,
+  position: Size,
+  wording: Str,
+  today: Date,
+  number: Str = "",
+) -> Ladder {
   spec hers = Sentence(draft.own_words(position, wording), today)
   claim if hers.firmness is some(score) {
     result.rungs.has(Rung { text: hers.text, firmness: score, is_own: true })
@@ -28,7 +34,7 @@ pub fn Ladder.new(draft: Draft, position: Size, wording: Str, today: Date) -> La
 
   // Any other rung is one that the draft will take.
   claim every rung in result.rungs {
-    rung.text == hers.text or may_reword(draft.text, position, rung.text)
+    rung.text == hers.text or may_reword(draft.text, position, rung.text, number)
   }
 
   // No rung gives a price without the way of paying that it depends on, word for word.
@@ -38,14 +44,14 @@ pub fn Ladder.new(draft: Draft, position: Size, wording: Str, today: Date) -> La
   own = Sentence(draft.own_words(position, wording), today)
   firmness = own.firmness else return ladder
   ladder.add(Rung { text: own.text, firmness, is_own: true })
-  for text in draft.safe_wordings(position, wordings(own, today)) {
+  for text in draft.safe_wordings(position, wordings(own, today), number) {
     invariant every rung in ladder.rungs {
-      rung.text == own.text or may_reword(draft.text, position, rung.text)
+      rung.text == own.text or may_reword(draft.text, position, rung.text, number)
     }
 
     invariant every rung in ladder.rungs { rung.text == own.text or keeps_price(rung.text, own) }
 
-    prove may_reword(draft.text, position, text)
+    prove may_reword(draft.text, position, text, number)
 
     proposal = Sentence(text, today)
     if proposal.firmness is some(score) and is_fair(proposal, own) and has_conditions(text, own) {
