@@ -769,7 +769,7 @@ test "when another tab deletes the open invoice, what she was doing doesn't reac
 }
 
 const balance = css(".invoice-bar hgroup p")
-const refusal = css("dialog [role=alert]")
+const refusal = css("form > .danger[role=alert]")
 
 fn give_details(tab: BrowserTab, client: Str, number: Str, total: Str, currency: Str = "£") {
   tab.click("Details")
@@ -1050,4 +1050,15 @@ test "tuning keeps the invoice's number and what's owed, whatever the number loo
   expect tab.texts(selected)
     == ["To be clear, the amount outstanding on invoice {number} is £1,200.50."]
   expect tab.texts(stamp) == ["Ready to send"]
+}
+
+test "when the browser won't save, a payment or a new invoice doesn't lose what she has written" {
+  tab = toms_invoice()
+  tab.set_storage_full(true)
+  write(tab, toms_letter)
+  expect record_payment(tab, "400") is none
+  tab.click("New invoice")
+  expect tab.texts(heading) == ["Unnamed invoice"]
+  switch_to(tab, "Tom")
+  expect tab.texts(selected) == [toms_letter] and tab.texts(balance) == ["£450 owed of £850"]
 }

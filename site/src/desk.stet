@@ -116,9 +116,11 @@ fn save(make: fn(edit Chase, edit undo.History<Chase>)) {
 // The claims name these two, to say what goes into a change and what comes out of it.
 fn load() -> Chase { @invoice.chase }
 
+// The store's `change` can run other handlers, and the claims below couldn't be proved through it.
 fn keep(next: Chase) {
-  id = @open_id
-  @store.change(it => it.set_chase(id, next))
+  var book = copy @store.value
+  book.set_chase(@open_id, next)
+  @store.set(book)
 }
 
 spec fn is_saved(given: Draft) -> Bool { last load returned saved and given == saved.draft }
