@@ -13,7 +13,8 @@ table currency_named(word: Str) -> Currency? {
 
 // These change what the amount beside them means, as in "$850 CAD" or "£850 thousand".
 const codes = Phrases([
-  "gbp|usd|eur|aud|cad|nzd|sgd|hkd|twd|mxn|brl|egp|zar|chf|jpy|inr|sek|nok|dkk|canadian|australian",
+  "gbp|usd|eur|aud|cad|nzd|sgd|hkd|twd|mxn|brl|egp|zar|chf|jpy|inr|sek|nok|dkk",
+  "canadian|australian|swiss|francs|pesos|rand|yuan|kronor|kroner|zloty",
 ])
 
 const scales = Phrases(["hundred|thousand|grand|k|million|m|billion|bn"])
@@ -23,7 +24,7 @@ const before_sum = Phrases([
   "payment|balance|sum|amount|total of",
 ])
 
-const counted = Phrases(["last|remaining|outstanding|overdue|unpaid? invoice|invoices|bills"])
+const counted = Phrases(["last|remaining|outstanding|overdue|unpaid? invoice|invoices|bills", "%"])
 
 // An amount in words, in another currency or in none has no value.
 pub fn find_amounts(text: Str, tokens: [Token]) -> List<Figure<Money>> {

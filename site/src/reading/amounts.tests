@@ -50,3 +50,5 @@ expect amounts("Please pay £850 14 days from now, or EUR 990.") == ["£850", "�
 expect amounts(
   each("Please pay the 2 overdue invoices.", "Please pay A7 for 3 covers.", "Pay 27/014.")
 ) == []
+
+expect amounts("Please pay 100% of it, which is 580 francs.") == ["[580 francs]"]

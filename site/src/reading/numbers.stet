@@ -6,7 +6,7 @@ import ./phrases { Phrases }
 import ./words { Token, quote, tokenize, word_at }
 
 const labels = Phrases([
-  "invoice|invoices|inv|ref|reference .? (? no|nos|nr|nº|number|numbers|#? .|:? #?",
+  "invoice|invoices|inv|ref|reference .? (? no|nos|nr|nº|number|numbers|#? .|:|-|–? \"|“|'|‘? #?",
   "invoice|reference number is #?",
   "#",
 ])

@@ -13,6 +13,8 @@ test "a number is found after any label, whether it's the invoice's own or anoth
     "invoice number: ",
     "invoice #: ",
     "the invoice (",
+    "invoice - ",
+    "invoice “",
     "inv. ",
     "ref ",
   )
