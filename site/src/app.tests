@@ -1062,3 +1062,20 @@ test "when the browser won't save, a payment or a new invoice doesn't lose what 
   switch_to(tab, "Tom")
   expect tab.texts(selected) == [toms_letter] and tab.texts(balance) == ["£450 owed of £850"]
 }
+
+test "once the added figures are out of date, she corrects them, and isn't offered a second set" {
+  tab = toms_invoice()
+  write(tab, "Please pay by 15 March.")
+  tab.click("Add what’s missing")
+  if each(true, false) {
+    expect record_payment(tab, "400") is none
+    expect tab.texts(invoice_check)
+      == ["The letter gives only £850, but £450 is owed. This is invoice 1042."]
+  } else {
+    give_details(tab, "Tom", "1043", "850")
+  }
+
+  expect tab.texts(stamp) == ["Not ready"] and not tab.is_visible("Add what’s missing")
+  tab.click("Correct the figure")
+  expect tab.is_focused("Draft")
+}

@@ -1,8 +1,10 @@
 // The sentences that the writer can add with one press, to mend what the review found.
 import time { Date }
-import ../ledger/account { Account }
+import ../ledger/account { Account, number_key }
 import ../reading/calendar { in_full }
 import ../reading/letter { Letter }
+import ../reading/phrases { Phrases }
+import ./matching { Matching, amounts_in, numbers_in }
 import ./undoing { Undoing, standing_deadline }
 
 pub const plain_request = "Please pay the invoice."
@@ -32,6 +34,21 @@ pub fn figures_sentence(account: Account) -> Text {
   owed = account.owed() else return "This is about {invoice}."
   subject: Text = if account.details.has_number() { " on {invoice}" } else { "" }
   "The amount outstanding{subject} is {owed.text()}."
+}
+
+const figures_leads = Phrases(["the amount outstanding", "this is about invoice"])
+
+// The position of such a sentence that a payment or new details have made wrong. Adding another
+// would leave the letter contradicting itself.
+pub fn outdated_sentence(letter: Letter, account: Account, matching: Matching) -> Size? {
+  (amounts, numbers) = (amounts_in(letter), numbers_in(letter, number_key(account.details.number)))
+  for at, sentence in letter.sentences {
+    is_wrong = (matching.amount != :fine and not amounts[at].is_empty())
+      or (matching.number != :fine and not numbers[at].is_empty())
+    if is_wrong and figures_leads.occur_in(sentence.tokens) { return at }
+  }
+
+  none
 }
 
 // The sentence that a new one should follow. That's the end of the paragraph that does the asking,

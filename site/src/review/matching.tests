@@ -73,3 +73,19 @@ test "a request matches just when it has what's owed, to the penny" (
   account = Account(Details { currency: :euros, total })
   expect matching("Please pay {written} by 15 March.", account).is_met() == (slip == 0)
 }
+
+const scraps: List<Text> = [
+  "Please pay", "invoice", "invoices", "#", "no.", "£", "850", "1042", "1", "GBP", "CAD", "pounds",
+  "B", "é7", "hundred", "and", ",", ".", "\n", "March", "-", "%",
+]
+
+test "any jumble of figures can be checked, against any number" (
+  choices: List<u8>,
+  number: Text,
+  is_spaced: Bool,
+) {
+  words = choices[..min(choices.size, 16)].map(choice => pick(scraps, choice))
+  text = "{words.join(if is_spaced { " " } else { "" })} {number}"
+  found = matching(text, Account(Details { number, total: 77 }))
+  expect not found.is_met() or text.contains("77")
+}

@@ -163,6 +163,8 @@ view InvoiceCheck() {
     <Check title="Doesn’t match the invoice" detail={detail}>
       if matching.wrong_request() is some(at) {
         <button class="link" on.click={tuning.rewrite(at)}>"Correct the request"</button>
+      } else if additions.outdated_sentence(desk.letter, desk.account, matching) is some(at) {
+        <button class="link" on.click={tuning.rewrite(at)}>"Correct the figure"</button>
       } else {
         <button class="link" on.click={tuning.add(additions.figures_sentence(desk.account))}>
           "Add what’s missing"
