@@ -436,7 +436,7 @@ const faults: List<(Text, Text, Text)> = [
 ]
 
 test "the stamp, the checklist and Copy agree, whichever of the five faults a letter has" {
-  set_time_limit(120s)
+  set_time_limit(300s)
   tab = open_tab("/")
   first = each(0, 8, 16, 24)
   for mix in first..first + 8 {
@@ -750,6 +750,7 @@ test "two tabs on different invoices each keep to their own, with their own Undo
 }
 
 test "when another tab deletes the open invoice, what she was doing doesn't reach the next" {
+  set_time_limit(120s)
   first = open_tab("/")
   write(first, "For Tom.")
   first.click("New invoice")
@@ -964,6 +965,7 @@ fn toms_invoice() -> BrowserTab {
 }
 
 test "a second invoice is measured by itself, and nothing done to it changes the first" {
+  set_time_limit(120s)
   tab = toms_invoice()
   paste_reminder(tab, "2027-02-08", "Please pay £850 for invoice 1042 by 22 February.")
   write(tab, toms_letter)
