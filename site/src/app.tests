@@ -1081,3 +1081,32 @@ test "once the added figures are out of date, she corrects them, and isn't offer
   tab.click("Correct the figure")
   expect tab.is_focused("Draft")
 }
+
+test "a late fee in a request leaves a right letter ready, and doesn't hide a wrong amount" {
+  set_time_limit(120s)
+  tab = toms_invoice()
+  for request in [
+    "Please pay it by 15 March, or I will add a £40 late fee.",
+    "Please pay by 15 March to avoid a late payment charge of £40.",
+    "Please settle it by 15 March, otherwise I will add interest of £12.50.",
+  ] {
+    write(tab, "Invoice 1042 for £850 is overdue. {request}")
+    expect tab.texts(stamp) == ["Ready to send"]
+  }
+
+  slip = "Please pay £580 by 15 March, or I will add a £40 late fee."
+  write(tab, "Invoice 1042 for £850 is overdue. {slip}")
+  expect tab.texts(stamp) == ["Not ready"]
+  expect tab.texts(invoice_check)
+    == ["Your request says £580, but £850 is owed. This is invoice 1042."]
+}
+
+test "a letter whose only amount is a late fee is ready once a press adds what's owed" {
+  tab = toms_invoice()
+  request = "Please pay invoice 1042 by 15 March, or I will add a £40 late fee."
+  write(tab, request)
+  expect tab.texts(stamp) == ["Not ready"]
+  tab.click("Add what’s missing")
+  expect copied_letter(tab) == "{request} The amount outstanding on invoice 1042 is £850."
+  expect tab.texts(stamp) == ["Ready to send"]
+}
