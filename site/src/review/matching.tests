@@ -89,3 +89,58 @@ test "any jumble of figures can be checked, against any number" (
   found = matching(text, Account(Details { number, total: 77 }))
   expect not found.is_met() or text.contains("77")
 }
+
+const fees: List<Text> = [
+  "a FEE late fee",
+  "FEE late charges",
+  "a FEE late payment penalty",
+  "a FEE late-payment fee",
+  "FEE interest",
+  "FEE statutory interest",
+  "FEE of interest",
+  "a late fee of FEE",
+  "a late payment charge of FEE",
+  "interest of FEE",
+  "an interest charge of FEE",
+  "8% interest of FEE",
+  "a FEE late fee and interest of £1.50",
+]
+
+const warnings: List<Text> = [
+  "Please pay ASKED by 15 March, or I will add FEE.",
+  "Please pay ASKED by 15 March to avoid FEE.",
+  "Could you pay ASKED by 15 March, and I won't add FEE?",
+  "To avoid FEE, please pay ASKED",
+  "To avoid FEE, pay\nASKED",
+  "Pay ASKED or I will add\nFEE.",
+  "Please pay ASKED. If it isn't paid by 15 March, I will add FEE.",
+]
+
+test "whatever a fee is, and wherever it stands, a request is judged by what else it asks for" (
+  drawn: Amount,
+  choices: [u8; 2],
+) {
+  figure = figure_of(drawn)
+  fee = pick(["£{figure}", "{figure} pounds", "${figure}", "£850", "forty pounds"], choices[0])
+  warning = pick(fees, choices[1]).replace("FEE", fee)
+  for frame in warnings {
+    for (sum, is_right) in [("it", true), ("£850", true), ("£580", false)] {
+      request = frame.replace("FEE", warning).replace("ASKED", sum)
+      found = matching("Invoice 1042 for £850 is overdue. {request}", toms())
+      expect (request, found.amount) == (request, if is_right { :fine } else { :wrong(1, [sum]) })
+    }
+  }
+}
+
+test "an amount that only stands near a fee isn't the fee's own" {
+  request = each(
+    "Please pay the £580 fee.",
+    "Please pay the fee of £580.",
+    "Please pay the late payment of £580.",
+    "Please pay £580, late fees included.",
+    "Please pay £580 plus interest.",
+    "Please pay the interest on £580.",
+    "Please pay £580\nLate fees apply.",
+  )
+  expect matching("Invoice 1042 is for £850. {request}", toms()).amount == :wrong(1, ["£580"])
+}
