@@ -1,5 +1,6 @@
 // Works out what each amount in a sentence comes to.
 import ../ledger/money { Currency, Money, read_figure }
+import ./consequences { fee_words }
 import ./facts { Fact, Figure, find_facts, is_cardinal }
 import ./phrases { Phrases }
 import ./words { Span, Token, quote, word_at }
@@ -37,12 +38,21 @@ pub fn find_amounts(text: Str, tokens: [Token]) -> List<Figure<Money>> {
       written: quote(text, tokens, run.start, run.end),
       start: tokens[run.start].start,
       value: value_of(tokens[run.start..run.end]),
+      is_fee: is_fee(tokens, run),
     })
 
     end = run.end
   }
 
   found
+}
+
+// As in "a £40 late fee", "£12.50 of interest" or "interest of £12.50".
+fn is_fee(tokens: [Token], run: Span) -> Bool {
+  next = if word_at(tokens, run.end) == "of" { run.end + 1 } else { run.end }
+  fee_words.end_from(tokens, next) is not none
+    or (word_at(tokens, run.start - 1) == "of"
+      and fee_words.start_before(tokens, run.start - 1) is not none)
 }
 
 // Besides the usual amounts, there's "850GBP", "850 ZAR" and "pay 850".

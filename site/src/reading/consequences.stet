@@ -13,6 +13,11 @@ pub table Consequence | label: Str                 | sentence: Str {
 
 pub data Threat { consequence: Consequence, run: Span }
 
+const late_fees = "late|late-payment payment? fee|fees|charge|charges|interest|penalty"
+
+// Beside an amount, "interest" needs no verb to show what sort is meant.
+pub const fee_words = Phrases([late_fees, "statutory? interest charge|charges?", "% fee|surcharge"])
+
 fn phrases_of(consequence: Consequence) -> Phrases {
   match consequence {
     :paused_work => Phrases([
@@ -26,7 +31,7 @@ fn phrases_of(consequence: Consequence) -> Phrases {
       "not be? able? to? release|deliver the final? files|artwork",
     ])
     :late_fee => Phrases([
-      "late|late-payment payment? fee|fees|charge|charges|interest|penalty",
+      late_fees,
       "add|adding|charge|charging|accrue|accrues|incur|statutory interest",
       "interest will|may|might",
       "% interest|fee|surcharge",

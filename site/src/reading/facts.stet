@@ -11,7 +11,8 @@ pub type FactKind = amount | date | invoice | number
 pub data Fact { kind: FactKind, run: Span }
 
 // An amount or an invoice number, with what it means if that's known. `start` is a byte offset.
-pub data Figure<T> { written: Text, start: Int, value: T? }
+// `is_fee` says that it's the amount of a late fee or of interest.
+pub data Figure<T> { written: Text, start: Int, value: T?, is_fee: Bool = false }
 
 const currency_codes =
   Phrases(["gbp|usd|eur|aud|cad|nzd|chf|jpy|inr|sek|nok|dkk", "us|au|ca|nz|hk $"])

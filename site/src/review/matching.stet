@@ -43,27 +43,33 @@ pub spec fn matches_invoice(letter: Letter, account: Account) -> Bool {
     and if account.owed() is some(owed) { owed.sum > 0 and gives(letter, amounts_in(letter), owed) }
 }
 
-// The letter has the right figure, and so does each request for payment that has any.
-spec fn gives<T: Equal>(letter: Letter, figures: [List<Figure<T>>], right: T) -> Bool {
+// The letter has the right figure, and so does each request for payment that has any but a fee's.
+spec fn gives<T: Equal + Owned + Copy>(
+  letter: Letter,
+  figures: [List<Figure<T>>],
+  right: T,
+) -> Bool {
   is_given = any row in figures {
     any figure in row { figure.value == right }
   }
 
   is_given and every at, row in figures {
-    if letter.sentences[at].ask is some(ask) and ask.is_for_payment and not row.is_empty() {
-      any figure in row { figure.value == right }
+    asked = row.filter(figure => not figure.is_fee)
+    if letter.sentences[at].ask is some(ask) and ask.is_for_payment and not asked.is_empty() {
+      any figure in asked { figure.value == right }
     }
   }
 }
 
-fn check<T: Equal>(letter: Letter, figures: [List<Figure<T>>], right: T) -> Finding {
+fn check<T: Equal + Owned + Copy>(letter: Letter, figures: [List<Figure<T>>], right: T) -> Finding {
   require figures.size == letter.sentences.size
   claim (result == :fine) == gives(letter, figures, right)
 
   for at, row in figures {
     is_request = letter.sentences[at].ask?.is_for_payment else false
-    if is_request and not row.is_empty() and not row.any(figure => figure.value == right) {
-      return :wrong(at, row.map(figure => figure.written))
+    asked = row.filter(figure => not figure.is_fee)
+    if is_request and not asked.is_empty() and not asked.any(figure => figure.value == right) {
+      return :wrong(at, asked.map(figure => figure.written))
     }
   }
 
@@ -85,7 +91,7 @@ pub fn numbers_in(letter: Letter, key: Str) -> List<List<Figure<Text>>> {
 }
 
 // A short line ends its sentence, but "Please pay⏎£580" still asks for £580. So a request with no
-// full stop and no figure takes one that opens the next line.
+// full stop, and no figure but a fee's, takes one that opens the next line.
 fn figures_at<T: Owned + Copy>(
   letter: Letter,
   at: Int,
@@ -96,7 +102,7 @@ fn figures_at<T: Owned + Copy>(
   next = letter.sentences.get(at + 1) else return own
   is_complete = sentence.ask is none
     or sentence.tokens.last()?.word is some("." | "!" | "?")
-    or own.any(figure => figure.value is not none)
+    or own.any(figure => figure.value is not none and not figure.is_fee)
   if is_complete { return own }
   both = letter.text[sentence.span.start..next.span.end]
   find(both, tokenize(both)).filter(it => sentence.span.start + it.start <= next.span.start)

@@ -68,11 +68,11 @@ pub fn Review.new(letter: Letter, earlier: [Letter], account: Account) -> Review
   claim if result.is_ready() { matches_invoice(letter, account) }
 
   // So a client is never chased for an invoice that they've paid, and if a request has just one
-  // amount, paying that settles the invoice to the penny.
+  // amount, and that's no fee, paying it settles the invoice to the penny.
   claim if result.is_ready() and account.details.total is some(total) {
     paid = account.payments.sum(payment => payment.amount.units)
     paid < total.units and every at, row in amounts_in(letter) {
-      if row is [only] and letter.sentences[at].is_direct_request() {
+      if row is [only] and not only.is_fee and letter.sentences[at].is_direct_request() {
         only.value is some(asked)
           and asked.currency == account.details.currency
           and paid + asked.sum.units == total.units
