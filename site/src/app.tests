@@ -1110,3 +1110,35 @@ test "a letter whose only amount is a late fee is ready once a press adds what's
   expect copied_letter(tab) == "{request} The amount outstanding on invoice 1042 is £850."
   expect tab.texts(stamp) == ["Ready to send"]
 }
+
+test "she corrects what she says is still owed, and no press adds a second figure" {
+  tab = toms_invoice()
+  expect record_payment(tab, "400") is none
+  text = "You still owe £850 on invoice 1042. Please pay by 15 March."
+  write(tab, text)
+  expect tab.texts(stamp) == ["Not ready"] and not tab.is_visible("Add what’s missing")
+  expect tab.texts(invoice_check)
+    == ["Your letter says £850, but £450 is owed. This is invoice 1042."]
+  tab.click("Correct the figure")
+  expect tab.is_focused("Draft")
+  write(tab, text.replace("£850", "£450"))
+  expect tab.texts(stamp) == ["Ready to send"]
+}
+
+test "a slip in an amount or a number gets no press, but thanks for a payment still does" {
+  set_time_limit(120s)
+  tab = toms_invoice()
+  for (slip, shown) in [
+    ("1042 for £580", "Your letter says £580, but £850 is owed. This is invoice 1042."),
+    ("1024 for £850", "£850 is owed. The letter gives only 1024, but this is invoice 1042."),
+  ] {
+    write(tab, "Invoice {slip} is overdue. Please pay by 15 March.")
+    expect tab.texts(stamp) == ["Not ready"] and not tab.is_visible("Add what’s missing")
+    expect tab.texts(invoice_check) == [shown]
+  }
+
+  expect record_payment(tab, "400") is none
+  write(tab, "Thanks for the £400. Please pay by 15 March.")
+  tab.click("Add what’s missing")
+  expect tab.texts(stamp) == ["Ready to send"]
+}

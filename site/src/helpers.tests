@@ -1,4 +1,6 @@
 import time { Date }
+import ./ledger/account { Account, Details, Payment }
+import ./ledger/money { Amount }
 
 pub fn day(text: Str) -> Date { Date.parse(text) else panic("the test's date is misspelled") }
 
@@ -9,3 +11,12 @@ pub const today = day("2027-01-08")
 pub const first_of_march = day("2027-03-01")
 
 pub fn pick(choices: [Text], choice: u8) -> Text { choices[choice % choices.size] }
+
+pub fn toms(paid: Amount? = none) -> Account {
+  var account = Account(Details { client: "Tom", number: "1042", total: 850 })
+  if paid is some(amount) {
+    account.pay(Payment { amount, day: first_of_march }, first_of_march)
+  }
+
+  account
+}

@@ -1,15 +1,6 @@
-import ../helpers { first_of_march, pick }
+import ../helpers { first_of_march, pick, toms }
 import ../ledger/account { Details, Payment }
 import ../ledger/money { Amount, Sum, figure_of }
-
-fn toms(paid: Amount? = none) -> Account {
-  var account = Account(Details { client: "Tom", number: "1042", total: 850 })
-  if paid is some(amount) {
-    account.pay(Payment { amount, day: first_of_march }, first_of_march)
-  }
-
-  account
-}
 
 fn matching(text: Str, account: Account) -> Matching {
   Matching(Letter(text, first_of_march), account)

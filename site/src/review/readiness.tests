@@ -1,4 +1,4 @@
-import ../helpers { day, first_of_march, pick, today }
+import ../helpers { day, first_of_march, pick, today, toms }
 import ../ledger/account { Details, Payment }
 import ../reading/calendar { day_and_month, in_full }
 
@@ -504,4 +504,35 @@ test "a letter is ready when it matches, whatever other figures stand outside it
     "Please pay £450 for invoice 1042 by 15 March. {fee}",
   )
   expect Review(Letter(text, first_of_march), [], account).is_ready()
+}
+
+const rest_asked = "Please pay £450 for invoice 1042 by 15 March."
+
+fn is_ready_on(account: Account, text: Str) -> Bool {
+  Review(Letter(text, first_of_march), [], account).is_ready()
+}
+
+test "a wrong figure outside the request holds a letter back, unless the details are blank" {
+  slip = each(
+    "£850 is still outstanding.",
+    "Amount due: £850.",
+    "Payment of £850 is due by 15 March.",
+    "The amount outstanding on invoice 1042 is £850.",
+    "The £580 is now overdue.",
+  )
+  expect not is_ready_on(toms(paid: 400), "{slip} {rest_asked}")
+  expect is_ready_on(Account(), "{slip} {rest_asked}")
+}
+
+test "the total, a payment or an amount for something else leaves a letter ready" {
+  text = each(
+    "Invoice 1042 for £850 is overdue. {rest_asked}",
+    "Thanks for the £400 on invoice 1042. {rest_asked}",
+    "Of the £850, £450 is still outstanding. {rest_asked}",
+    "Payment of £850 was due by 22 February. {rest_asked}",
+    "Invoice 1050 for £300 is also outstanding. {rest_asked}",
+    "The covers were £425 each. {rest_asked}",
+    "{rest_asked} If the balance isn't paid by then, I will add interest at £2 a day.",
+  )
+  expect is_ready_on(toms(paid: 400), text)
 }
