@@ -2,6 +2,7 @@
 import ../ledger/account { Account, number_key }
 import ../ledger/money { Money }
 import ../reading/amounts { find_amounts }
+import ../reading/debts { has_consequence, says_overdue, says_owed }
 import ../reading/facts { Figure }
 import ../reading/letter { Letter }
 import ../reading/numbers { find_numbers }
@@ -15,6 +16,12 @@ pub data Matching { is_paid: Bool, amount: Finding, number: Finding }
 
 pub fn Matching.new(letter: Letter, account: Account) -> Matching {
   claim result.is_met() == matches_invoice(letter, account)
+
+  // She's sent to correct the letter, and isn't offered the press that adds figures, just when it
+  // has a wrong one or gives only other invoices' numbers.
+  claim (result.wrong_request() is not none)
+    == (has_wrong_figure(letter, account) or gives_only_other_numbers(letter, account))
+
   claim result.is_paid == (account.owed() is some(owed) and owed.sum == 0)
 
   key = number_key(account.details.number)
@@ -39,31 +46,64 @@ pub fn Matching.wrong_request(self) -> Size? {
 
 pub spec fn matches_invoice(letter: Letter, account: Account) -> Bool {
   key = number_key(account.details.number)
-  (key.is_empty() or gives(letter, numbers_in(letter, key), key))
-    and if account.owed() is some(owed) { owed.sum > 0 and gives(letter, amounts_in(letter), owed) }
+  not has_wrong_figure(letter, account)
+    and (key.is_empty() or gives(numbers_in(letter, key), key))
+    and if account.owed() is some(owed) { owed.sum > 0 and gives(amounts_in(letter), owed) }
 }
 
-// The letter has the right figure, and so does each request for payment that has any but a fee's.
-spec fn gives<T: Equal + Owned + Copy>(
-  letter: Letter,
-  figures: [List<Figure<T>>],
-  right: T,
-) -> Bool {
-  is_given = any row in figures {
-    any figure in row { figure.value == right }
-  }
-
-  is_given and every at, row in figures {
-    asked = row.filter(figure => not figure.is_fee)
-    if letter.sentences[at].ask is some(ask) and ask.is_for_payment and not asked.is_empty() {
-      any figure in asked { figure.value == right }
+pub spec fn has_wrong_figure(letter: Letter, account: Account) -> Bool {
+  key = number_key(account.details.number)
+  any at, sentence in letter.sentences {
+    (amounts, numbers) = (amounts_in(letter)[at], numbers_in(letter, key)[at])
+    is_request = sentence.ask is some(ask) and ask.is_for_payment
+    names_this = not key.is_empty() and includes(numbers, key)
+    names_only_others = not key.is_empty() and not numbers.is_empty() and not names_this
+    counted = amounts.filter(amount => sentence.ask is none or not amount.is_fee)
+    wants_payment = any deadline in sentence.deadlines {
+      deadline.date.day is some(day) and day >= letter.sent
     }
+
+    has_wrong_amount = account.owed() is some(owed)
+      and not counted.is_empty()
+      and not includes(counted, owed)
+      and (is_request
+        or (not has_consequence(sentence, amounts)
+          and not names_only_others
+          and (says_owed(sentence)
+            or wants_payment
+            or ((names_this or says_overdue(sentence)) and not recalls_account(counted, account)))))
+    has_wrong_amount or (is_request and names_only_others)
   }
+}
+
+spec fn gives_only_other_numbers(letter: Letter, account: Account) -> Bool {
+  key = number_key(account.details.number)
+  not key.is_empty()
+    and not gives(numbers_in(letter, key), key)
+    and any row in numbers_in(letter, key) { not row.is_empty() }
+}
+
+// One of the amounts is the total, a payment or the sum of the payments.
+spec fn recalls_account(amounts: [Figure<Money>], account: Account) -> Bool {
+  any amount in amounts {
+    amount.value is some(money)
+      and money.currency == account.details.currency
+      and ((account.details.total is some(total) and money.sum == total)
+        or money.sum.units == account.payments.sum(payment => payment.amount.units)
+        or any payment in account.payments { money.sum == payment.amount })
+  }
+}
+
+spec fn gives<T: Equal>(figures: [List<Figure<T>>], right: T) -> Bool {
+  any row in figures { includes(row, right) }
+}
+
+spec fn includes<T: Equal>(row: [Figure<T>], right: T) -> Bool {
+  any figure in row { figure.value == right }
 }
 
 fn check<T: Equal + Owned + Copy>(letter: Letter, figures: [List<Figure<T>>], right: T) -> Finding {
   require figures.size == letter.sentences.size
-  claim (result == :fine) == gives(letter, figures, right)
 
   for at, row in figures {
     is_request = letter.sentences[at].ask?.is_for_payment else false

@@ -135,3 +135,50 @@ test "an amount that only stands near a fee isn't the fee's own" {
   )
   expect matching("Invoice 1042 is for £850. {request}", toms()).amount == :wrong(1, ["£580"])
 }
+
+// £250 and then £150 have been paid.
+fn twice_paid() -> Account {
+  var account = toms(paid: 250)
+  account.pay(Payment { amount: 150, day: first_of_march }, first_of_march)
+  account
+}
+
+// Each sentence, and the amounts in pounds that it may give. It's none if any will do.
+const statements: List<(Text, List<Int>?)> = [
+  ("You owe me SUM.", [450]),
+  ("Acme owes SUM on invoice 1042.", [450]),
+  ("I am OWED SUM.", [450]),
+  ("There is SUM owing, and overdue.", [450]),
+  ("SUM is outstanding on invoices 1042 and 1050.", [450]),
+  ("Balance: SUM", [450]),
+  ("The amount due is SUM.", [450]),
+  ("Payment of SUM is due today.", [450]),
+  ("I need to be paid SUM by Friday.", [450]),
+  ("Please confirm that you owe SUM.", [450]),
+  ("You owe SUM, but I won't add a late fee.", [450]),
+  ("You owe SUM plus £12.50 interest.", [450]),
+  ("Invoice #1042 is for SUM.", [450, 850, 250, 150, 400]),
+  ("The SUM is overdue.", [450, 850, 250, 150, 400]),
+  ("SUM is unpaid, though it was due by 22 February.", [450, 850, 250, 150, 400]),
+  ("Invoice 1042 for SUM is due by 28 February.", [450, 850, 250, 150, 400]),
+  ("You owe SUM on invoice 1050.", none),
+  ("If the SUM balance isn't paid by 15 March, I will pause work.", none),
+  ("Payment of SUM is due by 28 February.", none),
+  ("The covers were SUM each.", none),
+]
+
+test "a sentence is wrong just when its amount isn't one that its words allow" (
+  drawn: u16,
+  choice: u8,
+  is_given: Bool,
+) {
+  (statement, allowed) = statements[choice % statements.size]
+  request = if is_given { "Please pay £450 for invoice 1042." } else { "Please pay." }
+  for pounds in [450, 850, 250, 150, 400, Int(drawn)] {
+    for sum in ["£{pounds}", "{pounds} GBP", "€{pounds}"] {
+      text = "{request} {statement.replace("SUM", sum)}"
+      is_right = allowed is none or (not sum.starts_with("€") and (allowed else []).has(pounds))
+      expect (text, matching(text, twice_paid()).amount is :wrong(1, _)) == (text, not is_right)
+    }
+  }
+}

@@ -1,11 +1,12 @@
 // Decides whether a letter is ready to send, and if it isn't, what stands in the way.
 import time { Date }
-import ../ledger/account { Account }
+import ../ledger/account { Account, number_key }
 import ../reading/calendar { days_between }
 import ../reading/dates { Doubt }
+import ../reading/debts { has_consequence, says_owed }
 import ../reading/letter { Letter }
 import ../reading/sentence { Sentence }
-import ./matching { Matching, amounts_in, matches_invoice }
+import ./matching { Matching, amounts_in, matches_invoice, numbers_in }
 import ./undoing { Undoing, find_undoing }
 
 // In these, `at` is the position of the sentence that the finding is about.
@@ -76,6 +77,24 @@ pub fn Review.new(letter: Letter, earlier: [Letter], account: Account) -> Review
         only.value is some(asked)
           and asked.currency == account.details.currency
           and paid + asked.sum.units == total.units
+      }
+    }
+  }
+
+  // Nor is a client told that they owe two different sums. Warnings and sentences that name only
+  // other invoices aside, wherever a ready letter says that one amount is owed, it's the true one.
+  claim if result.is_ready() and account.details.total is some(total) {
+    key = number_key(account.details.number)
+    every at, row in amounts_in(letter) {
+      (sentence, numbers) = (letter.sentences[at], numbers_in(letter, key)[at])
+      if row is [only]
+          and not only.is_fee
+          and says_owed(sentence)
+          and not has_consequence(sentence, row)
+          and (numbers.is_empty() or any number in numbers { number.value == key }) {
+        only.value is some(told)
+          and told.currency == account.details.currency
+          and account.payments.sum(payment => payment.amount.units) + told.sum.units == total.units
       }
     }
   }
