@@ -1072,7 +1072,7 @@ test "once the added figures are out of date, she corrects them, and isn't offer
   if each(true, false) {
     expect record_payment(tab, "400") is none
     expect tab.texts(invoice_check)
-      == ["The letter gives only £850, but £450 is owed. This is invoice 1042."]
+      == ["Your letter says £850, but £450 is owed. This is invoice 1042."]
   } else {
     give_details(tab, "Tom", "1043", "850")
   }

@@ -63,6 +63,14 @@ pub fn Account.owed(self) -> Money? {
 
 pub fn Account.is_paid(self) -> Bool { @owed() is some(owed) and owed.sum == 0 }
 
+// Whether this is the total, a payment or the sum of the payments.
+pub fn Account.records(self, money: Money) -> Bool {
+  money.currency == @details.currency
+    and ((@details.total is some(total) and money.sum == total)
+      or money.sum == @paid()
+      or @payments.any(payment => money.sum == payment.amount))
+}
+
 // As in "£450 owed of £850".
 pub fn Account.balance(self) -> Text {
   (some(owed), some(total)) = (@owed(), @details.total) else return "No total yet"

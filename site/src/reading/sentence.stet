@@ -90,6 +90,8 @@ pub fn Sentence.is_due_on(self, day: Date) -> Bool {
   @deadlines.any(deadline => deadline.date.day == day)
 }
 
+pub fn Sentence.asks_for_payment(self) -> Bool { @ask?.is_for_payment else false }
+
 // An apology leaves a request direct, but a hedge such as "if you can" gives the client a way out.
 pub fn Sentence.is_direct_request(self) -> Bool {
   @ask is some(ask) and ask.is_for_payment and ask.opener.is_direct and not @kinds.has(:hedge)

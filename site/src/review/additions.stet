@@ -1,10 +1,9 @@
 // The sentences that the writer can add with one press, to mend what the review found.
 import time { Date }
-import ../ledger/account { Account, number_key }
+import ../ledger/account { Account }
 import ../reading/calendar { in_full }
 import ../reading/letter { Letter }
-import ../reading/phrases { Phrases }
-import ./matching { Matching, amounts_in, numbers_in }
+import ./matching { Matching, gives_only_other_numbers, has_wrong_figure, matches_invoice }
 import ./undoing { Undoing, standing_deadline }
 
 pub const plain_request = "Please pay the invoice."
@@ -28,27 +27,30 @@ pub fn acknowledgment(undoing: Undoing) -> Text? {
   }
 }
 
+// Figures are offered only where they're missing. Beside a wrong one, they'd leave the letter
+// contradicting itself.
+pub fn missing_figures(matching: Matching, account: Account) -> Text? {
+  if matching.is_met() or matching.is_paid or matching.to_correct() is not none { return none }
+  figures_sentence(account)
+}
+
+pub proof fn figures_are_never_added_to_a_wrong_one(letter: Letter, account: Account) {
+  claim if Matching.new(letter, account) returns matching
+      and missing_figures(matching, account) returns offer {
+    (offer is none)
+      == (has_wrong_figure(letter, account)
+        or gives_only_other_numbers(letter, account)
+        or matches_invoice(letter, account)
+        or (account.owed() is some(owed) and owed.sum == 0))
+  }
+}
+
 // Gives whichever of the invoice's number and what's owed aren't blank.
-pub fn figures_sentence(account: Account) -> Text {
+fn figures_sentence(account: Account) -> Text {
   invoice = "invoice {account.details.number}"
   owed = account.owed() else return "This is about {invoice}."
   subject: Text = if account.details.has_number() { " on {invoice}" } else { "" }
   "The amount outstanding{subject} is {owed.text()}."
-}
-
-const figures_leads = Phrases(["the amount outstanding", "this is about invoice"])
-
-// The position of such a sentence that a payment or new details have made wrong. Adding another
-// would leave the letter contradicting itself.
-pub fn outdated_sentence(letter: Letter, account: Account, matching: Matching) -> Size? {
-  (amounts, numbers) = (amounts_in(letter), numbers_in(letter, number_key(account.details.number)))
-  for at, sentence in letter.sentences {
-    is_wrong = (matching.amount != :fine and not amounts[at].is_empty())
-      or (matching.number != :fine and not numbers[at].is_empty())
-    if is_wrong and figures_leads.occur_in(sentence.tokens) { return at }
-  }
-
-  none
 }
 
 // The sentence that a new one should follow. That's the end of the paragraph that does the asking,

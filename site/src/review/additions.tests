@@ -1,4 +1,4 @@
-import ../helpers { day, pick, today }
+import ../helpers { day, pick, today, toms }
 import ../ledger/account { Details }
 import ../ledger/money { Amount, Currency }
 import ../tone/draft { Draft }
@@ -38,4 +38,48 @@ test "adding the figures makes a letter ready, and leaves its score and due date
   letter = Letter(draft.text, today)
   expect Review(letter, [], account).is_ready()
   expect letter.firmness() == 60 and letter.due() == day("2027-01-15")
+}
+
+// Tom has paid £400 of the £850 on invoice 1042.
+const remarks: List<Text> = [
+  "",
+  "Thanks for the £400.",
+  "The covers were £425 each.",
+  "You owe £450.",
+  "The £850 is overdue.",
+  "This is about invoice 1042.",
+  "If it isn't paid, I will add a £40 late fee.",
+]
+
+const slips: List<Text> = [
+  "You still owe £850.",
+  "Invoice 1042 for £580 is overdue.",
+  "Please pay invoice 1024.",
+]
+
+test "a letter is ready after the press for figures just when it had no slip" (choices: [u8; 3]) {
+  account = toms(paid: 400)
+  var parts: List<Text> = [
+    pick(remarks, choices[0]),
+    "Please pay by 15 January.",
+    pick(remarks, choices[1]),
+  ]
+  slip = each([""] + slips)
+  parts.insert(choices[2] % 4, slip)
+  var draft = Draft(parts.join(" "))
+  letter = Letter(draft.text, today)
+  if missing_figures(Matching(letter, account), account) is some(sentence) {
+    expect slip == "" and draft.add(place_to_add(letter), sentence, none)
+  }
+
+  expect Review(Letter(draft.text, today), [], account).is_ready() == (slip == "")
+}
+
+test "no figures are offered while the letter gives only another invoice's number" {
+  account = Account(Details { number: "1042", total: each<Amount?>(none, 850) })
+  text = "Thanks for paying invoice 1040. Please pay by 15 January."
+  expect missing_figures(Matching(Letter(text, today), account), account) is none
+  both = Letter("{text} This is about invoice 1042.", today)
+  expect (missing_figures(Matching(both, account), account) is none)
+    == (account.details.total is none)
 }

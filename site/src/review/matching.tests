@@ -182,3 +182,19 @@ test "a sentence is wrong just when its amount isn't one that its words allow" (
     }
   }
 }
+
+test "no number counts as another invoice's while this one's is blank" {
+  account = Account(Details { total: 850 })
+  expect matching("You owe £300 on invoice 1050. {asked}", account).amount == :wrong(0, ["£300"])
+  expect matching("Invoice 1050 is for £300. {asked}", account).is_met()
+}
+
+expect matching("You owe £5 on invoice 1042.", Account(Details { number: "1042" })).is_met()
+expect matching("{asked} Please confirm the interest of £9 on invoice 1042.", toms()).is_met()
+
+test "thanks for a payment towards the balance has to give what's owed too" {
+  thanks = "Thanks for the £400 towards the balance"
+  request = "Please pay £450 for invoice 1042."
+  expect matching("{thanks}. {request}", toms(paid: 400)).amount == :wrong(0, ["£400"])
+  expect matching("{thanks}, which leaves £450. {request}", toms(paid: 400)).is_met()
+}

@@ -153,7 +153,7 @@ view TemperCheck() {
 
 view InvoiceCheck() {
   matching = desk.review.matching
-  detail = explain_matching(matching, desk.account)
+  detail = explain_matching(matching, desk.letter, desk.account)
 
   if matching.is_met() {
     <Check is_met title="Matches the invoice" detail={detail}/>
@@ -161,40 +161,44 @@ view InvoiceCheck() {
     <Check title="Doesn’t match the invoice" detail={detail}/>
   } else {
     <Check title="Doesn’t match the invoice" detail={detail}>
-      if matching.wrong_request() is some(at) {
-        <button class="link" on.click={tuning.rewrite(at)}>"Correct the request"</button>
-      } else if additions.outdated_sentence(desk.letter, desk.account, matching) is some(at) {
-        <button class="link" on.click={tuning.rewrite(at)}>"Correct the figure"</button>
-      } else {
-        <button class="link" on.click={tuning.add(additions.figures_sentence(desk.account))}>
-          "Add what’s missing"
+      if additions.missing_figures(matching, desk.account) is some(sentence) {
+        <button class="link" on.click={tuning.add(sentence)}>"Add what’s missing"</button>
+      } else if matching.to_correct() is some(at) {
+        <button class="link" on.click={tuning.rewrite(at)}>
+          if is_request(desk.letter, at) { "Correct the request" } else { "Correct the figure" }
         </button>
       }
     </Check>
   }
 }
 
-fn explain_matching(matching: Matching, account: Account) -> Text {
+fn is_request(letter: Letter, at: Size) -> Bool { letter.sentences[at].asks_for_payment() }
+
+fn explain_matching(matching: Matching, letter: Letter, account: Account) -> Text {
   if matching.is_paid { return "This invoice is paid, so there’s nothing to chase." }
   var parts = List<Text>()
   if account.owed() is some(owed) {
-    parts.push(explain_finding(matching.amount, "amount", "{owed.text()} is owed"))
+    parts.push(explain_finding(matching.amount, letter, "amount", "{owed.text()} is owed"))
   }
 
   if account.details.has_number() {
     right = "this is invoice {account.details.number}"
-    parts.push(explain_finding(matching.number, "invoice number", right))
+    parts.push(explain_finding(matching.number, letter, "invoice number", right))
   }
 
   if parts.is_empty() { "There’s no number or total to check." } else { parts.join(" ") }
 }
 
 // `right` says what the invoice has, as in "£850 is owed".
-fn explain_finding(finding: Finding, kind: Str, right: Str) -> Text {
+fn explain_finding(finding: Finding, letter: Letter, kind: Str, right: Str) -> Text {
   match finding {
     :fine => "{capitalized(right)}."
-    :wrong(_, written) => "Your request says {written.join(" and ")}, but {right}."
+    :wrong(at, written) => {
+      source = if is_request(letter, at) { "request" } else { "letter" }
+      "Your {source} says {written.join(" and ")}, but {right}."
+    }
     :missing([]) => "The letter gives no {kind}, though {right}."
-    :missing(written) => "The letter gives only {written.join(" and ")}, but {right}."
+    :missing(written) | :only_others(_, written) =>
+      "The letter gives only {written.join(" and ")}, but {right}."
   }
 }
