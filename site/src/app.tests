@@ -1142,3 +1142,28 @@ test "a slip in an amount or a number gets no press, but thanks for a payment st
   tab.click("Add what’s missing")
   expect tab.texts(stamp) == ["Ready to send"]
 }
+
+// Text that's cut short is still read by `texts`, so only the layout can show that it's hidden.
+fn hides_part_of_list(tab: BrowserTab, width: Int) -> Bool {
+  tab.overflows_horizontally(css(".invoice-list, .invoice-list :is(div, table, td, td *)"))
+    or tab.bounding_boxes(css(".invoice-list td"))
+      .any(cell => cell.x < 0.0 or cell.x + cell.width > F64(width))
+}
+
+test "the list shows each whole deadline, number and amount, from a phone's width upward" {
+  set_time_limit(120s)
+  tab = toms_invoice()
+  paste_reminder(tab, "2027-02-22", "Please pay by 15 March.")
+  tab.click("New invoice")
+  give_details(tab, "Ana", "HF-COVER-2027-000142", "12,500.50", currency: "€")
+  paste_reminder(tab, "2027-02-22", "Please pay by 28 September 2028.")
+  expect listed(tab) == [
+    "Tom | 1042 | £850 | Waiting until 15 March",
+    "Ana | HF-COVER-2027-000142 | €12,500.50 | Waiting until 28 September 2028",
+  ]
+  tab.click("Invoices")
+  for width in [360, 768, 1280, 1920] {
+    tab.resize(width, 800)
+    expect (width, hides_part_of_list(tab, width)) == (width, false)
+  }
+}
