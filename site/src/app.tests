@@ -1,8 +1,10 @@
 // In these tests, today is Monday 1 March 2027.
 import json
 import test_tabs { BrowserTab, css, in_row, open_blank_tab, open_tab, wait }
-import ./helpers { first_of_march }
+import ./chase { Chase }
+import ./helpers { first_of_march, pick }
 import ./ledger/account { Details }
+import ./ledger/money { Amount }
 
 with test_tabs
 
@@ -1164,6 +1166,34 @@ test "the list shows each whole deadline, number and amount, from a phone's widt
   tab.click("Invoices")
   for width in [360, 768, 1280, 1920] {
     tab.resize(width, 800)
+    expect (width, hides_part_of_list(tab, width)) == (width, false)
+  }
+}
+
+const name_parts: List<Text> = ["W", "0", "HF-", "2027/", "Cover ", "é", "請求"]
+
+test "whatever its rows hold, the list hides none of it at any width" (
+  rows: [(Amount, u8, u8, u16); 3],
+  extra_width: u16,
+) {
+  set_time_limit(120s)
+  var book = Book(example_invoice(first_of_march))
+  book.set_details(1, Details { number: "W".repeat(80), total: 999_999_999.99 })
+  for at, (total, part, length, days) in rows {
+    id = book.add()
+    name = pick(name_parts, part).repeat(length % 60)
+    book.set_details(id, Details { client: name, number: "{name}{at}", total })
+    due = first_of_march.plus_days(days % 1000) else panic("that's in the calendar")
+    var chase = Chase {}
+    chase.put_reminder(none, first_of_march, "Please pay by {due}.")
+    book.set_chase(id, chase)
+  }
+
+  tab = open_with_saved(json.encode(book))
+  tab.click("Invoices")
+  for width in [320, 640, 700, 1920, 320 + Int(extra_width % 1000)] {
+    tab.resize(width, 3000)
+    expect tab.count(css(".invoice-list .row-link")) == 4
     expect (width, hides_part_of_list(tab, width)) == (width, false)
   }
 }
