@@ -88,4 +88,7 @@ button.small:not(.primary, .ghost, :disabled, [aria-disabled=true]):hover { box-
   .desk { grid-template: "writing" "tools" "past" / minmax(0, 1fr) }
 }
 
-.reminder-dialog, .invoice-list { width: 42rem; max-width: calc(100vw - 1rem) }
+.reminder-dialog, .invoice-list { max-width: calc(100vw - 1rem) }
+.reminder-dialog { width: 42rem }
+.invoice-list { width: 56rem }
+.invoice-list td { overflow-wrap: anywhere }

@@ -1191,7 +1191,7 @@ test "whatever its rows hold, the list hides none of it at any width" (
 
   tab = open_with_saved(json.encode(book))
   tab.click("Invoices")
-  for width in [320, 640, 700, 1920, 320 + Int(extra_width % 1000)] {
+  for width in [320, 768, 769, 1920, 320 + Int(extra_width % 1000)] {
     tab.resize(width, 3000)
     expect tab.count(css(".invoice-list .row-link")) == 4
     expect (width, hides_part_of_list(tab, width)) == (width, false)

@@ -11,11 +11,12 @@ Row is fields.Fields
 
 const blank = "—"
 
+// A cell that doesn't wrap is cut short. The widths keep any amount or state on one line.
 const columns = [
-  data_table.column("client", "Client", sortable: false),
-  data_table.column("number", "Number", sortable: false),
-  data_table.column("owed", "Owed", sortable: false, numeric: true),
-  data_table.column("state", "State", sortable: false),
+  data_table.column("client", "Client", sortable: false, cell_class: "wrap"),
+  data_table.column("number", "Number", sortable: false, cell_class: "wrap"),
+  data_table.column("owed", "Owed", sortable: false, width: 150, numeric: true, cell_class: "wrap"),
+  data_table.column("state", "State", sortable: false, width: 270, cell_class: "wrap"),
 ]
 
 fn row_of(line: Line) -> Row {
