@@ -290,7 +290,13 @@ fn adds_unchosen(before: Substance, after: Substance, chosen: Consequence?) -> B
     or Consequence.all.any(it => after.shows(it) and not before.shows(it) and chosen != it)
 }
 
-fn spliced(text: Str, span: Span, part: Str) -> Text {
+// Whether either way of reading the text finds a consequence in it.
+pub fn threatens(text: Str) -> Bool {
+  substance = Substance(text)
+  not substance.whole.consequences.is_empty() or Consequence.all.any(it => substance.shows(it))
+}
+
+pub fn spliced(text: Str, span: Span, part: Str) -> Text {
   "{text[..span.start]}{part}{text[span.end..]}"
 }
 
@@ -303,7 +309,7 @@ fn with_sentence(text: Str, position: Int, sentence: Str) -> Text {
 }
 
 // Of the gaps on either side, the taller one stays, so that paragraphs stay apart.
-fn without(text: Str, span: Span) -> Text {
+pub fn without(text: Str, span: Span) -> Text {
   // The words on either side stay, and nothing comes between them but one of those gaps.
   spec head = text[..span.start].trim_end().bytes
   spec tail = text[span.end..].trim_start().bytes
