@@ -1,7 +1,8 @@
 // Everything that's been written about one unpaid invoice.
 import json { Json }
 import time { Date }
-import ./tone/draft { Draft }
+import ./tone/draft { Draft, has_nothing_unchosen }
+import ./tone/warnings { warns, without_warnings }
 
 pub data Reminder { key id: Int, sent: Date, text: Text }
 pub Reminder is Json
@@ -76,4 +77,20 @@ pub fn Chase.mark_sent(edit self, today: Date) {
   if @draft.text.is_blank() { return }
   @put_reminder(none, today, copy @draft.text)
   @draft = Draft("")
+}
+
+// A blank draft begins as the latest reminder, less any warnings.
+pub fn Chase.start_from_last(edit self) {
+  spec is_blank = (old @draft.text).is_blank()
+  claim if not is_blank or @reminders.is_empty() { identical(self, old self) }
+  claim @reminders == old @reminders
+  claim has_nothing_unchosen(old @draft.text, @draft.text, none)
+  claim if is_blank and @reminders.last() is some(latest) {
+    @draft.text == without_warnings(latest.text, latest.sent)
+      and (warns(latest.text, latest.sent) or @draft.text == latest.text)
+      and not @is_example
+  }
+
+  latest = @reminders.last() else return
+  if @draft.start_from(without_warnings(latest.text, latest.sent)) { @is_example = false }
 }

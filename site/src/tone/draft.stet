@@ -29,6 +29,23 @@ pub fn Draft.retype(edit self, text: Str) {
   @text = text
 }
 
+// Fills a blank draft with `letter`. It's refused if that has a consequence, since she hasn't
+// chosen one for this draft.
+pub fn Draft.start_from(edit self, letter: Str) -> Bool {
+  claim has_nothing_unchosen(old @text, @text, none)
+  claim result == ((old @text).is_blank() and not threatens(letter))
+  claim if result { @text == letter } else { identical(self, old self) }
+
+  // All of it counts as her own words, whatever she had tuned here before.
+  claim if result {
+    every position: Size, wording: Text { @own_words(position, wording) == wording }
+  }
+
+  if not @text.is_blank() or threatens(letter) { return false }
+  (@text, @originals) = (letter, [])
+  true
+}
+
 // Puts `wording` in place of the sentence at `position`. Returns false if that's refused. Here
 // and below, `number` is the key of the invoice's number.
 pub fn Draft.reword(edit self, position: Size, wording: Str, number: Str = "") -> Bool {
@@ -220,7 +237,7 @@ spec fn figures_in(text: Str) -> List<Char> {
   text.char_list().filter(char => unicode.category(char) is :decimal_number | :currency_symbol)
 }
 
-spec fn has_nothing_unchosen(before: Str, after: Str, chosen: Consequence?) -> Bool {
+pub spec fn has_nothing_unchosen(before: Str, after: Str, chosen: Consequence?) -> Bool {
   (had, has) = (consequences_in(before), consequences_in(after))
   (was, now) = (Substance(before), Substance(after))
   every it: Consequence {

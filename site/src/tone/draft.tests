@@ -151,3 +151,16 @@ test "an invoice's number is kept even if it looks like an ordinary word" {
   )
   expect draft.reword(0, "I am chasing invoice spring.", number: "spring")
 }
+
+test "a draft isn't started from a letter with a consequence, whichever way that's read" {
+  var draft = Draft("")
+  text = each("I will sue.", "I would rather not\nA late fee will apply.", "Take legal\nAction.")
+  expect not draft.start_from(text) and draft.text == ""
+}
+
+test "a draft that's started afresh forgets the words that were tuned in it before" {
+  var draft = Draft("Sorry!")
+  expect draft.reword(0, "Thank you.")
+  draft.text = ""
+  expect draft.start_from("Thank you.") and draft.own_words(0, "Thank you.") == "Thank you."
+}
