@@ -62,6 +62,7 @@ claim never uses desk.keep except [
   desk.cut,
   desk.add,
   desk.mark_sent,
+  desk.start_from_last,
   desk.put_reminder,
   desk.remove_reminder,
   desk.step_back,

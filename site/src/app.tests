@@ -1197,3 +1197,156 @@ test "whatever its rows hold, the list hides none of it at any width" (
     expect (width, hides_part_of_list(tab, width)) == (width, false)
   }
 }
+
+const start = "Start from my last reminder"
+const letter_a = "Sorry to bother you. Could you pay £850 for invoice 1042 by 22 February?"
+const letter_b = "Hi Tom,\n\nPlease pay £850 for invoice 1042 by 15 March.\n\nBest,\nMina"
+
+fn reminded(sent: Str, text: Str) -> BrowserTab {
+  tab = toms_invoice()
+  paste_reminder(tab, sent, text)
+  tab
+}
+
+fn first_reminder(tab: BrowserTab) -> Text {
+  tab.click(css("b", text: "Reminder 1"))
+  text = tab.value("What you wrote")
+  tab.click("Cancel")
+  text
+}
+
+test "one press starts the letter from her last reminder, as one step that's saved" {
+  tab = reminded("2027-02-25", letter_b)
+  tab.click(each("Write", "Tune"))
+  tab.click(start)
+  expect tab.value("Draft") == letter_b and tab.is_focused("Draft") and not tab.is_visible(start)
+  expect tab.texts(css(".postmark b, .verdict h2, .stamp"))
+    == ["60", "Holds steady", "Ready to send"]
+  expect not tab.is_visible(left_out)
+  tab.click("Undo")
+  expect tab.value("Draft") == "" and tab.is_visible(start) and tab.count(css(".reminder")) == 1
+  tab.click("Redo")
+  expect tab.value("Draft") == letter_b
+  tab.reload()
+  expect copied_letter(tab) == letter_b
+}
+
+test "a day that has gone by comes over as it was, and changing it leaves the reminder alone" {
+  tab = reminded("2027-02-08", letter_a)
+  tab.click(start)
+  expect tab.value("Draft") == letter_a and tab.texts(stamp) == ["Not ready"]
+  expect tab.is_visible("That day has already gone by.")
+  tab.type("Draft", letter_a.replace("22 February", "15 March"))
+  expect tab.texts(unmet) == ["Undoes an earlier deadline"]
+  expect first_reminder(tab) == letter_a
+  expect tab.texts(css(".reminder small")) == ["Sent 8 February, due 22 February"]
+
+  // Her typing is a step of its own.
+  tab.click("Undo")
+  expect tab.value("Draft") == letter_a
+}
+
+test "an amount that's no longer owed comes over as it was, and the check shows it" {
+  tab = reminded("2027-02-25", letter_b)
+  expect record_payment(tab, "400") is none
+  tab.click(start)
+  expect tab.value("Draft") == letter_b and tab.texts(stamp) == ["Not ready"]
+  expect tab.texts(invoice_check)
+    == ["Your request says £850, but £450 is owed. This is invoice 1042."]
+  tab.type("Draft", letter_b.replace("£850", "£450"))
+  expect tab.texts(stamp) == ["Ready to send"]
+}
+
+test "the last reminder is the highest-numbered one, even if it has no score" {
+  tab = reminded("2027-02-25", letter_b)
+  paste_reminder(tab, "2027-02-08", letter_a)
+  tab.click(start)
+  expect tab.value("Draft") == letter_b
+  tab.click("Undo")
+  paste_reminder(tab, "2027-02-25", "Any news?")
+  tab.click(start)
+  expect tab.value("Draft") == "Any news?"
+}
+
+test "the press is offered only on a blank letter about an unpaid invoice that has a reminder" {
+  tab = reminded("2027-02-25", letter_b)
+  tab.type("Draft", "  \n")
+  tab.click(start)
+  expect tab.value("Draft") == letter_b
+  tab.type("Draft", "")
+  expect tab.is_visible(start)
+  match each("words", "paid", "new invoice") {
+    "words" => tab.type("Draft", "Hi")
+    "paid" => expect record_payment(tab, "850") is none
+    else => tab.click("New invoice")
+  }
+
+  expect not tab.is_visible(start)
+}
+
+test "the wording that came over is tuned as her own words" {
+  set_time_limit(120s)
+  tab = reminded("2027-02-08", letter_a)
+  tab.click(start)
+  tab.click("Start tuning")
+  tab.press("up")
+  expect tab.texts(selected) == ["Please pay £850 for invoice 1042 by 22 February."]
+  expect first_reminder(tab) == letter_a
+  tab.click("Gentler")
+  expect tab.texts(selected) == ["Could you pay £850 for invoice 1042 by 22 February?"]
+  expect tab.texts(css(".rung[aria-pressed=true] small")).has("As first written")
+  expect first_reminder(tab) == letter_a
+}
+
+test "a letter that she has just marked as sent can begin the next" {
+  tab = toms_invoice()
+  write(tab, letter_b)
+  tab.click("Mark as sent")
+  tab.click(start)
+  expect tab.value("Draft") == letter_b and tab.count(css(".reminder")) == 1
+}
+
+const left_out = "Reminder 1 warned of a consequence, so that part was left out. Add it again if you still mean it."
+
+test "a reminder's consequence comes over only when she chooses it again" {
+  set_time_limit(120s)
+  (label, ending) = each(
+    ("Pausing work", ". If it isn’t paid by then, I may need to pause work."),
+    ("A late fee", ", or I will add a £40 late fee."),
+  )
+  warned = letter_b.replace("March.", "March{ending}")
+  tab = reminded("2027-02-25", warned)
+  tab.click(start)
+  expect tab.value("Draft") == letter_b and tab.is_visible(left_out)
+  expect tab.count(css(".chosen")) == 0 and first_reminder(tab) == warned
+  tab.click("Add: {label}")
+  expect tab.texts(css(".chosen .name")) == [label]
+}
+
+test "a reminder that's nothing but a warning leaves the letter blank, and she's told why" {
+  tab = reminded("2027-02-25", "I will take legal action.")
+  tab.click(start)
+  expect tab.value("Draft") == "" and tab.is_visible(left_out)
+}
+
+test "words that she types in another tab take the offer away" {
+  first = reminded("2027-02-25", letter_b)
+  second = open_tab("/")
+  expect first.is_visible(start)
+  second.type("Draft", "Hi")
+  expect first.value("Draft") == "Hi" and not first.is_visible(start)
+}
+
+test "the press is on a phone's first screen, and is next to the field for the keyboard" {
+  set_time_limit(120s)
+  tab = reminded("2027-02-25", letter_b)
+  tab.resize(each(320, 390), 740)
+  tab.reload()
+  box = tab.bounding_box(start)
+  expect box.y >= 0.0 and box.y + box.height <= 740.0
+  expect not tab.overflows_horizontally(css("html")) and tab.is_focused("Draft")
+  tab.press("shift+tab")
+  expect tab.is_focused(start)
+  tab.press("enter")
+  expect tab.value("Draft") == letter_b and tab.is_focused("Draft")
+}

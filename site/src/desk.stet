@@ -51,6 +51,7 @@ pub live reminders = @invoice.chase.reminders
 pub live earlier = @reminders.map(reminder => Letter(reminder.text, reminder.sent))
 pub live review = review_draft()
 pub live is_example = @invoice.is_example()
+pub live offers_last_reminder = @invoice.offers_last_reminder()
 pub live is_unreadable = @store.is_unreadable
 pub live can_undo = @trails.get(@open_id)?.history.can_undo() else false
 pub live can_redo = @trails.get(@open_id)?.history.can_redo() else false
@@ -217,6 +218,16 @@ pub fn mark_sent() {
   }
 
   change(it => it.mark_sent(@today))
+}
+
+pub fn start_from_last() {
+  claim Chase.start_from_last.calls.size == 1 and keep.calls.size == 1
+  claim before Chase.start_from_last(given) { last load returned saved and given == saved }
+  claim before keep(next) {
+    keeps_reminders(next) and any Chase.start_from_last(left) returned _ { next == left }
+  }
+
+  change(it => it.start_from_last())
 }
 
 pub fn step_back() { save((it, history) => _ = history.undo(edit it)) }

@@ -16,6 +16,10 @@ pub Invoice is Json
 
 pub fn Invoice.is_example(self) -> Bool { @chase.is_example and not @has_own_account }
 
+pub fn Invoice.offers_last_reminder(self) -> Bool {
+  @chase.draft.text.is_blank() and not @chase.reminders.is_empty() and not @account.is_paid()
+}
+
 fn Invoice.adopt(edit self, account: Account) { (@account, @has_own_account) = (account, true) }
 
 // Ids rise in the order added. None is used twice, since another tab may still have it open.

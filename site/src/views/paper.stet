@@ -8,6 +8,7 @@ import ../review/trend { sentence_benchmark, trend_between }
 import ../tuning { Mode }
 import ./marked { Legend, Marked, Score }
 import ./sending { Sending }
+import ./starting { Starting }
 import ./verdict { TrendIcon }
 import ./writer { Writer }
 
@@ -44,6 +45,7 @@ pub view Paper() {
       <div class="sending"><Sending/></div>
     </header>
     <tabs.Panel id="modes">
+      if desk.offers_last_reminder { <Starting/> }
       match tuning.mode {
         :write => <DraftWriter/>
         :tune => <Tuner/>

@@ -1,0 +1,1 @@
+.starting { margin-top: .75rem }
