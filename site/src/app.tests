@@ -1350,3 +1350,21 @@ test "the press is on a phone's first screen, and is next to the field for the k
   tab.press("enter")
   expect tab.value("Draft") == letter_b and tab.is_focused("Draft")
 }
+
+test "the undo keys take the press back, and never replay older typing into the letter" {
+  set_time_limit(120s)
+  tab = reminded("2027-02-25", letter_b)
+  tab.paste("Draft", "Hello")
+  for _ in 0..5 { tab.press("backspace") }
+  tab.click(start)
+  tab.press("ctrl+z")
+  expect tab.value("Draft") == "" and tab.is_visible(start)
+  tab.press("ctrl+shift+z")
+  expect tab.value("Draft") == letter_b
+
+  // Once she types, the keys are the field's own again.
+  tab.press("x")
+  expect tab.value("Draft").size == letter_b.size + 1
+  for _ in 0..4 { tab.press("ctrl+z") }
+  expect tab.value("Draft") == letter_b
+}

@@ -1,5 +1,6 @@
 // The letter itself, with a score after each sentence.
 import icons { Icon }
+import widgets/shortcuts
 import widgets/tabs
 import ../desk
 import ../reading/calendar { day_and_month }
@@ -13,6 +14,11 @@ import ./verdict { TrendIcon }
 import ./writer { Writer }
 
 pub view Paper() {
+  // The browser's own undo knows nothing of a start from a reminder, and would replay older typing
+  // into it. So each start gets a new field, whose undo keys are the page's until she types.
+  var starts = 0
+  var is_untyped = false
+
   <section class="paper" aria-label="Your letter">
     <header on.keydown.up={resume_tuning(event)} on.keydown.down={resume_tuning(event)}>
       <tabs.Tabs
@@ -45,9 +51,11 @@ pub view Paper() {
       <div class="sending"><Sending/></div>
     </header>
     <tabs.Panel id="modes">
-      if desk.offers_last_reminder { <Starting/> }
+      if desk.offers_last_reminder {
+        <Starting on.start={(@starts, @is_untyped) = (@starts + 1, true)}/>
+      }
       match tuning.mode {
-        :write => <DraftWriter/>
+        :write => <DraftWriter key={@starts} is_untyped={edit @is_untyped}/>
         :tune => <Tuner/>
       }
     </tabs.Panel>
@@ -62,8 +70,23 @@ fn resume_tuning(key: KeyEvent) {
   tuning.press(key)
 }
 
-view DraftWriter() {
-  <div class="typing" on.keydown.escape={tuning.start_tuning()}>
+fn undo_by_key(key: KeyEvent) {
+  match (shortcuts.keys_of(key) else return) {
+    "mod+z" => desk.step_back()
+    "mod+shift+z" => desk.step_forward()
+    else => return
+  }
+
+  key.prevent_default()
+}
+
+view DraftWriter(edit is_untyped: Bool) {
+  <div
+    class="typing"
+    on.keydown={if @is_untyped { undo_by_key(event) }}
+    on.keydown.escape={tuning.start_tuning()}
+    on.input={@is_untyped = false}
+  >
     <Writer
       id="draft"
       label="Draft"

@@ -16,8 +16,8 @@ fn start_from_last() {
   tuning.start_new_letter()
 }
 
-pub view Starting() {
-  <button class="primary starting" on.click={start_from_last()}>
+pub view Starting(on.start) {
+  <button class="primary starting" on.click={on.start(); start_from_last()}>
     <Icon name={icons.history}/>"Start from my last reminder"
   </button>
 }
