@@ -37,9 +37,7 @@ pub fn Draft.start_from(edit self, letter: Str) -> Bool {
   claim if result { @text == letter } else { identical(self, old self) }
 
   // All of it counts as her own words, whatever she had tuned here before.
-  claim if result {
-    every position: Size, wording: Text { @own_words(position, wording) == wording }
-  }
+  claim if result { @originals.is_empty() }
 
   if not @text.is_blank() or threatens(letter) { return false }
   (@text, @originals) = (letter, [])
