@@ -17,7 +17,13 @@ fn start_from_last() {
 }
 
 pub view Starting(on.start) {
-  <button class="primary starting" on.click={on.start(); start_from_last()}>
+  <button
+    class="primary starting"
+    on.click={
+      on.start()
+      start_from_last()
+    }
+  >
     <Icon name={icons.history}/>"Start from my last reminder"
   </button>
 }
