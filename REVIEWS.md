@@ -114,3 +114,109 @@ README.md names each of these, or they follow from its rules, but each could hur
   below her signature, moving that deadline to 15 March isn't flagged.
 - The limits that you've accepted still let these be ready: "by 15 March or as soon as you can", a
   separate "Don't worry if not.", and a request whose only date is in "the sketches due on 15 March".
+
+## 8 January 2027, a second look, at 84212d8
+
+I looked where the review above didn't: at the ladders of statements, apologies and warnings, the
+temper check, the steps-up verdict, the presses that mend a check, and a reminder's payment terms.
+That took about 300 more letters, on the built page in Chromium. These held up: a book of 300
+invoices, midnight, other time zones, a frozen tab, the Back button, Ctrl+Z and Escape inside
+dialogs, double clicks on Add, and no-break spaces. Nothing panicked, and no proved claim failed.
+
+The day, the invoice and "the request" are as above. No code has changed since that review, so its
+ten bugs are still open, and these are numbered on from them.
+
+### Bugs, worst first
+
+**11. Firmer tells the client that he has already paid.**
+- Input: "Perhaps you have already paid invoice 1042.", and then the request. Pick the first
+  sentence, and press Firmer.
+- Right: a wording that concedes no more than hers, or no such rung. Tuning is meant to change tone,
+  and this gives Tom her word in writing that the debt is settled.
+- Seen: "You have already paid invoice 1042.", and the letter is **Ready to send**, with its score up
+  from 53 to 60. The top rung is "To be clear, you have already paid invoice 1042." One press also
+  turns "Maybe the invoice never reached you." into "The invoice never reached you.", and two turn
+  "Hopefully the payment is already on its way." into "The payment is already on its way."
+
+**12. An overdue invoice is listed as waiting, for a deadline that she never set.**
+- Input: a reminder sent on 8 February says "Invoice 1042 is overdue. My terms are payment within 30
+  days of the invoice date." Open Invoices. Then write the request, and press Say so openly.
+- Right: "Chase now", and nothing to flag. The 30 days ran from the invoice's date, and the reminder
+  says that they're over.
+- Seen: "Waiting until 10 March" and "0 to chase now". The letter is flagged, and the press adds
+  "This extends my earlier deadline of Wednesday 10 March 2027." It's then **Ready to send**, and
+  tells Tom that he isn't late yet.
+- "Please pay £850 by 22 February. I will invoice the second cover by 30 March." likewise gives
+  "Waiting until 30 March". "Please pay £850 within 14 days of 1 February." is due on 22 February,
+  and not on the 15th.
+
+**13. Add it gives a letter a second due date, and rates it ready.**
+- Input: "Please pay £850 for invoice 1042 by 22-Mar-2027." The check says "No due date". Press Add
+  it, with the day that it suggests.
+- Right: her date is read, or she's asked to rewrite it, as with "03/04/2027". By README.md, a letter
+  that wants payment by two days has no definite due date, and so by SPEC.md it's never ready.
+- Seen: "…by 22-Mar-2027. Payment is due by Monday 8 March 2027." is **Ready to send**. The same
+  happens with "by 22/3", "by COB 22 March" and "by the twenty-second of March".
+- As in bug 4, a reminder's "by 8/3", "within 7 calendar days" or "within thirty days" shows as "no
+  deadline", so moving it isn't flagged.
+
+**14. Plain abuse is rated ready, and the page says that it found no insults.**
+- Input: the request, and then "Fuck you.", "You are a useless idiot and a cheat.", "What the fuck is
+  wrong with you?" or "I'm really furious."
+- Right: "Loses its temper", as with "I am furious." Sounding furious is half of what SPEC.md says
+  that the page is for.
+- Seen: each is **Ready to send**, with "No shouting or insults were found." It scores 60, as the
+  request does alone. Yet "Hope you've had enough rest over the break." does lose its temper, at 76.
+
+**15. A letter that gives up the late fee is said to step up.**
+- Input: the request is the last reminder. Write it again, and then "There will be no need for a late
+  fee." or "I will happily drop the late fee."
+- Right: it holds steady or backs down, and has no consequence.
+- Seen: "Steps up", from 60 to 69, and "A late fee" is marked as in her letter. "You will not be
+  charged a late fee." and "I'd prefer not to add a late fee." step up too, to 65.
+
+**16. A friendly closing line is flagged as undoing her deadline.**
+- Input: the request is the last reminder. Write it again, and then "I'd love to work together again
+  at some point."
+- Right: it's ready and holds steady. The date is the same, and that line isn't about payment.
+- Seen: "Not ready", "Backs down" to 40, and "This tells them that there’s no hurry." The line has no
+  other rung. "Call me whenever you like." does the same, and "I cannot accept payment whenever it
+  suits you.", which says the opposite, is flagged too.
+
+**17. One step of tuning throws away a condolence, or breaks a payment link.** Each input is
+followed by one press of Firmer. The right answer keeps what she said, or has no such rung.
+- "I'm so sorry to hear you have been ill again." becomes "Sorry to chase this."
+- "Apologies for the mistake in my last reminder." becomes "I know you are busy, so thank you for
+  your attention."
+- "Could you pay £850 for invoice 1042 by 15 March at https://pay.example.com/r/Xk7_q-" loses the
+  link's last character, and is **Ready to send**. A link that ends in "==" loses both.
+
+**18. A sentence that her mail program wrapped can't be made firm.**
+- Input: "I was just wondering if you could maybe pay the outstanding amount of⏎£850 for invoice 1042
+  by 15 March?", where ⏎ is a line break. Press Firmer until it stops.
+- Right: the seven rungs that it has on one line, where two presses make it ready.
+- Seen: three rungs, of which the firmest is "It would be great if you could pay…", at 38. The check
+  still says "Only hints" and "Tune the request", and nothing says that the line break is why.
+
+**19. Everyday ways of asking are missed, and one that doesn't ask passes.**
+- Input: "Please ensure that invoice 1042 for £850 is paid by 15 March.", "Could you now pay £850 for
+  invoice 1042 by 15 March?" or "Please clear invoice 1042 (£850) by 15 March."
+- Right: ready, since each asks for payment with no hedge.
+- Seen: "Not ready", with "Nothing here plainly asks them to pay." But, as in bug 2, "Invoice 1042
+  for £850 is due by 15 March. Please pay special attention to my new bank details." is ready.
+
+Bug 9 can also be reached without Mark as sent. Paste "Please pay £580.", press the Undo button, and
+paste the request. Press Ctrl+Z twice, and Ctrl+Shift+Z twice. The request doesn't come back, and
+the letter is "Please pay £580.Please pay £580."
+
+### For the owner to decide
+
+- **Should the terms in her signature outrank the day that she asked for?** A reminder sent on 8
+  February says "Please pay £850 by Friday.", with "Terms: payment due within 30 days" below her
+  name. README.md says to go by the later, so the list has "Waiting until 10 March", and doesn't
+  tell her to chase for nearly four weeks after that Friday.
+- **Should words that change the sum count in the fifth check?** "Please pay £850 + VAT for invoice
+  1042 by 15 March." and "Please pay half of the £850…" are both ready, though neither asks for
+  what's owed.
+- **Should a two-digit year need its apostrophe?** "By 15 Mar 26" is ready, as 15 March 2027.
+  README.md puts "15 March '26" in 2026, which has gone by.
