@@ -1368,3 +1368,17 @@ test "the undo keys take the press back, and never replay older typing into the 
   for _ in 0..4 { tab.press("ctrl+z") }
   expect tab.value("Draft") == letter_b
 }
+
+test "only her request comes over from a reminder with a warning, and she's told so" {
+  set_time_limit(120s)
+  warned = each(
+    "{toms_letter} If this goes to court, you must pay my costs as well.",
+    "{toms_letter} If I add a late fee, you must pay £890.",
+    "{toms_letter} If it remains unpaid I will:\n- add a late fee\n- pause work",
+    "To avoid a late fee, please pay £850 for invoice 1042 by 15 March.",
+    "Please pay £850 for invoice 1042 by 15 March, or I will add a late fee.",
+  )
+  tab = reminded("2027-02-25", warned)
+  tab.click(start)
+  expect tab.value("Draft") == toms_letter and tab.is_visible(left_out)
+}

@@ -73,3 +73,14 @@ test "however garbled a letter is, its threats go, and nothing hangs" (
   rest = without_warnings(text, today)
   expect rest.size <= text.size and not rest.contains(" I will sue ")
 }
+
+const request = "Please pay £850 for invoice 1042 by 15 March."
+
+test "no part of a warning comes over as a demand, or is left hanging" {
+  warning = each(
+    "If this goes to court, you must pay my costs as well.",
+    "If I add a late fee, you must pay £890.",
+    "If it remains unpaid I will:\n- add a late fee\n- pause work",
+  )
+  expect without_warnings("{request} {warning}", today) == request
+}
