@@ -84,3 +84,61 @@ test "no part of a warning comes over as a demand, or is left hanging" {
   )
   expect without_warnings("{request} {warning}", today) == request
 }
+
+const outcomes: List<Text> = [
+  "add a late fee",
+  "pause work",
+  "take legal action",
+  "withhold the usage rights",
+  "add £12.50 interest",
+]
+
+test "a request is parted from an opening consequence just when it's the way to avoid it" (
+  choices: [u8; 4],
+) {
+  outcome = pick(outcomes, choices[0])
+  demand = pick(["Please pay £850.", "You must pay my costs.", "Please reply."], choices[1])
+  join = pick([", ", ",\n", ": ", "; ", " — ", ":\n- "], choices[2])
+  opening = pick(["If I", "Should I", "Once I", "As I may", "I will"], choices[3])
+  expect without_warnings("{request} {opening} {outcome}{join}{demand}\n\nMina", today)
+    == "{request}\n\nMina"
+  expect without_warnings("To avoid having me {outcome}{join}{demand}", today).trim_prefix("- ")
+    == demand
+}
+
+fn as_list(items: [Text], style: u8, gap: Str) -> Text {
+  lines = List.filled_by(items.size, at => {
+    marker = pick(["- ", "* ", "• ", "  – ", "{at + 1}. ", "{at + 1}) ", ""], style)
+    "{gap}{marker}{items[at]}"
+  })
+
+  lines.join("")
+}
+
+test "a lead-in goes just when its whole list does, however the list is set out" (
+  choices: [u8; 4],
+  first: u8,
+  rest: List<u8>,
+) {
+  items = ([first] + rest[..min(rest.size, 3)]).map(it => capitalized(pick(outcomes, it)))
+  gap = pick(["\n", "\r\n", "\n\n"], choices[0])
+  list = as_list(items, choices[1], gap)
+
+  // A list that's set apart by blank lines can only be told by its markers.
+  if list.starts_with("\n\n{items[0]}") { return }
+  lead_in = pick(
+    [
+      "{request} If it remains unpaid I will:",
+      "{request}\n\nI will:",
+      "{request}\n\nIf I hear nothing, these are my next steps:",
+      request.replace(".", ", or I will:"),
+    ],
+    choices[2],
+  )
+  ending = pick(["", "\n\nMina", "\n\nThank you.\n\n- Mina"], choices[3])
+  expect without_warnings("{lead_in}{list}{ending}", today) == "{request}{ending}"
+
+  mixed = "{request}\n\nI will:{as_list(["Call you"] + items, choices[1], gap)}"
+  expect without_warnings(mixed, today)
+    .starts_with("{request}\n\nI will:{as_list(["Call you"], choices[1], gap)}")
+}
