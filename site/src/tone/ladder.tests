@@ -400,3 +400,21 @@ test "a listed hedge is still one after \"let me know\", and the two go together
     and is_ready("Please pay. {before}{after}")
   expect not others.any(rung => rung.text.contains("know"))
 }
+
+fn firmer(text: Str) -> Text? {
+  ladder = Ladder(Draft(text), 0, text, today)
+  ladder.step(try Sentence(text, today).firmness, :firmer)?.text
+}
+
+test "no rung tells the client that he has paid, or gives him an excuse" {
+  text = each(
+    "Perhaps you have already paid invoice 1042.",
+    "Perhaps you have already paid the outstanding balance.",
+    "Maybe the invoice never reached you.",
+    "Hopefully the payment is already on its way.",
+  )
+  expect rungs(text) != [] and rungs(text).all(rung => rung.ends_with(" {text}"))
+}
+
+expect firmer("I think invoice 1042 is overdue.") == "Invoice 1042 is overdue."
+expect firmer("I think I haven't received the payment.") == "I haven't received the payment."
