@@ -5,6 +5,7 @@ import ../reading/conditions { has_demand, hedging_clauses, opens_new_point, pri
 import ../reading/consequences { find_threats }
 import ../reading/cues { find_cues, is_shouted }
 import ../reading/dates { any_day }
+import ../reading/doubts { lasting_doubts }
 import ../reading/facts { find_facts, is_amount }
 import ../reading/phrases { Phrases }
 import ../reading/requests { find_ask }
@@ -249,8 +250,11 @@ fn without_asides(text: Str) -> Text {
 }
 
 fn trimmed(text: Str) -> Text {
-  tokens = tokenize(text)
-  kept = find_facts(tokens).map(fact => fact.run) + price_conditions(Sentence(text, any_day))
+  sentence = Sentence(text, any_day)
+  tokens = sentence.tokens
+  kept = find_facts(tokens).map(fact => fact.run)
+    + price_conditions(sentence)
+    + lasting_doubts(sentence).map(doubt => doubt.run)
   first_kept = min(
     find_ask(tokens)?.run.start else tokens.size,
     kept.map(run => run.start).min() else tokens.size,
@@ -274,10 +278,14 @@ fn preamble_end(tokens: [Token]) -> Int {
 }
 
 // Each token that stays keeps the space that was before it. A run stays if it would take any of a
-// condition that the price depends on.
+// condition that the price depends on, or take a doubt and leave what's doubted.
 fn omit(text: Str, tokens: [Token], runs: [Span]) -> Text {
-  conditions = price_conditions(Sentence(text, any_day))
-  dropped = runs.filter(run => not conditions.any(condition => condition.overlaps(run)))
+  sentence = Sentence(text, any_day)
+  needed = price_conditions(sentence)
+    + lasting_doubts(sentence)
+      .filter(doubt => not runs.any(run => run.has(doubt.about)))
+      .map(doubt => doubt.run)
+  dropped = runs.filter(run => not needed.any(other => other.overlaps(run)))
   var kept = "", end = 0
   for at, token in tokens {
     if not dropped.any(run => run.has(at)) { kept.add(text[end..token.end]) }

@@ -1,4 +1,5 @@
 // Ready-made sentences, for when the writer's own is all feeling and has nothing to keep.
+import ../reading/doubts { lasting_doubts }
 import ../reading/phrases { Phrases }
 import ../reading/sentence { Sentence }
 import ../reading/words { quote }
@@ -10,6 +11,8 @@ const chasing = Phrases([
 ])
 
 const inquiries = Phrases(["when will|can|might|are i|you|it|this|the"])
+
+const overlooked = "It may have been overlooked."
 
 // `core` is what's left of the sentence without its padding.
 pub fn stock_wordings(sentence: Sentence, core: Sentence) -> List<Text> {
@@ -31,10 +34,14 @@ pub fn stock_wordings(sentence: Sentence, core: Sentence) -> List<Text> {
     ]
   }
 
+  if sentence.kinds.has(:statement) and not lasting_doubts(sentence).is_empty() {
+    return if sentence.sounds(:doubt) { [overlooked] } else { [] }
+  }
+
   if sentence.kinds.has(:apology) { return apologies(sentence) }
   if sentence.sounds(:doubt) {
     return [
-      "It may have been overlooked.",
+      overlooked,
       "I am still waiting for payment.",
       "To be clear, I am still waiting for payment.",
     ]
