@@ -536,3 +536,42 @@ test "the total, a payment or an amount for something else leaves a letter ready
   )
   expect is_ready_on(toms(paid: 400), text)
 }
+
+const undated = "Please pay £850 for invoice 1042."
+const dated = "Please pay £850 for invoice 1042 by 15 March."
+
+fn toms_review(text: Str) -> Review { Review(Letter(text, first_of_march), [], toms()) }
+
+test "a day for something else is no due date" {
+  other = each(
+    "I must pay my printer by 15 March.",
+    "Your next invoice is due on 15 March.",
+    "Invoice 1043 is due on 15 March.",
+  )
+  found = toms_review("{undated} {other}")
+  expect found.due == :missing and not found.is_ready()
+}
+
+test "a day for this invoice is its due date, in whichever sentence it stands" {
+  found = toms_review(
+    each(
+      "{undated} Invoice 1042 is due on 15 March.",
+      "{undated} I need it by 15 March.",
+      "{undated} Payment is due by 15 March.",
+      "{dated} Your next invoice is due on 29 March.",
+      dated.replace(".", " at the latest."),
+      dated.replace(".", ", as I'm away from 20 March."),
+    )
+  )
+  expect found.is_ready() and found.due == :definite(day("2027-03-15"))
+}
+
+test "a latest day, or the end of a range, is a second due date" {
+  (ending, second) = each(
+    ("by 15 March, and 29 March at the very latest.", "2027-03-29"),
+    ("by 15 March, or by 2pm on 29 March at the latest.", "2027-03-29"),
+    ("by March 15–20.", "2027-03-20"),
+  )
+  found = toms_review("Please pay £850 for invoice 1042 {ending}")
+  expect not found.is_ready() and found.due == :flawed(0, :two_days(day("2027-03-15"), day(second)))
+}
