@@ -575,3 +575,92 @@ test "a latest day, or the end of a range, is a second due date" {
   found = toms_review("Please pay £850 for invoice 1042 {ending}")
   expect not found.is_ready() and found.due == :flawed(0, :two_days(day("2027-03-15"), day(second)))
 }
+
+const other_subjects: List<Text> = [
+  "I must pay my printer",
+  "I'll also have to pay the framer",
+  "we've got to settle our account",
+  "I'm paying my assistant",
+  "I must make a payment to my printer",
+  "I have bills to pay",
+  "I should pay the balance of my loan",
+  "my printer must be paid",
+  "I will invoice the second cover",
+  "I'll be invoicing you £300",
+  "I will raise an invoice for the rest",
+  "your next invoice is due",
+  "the next invoice must be paid",
+  "payment of next month's invoice is due",
+  "your next invoice, for the cover, is attached and must be paid",
+  "invoice 1043 is due",
+  "payment of #1043 is due",
+  "invoices 1043 and 1044 must be paid",
+]
+
+const own_subjects: List<Text> = [
+  "I need it", "I must be paid", "payment is due", "invoice 1042 is due", "the £850 is due",
+  "invoices 1042 and 1043 are due", "I need invoice 1042 paid", "you have to settle it",
+  "the invoice that I sent must be paid",
+]
+
+test "a day counts just when it's for the client's paying of this invoice" (choices: [u8; 3]) {
+  (other, own) = (pick(other_subjects, choices[0]), pick(own_subjects, choices[1]))
+  lead = pick(["by", "before", "no later than"], choices[2])
+  expect toms_review("{undated} {other} {lead} 15 March.").due == :missing
+  expect toms_review("{other} {lead} 15 March. {undated}").due == :missing
+  expect toms_review("{undated} {own} {lead} 15 March.").is_ready()
+
+  both = Letter("{dated} {other} {lead} 29 March.", first_of_march)
+  expect Review(both, [], toms()).is_ready() and both.due() == day("2027-03-15")
+
+  // One sentence can have a day for each, unless it's told by its number alone.
+  if other.contains("1043") { return }
+  for text in [
+    "{other} {lead} 29 March, so {own} {lead} 15 March.",
+    "{own} {lead} 15 March, but {other} {lead} 29 March.",
+  ] {
+    expect Letter("{undated} {text}", first_of_march).due() == day("2027-03-15")
+  }
+}
+
+test "however a latest day or a range is written, both of its days count" (choices: [u8; 3]) {
+  last = 16 + choices[0] % 16
+  latest = pick(["at the latest", "at the very latest"], choices[1])
+  dash = pick(["–", "-", " – ", " - ", " to ", " through "], choices[1])
+  days = pick(
+    [
+      "15 March, and {last} March {latest}",
+      "15 March ({last} March {latest})",
+      "15 March, but certainly the {last}th of March, {latest}",
+      "15 March, or by 2pm on March {last} {latest}",
+      "15 March, or between {last - 1} and {last} March",
+      "March 15{dash}{last}",
+      "Monday, March 15th{dash}{last}th, 2027",
+      "15{dash}{last} March",
+      "the 15th{dash}{last}th of March",
+      "15 March {dash.trim()} {last} March",
+    ],
+    choices[2],
+  )
+  letter = Letter("Please pay £850 for invoice 1042 by {days}.", first_of_march)
+  expect Review(letter, [], toms()).due is :flawed(0, :two_days(_, _))
+  expect letter.due() == day("2027-03-{last}")
+}
+
+test "a latest day holds a letter back even if it's loose or far off, unless it's the same day" {
+  expect not toms_review(dated.replace(".", ", and {each("Friday", "30 June")} at the latest."))
+    .is_ready()
+  expect toms_review(dated.replace(".", ", and I mean 15 March at the latest.")).is_ready()
+}
+
+test "a number or a day that only stands near the due date leaves a letter ready" {
+  ending = each(
+    "March 15 - 14 days from now.",
+    "March 15 – 20% is already late.",
+    "March 15 to my account.",
+    "15 March, as I'm away from 20–25 March.",
+    "15 March, as I'm away 20 March to 25 March.",
+    "15 March instead of 29 March at the latest.",
+  )
+  expect toms_review("Please pay £850 for invoice 1042 by {ending}").is_ready()
+}
