@@ -1382,3 +1382,16 @@ test "only her request comes over from a reminder with a warning, and she's told
   tab.click(start)
   expect tab.value("Draft") == toms_letter and tab.is_visible(left_out)
 }
+
+test "another invoice's day is no deadline, and its sentence is tuned as a statement" {
+  set_time_limit(120s)
+  tab = toms_invoice()
+  write(tab, "Please pay £850 for invoice 1042. Invoice 1043 is due on 15 March.")
+  expect tab.texts(unmet) == ["No due date"] and tab.texts(stamp) == ["Not ready"]
+  expect tab.count(css(".paper .piece[data-kind=deadline]")) == 0
+  tab.click(css("#sentence-1"))
+  expect tab.texts(css(".rung .score")) == ["56", "50", "45", "36"]
+  tab.click("Firmer")
+  expect tab.texts(selected) == ["To be clear, invoice 1043 is due on 15 March."]
+  expect tab.texts(css(".paper .score")) == ["60", "56"]
+}

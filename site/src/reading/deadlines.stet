@@ -6,6 +6,7 @@ import ./facts { is_amount }
 import ./phrases { Phrases }
 import ./reasons { is_in_reason }
 import ./requests { Ask }
+import ./subjects { subject_start }
 import ./words { Span, Token, clause_start, is_clause_break, word_at }
 
 // `run` includes the words that lead up to the date, such as "no later than".
@@ -214,7 +215,8 @@ fn is_time_to_pay(tokens: [Token], date: Span) -> Bool {
 
 // A date belongs to whichever subject was raised last before it.
 fn is_about_payment(tokens: [Token], date: Span, ask: Ask?) -> Bool {
-  before = tokens[..date.start]
+  start = subject_start(tokens, date, ask) else return false
+  before = tokens[start..date.start]
   payment_end = payment.find_all(before).last()?.end else 0
   if other_business.find_all(before).last() is some(other) { return payment_end > other.end }
   payment_end > 0

@@ -4,6 +4,7 @@ import ./consequences { Consequence, find_threats }
 import ./dates { Mention }
 import ./deadlines { deadline_firmness, plain_deadline }
 import ./firmness { Firmness }
+import ./numbers { find_numbers }
 import ./sentence { Kind, Sentence }
 import ./splitting { sentence_spans }
 import ./words { tokenize }
@@ -13,7 +14,7 @@ pub data Letter { text: Text, sent: Date, sentences: List<Sentence> }
 pub fn Letter.new(text: Str, sent: Date) -> Letter {
   claim result.text == text and result.sent == sent
 
-  // No sentence is skipped, and each is read by itself.
+  // No sentence is skipped, and each one's threats are read from it alone.
   claim result.sentences.size == sentence_spans(text).size
   claim every at, span in sentence_spans(text) {
     result.sentences[at].text == text[span.start..span.end]
@@ -23,11 +24,28 @@ pub fn Letter.new(text: Str, sent: Date) -> Letter {
     sentence.tokens == tokenize(sentence.text) and sentence.threats == find_threats(sentence.tokens)
   }
 
-  Letter {
-    text,
-    sent,
-    sentences: sentence_spans(text).map(span => Sentence.read(text, span, sent)),
+  alone = sentence_spans(text).map(span => Sentence.read(text, span, sent))
+  asked = alone.filter(it => it.asks_for_payment()).flat_map(it => numbers_of(it))
+  sentences = alone.map(sentence => {
+    if not dates_another_invoice(sentence, asked) { return copy sentence }
+    Sentence.read(text, sentence.span, sent, is_about_another: true)
+  })
+
+  Letter { text, sent, sentences }
+}
+
+// Whether the sentence gives a day, and only other invoice numbers than those that are `asked` for.
+fn dates_another_invoice(sentence: Sentence, asked: [Text]) -> Bool {
+  if asked.is_empty() or sentence.deadlines.is_empty() or sentence.asks_for_payment() {
+    return false
   }
+
+  numbers = numbers_of(sentence, like: asked[0])
+  not numbers.is_empty() and not numbers.any(number => asked.has(number))
+}
+
+fn numbers_of(sentence: Sentence, like: Str = "") -> List<Text> {
+  find_numbers(sentence.text, sentence.tokens, like).filter_map(number => copy number.value)
 }
 
 // The spaces and line breaks before the sentence at `position`.

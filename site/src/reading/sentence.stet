@@ -22,6 +22,7 @@ pub table Kind | label: Str    | plural: Str {
 }
 
 // `span` is the sentence's place in its letter. The tokens' offsets are within `text`.
+// `is_about_another` says that its letter showed its days to be for another invoice.
 pub data Sentence {
   span: Span,
   text: Text,
@@ -32,6 +33,7 @@ pub data Sentence {
   deadlines: List<Deadline>,
   by_dates: List<Mention>,
   threats: List<Threat>,
+  is_about_another: Bool,
   kinds: List<Kind> = [],
   firmness: Firmness? = none,
 }
@@ -49,17 +51,17 @@ const plain_threat = 70
 const plain_statement = 50
 const mere_padding = 34
 
-pub fn Sentence.read(letter: Str, span: Span, sent: Date) -> Sentence {
+pub fn Sentence.read(letter: Str, span: Span, sent: Date, is_about_another: Bool = false) -> Sentence {
   claim result.text == letter[span.start..span.end] and result.tokens == tokenize(result.text)
   claim result.threats == find_threats(result.tokens)
 
   text = letter[span.start..span.end]
   tokens = tokenize(text)
   (ask, dates) = (find_ask(tokens), find_dates(tokens, sent))
-  deadlines = find_deadlines(tokens, dates, ask, sent)
+  deadlines = if is_about_another { [] } else { find_deadlines(tokens, dates, ask, sent) }
   by_dates = find_by_dates(tokens, dates, ask)
   (cues, threats) = (find_cues(tokens), find_threats(tokens))
-  var sentence = Sentence { span, text, tokens, ask, cues, dates, deadlines, by_dates, threats }
+  var sentence = Sentence { span, text, tokens, ask, cues, dates, deadlines, by_dates, threats, is_about_another }
   sentence.cues = with_conditions(sentence)
   sentence.kinds = Kind.all.filter(kind => sentence.fits(kind))
   if not sentence.kinds.is_empty() {
@@ -71,8 +73,8 @@ pub fn Sentence.read(letter: Str, span: Span, sent: Date) -> Sentence {
 }
 
 // Reads a text as one sentence, outside any letter.
-pub fn Sentence.new(text: Str, sent: Date) -> Sentence {
-  Sentence.read(text, Span { start: 0, end: text.size }, sent)
+pub fn Sentence.new(text: Str, sent: Date, is_about_another: Bool = false) -> Sentence {
+  Sentence.read(text, Span { start: 0, end: text.size }, sent, is_about_another: is_about_another)
 }
 
 pub fn mentions_debt(tokens: [Token]) -> Bool { debt_words.occur_in(tokens) }

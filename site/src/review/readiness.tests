@@ -599,8 +599,9 @@ const other_subjects: List<Text> = [
 
 const own_subjects: List<Text> = [
   "I need it", "I must be paid", "payment is due", "invoice 1042 is due", "the £850 is due",
-  "invoices 1042 and 1043 are due", "I need invoice 1042 paid", "you have to settle it",
+  "invoices 1042 and 1043 are due", "I need invoice 1042 paid", "you should settle it",
   "the invoice that I sent must be paid",
+  "I need paying",
 ]
 
 test "a day counts just when it's for the client's paying of this invoice" (choices: [u8; 3]) {

@@ -26,8 +26,9 @@ pub fn Ladder.new(
   wording: Str,
   today: Date,
   number: Str = "",
+  is_about_another: Bool = false,
 ) -> Ladder {
-  spec hers = Sentence(draft.own_words(position, wording), today)
+  spec hers = Sentence(draft.own_words(position, wording), today, is_about_another: is_about_another)
   claim if hers.firmness is some(score) {
     result.rungs.has(Rung { text: hers.text, firmness: score, is_own: true })
   }
@@ -41,7 +42,7 @@ pub fn Ladder.new(
   claim every rung in result.rungs { rung.text == hers.text or keeps_price(rung.text, hers) }
 
   var ladder = Ladder {}
-  own = Sentence(draft.own_words(position, wording), today)
+  own = Sentence(draft.own_words(position, wording), today, is_about_another: is_about_another)
   firmness = own.firmness else return ladder
   ladder.add(Rung { text: own.text, firmness, is_own: true })
   for text in draft.safe_wordings(position, wordings(own, today), number) {
@@ -53,7 +54,7 @@ pub fn Ladder.new(
 
     prove may_reword(draft.text, position, text, number)
 
-    proposal = Sentence(text, today)
+    proposal = Sentence(text, today, is_about_another: is_about_another)
     if proposal.firmness is some(score) and is_fair(proposal, own) and has_conditions(text, own) {
       ladder.add(Rung { text, firmness: score })
     }
