@@ -1,6 +1,7 @@
 // Finds the dates in a sentence, and works out which day each one means.
 import time { Date }
 import ./calendar { days_between, month_number, weekday_number }
+import ./facts { is_amount }
 import ./phrases { Phrases }
 import ./words { Span, Token, is_clause_break, touches_next, word_at }
 
@@ -9,8 +10,15 @@ import ./words { Span, Token, is_clause_break, touches_next, word_at }
 pub type Doubt = relative | no_month | month_end | ambiguous | wrong_weekday | impossible
 
 // Where there's a doubt, `day` is the likeliest reading, if there is one. `assumed_year` is the
-// year that was taken for a month that has none written.
-pub data Mention { run: Span, day: Date?, doubt: Doubt? = none, assumed_year: Int? = none }
+// year that was taken for a month that has none written. In "March 15–20", `day` is the 15th and
+// `range_end` is the 20th.
+pub data Mention {
+  run: Span,
+  day: Date?,
+  doubt: Doubt? = none,
+  assumed_year: Int? = none,
+  range_end: Date? = none,
+}
 
 // Whether this is one calendar day, beyond doubt, that hasn't gone by when the letter is sent.
 pub fn Mention.is_definite(self, sent: Date) -> Bool {
@@ -58,6 +66,10 @@ const end_of_this_month = Phrases(["the? end of the|this? month", "month end"])
 const end_of_next_month = Phrases(["the? end of next month"])
 const end_of = Phrases(["the? end of?", "the? end of the month of"])
 const weekday_leads = Phrases(["(|,|-|–|— a|this|next?", "(|,|-|–|— which|that is a?"])
+pub const range_joins = Phrases(["-|–|—|to|through|until|till the?"])
+
+// After any other word, the 12 in "12 – 20 March" may be an invoice's number.
+const range_leads = Phrases(["by|before|until|till|than|on|due|or|between"])
 
 // Where a date stands in a sentence doesn't depend on the day that it's read from.
 pub const any_day = Date.from_day_number(0)
@@ -144,6 +156,7 @@ fn weekday_at(tokens: [Token], at: Int, weekday: Int, sent: Date) -> Mention? {
 // Reads "15/01/2027", "January 15" or "the 15th of January".
 fn calendar_date_at(tokens: [Token], at: Int, sent: Date) -> Mention? {
   if numeric_date_at(tokens, at, sent) is some(date) { return date }
+  if range_at(tokens, at, sent) is some(range) { return range }
   if month_at(tokens, at) is some((month, next)) {
     day_at = after(tokens, next, "the")
     day = try day_of_month(word_at(tokens, day_at))
@@ -163,6 +176,36 @@ fn calendar_date_at(tokens: [Token], at: Int, sent: Date) -> Mention? {
 
   month = if day < sent.day { sent.plus_months(1) } else { sent }
   without_month(at, day_at + 1, month?.with_day(day))
+}
+
+// Reads "March 15–20" or "the 15th to 20th of March".
+fn range_at(tokens: [Token], at: Int, sent: Date) -> Mention? {
+  leading_month = month_at(tokens, at)
+  if leading_month is none and range_leads.start_before(tokens, at) is none { return none }
+  (first, last, next) = try days_at(tokens, after(tokens, leading_month?.1 else at, "the"))
+  trailing_month = month_at(tokens, after(tokens, next, "of"))
+  (month, end) = match (leading_month, trailing_month) {
+    (some((name, _)), none) => (name, next)
+    (none, some(found)) => found
+    else => return none
+  }
+
+  counts_something = is_amount(tokens, next - 1)
+    or period_at(tokens, next - 1, sent) is not none
+    or word_at(tokens, next) is "%" | "am" | "pm" | "noon"
+  if last <= first or counts_something { return none }
+  date = with_year(tokens, Span { start: at, end }, month, first, sent)
+  Mention { ..date, range_end: date.day?.with_day(last) }
+}
+
+// Returns both days of "15–20" or "15-20", and the token after them.
+fn days_at(tokens: [Token], at: Int) -> (Int, Int, Int)? {
+  (word, hyphenated) = word_at(tokens, at).cut('-')
+  first = try day_of_month(word)
+  if hyphenated is some(second) { return (first, try day_of_month(second), at + 1) }
+  is_between = word_at(tokens, at - 1) == "between" and word_at(tokens, at + 1) == "and"
+  last_at = if is_between { at + 2 } else { try range_joins.end_from(tokens, at + 1) }
+  (first, try day_of_month(word_at(tokens, last_at)), last_at + 1)
 }
 
 // Returns the month's number and the token after its name.

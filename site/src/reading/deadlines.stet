@@ -1,7 +1,7 @@
 // Tells a date by which payment is wanted from any other date, such as the day that an invoice was
 // sent, a deadline that's only being recalled, or the day that the writer's rent is due.
 import time { Date }
-import ./dates { Mention, day_of_month }
+import ./dates { Mention, day_of_month, range_joins }
 import ./facts { is_amount }
 import ./phrases { Phrases }
 import ./reasons { is_in_reason }
@@ -9,8 +9,9 @@ import ./requests { Ask }
 import ./subjects { subject_start }
 import ./words { Span, Token, clause_start, is_clause_break, word_at }
 
-// `run` includes the words that lead up to the date, such as "no later than".
-pub data Deadline { run: Span, date: Mention, is_in_reason: Bool }
+// `run` includes the words that lead up to the date, such as "no later than". `is_latest` says that
+// it follows another deadline, as the end of a range or with "at the latest" after it.
+pub data Deadline { run: Span, date: Mention, is_in_reason: Bool, is_latest: Bool = false }
 
 // A loose date in her reason for asking is never a second due date, though it may be the only one.
 pub fn Deadline.is_aside(self) -> Bool {
@@ -62,9 +63,10 @@ const replacing =
 const resuming = Phrases(["to pay|settle", "for payment"])
 
 const or_else = Phrases([
-  ",|(|-|–|—? or ,? else? failing? that? ,? at? the? very? latest? ,? by|on|before|within|in?",
+  ",|(|-|–|—? or ,? else? failing? that? ,? at? the? very? latest? ,? by|on|before|within|in|between?",
 ])
 
+const at_the_latest = Phrases([",|(? at the? very|absolute? latest"])
 const and_then = Phrases([",? and then?"])
 const the_rest = Phrases(["the rest|remainder|balance"])
 const allowing = Phrases(["you have until|till"])
@@ -97,6 +99,7 @@ const debt = Phrases(["invoice|invoices|balance|amount|fee|total|£|$|€"])
 pub fn find_deadlines(tokens: [Token], dates: [Mention], ask: Ask?, sent: Date) -> List<Deadline> {
   var deadlines = List<Deadline>()
   for date in dates {
+    is_latest = deadlines.last() is some(first) and is_latest_day(tokens, first, date, sent)
     if deadlines.last() is some(first)
         and joins_second_day(tokens[first.run.end..date.run.start])
         and not opens_clause(tokens, date.run) {
@@ -104,29 +107,58 @@ pub fn find_deadlines(tokens: [Token], dates: [Mention], ask: Ask?, sent: Date) 
         run: date.run,
         date: date.looking_ahead(sent),
         is_in_reason: first.is_in_reason and offers_choice(tokens[first.run.end..date.run.start]),
+        is_latest,
       })
-    } else if lead_start(tokens, date, ask) is some(start) {
-      if not is_recalled(tokens, dates, date, start, ask)
-          and is_about_payment(tokens, date.run, ask) {
-        // An invoice that's "due 04/02/2027" may well be overdue, but "by" looks ahead.
-        looks_ahead =
-          word_at(tokens, date.run.start - 1) is "by" | "before" | "until" | "till" | "than"
-        deadlines.push(Deadline {
-          run: Span { start, end: date.run.end },
-          date: if looks_ahead { date.looking_ahead(sent) } else { date },
-          is_in_reason: is_in_reason(tokens, date.run.start, ask),
-        })
-      }
+
+      continue
     }
+
+    lead = lead_start(tokens, date, ask)
+    if lead is none and not is_latest { continue }
+    start = lead else date.run.start
+    is_wanted =
+      (is_latest and (ask?.is_for_payment else false)) or is_about_payment(tokens, date.run, ask)
+    if not is_wanted or is_recalled(tokens, dates, date, start, ask) { continue }
+
+    // An invoice that's "due 04/02/2027" may well be overdue, but "by" looks ahead.
+    looks_ahead = is_latest
+      or word_at(tokens, date.run.start - 1) is "by" | "before" | "until" | "till" | "than"
+    deadlines.push(Deadline {
+      run: Span { start, end: date.run.end },
+      date: if looks_ahead { date.looking_ahead(sent) } else { date },
+      is_in_reason: is_in_reason(tokens, date.run.start, ask),
+      is_latest,
+    })
   }
 
-  deadlines.map(deadline => with_rivals(tokens, deadline, deadlines, sent))
+  deadlines.flat_map(deadline => with_range_end(with_rivals(tokens, deadline, deadlines, sent)))
+}
+
+// Whether the date puts off a deadline that's still to come, as in "by 15 March to 2 April" or "by
+// 15 March, and 2 April at the latest". "By 15 March - 14 days from now" is no range.
+fn is_latest_day(tokens: [Token], first: Deadline, date: Mention, sent: Date) -> Bool {
+  between = tokens[first.run.end..date.run.start]
+  ends_range = date.doubt != :relative and range_joins.end_from(between, 0) == between.size
+  first.date.day is some(day)
+    and day >= sent
+    and (ends_range or at_the_latest.end_from(tokens, date.run.end) is not none)
+}
+
+fn with_range_end(deadline: Deadline) -> List<Deadline> {
+  last = deadline.date.range_end else return [deadline]
+  [deadline, Deadline { ..deadline, date: Mention { ..deadline.date, day: last }, is_latest: true }]
 }
 
 // The dates after "by" that aren't only recalled, whatever is wanted by then. "Before" and the like
-// have other uses, so they count only where payment is wanted.
-pub fn find_by_dates(tokens: [Token], dates: [Mention], ask: Ask?) -> List<Mention> {
+// have other uses, so they count only where payment is wanted. A latest day counts with no "by".
+pub fn find_by_dates(
+  tokens: [Token],
+  dates: [Mention],
+  deadlines: [Deadline],
+  ask: Ask?,
+) -> List<Mention> {
   dates.filter(date => {
+    if deadlines.any(it => it.is_latest and it.date.run == date.run) { return true }
     start = lead_start(tokens, date, ask) else return false
     lead = tokens[start..date.run.start]
     is_by = lead.any(token => token.word == "by")
@@ -166,16 +198,19 @@ fn opens_clause(tokens: [Token], date: Span) -> Bool {
 
 fn offers_choice(between: [Token]) -> Bool { or_else.end_from(between, 0) == between.size }
 
-// "By 15 March or Friday" and "by March 15 or 20" don't settle on a day. Where both days are
-// definite, it's left to the review to name the two.
+// "By 15 March or Friday", "by 15 March, and Friday at the latest" and "by March 15 or 20" don't
+// settle on a day. Where both days are definite, it's left to the review to name the two.
 fn with_rivals(tokens: [Token], deadline: Deadline, all: [Deadline], sent: Date) -> Deadline {
   date = deadline.date
   has_loose_rival = all.any(other => {
     (start, end) =
       (min(date.run.end, other.date.run.end), max(date.run.start, other.date.run.start))
+    is_further = (deadline.is_latest or other.is_latest)
+      and other.date.doubt == :relative
+      and not other.is_aside()
     other.date.day != date.day
       and not other.date.is_definite(sent)
-      and offers_choice(tokens[start..end])
+      and (is_further or offers_choice(tokens[start..end]))
   })
 
   has_bare_rival = or_else.end_from(tokens, date.run.end) is some(at)

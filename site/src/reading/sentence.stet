@@ -51,7 +51,12 @@ const plain_threat = 70
 const plain_statement = 50
 const mere_padding = 34
 
-pub fn Sentence.read(letter: Str, span: Span, sent: Date, is_about_another: Bool = false) -> Sentence {
+pub fn Sentence.read(
+  letter: Str,
+  span: Span,
+  sent: Date,
+  is_about_another: Bool = false,
+) -> Sentence {
   claim result.text == letter[span.start..span.end] and result.tokens == tokenize(result.text)
   claim result.threats == find_threats(result.tokens)
 
@@ -59,9 +64,21 @@ pub fn Sentence.read(letter: Str, span: Span, sent: Date, is_about_another: Bool
   tokens = tokenize(text)
   (ask, dates) = (find_ask(tokens), find_dates(tokens, sent))
   deadlines = if is_about_another { [] } else { find_deadlines(tokens, dates, ask, sent) }
-  by_dates = find_by_dates(tokens, dates, ask)
+  by_dates = find_by_dates(tokens, dates, deadlines, ask)
   (cues, threats) = (find_cues(tokens), find_threats(tokens))
-  var sentence = Sentence { span, text, tokens, ask, cues, dates, deadlines, by_dates, threats, is_about_another }
+  var sentence = Sentence {
+    span,
+    text,
+    tokens,
+    ask,
+    cues,
+    dates,
+    deadlines,
+    by_dates,
+    threats,
+    is_about_another,
+  }
+
   sentence.cues = with_conditions(sentence)
   sentence.kinds = Kind.all.filter(kind => sentence.fits(kind))
   if not sentence.kinds.is_empty() {

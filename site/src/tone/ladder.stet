@@ -28,7 +28,8 @@ pub fn Ladder.new(
   number: Str = "",
   is_about_another: Bool = false,
 ) -> Ladder {
-  spec hers = Sentence(draft.own_words(position, wording), today, is_about_another: is_about_another)
+  spec hers =
+    Sentence(draft.own_words(position, wording), today, is_about_another: is_about_another)
   claim if hers.firmness is some(score) {
     result.rungs.has(Rung { text: hers.text, firmness: score, is_own: true })
   }
