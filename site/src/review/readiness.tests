@@ -665,3 +665,31 @@ test "a number or a day that only stands near the due date leaves a letter ready
   )
   expect toms_review("Please pay £850 for invoice 1042 by {ending}").is_ready()
 }
+
+const unasked = "Invoice 1042 for £850 is overdue."
+
+test "a letter that asks only for news or attention, or only quotes a request, isn't ready" {
+  found = toms_review(
+    each(
+      "{unasked} Could you send me a payment update by 15 March?",
+      "{unasked} Please send me the payment status by 15 March.",
+      "{unasked} I need payment information by 15 March.",
+      "Invoice 1042 for £850 is due by 15 March. Please pay special attention to my new bank details.",
+      "Any news?\n\n> {dated}",
+    )
+  )
+  expect found.request == :missing and not found.is_ready()
+}
+
+test "a letter that asks for payment is ready, whatever else it asks for or quotes" {
+  found = toms_review(
+    each(
+      "{unasked} Please send payment by 15 March.",
+      "{unasked} Please make payment promptly, by 15 March.",
+      "{unasked} I need payment in full by 15 March.",
+      "{dated}\n\n> {dated}",
+      "{dated} Could you send me a payment update?",
+    )
+  )
+  expect found.is_ready()
+}
