@@ -39,14 +39,20 @@ pub fn spans_among(text: Str, tokens: [Token]) -> List<Span> {
   spans
 }
 
+// Whether the line that the byte `at` is on begins with ">", as quoted mail does.
+pub fn is_quoted(text: Str, at: Int) -> Bool {
+  text[line_start(text, at)..].trim_start().starts_with(">")
+}
+
+fn line_start(text: Str, at: Int) -> Int { (text.bytes[..at].find_last('\n') else -1) + 1 }
+
 // `first` is the first token of the sentence so far.
 fn ends_with_line(text: Str, tokens: [Token], first: Int, at: Int) -> Bool {
   (token, next) = (tokens[at], tokens[at + 1])
   line_breaks = text[token.end..next.start].count("\n")
   if line_breaks != 1 { return line_breaks > 1 }
   if next.word is "-" | "*" | "•" { return true }
-  line_start = (text.bytes[..token.end].find_last('\n') else -1) + 1
-  if token.end - line_start >= wrapped_line_size {
+  if token.end - line_start(text, token.end) >= wrapped_line_size {
     return next.word is "thanks" | "best" | "regards"
   }
 

@@ -83,3 +83,11 @@ test "no figures are offered while the letter gives only another invoice's numbe
   expect (missing_figures(Matching(both, account), account) is none)
     == (account.details.total is none)
 }
+
+test "an added request never lands in quoted mail" {
+  quoted = "> Hi Tom. Please pay by 15 January.\n> Sorry!"
+  var draft = Draft(each("Any news?\n\n{quoted}", "{quoted}\n\nIt is overdue.", quoted))
+  expect not Review(Letter(draft.text, today), [], Account()).is_ready()
+  expect draft.add(place_to_add(Letter(draft.text, today)), plain_request, none)
+  expect Review(Letter(draft.text, today), [], Account()).is_ready() and draft.text.contains(quoted)
+}

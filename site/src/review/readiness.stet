@@ -6,6 +6,7 @@ import ../reading/dates { Doubt }
 import ../reading/debts { has_consequence, says_owed }
 import ../reading/letter { Letter }
 import ../reading/sentence { Sentence }
+import ../reading/splitting { is_quoted }
 import ./matching { Matching, amounts_in, matches_invoice, numbers_in }
 import ./undoing { Undoing, find_undoing }
 
@@ -28,7 +29,8 @@ pub type Review {
 }
 
 pub fn Review.new(letter: Letter, earlier: [Letter], account: Account) -> Review {
-  // A letter is never ready unless one of its sentences asks for payment, directly and unhedged.
+  // A letter is never ready unless one of its sentences asks for payment, directly and unhedged,
+  // and isn't only quoted.
   claim if result.is_ready() { asks_directly(letter) }
 
   // Nor is it ready unless it wants payment by just one calendar day that's to come, and means it.
@@ -154,6 +156,7 @@ spec fn asks_directly(letter: Letter) -> Bool {
       and ask.is_for_payment
       and ask.opener.is_direct
       and not sentence.kinds.has(:hedge)
+      and not is_quoted(letter.text, sentence.span.start)
   }
 }
 

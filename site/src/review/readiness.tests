@@ -693,3 +693,62 @@ test "a letter that asks for payment is ready, whatever else it asks for or quot
   )
   expect found.is_ready()
 }
+
+const news: List<Text> = [
+  "payment update", "payment status", "payment information", "payment info", "payment news",
+  "payment status update", "payment progress report", "payment timeline", "payment plan",
+  "payment notification", "payment due date", "payment confirmation", "balance update",
+  "£850 payment update", "update on the payment", "status of your payment",
+]
+
+test "asking for any news of a payment is like asking for a reply" (choices: [u8; 2]) {
+  opening = pick(
+    ["Please send me a", "Could you send over the", "Send me your", "I need the", "I'd like your"],
+    choices[0],
+  )
+  asking = "{opening} {pick(news, choices[1])}"
+  expect toms_review("{unasked} {asking} by 15 March.").request == :missing
+  expect toms_review("{undated} {asking} by 15 March.").due == :missing
+  expect toms_review("{dated} {asking} by 8 March.").is_ready()
+  expect toms_review("{undated} {asking}, as invoice 1042 is due on 15 March.").is_ready()
+  expect toms_review("{asking}, and please pay £850 for invoice 1042 by 15 March.").is_ready()
+}
+
+test "paying any sort of attention isn't payment, but paying beside it is" (choices: [u8; 2]) {
+  opening = pick(["Please pay", "Pay", "You must pay", "Would you mind paying"], choices[0])
+  sort = pick(
+    ["", "special", "very close", "zzz", "close and careful", "this your urgent", "a bit more"],
+    choices[1],
+  )
+  heeding = "{opening} {sort} attention to my new bank details"
+  expect toms_review("Invoice 1042 for £850 is due by 15 March. {heeding}.").request == :missing
+  expect toms_review("{undated} {heeding} by 15 March.").due == :missing
+  expect toms_review("{heeding}, and please pay £850 for invoice 1042 by 15 March.").request
+    != :missing
+}
+
+test "attention that only follows a request for payment leaves it one" {
+  rest = each(
+    "for the attention of Mina",
+    "and pay attention",
+    "as it needs attention",
+    "£850, attention Mina",
+  )
+  expect toms_review("Please pay {rest}.").request == :direct(0)
+}
+
+test "a request counts just when its line isn't quoted, whatever is on the lines around it" (
+  choices: [u8; 4],
+) {
+  neighbors: List<Text> = [
+    "",
+    "Any news?",
+    "Could you take a look at the message that I sent you last week,",
+    "On 25 February 2027 at 10:00, Mina <mina@example.com> wrote:",
+  ]
+  (above, opening) = (pick(neighbors, choices[0]), pick(["", "Hi Tom. ", "Sorry! "], choices[1]))
+  (mark, gap) =
+    (pick([">", "> ", ">> ", "  > "], choices[2]), pick(["\n", "\r\n", "\n\n"], choices[3]))
+  expect toms_review("{above}{gap}{mark}{opening}{dated}{gap}Mina").request == :missing
+  expect toms_review("{mark}{above}{gap}{opening}{dated}{gap}{mark}Mina").is_ready()
+}
