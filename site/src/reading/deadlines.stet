@@ -5,8 +5,8 @@ import ./dates { Mention, day_of_month, range_joins }
 import ./facts { is_amount }
 import ./phrases { Phrases }
 import ./reasons { is_in_reason }
-import ./requests { Ask }
-import ./subjects { subject_start }
+import ./requests { Ask, pays_attention }
+import ./subjects { find_news, subject_start }
 import ./words { Span, Token, clause_start, is_clause_break, word_at }
 
 // `run` includes the words that lead up to the date, such as "no later than". `is_latest` says that
@@ -252,8 +252,10 @@ fn is_time_to_pay(tokens: [Token], date: Span) -> Bool {
 fn is_about_payment(tokens: [Token], date: Span, ask: Ask?) -> Bool {
   start = subject_start(tokens, date, ask) else return false
   before = tokens[start..date.start]
-  payment_end = payment.find_all(before).last()?.end else 0
-  if other_business.find_all(before).last() is some(other) { return payment_end > other.end }
+  payment_end =
+    payment.find_all(before).last_where(run => not pays_attention(before, run.start))?.end else 0
+  others = other_business.find_all(before) + find_news(before)
+  if others.max_by(run => run.end) is some(other) { return payment_end > other.end }
   payment_end > 0
     or debt.occur_in(before)
     or is_time_to_pay(tokens, date)

@@ -6,7 +6,7 @@ import ./deadlines { deadline_firmness, plain_deadline }
 import ./firmness { Firmness }
 import ./numbers { find_numbers }
 import ./sentence { Kind, Sentence }
-import ./splitting { sentence_spans }
+import ./splitting { is_quoted, sentence_spans }
 import ./words { tokenize }
 
 pub data Letter { text: Text, sent: Date, sentences: List<Sentence> }
@@ -47,6 +47,8 @@ fn dates_another_invoice(sentence: Sentence, asked: [Text]) -> Bool {
 fn numbers_of(sentence: Sentence, like: Str = "") -> List<Text> {
   find_numbers(sentence.text, sentence.tokens, like).filter_map(number => copy number.value)
 }
+
+pub fn Letter.quotes(self, sentence: Sentence) -> Bool { is_quoted(@text, sentence.span.start) }
 
 // The spaces and line breaks before the sentence at `position`.
 pub fn Letter.gap_before(self, position: Int) -> Str {

@@ -132,7 +132,20 @@ const not_paying = Phrases([
 
 const in_time = Phrases(["no later than", "on or before"])
 
-const paperwork = Phrases(["details|confirmation|date|schedule|terms|reference|advice|receipt"])
+pub const news_words = [
+  "details|confirmation|date|dates|schedule|terms|reference|advice|receipt|update|updates|status",
+  "information|info|news|progress|report|timeline|timing|timescale|timeframe|eta|estimate|plan",
+  "notification|notice|acknowledgment|acknowledgement|proof|evidence|record|records|history",
+  "summary|statement|breakdown|instructions|method|link|options|arrangements|paperwork|documents",
+].join("|")
+
+const paperwork = Phrases(["payment? due|run|processing|tracking? {news_words}"])
+
+// In "pay for the attention of Mina" or "pay as it needs attention", it's money that's paid.
+const after_paying = Phrases([
+  "for|to|by|in|on|with|before|as|so|because|since|or|which|that|it",
+  "pay|give|draw|bring|need|needs",
+])
 
 const guessing = Phrases(["is|was|has|got|went|will|must|may|might be?"])
 
@@ -252,11 +265,28 @@ fn is_paying(tokens: [Token], at: Int) -> Bool {
   if tokens[at].word is "send" | "transfer" | "wire" and is_amount(tokens, at + 1) { return true }
   end = paying.end_from(tokens, at) else return false
   is_idiom = not_paying.end_from(tokens, at) is not none and in_time.end_from(tokens, end) is none
-  not is_idiom and not is_paperwork(tokens, end)
+  not is_idiom and not pays_attention(tokens, at) and not is_paperwork(tokens, end)
 }
 
-// Asking for "payment details" isn't asking for payment.
-fn is_paperwork(tokens: [Token], at: Int) -> Bool { paperwork.end_from(tokens, at) is not none }
+// As in "pay special attention" or "pay it your close and careful attention".
+pub fn pays_attention(tokens: [Token], at: Int) -> Bool {
+  if tokens[at].word is not "pay" | "paying" { return false }
+  for next in (if word_at(tokens, at + 1) == "it" { at + 2 } else { at + 1 })..tokens.size {
+    token = tokens[next]
+    if token.word is "attention" | "heed" { return true }
+    if not token.is_word() or token.has_digit() or after_paying.end_from(tokens, next) is not none {
+      break
+    }
+  }
+
+  false
+}
+
+// Asking for "payment details" or "the £850 payment status" isn't asking for payment.
+fn is_paperwork(tokens: [Token], at: Int) -> Bool {
+  is_figure = word_at(tokens, at + 1) == "payment" and tokens[at].has_digit()
+  paperwork.end_from(tokens, if is_figure { at + 1 } else { at }) is not none
+}
 
 // "I expect the £850 is on its way" is one, but "I request payment is made" isn't.
 fn is_guess(tokens: [Token], after_payment: Int) -> Bool {

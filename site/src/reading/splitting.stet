@@ -52,6 +52,7 @@ fn ends_with_line(text: Str, tokens: [Token], first: Int, at: Int) -> Bool {
   line_breaks = text[token.end..next.start].count("\n")
   if line_breaks != 1 { return line_breaks > 1 }
   if next.word is "-" | "*" | "•" { return true }
+  if is_quoted(text, token.start) != (next.word == ">") { return true }
   if token.end - line_start(text, token.end) >= wrapped_line_size {
     return next.word is "thanks" | "best" | "regards"
   }

@@ -1,7 +1,7 @@
 // Notices when a day is for something that only sounds like the client's payment, such as the
-// writer's own bills or her next invoice.
+// writer's own bills, her next invoice or a payment update.
 import ./phrases { Phrases }
-import ./requests { Ask }
+import ./requests { Ask, news_words }
 import ./words { Span, Token }
 
 const she_will = "i|we also|still|really? must|will|shall|should|can|would? also|still|then|soon?"
@@ -25,6 +25,16 @@ const her_affairs = Phrases([
 
 const for_next_invoice = Phrases(["for|on the|my|your {next_invoice}"])
 
+const news = Phrases([
+  "payment|balance due|run|processing|tracking? {news_words}",
+  "{news_words} on|of|about|regarding the|my|your|this? payment|invoice|balance",
+])
+
+const asking_for = Phrases([
+  "send|sending|give|giving|provide|share|email me|us? with|over? a|an|the|your|some|any? quick|brief? £|$|€?",
+  "i|we would? really? need|want|like|expect|require|appreciate a|an|the|your|some|any? quick|brief? £|$|€?",
+])
+
 // These come back to what the client owes now.
 const returning = Phrases([
   ",|;|so|but|as|because|since you|this|payment|paying|invoice|invoices",
@@ -40,6 +50,15 @@ const returning = Phrases([
 pub fn subject_start(tokens: [Token], date: Span, ask: Ask?) -> Int? {
   if ask?.is_for_payment else false { return 0 }
   if for_next_invoice.end_from(tokens, date.end) is not none { return none }
-  other = her_affairs.find_all(tokens[..date.start]).last() else return 0
+  before = tokens[..date.start]
+  other = (her_affairs.find_all(before) + find_news(before)).max_by(run => run.end) else return 0
   other.end + (try returning.find_all(tokens[other.end..date.start]).first()).start
+}
+
+// News of a payment that's asked for, unlike that in "pay using the payment details below".
+pub fn find_news(tokens: [Token]) -> List<Span> {
+  news.find_all(tokens).filter(run => {
+    has_figure = run.start > 0 and tokens[run.start - 1].has_digit()
+    asking_for.start_before(tokens, if has_figure { run.start - 1 } else { run.start }) is not none
+  })
 }

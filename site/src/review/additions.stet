@@ -54,14 +54,17 @@ fn figures_sentence(account: Account) -> Text {
 }
 
 // The sentence that a new one should follow. That's the end of the paragraph that does the asking,
-// which keeps it above the thanks and the signature.
+// which keeps it above the thanks and the signature, and out of any quoted mail.
 pub fn place_to_add(letter: Letter) -> Size {
   sentences = letter.sentences
   asking = sentences.find_last_where(
     it => it.kinds.any(kind => kind is :request | :deadline | :consequence)
+      and not letter.quotes(it)
   )
-  var at: Size =
-    asking else sentences.find_last_where(it => it.firmness is not none) else sentences.size
+  var at: Size = asking
+    else sentences.find_last_where(it => it.firmness is not none and not letter.quotes(it))
+    else sentences.find_last_where(it => not letter.quotes(it))
+    else sentences.size
   while at + 1 < sentences.size and not letter.gap_before(at + 1).contains("\n") { at += 1 }
   at
 }

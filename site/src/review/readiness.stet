@@ -198,11 +198,10 @@ spec fn is_calm(letter: Letter) -> Bool {
 }
 
 fn find_request(letter: Letter) -> Request {
-  if letter.sentences.find_where(sentence => sentence.is_direct_request()) is some(at) {
-    return :direct(at)
-  }
-
-  hint = letter.sentences.find_where(sentence => sentence.ask?.is_for_payment else false)
+  sentences = letter.sentences
+  direct = sentences.find_where(it => it.is_direct_request() and not letter.quotes(it))
+  if direct is some(at) { return :direct(at) }
+  hint = sentences.find_where(it => it.asks_for_payment() and not letter.quotes(it))
   if hint is some(at) { :indirect(at) } else { :missing }
 }
 

@@ -5,7 +5,7 @@ import unicode
 import ../reading/consequences { Consequence, consequences_in }
 import ../reading/facts { facts_in }
 import ../reading/numbers { lettered_numbers }
-import ../reading/splitting { sentence_spans }
+import ../reading/splitting { is_quoted, sentence_spans }
 import ../reading/substance { Substance }
 import ../reading/words { Span }
 import ../typing { shared_start }
@@ -319,7 +319,8 @@ fn with_sentence(text: Str, position: Int, sentence: Str) -> Text {
   claim is_put_into(text, sentence, result)
 
   end = sentence_spans(text).get(position)?.end else text.trim_end().size
-  gap = if end == 0 { "" } else if text[end - 1] is '.' | '!' | '?' { " " } else { "\n\n" }
+  shares_line = end > 0 and text[end - 1] is '.' | '!' | '?' and not is_quoted(text, end)
+  gap = if end == 0 { "" } else if shares_line { " " } else { "\n\n" }
   spliced(text, Span { start: end, end }, "{gap}{sentence}")
 }
 
