@@ -1395,3 +1395,32 @@ test "another invoice's day is no deadline, and its sentence is tuned as a state
   expect tab.texts(selected) == ["To be clear, invoice 1043 is due on 15 March."]
   expect tab.texts(css(".paper .score")) == ["60", "56"]
 }
+
+test "terms that run from the invoice set no deadline in a reminder" {
+  set_time_limit(120s)
+  terms = each(
+    "Invoice 1042 is overdue. My terms are payment within 30 days of the invoice date.",
+    "Payment is due within 30 days of the invoice date.",
+  )
+  tab = reminded("2027-02-08", terms)
+  expect tab.texts(css(".reminder small")) == ["Sent 8 February, no deadline"]
+  expect listed(tab) == ["Tom | 1042 | £850 | Chase now"]
+  write(tab, toms_letter)
+  expect tab.texts(stamp) == ["Ready to send"] and tab.texts(unmet) == []
+}
+
+test "a reminder is due on the day that she asked for" {
+  set_time_limit(120s)
+  (text, due) = each(
+    ("Please pay £850 by Friday.\n\nMina\nTerms: payment due within 30 days", "12 February"),
+    ("Please pay £850 within 14 days of 1 February.", "15 February"),
+    ("Please pay £850 by 22 February. I will invoice the second cover by 30 March.", "22 February"),
+    ("Please pay £850 within 14 days of this email.", "22 February"),
+  )
+  tab = reminded("2027-02-08", text)
+  expect tab.texts(css(".reminder small")) == ["Sent 8 February, due {due}"]
+  expect listed(tab) == ["Tom | 1042 | £850 | Chase now"]
+  write(tab, toms_letter)
+  expect tab.texts(unmet) == ["Undoes an earlier deadline"]
+  expect tab.is_visible("Reminder 1 said {due}. This says 15 March, as if they hadn’t missed it.")
+}

@@ -26,7 +26,14 @@ pub live sentence = @position.map(at => desk.letter.sentences[at])
 
 pub live current_ladder = @position.map(at => {
   shown = desk.letter.sentences[at]
-  Ladder(desk.draft, at, shown.text, desk.today, number: desk.number, is_about_another: shown.is_about_another)
+  Ladder(
+    desk.draft,
+    at,
+    shown.text,
+    desk.today,
+    number: desk.number,
+    is_about_another: shown.is_about_another,
+  )
 })
 
 pub live can_cut = @position is some(at) and desk.draft.can_cut(at, number: desk.number)

@@ -1,6 +1,6 @@
 // Finds the doubts that a rewording has to keep. Without its "perhaps", "Perhaps you have paid"
-// concedes the debt. No list could hold all that might be conceded, so every doubt about a statement
-// stays, and it's the harmless statements that are listed.
+// concedes the debt. No list could hold all that might be conceded, so every doubt about a
+// statement stays, and it's the harmless statements that are listed.
 import ./consequences { find_resolve }
 import ./facts { find_facts }
 import ./phrases { Phrases }
@@ -25,15 +25,14 @@ const joins = Phrases(["and|or|as|because|since|if|unless"])
 
 const asking = Phrases(["have|has|did|do|is|are|was|can|could|will|would|when|why|how|what|where"])
 
-// These tell "it is due on 15 March" from "it will arrive by 15 March" and "you paid the invoice due
-// on 15 March".
-const obliging =
-  Phrases(["due|payable|deadline|until|must|should|would|can|could|need|needs|expect", "has|have to"])
-
-const reporting = Phrases([
-  "already|not|never|was|were|did|had",
-  "you|have|has paid|sent|settled|made|been",
+// These tell "it is due on 15 March" from "it will arrive by 15 March" and "you paid the invoice
+// due on 15 March".
+const obliging = Phrases([
+  "due|payable|deadline|until|must|should|would|can|could|need|needs|expect", "has|have to",
 ])
+
+const reporting =
+  Phrases(["already|not|never|was|were|did|had", "you|have|has paid|sent|settled|made|been"])
 
 const unpaid = Phrases([
   "is|are|remains|remain|be still|now|already? a? little|very|long|slightly? overdue|unpaid|outstanding|owing|owed",
@@ -108,7 +107,8 @@ fn is_demand(sentence: Sentence, clause: Span) -> Bool {
   if sentence.ask is some(ask) and clause.has(ask.run.start) { return true }
   is_warning = sentence.threats.any(threat => match find_resolve(sentence.tokens, threat) {
     some(resolve) => resolve.run.overlaps(clause) or threat.run.overlaps(clause)
-    none => threat.run.overlaps(clause) and word_at(sentence.tokens, threat.run.end) is "apply" | "applies"
+    none => threat.run.overlaps(clause)
+      and word_at(sentence.tokens, threat.run.end) is "apply" | "applies"
   })
 
   words = sentence.tokens[clause.start..clause.end]

@@ -8,7 +8,8 @@ pub fn list_after(letter: Letter, at: Int) -> Span {
   tokens = sentences[at].tokens
 
   // A long line runs on, and so it can end with its list's first number.
-  has_first_number = word_at(tokens, tokens.size - 3) == ":" and is_number(tokens[tokens.size - 2..])
+  has_first_number =
+    word_at(tokens, tokens.size - 3) == ":" and is_number(tokens[tokens.size - 2..])
   leads_in = has_first_number or word_at(tokens, tokens.size - 1) == ":"
   if not leads_in or start == sentences.size { return Span { start, end: start } }
 

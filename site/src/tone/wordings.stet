@@ -20,7 +20,8 @@ const is_due = Phrases([
 const not_a_subject = Phrases(["i|please|thank|thanks|just|hi|hello|dear|subject|re|here|attached"])
 
 pub fn wordings(sentence: Sentence, today: Date) -> List<Text> {
-  core = Sentence(bare(without_conditions(sentence)), today, is_about_another: sentence.is_about_another)
+  core =
+    Sentence(bare(without_conditions(sentence)), today, is_about_another: sentence.is_about_another)
   (framed(core) else (stock_wordings(sentence, core) + stated(sentence, core))).map(
     text => capitalized(text)
   )
