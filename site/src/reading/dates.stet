@@ -67,6 +67,13 @@ const end_of_next_month = Phrases(["the? end of next month"])
 const end_of = Phrases(["the? end of?", "the? end of the month of"])
 const weekday_leads = Phrases(["(|,|-|–|— a|this|next?", "(|,|-|–|— which|that is a?"])
 pub const range_joins = Phrases(["-|–|—|to|through|until|till the?"])
+pub const running_from = Phrases(["of|from|after|following", "starting|beginning on|from?"])
+
+const dated_things = Phrases([
+  "the|my|this last|first? letter|email|reminder|message|notice of|dated",
+  "the? due date of",
+  "delivery on",
+])
 
 // After any other word, the 12 in "12 – 20 March" may be an invoice's number.
 const range_leads = Phrases(["by|before|until|till|than|on|due|or|between"])
@@ -300,21 +307,40 @@ fn numeric_date_at(tokens: [Token], at: Int, sent: Date) -> Mention? {
   Mention { run, day: nearest(readings, sent), doubt: :ambiguous }
 }
 
-// Reads "7 days", "a week" or "five working days".
+// Reads "7 days", "a week" or "five working days". In "7 days from 1 May", they run from that day,
+// which is then read as a date of its own.
 fn period_at(tokens: [Token], at: Int, sent: Date) -> Mention? {
   count = try count_of(tokens[at].word)
   is_working = word_at(tokens, at + 1) is "working" | "business"
   unit_at = if is_working { at + 2 } else { after(tokens, at + 1, "more") }
+  from = start_of_period(tokens, unit_at + 1, sent)
   day = match word_at(tokens, unit_at).trim_suffix("s") {
-    "hour" => sent.plus_days(count / 24)
-    "day" => sent.plus_days(if is_working { working_days_long(sent, count) } else { count })
-    "week" => sent.plus_days(count * 7)
-    "fortnight" => sent.plus_days(count * 14)
-    "month" => sent.plus_months(count)
+    "hour" => from?.plus_days(count / 24)
+    "day" => if is_working and from is some(start) {
+      start.plus_days(working_days_long(start, count))
+    } else {
+      from?.plus_days(count)
+    }
+    "week" => from?.plus_days(count * 7)
+    "fortnight" => from?.plus_days(count * 14)
+    "month" => from?.plus_months(count)
     else => return none
   }
 
   relative(at, unit_at + 1, day)
+}
+
+fn start_of_period(tokens: [Token], period_end: Int, sent: Date) -> Date? {
+  at = running_from.end_from(tokens, period_end) else return sent
+  day_at = dated_things.end_from(tokens, at) else at
+  stated = named_day_at(tokens, day_at, sent)
+    else month_end_at(tokens, day_at, sent)
+    else named_time_at(tokens, day_at, sent)
+  if stated is some(date) { date.day } else { sent }
+}
+
+pub fn is_period(tokens: [Token], date: Mention) -> Bool {
+  period_at(tokens, date.run.start, any_day) is not none
 }
 
 fn count_of(word: Str) -> Int? {

@@ -1,7 +1,7 @@
 // Tells a date by which payment is wanted from any other date, such as the day that an invoice was
 // sent, a deadline that's only being recalled, or the day that the writer's rent is due.
 import time { Date }
-import ./dates { Mention, day_of_month, range_joins }
+import ./dates { Mention, day_of_month, is_period, range_joins, running_from }
 import ./facts { is_amount }
 import ./phrases { Phrases }
 import ./reasons { is_in_reason }
@@ -94,6 +94,15 @@ const other_business = Phrases([
   "project|your deadline is|:?",
 ])
 
+// These lead from "within 30 days of" to the invoice, as in "the date on my invoice".
+const toward_invoice = Phrases([
+  "the|my|this|your|each|an|original|of|on|#",
+  "date|day|receipt|receiving|issuing|sending|being",
+])
+
+const invoice_day =
+  Phrases(["invoice|invoices|invoice's|invoiced|invoicing|inv|issue", "its date|issue"])
+
 const debt = Phrases(["invoice|invoices|balance|amount|fee|total|£|$|€"])
 
 pub fn find_deadlines(tokens: [Token], dates: [Mention], ask: Ask?, sent: Date) -> List<Deadline> {
@@ -131,7 +140,21 @@ pub fn find_deadlines(tokens: [Token], dates: [Mention], ask: Ask?, sent: Date) 
     })
   }
 
-  deadlines.flat_map(deadline => with_range_end(with_rivals(tokens, deadline, deadlines, sent)))
+  deadlines
+    .filter(deadline => not states_terms(tokens, deadline.date, ask))
+    .flat_map(deadline => with_range_end(with_rivals(tokens, deadline, deadlines, ask, sent)))
+}
+
+// A period that runs from the invoice, or is only given as her terms, doesn't start with the
+// letter.
+fn states_terms(tokens: [Token], date: Mention, ask: Ask?) -> Bool {
+  if not is_period(tokens, date) { return false }
+  if not (ask?.is_for_payment else false) and tokens.any(token => token.word == "terms") {
+    return true
+  }
+
+  at = toward_invoice.skip(tokens, running_from.end_from(tokens, date.run.end) else return false)
+  invoice_day.end_from(tokens, at) is not none or word_at(tokens, at).starts_with("inv-")
 }
 
 // Whether the date puts off a deadline that's still to come, as in "by 15 March to 2 April" or "by
@@ -200,7 +223,13 @@ fn offers_choice(between: [Token]) -> Bool { or_else.end_from(between, 0) == bet
 
 // "By 15 March or Friday", "by 15 March, and Friday at the latest" and "by March 15 or 20" don't
 // settle on a day. Where both days are definite, it's left to the review to name the two.
-fn with_rivals(tokens: [Token], deadline: Deadline, all: [Deadline], sent: Date) -> Deadline {
+fn with_rivals(
+  tokens: [Token],
+  deadline: Deadline,
+  all: [Deadline],
+  ask: Ask?,
+  sent: Date,
+) -> Deadline {
   date = deadline.date
   has_loose_rival = all.any(other => {
     (start, end) =
@@ -208,6 +237,7 @@ fn with_rivals(tokens: [Token], deadline: Deadline, all: [Deadline], sent: Date)
     is_further = (deadline.is_latest or other.is_latest)
       and other.date.doubt == :relative
       and not other.is_aside()
+      and not states_terms(tokens, other.date, ask)
     other.date.day != date.day
       and not other.date.is_definite(sent)
       and (is_further or offers_choice(tokens[start..end]))

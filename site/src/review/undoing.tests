@@ -133,11 +133,12 @@ test "a period in her terms is a deadline only in a request" (choices: [u8; 2]) 
   expect Letter("Under my terms, please pay within {period}.", today).due() == today.plus_days(days)
 }
 
+expect Letter("Please pay within 14 days of 30 February.", today).due() is none
 expect Letter("Under my terms, it is due by Monday.", today).due() == day("2027-01-11")
 
 test "a period from the invoice unsettles a due date only if it's offered in its place" {
-  (join, is_settled) = each((", and by", true), (" or by", false))
-  text = "Please pay within 30 days of the invoice date{join} 15 January at the latest."
+  (join, is_settled) = each((", and", true), (" or", false))
+  text = "Please pay by 15 January{join} within 30 days of the invoice date at the latest."
   expect Letter(text, today).due() == day("2027-01-15")
   expect (Letter(text, today).definite_due() is not none) == is_settled
 }
