@@ -7,7 +7,7 @@ import ./phrases { Phrases }
 import ./reasons { is_in_reason }
 import ./requests { Ask, pays_attention }
 import ./subjects { find_news, subject_start }
-import ./words { Span, Token, clause_start, is_clause_break, word_at }
+import ./words { Span, Token, clause_start, is_clause_break, touches_next, word_at }
 
 // `run` includes the words that lead up to the date, such as "no later than". `is_latest` says that
 // it follows another deadline, as the end of a range or with "at the latest" after it.
@@ -221,8 +221,8 @@ fn opens_clause(tokens: [Token], date: Span) -> Bool {
 
 fn offers_choice(between: [Token]) -> Bool { or_else.end_from(between, 0) == between.size }
 
-// "By 15 March or Friday", "by 15 March, and Friday at the latest" and "by March 15 or 20" don't
-// settle on a day. Where both days are definite, it's left to the review to name the two.
+// "By 15 March or Friday" and "by 15 March, and Friday at the latest" don't settle on a day. Where
+// both days are definite, it's left to the review to name the two.
 fn with_rivals(
   tokens: [Token],
   deadline: Deadline,
@@ -243,15 +243,23 @@ fn with_rivals(
       and (is_further or offers_choice(tokens[start..end]))
   })
 
-  has_bare_rival = or_else.end_from(tokens, date.run.end) is some(at)
-    and tokens[at - 1].word != "the"
-    and day_of_month(word_at(tokens, at)) is not none
-    and (at + 1 == tokens.size or is_clause_break(tokens[at + 1].word))
-  if date.doubt is none and (has_loose_rival or has_bare_rival) {
+  if date.doubt is none and (has_loose_rival or has_bare_rival(tokens, date)) {
     Deadline { ..deadline, date: Mention { ..date, doubt: :ambiguous } }
   } else {
     deadline
   }
+}
+
+// Whether a day with no month follows the date, as in "March 15 or 20", "March 30–2" or "15 March,
+// 20th at the latest".
+fn has_bare_rival(tokens: [Token], date: Mention) -> Bool {
+  end = date.run.end
+  is_dashed = word_at(tokens, end) == "–" and touches_next(tokens, end - 1)
+  offered = if is_dashed { end + 1 } else { or_else.end_from(tokens, end) }
+  at = offered else and_then.end_from(tokens, end) else end + 1
+  if word_at(tokens, at - 1) == "the" or day_of_month(word_at(tokens, at)) is none { return false }
+  ends_clause = at + 1 == tokens.size or is_clause_break(tokens[at + 1].word)
+  (offered is not none and ends_clause) or at_the_latest.end_from(tokens, at + 1) is not none
 }
 
 fn lead_start(tokens: [Token], date: Mention, ask: Ask?) -> Int? {

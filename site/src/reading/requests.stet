@@ -137,6 +137,7 @@ pub const news_words = [
   "information|info|news|progress|report|timeline|timing|timescale|timeframe|eta|estimate|plan",
   "notification|notice|acknowledgment|acknowledgement|proof|evidence|record|records|history",
   "summary|statement|breakdown|instructions|method|link|options|arrangements|paperwork|documents",
+  "reminder|commitment|assurance",
 ].join("|")
 
 const paperwork = Phrases(["payment? due|run|processing|tracking? {news_words}"])

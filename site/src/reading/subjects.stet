@@ -4,21 +4,23 @@ import ./phrases { Phrases }
 import ./requests { Ask, news_words }
 import ./words { Span, Token }
 
-const she_will = "i|we also|still|really? must|will|shall|should|can|would? also|still|then|soon?"
+const she_will =
+  "i|we also|still|really? must|will|shall|should|can|would? not? also|still|then|soon|only?"
+
 const she_is_to = "{she_will} have|need|want|like|plan|am|are also|still? got|going|due? to"
 const she_is = "{she_will} am|are|be also|still?"
 
 const next_invoice = "next month's|quarter's|monthly? invoice|invoices|bill"
 
 const her_affairs = Phrases([
-  "{she_will} pay|settle|owe|invoice|bill",
-  "{she_is_to} pay|settle|invoice|bill",
+  "{she_will} pay|settle|transfer|owe|invoice|bill",
+  "{she_is_to} pay|settle|transfer|invoice|bill",
   "{she_is} paying|settling|invoicing|billing",
   "{she_will} make|raise|issue|send a|an|another new? payment|invoice",
   "{she_is_to} make|raise|issue|send a|an|another new? payment|invoice",
   "i|we have a|some? bill|bills due|to",
   "i|we have a payment due|to",
-  "my|our printer|printers|supplier|suppliers|assistant|landlord|bills must|needs|need|has|have to? be paid",
+  "my|our printer|printers|supplier|suppliers|assistant|landlord|bills must|needs|need|has|have to? be? paid|paying",
   "my|our printer's|supplier's|assistant's|landlord's",
   next_invoice,
 ])

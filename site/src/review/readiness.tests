@@ -577,6 +577,9 @@ test "a latest day, or the end of a range, is a second due date" {
 }
 
 const other_subjects: List<Text> = [
+  "I can't pay my printer",
+  "I must transfer money to my printer",
+  "my printer needs paying",
   "I must pay my printer",
   "I'll also have to pay the framer",
   "we've got to settle our account",
@@ -654,6 +657,17 @@ test "a latest day holds a letter back even if it's loose or far off, unless it'
   expect toms_review(dated.replace(".", ", and I mean 15 March at the latest.")).is_ready()
 }
 
+test "a latest day or the end of a range holds a letter back even with no month" {
+  days = each(
+    "15 March, 20th at the latest",
+    "March 15, and 20 at the latest",
+    "15 March–20",
+    "March 30–2",
+  )
+  expect toms_review("Please pay £850 for invoice 1042 by {days}.").due
+    == :flawed(0, :doubtful(:ambiguous))
+}
+
 test "a number or a day that only stands near the due date leaves a letter ready" {
   ending = each(
     "March 15 - 14 days from now.",
@@ -695,10 +709,23 @@ test "a letter that asks for payment is ready, whatever else it asks for or quot
 }
 
 const news: List<Text> = [
-  "payment update", "payment status", "payment information", "payment info", "payment news",
-  "payment status update", "payment progress report", "payment timeline", "payment plan",
-  "payment notification", "payment due date", "payment confirmation", "balance update",
-  "£850 payment update", "update on the payment", "status of your payment",
+  "payment update",
+  "payment status",
+  "payment information",
+  "payment info",
+  "payment news",
+  "payment status update",
+  "payment progress report",
+  "payment timeline",
+  "payment plan",
+  "payment notification",
+  "payment commitment",
+  "payment due date",
+  "payment confirmation",
+  "balance update",
+  "£850 payment update",
+  "update on the payment",
+  "status of your payment",
 ]
 
 test "asking for any news of a payment is like asking for a reply" (choices: [u8; 2]) {
