@@ -75,9 +75,6 @@ const dated_things = Phrases([
   "delivery on",
 ])
 
-// After any other word, the 12 in "12 – 20 March" may be an invoice's number.
-const range_leads = Phrases(["by|before|until|till|than|on|due|or|between"])
-
 // Where a date stands in a sentence doesn't depend on the day that it's read from.
 pub const any_day = Date.from_day_number(0)
 
@@ -187,8 +184,11 @@ fn calendar_date_at(tokens: [Token], at: Int, sent: Date) -> Mention? {
 
 // Reads "March 15–20" or "the 15th to 20th of March".
 fn range_at(tokens: [Token], at: Int, sent: Date) -> Mention? {
+  // After any other word, the 12 in "12 – 20 March" may be an invoice's number.
+  is_led = word_at(tokens, at - 1) is "by" | "before" | "until" | "till" | "than" | "on" | "due"
+    | "or" | "between"
   leading_month = month_at(tokens, at)
-  if leading_month is none and range_leads.start_before(tokens, at) is none { return none }
+  if leading_month is none and not is_led { return none }
   (first, last, next) = try days_at(tokens, after(tokens, leading_month?.1 else at, "the"))
   trailing_month = month_at(tokens, after(tokens, next, "of"))
   (month, end) = match (leading_month, trailing_month) {
@@ -198,7 +198,7 @@ fn range_at(tokens: [Token], at: Int, sent: Date) -> Mention? {
   }
 
   counts_something = is_amount(tokens, next - 1)
-    or period_at(tokens, next - 1, sent) is not none
+    or period_unit(tokens, next - 1) is not none
     or word_at(tokens, next) is "%" | "am" | "pm" | "noon"
   if last <= first or counts_something { return none }
   date = with_year(tokens, Span { start: at, end }, month, first, sent)
@@ -311,8 +311,8 @@ fn numeric_date_at(tokens: [Token], at: Int, sent: Date) -> Mention? {
 // which is then read as a date of its own.
 fn period_at(tokens: [Token], at: Int, sent: Date) -> Mention? {
   count = try count_of(tokens[at].word)
+  unit_at = try period_unit(tokens, at)
   is_working = word_at(tokens, at + 1) is "working" | "business"
-  unit_at = if is_working { at + 2 } else { after(tokens, at + 1, "more") }
   from = start_of_period(tokens, unit_at + 1, sent)
   day = match word_at(tokens, unit_at).trim_suffix("s") {
     "hour" => from?.plus_days(count / 24)
@@ -323,11 +323,19 @@ fn period_at(tokens: [Token], at: Int, sent: Date) -> Mention? {
     }
     "week" => from?.plus_days(count * 7)
     "fortnight" => from?.plus_days(count * 14)
-    "month" => from?.plus_months(count)
-    else => return none
+    else => from?.plus_months(count)
   }
 
   relative(at, unit_at + 1, day)
+}
+
+// Where the "days" of "7 days" or "five working days" is, if a period begins at the token `at`.
+pub fn period_unit(tokens: [Token], at: Int) -> Int? {
+  if count_of(tokens[at].word) is none { return none }
+  unit_at = if word_at(tokens, at + 1) is "working" | "business" | "more" { at + 2 } else { at + 1 }
+  is_unit =
+    word_at(tokens, unit_at).trim_suffix("s") is "hour" | "day" | "week" | "fortnight" | "month"
+  if is_unit { unit_at } else { none }
 }
 
 fn start_of_period(tokens: [Token], period_end: Int, sent: Date) -> Date? {
@@ -337,10 +345,6 @@ fn start_of_period(tokens: [Token], period_end: Int, sent: Date) -> Date? {
     else month_end_at(tokens, day_at, sent)
     else named_time_at(tokens, day_at, sent)
   if stated is some(date) { date.day } else { sent }
-}
-
-pub fn is_period(tokens: [Token], date: Mention) -> Bool {
-  period_at(tokens, date.run.start, any_day) is not none
 }
 
 fn count_of(word: Str) -> Int? {

@@ -1,7 +1,7 @@
 // Tells a date by which payment is wanted from any other date, such as the day that an invoice was
 // sent, a deadline that's only being recalled, or the day that the writer's rent is due.
 import time { Date }
-import ./dates { Mention, day_of_month, is_period, range_joins, running_from }
+import ./dates { Mention, day_of_month, period_unit, range_joins, running_from }
 import ./facts { is_amount }
 import ./phrases { Phrases }
 import ./reasons { is_in_reason }
@@ -148,7 +148,7 @@ pub fn find_deadlines(tokens: [Token], dates: [Mention], ask: Ask?, sent: Date) 
 // A period that runs from the invoice, or is only given as her terms, doesn't start with the
 // letter.
 fn states_terms(tokens: [Token], date: Mention, ask: Ask?) -> Bool {
-  if not is_period(tokens, date) { return false }
+  if period_unit(tokens, date.run.start) is none { return false }
   if not (ask?.is_for_payment else false) and tokens.any(token => token.word == "terms") {
     return true
   }

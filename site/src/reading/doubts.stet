@@ -71,10 +71,11 @@ pub fn lasting_doubts(sentence: Sentence) -> List<Doubting> {
   clauses = clauses_of(sentence, doubts)
   demands = clauses.filter(clause => is_demand(sentence, clause))
   said = said_at(sentence, doubts).filter(at => not demands.any(demand => demand.has(at)))
+  stops = turns.find_all(sentence.tokens).filter(turn => not doubts.any(run => run.overlaps(turn)))
   doubts.filter_map(run => {
     clause = try clauses.first_where(it => it.has(run.start))
     if demands.has(clause) or is_question(sentence, clause) { return none }
-    scope = scope_of(sentence.tokens, run, clause, doubts)
+    scope = scope_of(sentence.tokens, run, clause, stops)
     about = said.filter(at => scope.has(at))
     statement = about.map(at => sentence.tokens[at])
     is_harmless = statement.is_empty()
@@ -138,8 +139,7 @@ fn said_at(sentence: Sentence, doubts: [Span]) -> List<Int> {
 
 // A doubt covers its clause and what follows. One that ends its clause, as in "You have paid, I
 // think", covers what came before as well.
-fn scope_of(tokens: [Token], doubt: Span, clause: Span, doubts: [Span]) -> Span {
-  stops = turns.find_all(tokens).filter(turn => not doubts.any(run => run.overlaps(turn)))
+fn scope_of(tokens: [Token], doubt: Span, clause: Span, stops: [Span]) -> Span {
   start = if doubt.end < clause.end {
     clause.start
   } else {

@@ -25,6 +25,7 @@ pub fn Letter.new(text: Str, sent: Date) -> Letter {
   }
 
   alone = sentence_spans(text).map(span => Sentence.read(text, span, sent))
+  if not alone.any(gives_day_apart) { return Letter { text, sent, sentences: alone } }
   asked = alone.filter(it => it.asks_for_payment()).flat_map(it => numbers_of(it))
   sentences = alone.map(sentence => {
     if not dates_another_invoice(sentence, asked) { return copy sentence }
@@ -36,14 +37,16 @@ pub fn Letter.new(text: Str, sent: Date) -> Letter {
 
 // Whether the sentence gives a day, and only other invoice numbers than those that are `asked` for.
 fn dates_another_invoice(sentence: Sentence, asked: [Text]) -> Bool {
-  if asked.is_empty() or sentence.deadlines.is_empty() or sentence.asks_for_payment() {
-    return false
-  }
-
+  if asked.is_empty() or not gives_day_apart(sentence) { return false }
   numbers = numbers_of(sentence, like: asked[0])
   not numbers.is_empty() and not numbers.any(number => asked.has(number))
 }
 
+fn gives_day_apart(sentence: Sentence) -> Bool {
+  not sentence.deadlines.is_empty() and not sentence.asks_for_payment()
+}
+
+// "A8" needs no label to be a number, if it's `like` the request's "A7".
 fn numbers_of(sentence: Sentence, like: Str = "") -> List<Text> {
   find_numbers(sentence.text, sentence.tokens, like).filter_map(number => copy number.value)
 }
