@@ -1,5 +1,9 @@
 # Reviews
 
+Bugs 1, 2, 3, 11 and 12 have since been mended, and so has "Please pay special attention" in bug 19.
+The others are still open. The owner has answered every question here: terms in her signature no
+longer outrank the day that she asked for, and all the rest stays as it is.
+
 ## 8 January 2027, at 3adb82c
 
 I tried about 300 ordinary letters against the reader, the ladders and **Start from my last
