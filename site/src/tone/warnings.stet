@@ -23,6 +23,8 @@ const or_else = Phrases([
   "to avoid",
 ])
 
+const unavoidable = Phrases(["not|unable be? able? to? avoid"])
+
 pub fn without_warnings(text: Str, sent: Date) -> Text {
   claim not threatens(result)
   claim warns(text, sent) or result == text
@@ -136,5 +138,7 @@ fn after_opening(sentence: Sentence) -> Text? {
 }
 
 // After any other opening, the request may be part of the warning, as in "If this goes to court,
-// you must pay my costs".
-fn avoids(opening: [Token]) -> Bool { opening.any(token => token.word == "avoid") }
+// you must pay my costs" or "If I can't avoid legal action, you must pay my costs".
+fn avoids(opening: [Token]) -> Bool {
+  opening.any(token => token.word == "avoid") and not unavoidable.occur_in(opening)
+}

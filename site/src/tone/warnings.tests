@@ -99,7 +99,10 @@ test "a request is parted from an opening consequence just when it's the way to 
   outcome = pick(outcomes, choices[0])
   demand = pick(["Please pay £850.", "You must pay my costs.", "Please reply."], choices[1])
   join = pick([", ", ",\n", ": ", "; ", " — ", ":\n- "], choices[2])
-  opening = pick(["If I", "Should I", "Once I", "As I may", "I will"], choices[3])
+  opening = pick(
+    ["If I", "Should I", "Once I", "As I may", "I will", "If I can't avoid it and"],
+    choices[3],
+  )
   expect without_warnings("{request} {opening} {outcome}{join}{demand}\n\nMina", today)
     == "{request}\n\nMina"
   expect without_warnings("To avoid having me {outcome}{join}{demand}", today).trim_prefix("- ")
