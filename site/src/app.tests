@@ -1424,3 +1424,89 @@ test "a reminder is due on the day that she asked for" {
   expect tab.texts(unmet) == ["Undoes an earlier deadline"]
   expect tab.is_visible("Reminder 1 said {due}. This says 15 March, as if they hadn’t missed it.")
 }
+
+test "a clear letter after a furious reminder calms down" {
+  tab = reminded("2027-02-25", "PAY ME NOW. This is ridiculous.")
+  write(tab, toms_letter)
+  expect tab.texts(css(".reminder .score")) == ["94"] and tab.texts(stamp) == ["Ready to send"]
+  expect tab.texts(css(".postmark b, .verdict h2, .verdict p"))
+    == ["60", "Calms down", "This letter is 34 points softer than reminder 1."]
+}
+
+test "\"Say so openly\" replaces a later deadline, and extends an earlier one" {
+  (earlier, added) = each(
+    ("29 March", "This replaces my earlier deadline of Monday 29 March 2027."),
+    ("8 March", "This extends my earlier deadline of Monday 8 March 2027."),
+  )
+  tab = reminded("2027-02-25", toms_letter.replace("15 March", earlier))
+  write(tab, toms_letter)
+  tab.click("Say so openly")
+  expect copied_letter(tab) == "{toms_letter} {added}" and tab.texts(stamp) == ["Ready to send"]
+}
+
+test "the due date that's suggested is the deadline that's still running" {
+  tab = reminded("2027-02-25", toms_letter)
+  write(tab, "Please pay £850 for invoice 1042.")
+  expect tab.value("Due date") == "2027-03-15"
+  tab.click("Add it")
+  expect copied_letter(tab)
+    == "Please pay £850 for invoice 1042. Payment is due by Monday 15 March 2027."
+  expect tab.texts(stamp) == ["Ready to send"]
+}
+
+test "\"no rush\" after a deadline can't be said openly, but it can be cut" {
+  tab = reminded("2027-02-25", toms_letter)
+  write(tab, "{toms_letter} No rush at all.")
+  expect tab.texts(unmet) == ["The due date isn’t definite", "Undoes an earlier deadline"]
+  expect not tab.is_visible("Say so openly")
+  tab.click("Tune that sentence")
+  expect tab.texts(selected) == ["No rush at all."]
+  tab.click("Cut it")
+  expect copied_letter(tab) == toms_letter and tab.texts(stamp) == ["Ready to send"]
+}
+
+test "a sentence with no safe rewording says so, and the arrow keys leave it alone" {
+  tab = toms_invoice()
+  text = "Perhaps you have already paid invoice 1042. {toms_letter}"
+  write(tab, text)
+  tab.click(css("#sentence-0"))
+  expect tab.texts(css(".rung .score")) == ["45"] and not tab.is_visible("Cut it")
+  expect tab.is_visible("There’s no safe rewording of this one. You can change it under Write.")
+  tab.press(each("up", "down"))
+  expect copied_letter(tab) == text
+}
+
+test "the check says why a day is unclear, but a period with a latest day is clear" {
+  set_time_limit(120s)
+  tab = toms_invoice()
+  two_days = "That could mean two days. Name one, and spell out its month."
+  for (ending, rating, detail) in [
+    ("by Friday.", "Not ready", "It depends on when they read it. Name the day and the month."),
+    ("by 03/04/2027.", "Not ready", two_days),
+    ("by 15 March or Friday.", "Not ready", two_days),
+    ("by 15 March, and Friday at the latest.", "Not ready", two_days),
+    ("within 14 days (15 March at the latest).", "Ready to send", "Monday 15 March 2027."),
+  ] {
+    write(tab, "Please pay £850 for invoice 1042 {ending}")
+    expect (ending, tab.texts(stamp), tab.texts(due_check)) == (ending, [rating], [detail])
+  }
+}
+
+test "another invoice's day is a second due date only if the request gives no number" {
+  tab = toms_invoice()
+  other = "Invoice 1043 for £300 is due on 29 March."
+  write(tab, "{toms_letter} {other}")
+  expect tab.texts(stamp) == ["Ready to send"] and tab.texts(due_check) == ["Monday 15 March 2027."]
+  write(tab, "Please pay £850 by 15 March. {other} This is about invoice 1042.")
+  expect tab.texts(stamp) == ["Not ready"] and tab.is_visible("Matches the invoice")
+  expect tab.texts(due_check)
+    == ["It wants payment by both Monday 15 March 2027 and Monday 29 March 2027. Keep to one."]
+}
+
+test "a total or a payment in words is refused, with the way to write it" {
+  tab = toms_invoice()
+  expect record_payment(tab, "eight hundred")
+    == "Give the payment in figures, in pounds, such as 850 or 1,200.50."
+  give_details(tab, "Tom", "1042", "eight hundred")
+  expect tab.texts(refusal) == ["Give the total in figures, in pounds, such as 850 or 1,200.50."]
+}
