@@ -5,8 +5,8 @@ import ./dates { Mention, day_of_month, period_unit, range_joins, running_from }
 import ./facts { is_amount }
 import ./phrases { Phrases }
 import ./reasons { is_in_reason }
-import ./requests { Ask, pays_attention }
-import ./subjects { find_news, subject_start }
+import ./requests { Ask }
+import ./subjects { is_about_payment, is_time_to_pay }
 import ./words { Span, Token, clause_start, is_clause_break, touches_next, word_at }
 
 // `run` includes the words that lead up to the date, such as "no later than". `is_latest` says that
@@ -69,30 +69,6 @@ const or_else = Phrases([
 const at_the_latest = Phrases([",|(? at the? very|absolute? latest"])
 const and_then = Phrases([",? and then?"])
 const the_rest = Phrases(["the rest|remainder|balance"])
-const allowing = Phrases(["you have until|till"])
-
-const payment = Phrases([
-  "pay|paying|paid|payment|payable|settle|settled|settling|settlement|remit|transfer|money|funds",
-  "have|receive|received|get|need it|this",
-  "it has|does not arrived|arrive",
-  "rest|remainder|instalment|installment is due",
-  "it|this is due",
-  "the|my|a? new|final? deadline is|:|to",
-  "due date",
-])
-
-const other_business = Phrases([
-  "let me know",
-  "get back to me",
-  "reply|respond|confirm|call|hear|away",
-  "rent|mortgage|loan payment?",
-  "tax bill|payment|return",
-  "on holiday|vacation",
-  "so that? i|we",
-  "i|we have|need to pay",
-  "i|we will|can send|deliver|finish|have|get|be it|this?",
-  "project|your deadline is|:?",
-])
 
 // These lead from "within 30 days of" to the invoice, as in "the date on my invoice".
 const toward_invoice = Phrases([
@@ -102,8 +78,6 @@ const toward_invoice = Phrases([
 
 const invoice_day =
   Phrases(["invoice|invoices|invoice's|invoiced|invoicing|inv|issue", "its date|issue"])
-
-const debt = Phrases(["invoice|invoices|balance|amount|fee|total|£|$|€"])
 
 pub fn find_deadlines(tokens: [Token], dates: [Mention], ask: Ask?, sent: Date) -> List<Deadline> {
   var deadlines = List<Deadline>()
@@ -277,27 +251,6 @@ fn lead_start(tokens: [Token], date: Mention, ask: Ask?) -> Int? {
   if not request.is_for_payment or request.opener.form == :topic { return none }
   if tokens[at].word is "today" | "tomorrow" | "this" | "next" { return at }
   if leads_in_a_request.start_before(tokens, at) is not none { at - 1 } else { none }
-}
-
-// As in "you have 7 days to pay", or "you have until 15 March" with nothing after it.
-fn is_time_to_pay(tokens: [Token], date: Span) -> Bool {
-  next = word_at(tokens, date.end)
-  if next == "to" { return word_at(tokens, date.end + 1) is "pay" | "settle" }
-  allowing.start_before(tokens, date.start) is not none and (next == "" or is_clause_break(next))
-}
-
-// A date belongs to whichever subject was raised last before it.
-fn is_about_payment(tokens: [Token], date: Span, ask: Ask?) -> Bool {
-  start = subject_start(tokens, date, ask) else return false
-  before = tokens[start..date.start]
-  payment_end =
-    payment.find_all(before).last_where(run => not pays_attention(before, run.start))?.end else 0
-  others = other_business.find_all(before) + find_news(before)
-  if others.max_by(run => run.end) is some(other) { return payment_end > other.end }
-  payment_end > 0
-    or debt.occur_in(before)
-    or is_time_to_pay(tokens, date)
-    or (ask?.is_for_payment else false)
 }
 
 pub const plain_deadline = 60
