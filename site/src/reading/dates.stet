@@ -5,9 +5,14 @@ import ./facts { is_amount }
 import ./phrases { Phrases }
 import ./words { Span, Token, is_clause_break, touches_next, word_at }
 
-// Why a client could fairly say that they didn't know which day was meant. "The 29th" and "the
-// end of the month" have no month, and "Friday" and "7 days" are relative.
-pub type Doubt = relative | no_month | month_end | ambiguous | wrong_weekday | impossible
+// Why a client could fairly say that they didn't know which day was meant.
+pub type Doubt =
+  | relative       // "Friday" or "7 days"
+  | no_month       // "the 29th" or "the end of the month"
+  | month_end      // "the end of March"
+  | ambiguous      // "03/04/2027", or a deadline that has a rival, as in "by 15 March or Friday"
+  | wrong_weekday  // "Tuesday 15 March", if that's a Monday
+  | impossible     // "30 February"
 
 // Where there's a doubt, `day` is the likeliest reading, if there is one. `assumed_year` is the
 // year that was taken for a month that has none written. In "March 15–20", `day` is the 15th and
@@ -26,7 +31,8 @@ pub fn Mention.is_definite(self, sent: Date) -> Bool {
 }
 
 // Whether this names a calendar day that's still to come, and can't be `due`. "03/04/2027" can be
-// either of two days, "the 15th" can be in any month, and "within 30 days" names none.
+// either of two days, "the 15th" can be in any month, and "within 30 days" names none. A deadline
+// that's ambiguous for having a rival is let off in the same way, which README.md gives as a limit.
 pub fn Mention.clashes_with(self, due: Date, sent: Date) -> Bool {
   day = @day else return false
   is_swapped =
