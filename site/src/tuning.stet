@@ -24,17 +24,8 @@ pub live position: Size? = if @picked is some(at) and is_scored(at) {
 
 pub live sentence = @position.map(at => desk.letter.sentences[at])
 
-pub live current_ladder = @position.map(at => {
-  shown = desk.letter.sentences[at]
-  Ladder(
-    desk.draft,
-    at,
-    shown.text,
-    desk.today,
-    number: desk.number,
-    is_about_another: shown.is_about_another,
-  )
-})
+pub live current_ladder =
+  @position.map(at => Ladder(desk.draft, at, desk.letter.sentences[at], number: desk.number))
 
 pub live can_cut = @position is some(at) and desk.draft.can_cut(at, number: desk.number)
 

@@ -2,7 +2,7 @@ import ../helpers { today }
 import ./words { quote }
 
 fn hedges(text: Str) -> Text {
-  sentence = Sentence(text, today)
+  sentence = Sentence.alone(text, today)
   sentence.cues
     .filter(cue => kind_of(cue.tone) == :hedge)
     .map(cue => quote(sentence.text, sentence.tokens, cue.run.start, cue.run.end))

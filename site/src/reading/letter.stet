@@ -28,8 +28,11 @@ pub fn Letter.new(text: Str, sent: Date) -> Letter {
   if not alone.any(gives_day_apart) { return Letter { text, sent, sentences: alone } }
   asked = alone.filter(it => it.asks_for_payment()).flat_map(it => numbers_of(it))
   sentences = alone.map(sentence => {
-    if not dates_another_invoice(sentence, asked) { return copy sentence }
-    Sentence.read(text, sentence.span, sent, is_about_another: true)
+    if dates_another_invoice(sentence, asked) {
+      sentence.for_another_invoice()
+    } else {
+      copy sentence
+    }
   })
 
   Letter { text, sent, sentences }

@@ -21,10 +21,14 @@ pub table Kind | label: Str    | plural: Str {
   hedge        | "Hedge"       | "Hedges"
 }
 
+// What reading a sentence takes, besides its words. Only the rest of its letter can show that its
+// days are for another invoice, and then it sets no deadline.
+pub type Setting { sent: Date, dates_another_invoice: Bool }
+
 // `span` is the sentence's place in its letter. The tokens' offsets are within `text`.
-// `is_about_another` says that its letter showed its days to be for another invoice.
 pub data Sentence {
   span: Span,
+  setting: Setting,
   text: Text,
   tokens: List<Token>,
   ask: Ask?,
@@ -33,7 +37,6 @@ pub data Sentence {
   deadlines: List<Deadline>,
   by_dates: List<Mention>,
   threats: List<Threat>,
-  is_about_another: Bool,
   kinds: List<Kind> = [],
   firmness: Firmness? = none,
 }
@@ -51,23 +54,46 @@ const plain_threat = 70
 const plain_statement = 50
 const mere_padding = 34
 
-pub fn Sentence.read(
-  letter: Str,
-  span: Span,
-  sent: Date,
-  is_about_another: Bool = false,
-) -> Sentence {
+// Reads the sentence at `span` by its own words, which is how a letter is first read.
+pub fn Sentence.read(letter: Str, span: Span, sent: Date) -> Sentence {
   claim result.text == letter[span.start..span.end] and result.tokens == tokenize(result.text)
   claim result.threats == find_threats(result.tokens)
 
-  text = letter[span.start..span.end]
+  read_in(Setting { sent, dates_another_invoice: false }, letter[span.start..span.end], span)
+}
+
+// Reads a text as one sentence, outside any letter.
+pub fn Sentence.alone(text: Str, sent: Date) -> Sentence {
+  Sentence.read(text, Span { start: 0, end: text.size }, sent)
+}
+
+// Reads it again, once its letter has shown that its days are for another invoice.
+pub fn Sentence.for_another_invoice(self) -> Sentence {
+  read_in(Setting { ..@setting, dates_another_invoice: true }, @text, @span)
+}
+
+// Reads other words as they'd be read in this sentence's place.
+pub fn Sentence.reworded(self, wording: Str) -> Sentence {
+  read_in(@setting, wording, Span { ..@span, end: @span.start + wording.size })
+}
+
+fn read_in(setting: Setting, text: Str, span: Span) -> Sentence {
+  claim result.text == text and result.tokens == tokenize(text)
+  claim result.threats == find_threats(result.tokens)
+
   tokens = tokenize(text)
-  (ask, dates) = (find_ask(tokens), find_dates(tokens, sent))
-  deadlines = if is_about_another { [] } else { find_deadlines(tokens, dates, ask, sent) }
+  (ask, dates) = (find_ask(tokens), find_dates(tokens, setting.sent))
+  deadlines = if setting.dates_another_invoice {
+    []
+  } else {
+    find_deadlines(tokens, dates, ask, setting.sent)
+  }
+
   by_dates = find_by_dates(tokens, dates, deadlines, ask)
   (cues, threats) = (find_cues(tokens), find_threats(tokens))
   var sentence = Sentence {
     span,
+    setting,
     text,
     tokens,
     ask,
@@ -76,7 +102,6 @@ pub fn Sentence.read(
     deadlines,
     by_dates,
     threats,
-    is_about_another,
   }
 
   sentence.cues = with_conditions(sentence)
@@ -87,11 +112,6 @@ pub fn Sentence.read(
   }
 
   sentence
-}
-
-// Reads a text as one sentence, outside any letter.
-pub fn Sentence.new(text: Str, sent: Date, is_about_another: Bool = false) -> Sentence {
-  Sentence.read(text, Span { start: 0, end: text.size }, sent, is_about_another: is_about_another)
 }
 
 pub fn mentions_debt(tokens: [Token]) -> Bool { debt_words.occur_in(tokens) }

@@ -1,7 +1,7 @@
 import ../helpers { today }
 
 fn measure(text: Str) -> Text {
-  sentence = Sentence(text, today)
+  sentence = Sentence.alone(text, today)
   firmness = sentence.firmness else return "unscored"
   "{firmness} {sentence.kinds.map(kind => kind.name).join(" ")}"
 }
@@ -18,10 +18,10 @@ expect measure("Payment must be made no later than Friday.") == "82 deadline"
 expect measure("I may need to add a late fee.") == "57 consequence"
 expect measure("The invoice is overdue!!") == "93 outburst statement"
 
-expect Sentence("Sorry, but please pay.", today).is_direct_request()
-expect not Sentence("Please pay if you can.", today).is_direct_request()
-expect not Sentence("Please reply.", today).is_direct_request()
-expect not Sentence("Any chance you could pay?", today).is_direct_request()
+expect Sentence.alone("Sorry, but please pay.", today).is_direct_request()
+expect not Sentence.alone("Please pay if you can.", today).is_direct_request()
+expect not Sentence.alone("Please reply.", today).is_direct_request()
+expect not Sentence.alone("Any chance you could pay?", today).is_direct_request()
 
 // Its main kind comes first, so it's measured against earlier statements and not against "No rush".
 expect measure("I think it is overdue.") == "45 statement hedge"

@@ -161,8 +161,8 @@ fn wrong_amounts(
   if sentence.asks_for_payment() { return counted }
 
   names_this = has(numbers, number_key(account.details.number))
-  is_about_another = not numbers.is_empty() and not names_this
-  if has_consequence(sentence, amounts) or is_about_another { return [] }
+  names_only_others = not numbers.is_empty() and not names_this
+  if has_consequence(sentence, amounts) or names_only_others { return [] }
 
   wants_payment = sentence.deadlines.any(it => it.date.day is some(day) and day >= sent)
   if says_owed(sentence) or wants_payment { return counted }

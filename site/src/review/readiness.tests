@@ -104,7 +104,7 @@ test "a letter that asks on a condition isn't ready" {
     "Please pay by 15 March, unless that's a problem.",
   )
   expect not march_review(text).is_ready()
-  expect Sentence(text, first_of_march).kinds.has(:hedge)
+  expect Sentence.alone(text, first_of_march).kinds.has(:hedge)
 }
 
 test "a condition that doesn't let the client off leaves a letter ready" {

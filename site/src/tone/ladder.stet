@@ -17,19 +17,11 @@ pub type Ladder { pub readonly rungs: List<Rung> = [] }
     every lower in 0..upper { @rungs[lower].firmness < @rungs[upper].firmness }
   }
 
-// The ladder for the draft's sentence at `position`, which now reads `wording`. It's built from the
-// writer's own words, so it stays the same as she moves along it, and they're always one of its
-// rungs. The rungs are scored by the same reader as her letter.
-pub fn Ladder.new(
-  draft: Draft,
-  position: Size,
-  wording: Str,
-  today: Date,
-  number: Str = "",
-  is_about_another: Bool = false,
-) -> Ladder {
-  spec hers =
-    Sentence(draft.own_words(position, wording), today, is_about_another: is_about_another)
+// The ladder for `shown`, the draft's sentence at `position`. It's built from the writer's own
+// words, so it stays the same as she moves along it, and they're always one of its rungs. The rungs
+// are scored as they would be in her letter.
+pub fn Ladder.new(draft: Draft, position: Size, shown: Sentence, number: Str = "") -> Ladder {
+  spec hers = shown.reworded(draft.own_words(position, shown.text))
   claim if hers.firmness is some(score) {
     result.rungs.has(Rung { text: hers.text, firmness: score, is_own: true })
   }
@@ -43,10 +35,10 @@ pub fn Ladder.new(
   claim every rung in result.rungs { rung.text == hers.text or keeps_price(rung.text, hers) }
 
   var ladder = Ladder {}
-  own = Sentence(draft.own_words(position, wording), today, is_about_another: is_about_another)
+  own = shown.reworded(draft.own_words(position, shown.text))
   firmness = own.firmness else return ladder
   ladder.add(Rung { text: own.text, firmness, is_own: true })
-  for text in draft.safe_wordings(position, wordings(own, today), number) {
+  for text in draft.safe_wordings(position, wordings(own), number) {
     invariant every rung in ladder.rungs {
       rung.text == own.text or may_reword(draft.text, position, rung.text, number)
     }
@@ -55,7 +47,7 @@ pub fn Ladder.new(
 
     prove may_reword(draft.text, position, text, number)
 
-    proposal = Sentence(text, today, is_about_another: is_about_another)
+    proposal = own.reworded(text)
     if proposal.firmness is some(score) and is_fair(proposal, own) and has_conditions(text, own) {
       ladder.add(Rung { text, firmness: score })
     }

@@ -6,8 +6,10 @@ import ../reading/marks { pieces_of }
 import ../review/readiness { Review }
 import ./casing { capitalized }
 
+fn ladder_of(text: Str) -> Ladder { Ladder(Draft(text), 0, Sentence.alone(text, today)) }
+
 fn rungs(text: Str) -> List<Text> {
-  Ladder(Draft(text), 0, text, today).rungs.map(rung => "{rung.firmness} {rung.text}")
+  ladder_of(text).rungs.map(rung => "{rung.firmness} {rung.text}")
 }
 
 test "a request keeps what it asks for, on every rung" {
@@ -90,7 +92,7 @@ test "any jumble of a letter's words has ladders that the draft accepts" (choice
   text =
     choices[..min(choices.size, 16)].map(choice => vocabulary[choice % vocabulary.size]).join(" ")
   for position, sentence in Letter(text, today).sentences {
-    for rung in Ladder(Draft(text), position, sentence.text, today).rungs {
+    for rung in Ladder(Draft(text), position, sentence).rungs {
       var draft = Draft(text)
       expect draft.reword(position, rung.text)
       expect draft.reword(position, sentence.text) and draft.text == text
@@ -148,12 +150,12 @@ test "a condition in any words is marked, holds the letter back, and is gone hig
     ],
     choices[2],
   )
-  own = Sentence(text, today)
+  own = Sentence.alone(text, today)
   expect not is_ready("Please pay. {text}")
   expect pieces_of(own).filter(piece => piece.kind == :hedge).map(piece => piece.text) == [clause]
 
   firmness = own.firmness else panic("it asks for payment")
-  firmer = Ladder(Draft(text), 0, text, today).rungs.filter(rung => rung.firmness > firmness)
+  firmer = ladder_of(text).rungs.filter(rung => rung.firmness > firmness)
   expect firmer.any(rung => rung.text == "{capitalized(plain)}.")
   expect not firmer.any(rung => rung.text.contains("Jo"))
 
@@ -309,7 +311,7 @@ test "tuning doesn't give away a discount, or charge a fee that may not apply" {
     ("Please pay £870 by 15 March if you're paying by card.", "if you're paying by card"),
   )
   expect rungs(text).size >= 6 and rungs(text).all(rung => rung.lower_ascii().contains(condition))
-  expect Sentence(text, first_of_march).kinds.has(:hedge)
+  expect Sentence.alone(text, first_of_march).kinds.has(:hedge)
 }
 
 test "a condition goes if it isn't about paying, or its sentence has no amount" {
@@ -351,7 +353,7 @@ test "whichever way of paying a price depends on is on every rung, wherever it s
   )
   expect rungs(text).all(rung => rung.lower_ascii().contains(condition.lower_ascii()))
   expect rungs(text).size >= 5
-  expect Sentence(text, today).kinds.has(:hedge)
+  expect Sentence.alone(text, today).kinds.has(:hedge)
 }
 
 test "\"if you could pay\" is reworded where it asks, but not where it sets the price" {
@@ -390,20 +392,20 @@ test "a listed hedge is still one after \"let me know\", and the two go together
   )
   join = pick([", ", ", and ", " and ", ", but ", "; ", " — ", " ("], choices[2])
   text = "{before}{join}{invitation} {condition}{if join == " (" { ")" } else { "" }}{after}"
-  own = Sentence(text, today)
+  own = Sentence.alone(text, today)
   expect not is_ready("Please pay. {text}")
   expect pieces_of(own).filter(piece => piece.kind == :hedge).map(piece => piece.text)
     == [condition]
 
-  others = Ladder(Draft(text), 0, text, today).rungs.filter(rung => not rung.is_own)
+  others = ladder_of(text).rungs.filter(rung => not rung.is_own)
   expect others.any(rung => rung.text == "{before}{after}")
     and is_ready("Please pay. {before}{after}")
   expect not others.any(rung => rung.text.contains("know"))
 }
 
 fn firmer(text: Str) -> Text? {
-  ladder = Ladder(Draft(text), 0, text, today)
-  ladder.step(try Sentence(text, today).firmness, :firmer)?.text
+  ladder = ladder_of(text)
+  ladder.step(try Sentence.alone(text, today).firmness, :firmer)?.text
 }
 
 test "no rung tells the client that he has paid, or gives him an excuse" {
@@ -493,4 +495,15 @@ test "a doubt about the request, its day or a warning goes, though another in th
     ("This payment may have been overlooked.", "I am still waiting for payment."),
   )
   expect rungs(own).any(rung => rung.ends_with(plain))
+}
+
+test "another invoice's day is no deadline on any rung, though a doubt about it can go" {
+  text = "Please pay invoice 1042. I think invoice 1043 is due on 29 January."
+  ladder = Ladder(Draft(text), 1, Letter(text, today).sentences[1])
+  expect ladder.rungs.map(rung => (rung.firmness, copy rung.text)) == [
+    (36, "I may be wrong, but I think invoice 1043 is due on 29 January."),
+    (45, "I think invoice 1043 is due on 29 January."),
+    (50, "Invoice 1043 is due on 29 January."),
+    (56, "To be clear, invoice 1043 is due on 29 January."),
+  ]
 }

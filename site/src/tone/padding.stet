@@ -157,7 +157,9 @@ fn with_dependents(sentence: Sentence, clause: Span) -> Span {
   Span { start: start - 1, end: if is_interruption { end + 1 } else { end } }
 }
 
-// The result has no full stop, and is empty if the sentence was all padding.
+// The result has no full stop, and is empty if the sentence was all padding. Padding is told by the
+// words alone, whatever letter they're in. So another invoice's day is read here as a day for
+// payment, and "I think invoice 1043 is due on 29 March" can lose its "I think".
 pub fn bare(sentence: Str) -> Text {
   trimmed(without_asides(leveled(without_padding_clauses(calmed(sentence)))))
 }
@@ -250,7 +252,7 @@ fn without_asides(text: Str) -> Text {
 }
 
 fn trimmed(text: Str) -> Text {
-  sentence = Sentence(text, any_day)
+  sentence = Sentence.alone(text, any_day)
   tokens = sentence.tokens
   kept = find_facts(tokens).map(fact => fact.run)
     + price_conditions(sentence)
@@ -280,7 +282,7 @@ fn preamble_end(tokens: [Token]) -> Int {
 // Each token that stays keeps the space that was before it. A run stays if it would take any of a
 // condition that the price depends on, or take a doubt and leave what's doubted.
 fn omit(text: Str, tokens: [Token], runs: [Span]) -> Text {
-  sentence = Sentence(text, any_day)
+  sentence = Sentence.alone(text, any_day)
   needed = price_conditions(sentence)
     + lasting_doubts(sentence)
       .filter(doubt => not runs.any(run => run.has(doubt.about)))

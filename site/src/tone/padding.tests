@@ -21,7 +21,7 @@ expect bare("PAY INV-7 BY FRIDAY OR ELSE") == "pay INV-7 by Friday"
 expect bare("Please pay by Friday, but there's no need to hurry.") == "Please pay by Friday"
 expect bare("Please pay, but don't feel you need to rush.") == "Please pay"
 
-fn unhedged(text: Str) -> Text { bare(without_conditions(Sentence(text, today))) }
+fn unhedged(text: Str) -> Text { bare(without_conditions(Sentence.alone(text, today))) }
 
 test unhedged {
   "Hi Tom, if that works please pay."                    => "Hi Tom, please pay"

@@ -1,6 +1,5 @@
 // Proposes other ways to put a sentence. Nothing here is trusted: a wording reaches the letter
 // only if the draft's checks pass it.
-import time { Date }
 import ../reading/consequences { find_resolve }
 import ../reading/phrases { Phrases }
 import ../reading/requests { Ask }
@@ -19,9 +18,8 @@ const is_due = Phrases([
 
 const not_a_subject = Phrases(["i|please|thank|thanks|just|hi|hello|dear|subject|re|here|attached"])
 
-pub fn wordings(sentence: Sentence, today: Date) -> List<Text> {
-  core =
-    Sentence(bare(without_conditions(sentence)), today, is_about_another: sentence.is_about_another)
+pub fn wordings(sentence: Sentence) -> List<Text> {
+  core = sentence.reworded(bare(without_conditions(sentence)))
   (framed(core) else (stock_wordings(sentence, core) + stated(sentence, core))).map(
     text => capitalized(text)
   )
