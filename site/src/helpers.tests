@@ -12,6 +12,8 @@ pub const first_of_march = day("2027-03-01")
 
 pub fn pick(choices: [Text], choice: u8) -> Text { choices[choice % choices.size] }
 
+pub const toms_letter = "Please pay £850 for invoice 1042 by 15 March."
+
 pub fn toms(paid: Amount? = none) -> Account {
   var account = Account(Details { client: "Tom", number: "1042", total: 850 })
   if paid is some(amount) {
