@@ -1,6 +1,8 @@
 import time { Date }
 import ./ledger/account { Account, Details, Payment }
 import ./ledger/money { Amount }
+import ./reading/letter { Letter }
+import ./review/readiness { Review }
 
 pub fn day(text: Str) -> Date { Date.parse(text) else panic("the test's date is misspelled") }
 
@@ -12,6 +14,7 @@ pub const first_of_march = day("2027-03-01")
 
 pub fn pick(choices: [Text], choice: u8) -> Text { choices[choice % choices.size] }
 
+pub const toms_request = "Please pay £850 for invoice 1042."
 pub const toms_letter = "Please pay £850 for invoice 1042 by 15 March."
 
 pub fn toms(paid: Amount? = none) -> Account {
@@ -21,4 +24,9 @@ pub fn toms(paid: Amount? = none) -> Account {
   }
 
   account
+}
+
+// The review of a first letter. Unless it's given an account, no figure is checked.
+pub fn review(text: Str, sent: Date = first_of_march, account: Account = Account()) -> Review {
+  Review(Letter(text, sent), [], account)
 }

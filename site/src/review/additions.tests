@@ -1,4 +1,4 @@
-import ../helpers { day, pick, today, toms }
+import ../helpers { day, pick, review, today, toms }
 import ../ledger/account { Details }
 import ../ledger/money { Amount, Currency }
 import ../tone/draft { Draft }
@@ -13,8 +13,8 @@ test "the additions make a letter ready, however far the deadline has moved" {
   earlier = [Letter("Pay by {each("3 March 2025", "10 January", "20 January")}.", today)]
   text = "{plain_request} {due_date_sentence(day("2027-01-15"))}"
   undoing = find_undoing(Letter(text, today), earlier) else panic("the deadline has moved")
-  review = Review(Letter("{text} {acknowledgment(undoing) else ""}", today), earlier, Account())
-  expect review.is_ready() and review.due == :definite(day("2027-01-15"))
+  found = Review(Letter("{text} {acknowledgment(undoing) else ""}", today), earlier, Account())
+  expect found.is_ready() and found.due == :definite(day("2027-01-15"))
 }
 
 expect figures_sentence(Account(Details { total: 450 })) == "The amount outstanding is £450."
@@ -33,7 +33,7 @@ test "adding the figures makes a letter ready, and leaves its score and due date
   account = Account(Details { number: pick(numbers, choices[1]), currency, total })
   if total is none and not account.details.has_number() { return }
   var draft = Draft("Hi Tom,\nPlease pay by 15 January.\nMina")
-  expect not Review(Letter(draft.text, today), [], account).is_ready()
+  expect not review(draft.text, sent: today, account: account).is_ready()
   expect draft.add(1, figures_sentence(account), none)
   letter = Letter(draft.text, today)
   expect Review(letter, [], account).is_ready()
@@ -72,7 +72,7 @@ test "a letter is ready after the press for figures just when it had no slip" (c
     expect slip == "" and draft.add(place_to_add(letter), sentence, none)
   }
 
-  expect Review(Letter(draft.text, today), [], account).is_ready() == (slip == "")
+  expect review(draft.text, sent: today, account: account).is_ready() == (slip == "")
 }
 
 test "no figures are offered while the letter gives only another invoice's number" {
@@ -87,7 +87,7 @@ test "no figures are offered while the letter gives only another invoice's numbe
 test "an added request never lands in quoted mail" {
   quoted = "> Hi Tom. Please pay by 15 January.\n> Sorry!"
   var draft = Draft(each("Any news?\n\n{quoted}", "{quoted}\n\nIt is overdue.", quoted))
-  expect not Review(Letter(draft.text, today), [], Account()).is_ready()
+  expect not review(draft.text, sent: today).is_ready()
   expect draft.add(place_to_add(Letter(draft.text, today)), plain_request, none)
-  expect Review(Letter(draft.text, today), [], Account()).is_ready() and draft.text.contains(quoted)
+  expect review(draft.text, sent: today).is_ready() and draft.text.contains(quoted)
 }

@@ -1,4 +1,4 @@
-import ../helpers { first_of_march, pick, toms }
+import ../helpers { first_of_march, pick, toms, toms_letter }
 import ../ledger/account { Details, Payment }
 import ../ledger/money { Amount, Sum, figure_of }
 
@@ -6,33 +6,32 @@ fn matching(text: Str, account: Account) -> Matching {
   Matching(Letter(text, first_of_march), account)
 }
 
-const asked = "Please pay £850 for invoice 1042 by 15 March."
-
 test "the right figures match, however they're written" {
-  text = asked.replace("£850", each("£850", "£850.00", "850 GBP", "850 pounds"))
+  text = toms_letter.replace("£850", each("£850", "£850.00", "850 GBP", "850 pounds"))
   expect matching(text.replace("1042", each("1042", "#1042")), toms()).is_met()
 }
 
 test "any other amount in a request is wrong, even if the right one is elsewhere" {
   amount = each("£580", "$850", "eight hundred and fifty pounds", "£8500", "£85.0", "850")
-  text = "{each("", "Invoice 1042 for £850 is overdue. ")}{asked.replace("£850", amount)}"
+  text = "{each("", "Invoice 1042 for £850 is overdue. ")}{toms_letter.replace("£850", amount)}"
   expect matching(text, toms()).amount is :wrong(_, written) and written == [amount]
 }
 
 test "any other number in a request is wrong, even if the right one is elsewhere" {
   number = each("1024", "10420", "104")
-  text = "{asked.replace("1042", number)}{each("", " Invoice 1042 is attached.")}"
+  text = "{toms_letter.replace("1042", number)}{each("", " Invoice 1042 is attached.")}"
   expect matching(text, toms()).number == :wrong(0, [number])
 }
 
 test "other figures can stand outside a request, or beside the right one" {
-  expect matching("Thanks for paying invoice 1040. {asked}", toms()).is_met()
+  expect matching("Thanks for paying invoice 1040. {toms_letter}", toms()).is_met()
   text = each(
     "Thanks for the £400. Please pay the remaining £450 of invoice 1042 by 15 March.",
     "Please pay £450 for invoice 1042 by 15 March. If it isn't paid by then, I will add a £40 late fee.",
     "Please pay the last £450 of the £850 for invoices 1040 and 1042 by 15 March.",
   )
-  expect matching(text, toms(paid: 400)).is_met() and not matching(asked, toms(paid: 400)).is_met()
+  expect matching(text, toms(paid: 400)).is_met()
+    and not matching(toms_letter, toms(paid: 400)).is_met()
 }
 
 test "a request keeps a figure that a line break cuts off" {
@@ -185,12 +184,13 @@ test "a sentence is wrong just when its amount isn't one that its words allow" (
 
 test "no number counts as another invoice's while this one's is blank" {
   account = Account(Details { total: 850 })
-  expect matching("You owe £300 on invoice 1050. {asked}", account).amount == :wrong(0, ["£300"])
-  expect matching("Invoice 1050 is for £300. {asked}", account).is_met()
+  expect matching("You owe £300 on invoice 1050. {toms_letter}", account).amount
+    == :wrong(0, ["£300"])
+  expect matching("Invoice 1050 is for £300. {toms_letter}", account).is_met()
 }
 
 expect matching("You owe £5 on invoice 1042.", Account(Details { number: "1042" })).is_met()
-expect matching("{asked} Please confirm the interest of £9 on invoice 1042.", toms()).is_met()
+expect matching("{toms_letter} Please confirm the interest of £9 on invoice 1042.", toms()).is_met()
 
 test "thanks for a payment towards the balance has to give what's owed too" {
   thanks = "Thanks for the £400 towards the balance"

@@ -1,9 +1,7 @@
-import ../helpers { first_of_march, pick, today }
-import ../ledger/account { Account }
+import ../helpers { first_of_march, pick, review, today }
 import ../reading/calendar { in_full }
 import ../reading/letter { Letter }
 import ../reading/marks { pieces_of }
-import ../review/readiness { Review }
 import ./casing { capitalized }
 
 fn ladder_of(text: Str) -> Ladder { Ladder(Draft(text), 0, Sentence.alone(text, today)) }
@@ -151,7 +149,7 @@ test "a condition in any words is marked, holds the letter back, and is gone hig
     choices[2],
   )
   own = Sentence.alone(text, today)
-  expect not is_ready("Please pay. {text}")
+  expect not review("Please pay. {text}", sent: today).is_ready()
   expect pieces_of(own).filter(piece => piece.kind == :hedge).map(piece => piece.text) == [clause]
 
   firmness = own.firmness else panic("it asks for payment")
@@ -160,10 +158,11 @@ test "a condition in any words is marked, holds the letter back, and is gone hig
   expect not firmer.any(rung => rung.text.contains("Jo"))
 
   // One gentle wording brings a hedge of its own.
-  expect firmer.all(rung => is_ready("Please pay. {rung.text}") != rung.text.contains("ideally"))
+  expect firmer.all(
+    rung => review("Please pay. {rung.text}", sent: today).is_ready()
+      != rung.text.contains("ideally")
+  )
 }
-
-fn is_ready(text: Str) -> Bool { Review(Letter(text, today), [], Account()).is_ready() }
 
 test "every rung keeps the end of a month as she wrote it" {
   found = rungs("Please pay by the end of March.")
@@ -393,13 +392,13 @@ test "a listed hedge is still one after \"let me know\", and the two go together
   join = pick([", ", ", and ", " and ", ", but ", "; ", " — ", " ("], choices[2])
   text = "{before}{join}{invitation} {condition}{if join == " (" { ")" } else { "" }}{after}"
   own = Sentence.alone(text, today)
-  expect not is_ready("Please pay. {text}")
+  expect not review("Please pay. {text}", sent: today).is_ready()
   expect pieces_of(own).filter(piece => piece.kind == :hedge).map(piece => piece.text)
     == [condition]
 
   others = ladder_of(text).rungs.filter(rung => not rung.is_own)
   expect others.any(rung => rung.text == "{before}{after}")
-    and is_ready("Please pay. {before}{after}")
+    and review("Please pay. {before}{after}", sent: today).is_ready()
   expect not others.any(rung => rung.text.contains("know"))
 }
 

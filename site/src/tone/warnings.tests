@@ -1,4 +1,4 @@
-import ../helpers { pick, today }
+import ../helpers { pick, today, toms_letter }
 
 // Each is a sentence, and what's left of it.
 const parted: List<(Text, Text)> = [
@@ -74,15 +74,13 @@ test "however garbled a letter is, its threats go, and nothing hangs" (
   expect rest.size <= text.size and not rest.contains(" I will sue ")
 }
 
-const request = "Please pay £850 for invoice 1042 by 15 March."
-
 test "no part of a warning comes over as a demand, or is left hanging" {
   warning = each(
     "If this goes to court, you must pay my costs as well.",
     "If I add a late fee, you must pay £890.",
     "If it remains unpaid I will:\n- add a late fee\n- pause work",
   )
-  expect without_warnings("{request} {warning}", today) == request
+  expect without_warnings("{toms_letter} {warning}", today) == toms_letter
 }
 
 const outcomes: List<Text> = [
@@ -103,8 +101,8 @@ test "a request is parted from an opening consequence just when it's the way to 
     ["If I", "Should I", "Once I", "As I may", "I will", "If I can't avoid it and"],
     choices[3],
   )
-  expect without_warnings("{request} {opening} {outcome}{join}{demand}\n\nMina", today)
-    == "{request}\n\nMina"
+  expect without_warnings("{toms_letter} {opening} {outcome}{join}{demand}\n\nMina", today)
+    == "{toms_letter}\n\nMina"
   expect without_warnings("To avoid having me {outcome}{join}{demand}", today).trim_prefix("- ")
     == demand
 }
@@ -131,17 +129,17 @@ test "a lead-in goes just when its whole list does, however the list is set out"
   if list.starts_with("\n\n{items[0]}") { return }
   lead_in = pick(
     [
-      "{request} If it remains unpaid I will:",
-      "{request}\n\nI will:",
-      "{request}\n\nIf I hear nothing, these are my next steps:",
-      request.replace(".", ", or I will:"),
+      "{toms_letter} If it remains unpaid I will:",
+      "{toms_letter}\n\nI will:",
+      "{toms_letter}\n\nIf I hear nothing, these are my next steps:",
+      toms_letter.replace(".", ", or I will:"),
     ],
     choices[2],
   )
   ending = pick(["", "\n\nMina", "\n\nThank you.\n\n- Mina"], choices[3])
-  expect without_warnings("{lead_in}{list}{ending}", today) == "{request}{ending}"
+  expect without_warnings("{lead_in}{list}{ending}", today) == "{toms_letter}{ending}"
 
-  mixed = "{request}\n\nI will:{as_list(["Call you"] + items, choices[1], gap)}"
+  mixed = "{toms_letter}\n\nI will:{as_list(["Call you"] + items, choices[1], gap)}"
   expect without_warnings(mixed, today)
-    .starts_with("{request}\n\nI will:{as_list(["Call you"], choices[1], gap)}")
+    .starts_with("{toms_letter}\n\nI will:{as_list(["Call you"], choices[1], gap)}")
 }

@@ -1,6 +1,6 @@
 // The second check, that the letter has one definite due date.
 import test_tabs { css, open_tab, wait }
-import ../../helpers { toms_letter }
+import ../../helpers { toms_letter, toms_request }
 import ./steps {
   copied_letter, due_check, empty_desk, give_details, reminded, stamp, toms_invoice, write,
 }
@@ -9,7 +9,7 @@ with test_tabs
 
 test "the due date that's suggested is the deadline that's still running" {
   tab = reminded("2027-02-25", toms_letter)
-  write(tab, "Please pay £850 for invoice 1042.")
+  write(tab, toms_request)
   expect tab.value("Due date") == "2027-03-15"
   tab.click("Add it")
   expect copied_letter(tab)
