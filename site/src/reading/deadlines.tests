@@ -1,11 +1,13 @@
-import ../helpers
+import ../helpers { day, pick, today }
+import ./calendar { day_and_month, in_full }
 import ./dates { find_dates }
+import ./letter { Letter }
 import ./requests { find_ask }
 import ./words { tokenize }
 
 fn due(text: Str) -> List<Text> {
   tokens = tokenize(text)
-  found = find_deadlines(tokens, find_dates(tokens, helpers.today), find_ask(tokens), helpers.today)
+  found = find_deadlines(tokens, find_dates(tokens, today), find_ask(tokens), today)
   found.filter_map(deadline => deadline.date.day?.text())
 }
 
@@ -61,4 +63,64 @@ test "these want payment on 15 January, or wait for it until then" {
     "You've got until 15 January to settle the invoice.",
   )
   expect due(text) == ["2027-01-15"]
+}
+
+const periods: List<(Text, Int)> = [
+  ("30 days", 30), ("a week", 7), ("two weeks", 14), ("10 working days", 14),
+]
+
+const invoice_days: List<Text> = [
+  "the invoice",
+  "the invoice date",
+  "invoice 1042",
+  "INV-7",
+  "the date of my invoice",
+  "the date on the invoice",
+  "the invoice's date",
+  "receipt of the invoice",
+  "invoicing",
+  "its date",
+  "the date of issue",
+]
+
+test "a period is counted from the day that it runs from, and from the letter only if none is given" (
+  choices: [u8; 4],
+  weeks_ago: u8,
+) {
+  (period, days) = periods[choices[0] % periods.size]
+  wanting = pick(["Please pay within", "Payment is due within", "It is due"], choices[1])
+  opening = "{wanting} {period} {pick(["of", "from", "after"], choices[2])}"
+  expect Letter("{opening} {pick(invoice_days, choices[3])}.", today).due() is none
+  expect Letter("{opening} this email.", today).due() == today.plus_days(days)
+
+  from = today.plus_days(14 - 7 * Int(weeks_ago % 20)) else panic("that's in the calendar")
+  stated = pick([day_and_month(from), in_full(from), "{from}", "my email of {from}"], choices[3])
+  letter = Letter("{opening} {stated}.", today)
+  expect letter.due() == from.plus_days(days) and letter.definite_due() is none
+}
+
+test "a period in her terms is a deadline only in a request" (choices: [u8; 2]) {
+  (period, days) = periods[choices[0] % periods.size]
+  terms = pick(
+    [
+      "Terms: payment due within {period}",
+      "My terms are payment within {period}.",
+      "Payment is due in {period}, under my usual terms.",
+      "Please remember that my TERMS require payment within {period}.",
+    ],
+    choices[1],
+  )
+  expect Letter(terms, today).due() is none
+  expect Letter("Please pay by tomorrow.\n\nMina\n{terms}", today).due() == today.plus_days(1)
+  expect Letter("Under my terms, please pay within {period}.", today).due() == today.plus_days(days)
+}
+
+expect Letter("Please pay within 14 days of 30 February.", today).due() is none
+expect Letter("Under my terms, it is due by Monday.", today).due() == day("2027-01-11")
+
+test "a period from the invoice unsettles a due date only if it's offered in its place" {
+  (join, is_settled) = each((", and", true), (" or", false))
+  text = "Please pay by 15 January{join} within 30 days of the invoice date at the latest."
+  expect Letter(text, today).due() == day("2027-01-15")
+  expect (Letter(text, today).definite_due() is not none) == is_settled
 }
