@@ -2,6 +2,7 @@
 import ../ledger/money { Currency, Money, read_figure }
 import ./consequences { fee_words }
 import ./facts { Fact, Figure, find_facts, is_cardinal }
+import ./figure_words { before_sum, currency_qualifiers }
 import ./phrases { Phrases }
 import ./words { Span, Token, quote, word_at }
 
@@ -12,18 +13,8 @@ table currency_named(word: Str) -> Currency? {
   else                              => none
 }
 
-// These change what the amount beside them means, as in "$850 CAD" or "£850 thousand".
-const codes = Phrases([
-  "gbp|usd|eur|aud|cad|nzd|sgd|hkd|twd|mxn|brl|egp|zar|chf|jpy|inr|sek|nok|dkk",
-  "canadian|australian|swiss|francs|pesos|rand|yuan|kronor|kroner|zloty",
-])
-
+// As in "£850 thousand".
 const scales = Phrases(["hundred|thousand|grand|k|million|m|billion|bn"])
-
-const before_sum = Phrases([
-  "pay|paying|settle|transfer|remit me|us? the? full|remaining|outstanding|overdue?",
-  "payment|balance|sum|amount|total of",
-])
 
 const counted = Phrases(["last|remaining|outstanding|overdue|unpaid? invoice|invoices|bills", "%"])
 
@@ -65,7 +56,7 @@ fn is_sum(tokens: [Token], fact: Fact) -> Bool {
     before_sum.start_before(tokens, start) is not none and counted.end_from(tokens, end) is none
   (is_quantity and is_asked)
     or value_of(tokens[start..end]) is not none
-    or (tokens[start].has_digit() and codes.end_from(tokens, end) is not none)
+    or (tokens[start].has_digit() and currency_qualifiers.end_from(tokens, end) is not none)
 }
 
 // Takes in whatever else belongs to the amount, such as the other half of "£1 200".
@@ -74,7 +65,8 @@ fn widened(tokens: [Token], facts: [Fact], run: Span) -> Span {
   leads_group = word_at(tokens, start - 1).size <= 3
     and is_plain_figure(tokens, start - 1)
     and is_plain_figure(tokens, start)
-  if is_free(facts, start - 1) and (leads_group or codes.end_from(tokens, start - 1) is not none) {
+  if is_free(facts, start - 1)
+      and (leads_group or currency_qualifiers.end_from(tokens, start - 1) is not none) {
     start -= 1
   }
 
@@ -83,7 +75,7 @@ fn widened(tokens: [Token], facts: [Fact], run: Span) -> Span {
 }
 
 fn goes_on(tokens: [Token], at: Int) -> Bool {
-  codes.end_from(tokens, at) is not none
+  currency_qualifiers.end_from(tokens, at) is not none
     or scales.end_from(tokens, at) is not none
     or (is_plain_figure(tokens, at) and word_at(tokens, at + 1) != "%")
 }

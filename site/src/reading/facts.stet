@@ -3,6 +3,7 @@ import unicode
 import ./calendar { month_number, weekday_number }
 import ./cues { is_shouted }
 import ./dates { any_day, find_dates }
+import ./figure_words { before_price, currency_codes, plain_labels }
 import ./phrases { Phrases }
 import ./words { Span, Token, quote, tokenize, touches_next, word_at }
 
@@ -13,9 +14,6 @@ pub data Fact { kind: FactKind, run: Span }
 // An amount or an invoice number, with what it means if that's known. `start` is a byte offset.
 // `is_fee` says that it's the amount of a late fee or of interest.
 pub data Figure<T> { written: Text, start: Int, value: T?, is_fee: Bool = false }
-
-const currency_codes =
-  Phrases(["gbp|usd|eur|aud|cad|nzd|chf|jpy|inr|sek|nok|dkk", "us|au|ca|nz|hk $"])
 
 const currency_names = Phrases(["pound|pounds|quid|dollar|dollars|bucks|euro|euros|yen|rupees|kr"])
 
@@ -45,10 +43,6 @@ const before_may = Phrases([
   "in|since|of|from|by|until|till|before|after|during|for",
   "the|my|your|our|last|next|early|mid|late",
 ])
-
-const invoice_labels = Phrases(["invoice|invoices|inv|ref|reference no|number? .|:?"])
-
-const before_sum = Phrases(["pay|paying|send|transfer me|us? the?", "payment of"])
 
 // Any other short word in capitals is taken to belong to the figure beside it.
 const short_words = Phrases([
@@ -110,7 +104,7 @@ fn is_invoice_number(tokens: [Token], at: Int) -> Bool {
   if token.word.starts_with("inv") and (token.has_digit() or token.word.has('-')) { return true }
   is_code = token.is_capitals and token.word != "i" and not is_shouted(tokens, at)
   (token.has_digit() or is_cardinal(token.word) or is_code)
-    and invoice_labels.start_before(tokens, at) is not none
+    and plain_labels.start_before(tokens, at) is not none
 }
 
 pub fn is_cardinal(word: Str) -> Bool { word.split('-').all(part => cardinals.has(part)) }
@@ -137,7 +131,7 @@ pub fn is_amount(tokens: [Token], at: Int) -> Bool {
 // An amount counts here even if its currency isn't known, as in "800 ZAR" or "pay 800".
 pub fn has_amount(tokens: [Token]) -> Bool {
   find_facts(tokens).any(fact => {
-    is_sum = before_sum.start_before(tokens, fact.run.start) is not none
+    is_sum = before_price.start_before(tokens, fact.run.start) is not none
       or (fact.run.end < tokens.size and is_part_of_figure(tokens, fact.run.end))
     fact.kind == :amount or (fact.kind == :number and is_sum)
   })

@@ -2,14 +2,9 @@
 import ../ledger/account { number_key }
 import ./cues { is_shouted }
 import ./facts { Fact, Figure, find_facts, is_cardinal }
+import ./figure_words { any_labels }
 import ./phrases { Phrases }
 import ./words { Token, quote, tokenize, word_at }
-
-const labels = Phrases([
-  "invoice|invoices|inv|ref|reference .? (? no|nos|nr|nº|number|numbers|#? .|:|-|–? \"|“|'|‘? #?",
-  "invoice|reference number is #?",
-  "#",
-])
 
 const other_labels = Phrases(["issue|order|po|job|project|cover|page|sketch|reminder #"])
 const list_joins = Phrases([",", ",? and|or|&"])
@@ -22,7 +17,7 @@ pub fn find_numbers(text: Str, tokens: [Token], own: Str) -> List<Figure<Text>> 
   var found = List<Figure<Text>>(), list_end: Int? = none, next = 0
   for at, token in tokens {
     if at < next { continue }
-    label = labels.start_before(tokens, at)
+    label = any_labels.start_before(tokens, at)
     is_listed = list_end is some(end) and list_joins.end_from(tokens, end) == at
     is_labeled = is_listed or (label is not none and other_labels.start_before(tokens, at) is none)
     is_own = has_words(tokens, at, own_words) and (is_labeled or stands_alone(own))
@@ -77,7 +72,7 @@ fn looks_like_number(tokens: [Token], at: Int, is_labeled: Bool, own: Str) -> Bo
   is_labeled
     and (is_code or is_cardinal(token.word))
     and not_numbers.end_from(tokens, at) is none
-    and labels.start_before(tokens, at + 1) is none
+    and any_labels.start_before(tokens, at + 1) is none
 }
 
 // As with the 7 in "the invoice 7 days late" or "the invoice: 7 pounds".
