@@ -191,8 +191,9 @@ fn clause_end(sentence: Sentence, start: Int) -> Int {
 fn is_about_being_unpaid(clause: [Token]) -> Bool {
   if unsaid.end_from(clause, 0) == clause.size { return true }
   if other_matters.occur_in(clause) { return false }
-  is_in_doubt = clause.any(token => token.word is "unless" | "not" | "no" | "nothing" | "already")
-  unpaid.occur_in(clause) or (is_in_doubt and paid.occur_in(clause))
+  is_in_question =
+    clause.any(token => token.word is "unless" | "not" | "no" | "nothing" | "already")
+  unpaid.occur_in(clause) or (is_in_question and paid.occur_in(clause))
 }
 
 // "If you ignore this, I will sue" does, but "Pay if you can, or I will sue" doesn't.

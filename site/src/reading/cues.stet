@@ -3,13 +3,14 @@ import ./phrases { Phrases }
 import ./words { Span, Token, clause_start, word_at }
 
 // `shift` is what the phrase adds to its sentence's firmness. A hint is the "if" in an indirect
-// request's opening, whose own firmness already allows for it.
+// request's opening, whose own firmness already allows for it. A mishap puts the delay down to
+// an accident or to her own mistake, as in "it may have got lost".
 pub table Tone | shift: Int {
   groveling    | -18
   apology      | -12
   waiver       | -14
   excuse       | -9
-  doubt        | -9
+  mishap       | -9
   condition    | -8
   softener     | -5
   hint         | 0
@@ -51,7 +52,7 @@ fn phrases_of(tone: Tone) -> Phrases {
       "i know|realize|realise|appreciate things are|get",
       "i totally|completely understand",
     ])
-    :doubt => Phrases([
+    :mishap => Phrases([
       "slipped through|your",
       "got|been lost|buried|overlooked",
       "i may|might|could be wrong|mistaken",

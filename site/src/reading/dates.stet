@@ -6,7 +6,7 @@ import ./phrases { Phrases }
 import ./words { Span, Token, is_clause_break, touches_next, word_at }
 
 // Why a client could fairly say that they didn't know which day was meant.
-pub type Doubt =
+pub type Unclarity =
   | relative       // "Friday" or "7 days"
   | no_month       // "the 29th" or "the end of the month"
   | month_end      // "the end of March"
@@ -14,20 +14,20 @@ pub type Doubt =
   | wrong_weekday  // "Tuesday 15 March", if that's a Monday
   | impossible     // "30 February"
 
-// Where there's a doubt, `day` is the likeliest reading, if there is one. `assumed_year` is the
+// Where it's unclear, `day` is the likeliest reading, if there is one. `assumed_year` is the
 // year that was taken for a month that has none written. In "March 15–20", `day` is the 15th and
 // `range_end` is the 20th.
 pub data Mention {
   run: Span,
   day: Date?,
-  doubt: Doubt? = none,
+  unclarity: Unclarity? = none,
   assumed_year: Int? = none,
   range_end: Date? = none,
 }
 
-// Whether this is one calendar day, beyond doubt, that hasn't gone by when the letter is sent.
+// Whether this is one clear calendar day that hasn't gone by when the letter is sent.
 pub fn Mention.is_definite(self, sent: Date) -> Bool {
-  @doubt is none and @day is some(day) and day >= sent
+  @unclarity is none and @day is some(day) and day >= sent
 }
 
 // Whether this names a calendar day that's still to come, and can't be `due`. "03/04/2027" can be
@@ -35,15 +35,17 @@ pub fn Mention.is_definite(self, sent: Date) -> Bool {
 // that's ambiguous for having a rival is let off in the same way, which README.md gives as a limit.
 pub fn Mention.clashes_with(self, due: Date, sent: Date) -> Bool {
   day = @day else return false
-  is_swapped =
-    @doubt == :ambiguous and day.year == due.year and day.month == due.day and day.day == due.month
-  could_be_due = day == due or is_swapped or (@doubt == :no_month and day.day == due.day)
-  @doubt != :relative and day >= sent and not could_be_due
+  is_swapped = @unclarity == :ambiguous
+    and day.year == due.year
+    and day.month == due.day
+    and day.day == due.month
+  could_be_due = day == due or is_swapped or (@unclarity == :no_month and day.day == due.day)
+  @unclarity != :relative and day >= sent and not could_be_due
 }
 
 // If "02/04/2027" was read as a day that has gone by, this reads it the other way round.
 pub fn Mention.looking_ahead(self, sent: Date) -> Mention {
-  if @doubt == :ambiguous
+  if @unclarity == :ambiguous
       and @day is some(day)
       and day < sent
       and Date.of(day.year, day.day, day.month) is some(other)
@@ -118,8 +120,8 @@ fn named_day_at(tokens: [Token], at: Int, sent: Date) -> Mention? {
 }
 
 fn on_weekday(date: Mention, weekday: Int, run: Span) -> Mention {
-  is_wrong = date.doubt is none and date.day?.weekday() != weekday
-  Mention { ..date, run, doubt: if is_wrong { :wrong_weekday } else { date.doubt } }
+  is_wrong = date.unclarity is none and date.day?.weekday() != weekday
+  Mention { ..date, run, unclarity: if is_wrong { :wrong_weekday } else { date.unclarity } }
 }
 
 // Reads the weekday in "15 March (Monday)" or "15 March, a Monday". Returns it and the date's new
@@ -297,7 +299,7 @@ fn month_end_at(tokens: [Token], at: Int, sent: Date) -> Mention? {
   (year, end) = written else (assume_year(month, 31, sent), next)
   assumed_year = if written is none { year } else { none }
   day = Date.of(year, month, 1)?.with_day(31)
-  Mention { run: Span { start: at, end }, day, doubt: :month_end, assumed_year }
+  Mention { run: Span { start: at, end }, day, unclarity: :month_end, assumed_year }
 }
 
 // "03/04/2027" is ambiguous, since a client abroad may put the month first.
@@ -310,7 +312,7 @@ fn numeric_date_at(tokens: [Token], at: Int, sent: Date) -> Mention? {
   year = if third.size == 2 { 2000 + c } else { c }
   readings = [Date.of(year, b, a), Date.of(year, a, b)].filter_map(day => day)
   if readings.size < 2 or a == b { return exact(run, readings.first()) }
-  Mention { run, day: nearest(readings, sent), doubt: :ambiguous }
+  Mention { run, day: nearest(readings, sent), unclarity: :ambiguous }
 }
 
 // Reads "7 days", "a week" or "five working days". In "7 days from 1 May", they run from that day,
@@ -406,13 +408,13 @@ fn after(tokens: [Token], at: Int, word: Str) -> Int {
 fn nearest(days: [Date], sent: Date) -> Date? { days.min_by(day => days_between(sent, day).abs()) }
 
 fn exact(run: Span, day: Date?) -> Mention {
-  Mention { run, day, doubt: if day is none { :impossible } else { none } }
+  Mention { run, day, unclarity: if day is none { :impossible } else { none } }
 }
 
 fn relative(start: Int, end: Int, day: Date?) -> Mention {
-  Mention { run: Span { start, end }, day, doubt: :relative }
+  Mention { run: Span { start, end }, day, unclarity: :relative }
 }
 
 fn without_month(start: Int, end: Int, day: Date?) -> Mention {
-  Mention { run: Span { start, end }, day, doubt: :no_month }
+  Mention { run: Span { start, end }, day, unclarity: :no_month }
 }

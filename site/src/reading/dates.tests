@@ -4,7 +4,7 @@ import ./words { tokenize }
 
 fn dates(text: Str) -> Text {
   find_dates(tokenize(text), helpers.today)
-    .map(date => "{date.day?.text() else "no day"} {date.doubt?.name else "exact"}")
+    .map(date => "{date.day?.text() else "no day"} {date.unclarity?.name else "exact"}")
     .join(", ")
 }
 

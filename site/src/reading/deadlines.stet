@@ -15,7 +15,7 @@ pub data Deadline { run: Span, date: Mention, is_in_reason: Bool, is_latest: Boo
 
 // A loose date in her reason for asking is never a second due date, though it may be the only one.
 pub fn Deadline.is_aside(self) -> Bool {
-  @is_in_reason and @date.doubt is some(:relative | :no_month | :month_end)
+  @is_in_reason and @date.unclarity is some(:relative | :no_month | :month_end)
 }
 
 const leads = Phrases([
@@ -81,8 +81,8 @@ pub fn find_deadlines(tokens: [Token], dates: [Mention], ask: Ask?, sent: Date) 
   for deadline in offered {
     if states_terms(tokens, deadline.date, ask) { continue }
     var date = deadline.date
-    if date.doubt is none and has_rival(tokens, deadline, offered, ask, sent) {
-      date.doubt = :ambiguous
+    if date.unclarity is none and has_rival(tokens, deadline, offered, ask, sent) {
+      date.unclarity = :ambiguous
     }
 
     deadlines.push(Deadline { ..deadline, date })
@@ -171,7 +171,7 @@ fn has_rival(
   has_bare_rival(tokens, date) or offered.any(other => {
     if other.date.day == date.day or other.date.is_definite(sent) { return false }
     is_further = (deadline.is_latest or other.is_latest)
-      and other.date.doubt == :relative
+      and other.date.unclarity == :relative
       and not other.is_aside()
       and not states_terms(tokens, other.date, ask)
     (start, end) =

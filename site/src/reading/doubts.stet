@@ -8,7 +8,7 @@ import ./sentence { Sentence }
 import ./words { Span, Token, is_clause_break, word_at }
 
 // `about` is the first token of what's doubted.
-pub data Doubting { run: Span, about: Int }
+pub data Doubt { run: Span, about: Int }
 
 const doubting = Phrases([
   "maybe|perhaps|possibly|probably|hopefully|ideally|preferably|may|might",
@@ -65,7 +65,7 @@ const stating = Phrases([
 // These take back some of the debt, or go on to another subject.
 const qualifying = Phrases(["only|just|less|half|part|refund", "and|or|as|since the|my|your|a"])
 
-pub fn lasting_doubts(sentence: Sentence) -> List<Doubting> {
+pub fn lasting_doubts(sentence: Sentence) -> List<Doubt> {
   doubts = doubting.find_all(sentence.tokens)
   if doubts.is_empty() { return [] }
   clauses = clauses_of(sentence, doubts)
@@ -81,7 +81,7 @@ pub fn lasting_doubts(sentence: Sentence) -> List<Doubting> {
     is_harmless = statement.is_empty()
       or (not demands.is_empty() and is_fragment(statement))
       or says_unpaid(statement)
-    if is_harmless { none } else { Doubting { run, about: about[0] } }
+    if is_harmless { none } else { Doubt { run, about: about[0] } }
   })
 }
 
@@ -126,7 +126,7 @@ fn is_question(sentence: Sentence, clause: Span) -> Bool {
 // or a "got lost" is a cue that does say something.
 fn said_at(sentence: Sentence, doubts: [Span]) -> List<Int> {
   idle = doubts
-    + sentence.cues.filter(cue => cue.tone is not :heat | :doubt).map(cue => cue.run)
+    + sentence.cues.filter(cue => cue.tone is not :heat | :mishap).map(cue => cue.run)
     + find_facts(sentence.tokens).filter(fact => fact.kind != :amount).map(fact => fact.run)
   var said = List<Int>()
   for at, token in sentence.tokens {

@@ -40,7 +40,7 @@ fn opens_clause(tokens: [Token], date: Span) -> Bool {
 // 15 March, and 2 April at the latest". "By 15 March - 14 days from now" is no range.
 pub fn is_latest_day(tokens: [Token], first: Mention, date: Mention, sent: Date) -> Bool {
   between = tokens[first.run.end..date.run.start]
-  ends_range = date.doubt != :relative and range_joins.end_from(between, 0) == between.size
+  ends_range = date.unclarity != :relative and range_joins.end_from(between, 0) == between.size
   first.day is some(day)
     and day >= sent
     and (ends_range or at_the_latest.end_from(tokens, date.run.end) is not none)

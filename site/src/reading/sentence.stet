@@ -118,7 +118,7 @@ pub fn mentions_debt(tokens: [Token]) -> Bool { debt_words.occur_in(tokens) }
 
 pub table kind_of(tone: Tone) -> Kind? {
   :groveling or :apology => :apology
-  :waiver or :excuse or :doubt or :condition or :softener or :hint => :hedge
+  :waiver or :excuse or :mishap or :condition or :softener or :hint => :hedge
   :heat                  => :outburst
   :pressure              => none
 }

@@ -2,7 +2,7 @@
 import time { Date }
 import ../ledger/account { Account, number_key }
 import ../reading/calendar { days_between }
-import ../reading/dates { Doubt }
+import ../reading/dates { Unclarity }
 import ../reading/debts { has_consequence, says_owed }
 import ../reading/letter { Letter }
 import ../reading/sentence { Sentence }
@@ -14,7 +14,7 @@ import ./undoing { Undoing, find_undoing }
 pub type Request = direct(at: Size) | indirect(at: Size) | missing
 pub type DueDate = definite(Date) | flawed(at: Size, flaw: Flaw) | missing
 
-pub type Flaw = doubtful(Doubt) | past | hedged | waived | two_days(Date, Date) | far_off(Date)
+pub type Flaw = unclear(Unclarity) | past | hedged | waived | two_days(Date, Date) | far_off(Date)
 
 // A day that's asked for, and is read as longer ago than this, was probably meant to be to come.
 const most_days_ago = 180
@@ -53,12 +53,12 @@ pub fn Review.new(letter: Letter, earlier: [Letter], account: Account) -> Review
     every sentence in letter.sentences {
       every deadline in sentence.deadlines {
         if deadline.date.day is some(day)
-            and deadline.date.doubt != :relative
-            and deadline.date.doubt != :ambiguous {
+            and deadline.date.unclarity != :relative
+            and deadline.date.unclarity != :ambiguous {
           day == due
             or day < letter.sent
-            or (deadline.date.doubt == :no_month and day.day == due.day)
-            or (deadline.is_in_reason and deadline.date.doubt is some(:no_month | :month_end))
+            or (deadline.date.unclarity == :no_month and day.day == due.day)
+            or (deadline.is_in_reason and deadline.date.unclarity is some(:no_month | :month_end))
         }
       }
     }
@@ -163,7 +163,7 @@ spec fn asks_directly(letter: Letter) -> Bool {
 spec fn has_definite_due_date(letter: Letter) -> Bool {
   is_set = any sentence in letter.sentences {
     not sentence.kinds.has(:hedge) and any deadline in sentence.deadlines {
-      deadline.date.doubt is none
+      deadline.date.unclarity is none
         and deadline.date.day is some(day)
         and day >= letter.sent
         and is_only_day(letter, day)
@@ -266,6 +266,6 @@ fn firm_day(sentence: Sentence, sent: Date) -> Date? {
 
 fn flaw_in(sentence: Sentence, sent: Date) -> Flaw {
   if sentence.deadlines.any(deadline => deadline.date.is_definite(sent)) { return :hedged }
-  doubts = sentence.deadlines.filter_map(deadline => deadline.date.doubt)
-  if doubts.first() is some(doubt) { :doubtful(doubt) } else { :past }
+  unclarities = sentence.deadlines.filter_map(deadline => deadline.date.unclarity)
+  if unclarities.first() is some(why) { :unclear(why) } else { :past }
 }

@@ -41,7 +41,7 @@ pub fn standing_deadline(earlier: [Letter]) -> Standing? {
 pub fn names_day(letter: Letter, day: Date) -> Bool {
   letter.sentences.any(
     sentence => sentence.dates.any(
-      date => date.day == day and date.doubt is not some(:relative | :no_month)
+      date => date.day == day and date.unclarity is not some(:relative | :no_month)
     )
   )
 }
@@ -98,7 +98,7 @@ spec fn gives_time(letter: Letter) -> Bool { letter.due() is some(due) and due >
 spec fn spells_out(letter: Letter, day: Date) -> Bool {
   any sentence in letter.sentences {
     any date in sentence.dates {
-      date.day == day and date.doubt is not some(:relative | :no_month)
+      date.day == day and date.unclarity is not some(:relative | :no_month)
     }
   }
 }

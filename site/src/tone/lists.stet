@@ -7,13 +7,13 @@ pub fn list_after(letter: Letter, at: Int) -> Span {
   (sentences, start) = (letter.sentences, at + 1)
   tokens = sentences[at].tokens
 
-  // A long line runs on, and so it can end with its list's first number.
-  has_first_number =
-    word_at(tokens, tokens.size - 3) == ":" and is_number(tokens[tokens.size - 2..])
-  leads_in = has_first_number or word_at(tokens, tokens.size - 1) == ":"
+  // A long line runs on, and so it can end with its list's first label.
+  has_first_label =
+    word_at(tokens, tokens.size - 3) == ":" and is_item_label(tokens[tokens.size - 2..])
+  leads_in = has_first_label or word_at(tokens, tokens.size - 1) == ":"
   if not leads_in or start == sentences.size { return Span { start, end: start } }
 
-  is_marked = has_first_number or has_marker(sentences[start].tokens)
+  is_marked = has_first_label or has_marker(sentences[start].tokens)
   var end = start, is_spaced_out = is_marked
   while end < sentences.size {
     line_breaks = letter.gap_before(end).count("\n")
@@ -26,8 +26,8 @@ pub fn list_after(letter: Letter, at: Int) -> Span {
   Span { start, end }
 }
 
-// An item's number, such as "2." or "b)". One with a full stop is read as a sentence by itself.
-pub fn is_number(tokens: [Token]) -> Bool {
+// An item's label, such as "2." or "b)". One with a full stop is read as a sentence by itself.
+pub fn is_item_label(tokens: [Token]) -> Bool {
   [label, mark] = tokens else return false
   mark.word is "." | ")" and label.word.size <= if label.has_digit() { 2 } else { 1 }
 }
@@ -35,5 +35,5 @@ pub fn is_number(tokens: [Token]) -> Bool {
 fn has_marker(tokens: [Token]) -> Bool {
   is_bullet = tokens[0].word is "-" | "–" | "—" | "*" | "•"
     and not (touches_next(tokens, 0) and not tokens[1].is_word())
-  is_bullet or is_number(tokens[..min(2, tokens.size)])
+  is_bullet or is_item_label(tokens[..min(2, tokens.size)])
 }

@@ -205,7 +205,7 @@ fn is_padding(clause: [Token]) -> Bool {
   if has_substance or cue.run.start > preambles.skip(clause, 0) { return false }
   match cue.tone {
     :groveling | :apology | :heat => word_at(clause, cue.run.end) != "that"
-    :waiver | :excuse | :doubt => not mentions_debt(clause)
+    :waiver | :excuse | :mishap => not mentions_debt(clause)
     :condition | :softener | :hint | :pressure => cue.run.end == clause.size
   }
 }

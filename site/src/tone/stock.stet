@@ -24,7 +24,7 @@ pub fn stock_wordings(sentence: Sentence, core: Sentence) -> List<Text> {
     ]
   }
 
-  is_all_feeling = core.tokens.size < 3 or core.sounds(:heat) or core.sounds(:doubt)
+  is_all_feeling = core.tokens.size < 3 or core.sounds(:heat) or core.sounds(:mishap)
   if not is_all_feeling { return [] }
   if sentence.kinds.has(:outburst) {
     return [
@@ -35,11 +35,11 @@ pub fn stock_wordings(sentence: Sentence, core: Sentence) -> List<Text> {
   }
 
   if sentence.kinds.has(:statement) and not lasting_doubts(sentence).is_empty() {
-    return if sentence.sounds(:doubt) { [overlooked] } else { [] }
+    return if sentence.sounds(:mishap) { [overlooked] } else { [] }
   }
 
   if sentence.kinds.has(:apology) { return apologies(sentence) }
-  if sentence.sounds(:doubt) {
+  if sentence.sounds(:mishap) {
     return [
       overlooked,
       "I am still waiting for payment.",

@@ -9,7 +9,7 @@ import ../reading/sentence { Sentence }
 import ../reading/words { Span, Token, bytes_of, clause_start, is_clause_break, quote, tokenize }
 import ./casing { capitalized }
 import ./draft { spliced, threatens, without }
-import ./lists { is_number, list_after }
+import ./lists { is_item_label, list_after }
 
 // These lead from a request to its warning. The "or" of "by cheque or a transfer" doesn't.
 const or_else = Phrases([
@@ -105,7 +105,7 @@ fn runs_on(letter: Letter, at: Int) -> Bool {
 
 fn all_go(list: [Sentence], fates: [Fate]) -> Bool {
   for at, item in list {
-    if fates[at] is :stays | :parted(_) and not is_number(item.tokens) { return false }
+    if fates[at] is :stays | :parted(_) and not is_item_label(item.tokens) { return false }
   }
 
   fates.has(:goes)

@@ -80,12 +80,12 @@ fn explain_flaw(flaw: Flaw) -> Text {
       "It wants payment by both {in_full(first)} and {in_full(second)}. Keep to one."
     :far_off(day) =>
       "With no year given, the page took {day_and_month(day)} {day.year}. You can write the year."
-    :doubtful(:relative | :no_month) =>
+    :unclear(:relative | :no_month) =>
       "It depends on when they read it. Name the day and the month."
-    :doubtful(:month_end) => "The end of a month can be read loosely. Name the day."
-    :doubtful(:ambiguous) => "That could mean two days. Name one, and spell out its month."
-    :doubtful(:wrong_weekday) => "The weekday doesn’t match the date."
-    :doubtful(:impossible) => "There’s no such day in the calendar."
+    :unclear(:month_end) => "The end of a month can be read loosely. Name the day."
+    :unclear(:ambiguous) => "That could mean two days. Name one, and spell out its month."
+    :unclear(:wrong_weekday) => "The weekday doesn’t match the date."
+    :unclear(:impossible) => "There’s no such day in the calendar."
   }
 }
 

@@ -6,22 +6,22 @@ import ../../reading/letter { Letter }
 expect review("Please pay soon.", sent: today).due == :missing
 expect review("Please pay. It was due on 15 January.", sent: today).due == :missing
 expect review("Please pay by 15 January.", sent: today).due == :definite(day("2027-01-15"))
-expect review("Please pay by Friday.", sent: today).due == :flawed(0, :doubtful(:relative))
+expect review("Please pay by Friday.", sent: today).due == :flawed(0, :unclear(:relative))
 
 expect review("Please pay by the end of March.", sent: today).due
-  == :flawed(0, :doubtful(:month_end))
+  == :flawed(0, :unclear(:month_end))
 
-expect review("Please pay by 03/02/2027.", sent: today).due == :flawed(0, :doubtful(:ambiguous))
+expect review("Please pay by 03/02/2027.", sent: today).due == :flawed(0, :unclear(:ambiguous))
 
 expect review("Please pay by Monday 15 January.", sent: today).due
-  == :flawed(0, :doubtful(:wrong_weekday))
+  == :flawed(0, :unclear(:wrong_weekday))
 
-expect review("Please pay by 30 February.", sent: today).due == :flawed(0, :doubtful(:impossible))
+expect review("Please pay by 30 February.", sent: today).due == :flawed(0, :unclear(:impossible))
 expect review("Please pay by 7 January.", sent: today).due == :flawed(0, :past)
 
 test "a date that's wrong on its face isn't ready" {
   expect review("Please pay by 15 March '26.").due == :flawed(0, :past)
-  expect review("Please pay by 15 March (Tuesday).").due == :flawed(0, :doubtful(:wrong_weekday))
+  expect review("Please pay by 15 March (Tuesday).").due == :flawed(0, :unclear(:wrong_weekday))
   expect review("Please pay by 15 March '27.").is_ready()
   expect review("Please pay by 15 March (Monday).").is_ready()
 }
@@ -84,7 +84,7 @@ test "an invoice's old due date doesn't pass for the coming one" {
 expect review("Please pay invoice 1042 (due 1 February) by 15 March.").is_ready()
 
 test "a date isn't moved to a year in which it would be a good due date" {
-  expect review("Please pay by 29 February.", sent: today).due == :flawed(0, :doubtful(:impossible))
+  expect review("Please pay by 29 February.", sent: today).due == :flawed(0, :unclear(:impossible))
   expect not review("Please pay invoice 12, due 1 June last year.", sent: today).is_ready()
 }
 

@@ -199,7 +199,7 @@ test "a latest day or the end of a range holds a letter back even with no month"
     "March 30–2",
   )
   expect review("Please pay £850 for invoice 1042 by {days}.", account: toms()).due
-    == :flawed(0, :doubtful(:ambiguous))
+    == :flawed(0, :unclear(:ambiguous))
 }
 
 test "a number or a day that only stands near the due date leaves a letter ready" {
@@ -271,6 +271,6 @@ test "a loose date that only stands near \"as\", \"because\" or \"since\" is sti
 test "a loose date in a reason is the deadline if the letter gives no other" {
   text =
     "Please pay{each("", " invoice 12 (due 1 February)")}, as I need it by the end of the month."
-  expect review(text).due == :flawed(0, :doubtful(:no_month))
+  expect review(text).due == :flawed(0, :unclear(:no_month))
   expect Letter(text, first_of_march).due() == day("2027-03-31")
 }
