@@ -44,7 +44,7 @@ pub live open_id: Int = if @chosen_id is some(id) and @invoices.has(id) {
 live invoice = @invoices[@open_id]
 
 pub live account = @invoice.account
-pub live number = number_key(@account.details.number)
+pub live invoice_key = number_key(@account.details.number)
 pub live draft = @invoice.chase.draft
 pub live letter = Letter(@draft.text, @today)
 pub live reminders = @invoice.chase.reminders
@@ -165,8 +165,8 @@ pub fn reword(position: Size, wording: Str) {
     keeps_reminders(next) and any Draft.reword(left) returned _ { next.draft == left }
   }
 
-  key = copy @number
-  change(it => _ = it.draft.reword(position, wording, number: key))
+  key = copy @invoice_key
+  change(it => _ = it.draft.reword(position, wording, key))
 }
 
 pub fn cut(position: Size) {
@@ -176,8 +176,8 @@ pub fn cut(position: Size) {
     keeps_reminders(next) and any Draft.cut(left) returned _ { next.draft == left }
   }
 
-  key = copy @number
-  change(it => _ = it.draft.cut(position, number: key))
+  key = copy @invoice_key
+  change(it => _ = it.draft.cut(position, key))
 }
 
 pub fn add(position: Size, sentence: Str, chosen: Consequence?) {

@@ -14,6 +14,9 @@ pub const first_of_march = day("2027-03-01")
 
 pub fn pick(choices: [Text], choice: u8) -> Text { choices[choice % choices.size] }
 
+// The key of an invoice that has no number.
+pub const blank_key = ""
+
 pub const toms_request = "Please pay £850 for invoice 1042."
 pub const toms_letter = "Please pay £850 for invoice 1042 by 15 March."
 

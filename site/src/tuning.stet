@@ -25,9 +25,9 @@ pub live position: Size? = if @picked is some(at) and is_scored(at) {
 pub live sentence = @position.map(at => desk.letter.sentences[at])
 
 pub live current_ladder =
-  @position.map(at => Ladder(desk.draft, at, desk.letter.sentences[at], number: desk.number))
+  @position.map(at => Ladder(desk.draft, at, desk.letter.sentences[at], desk.invoice_key))
 
-pub live can_cut = @position is some(at) and desk.draft.can_cut(at, number: desk.number)
+pub live can_cut = @position is some(at) and desk.draft.can_cut(at, desk.invoice_key)
 
 fn is_scored(at: Int) -> Bool { desk.letter.sentences.get(at)?.firmness is not none }
 

@@ -46,6 +46,12 @@ pub fn Substance.shows(self, consequence: Consequence) -> Bool {
   @sentences.any(terms => terms.consequences.has(consequence))
 }
 
+// Whether either way of reading the text finds a consequence in it.
+pub fn threatens(text: Str) -> Bool {
+  substance = Substance(text)
+  not substance.whole.consequences.is_empty() or Consequence.all.any(it => substance.shows(it))
+}
+
 // In each sentence, this finds just the facts and consequences that the page does, on any day.
 pub proof fn agrees_with_the_page(text: Str, day: Date, at: Size, consequence: Consequence) {
   claim if Substance(text) returns ours and Letter(text, day) returns page {

@@ -6,9 +6,10 @@ import ../reading/consequences { Consequence, consequences_in }
 import ../reading/facts { facts_in }
 import ../reading/numbers { lettered_numbers }
 import ../reading/splitting { is_quoted, sentence_spans }
-import ../reading/substance { Substance }
+import ../reading/substance { Substance, threatens }
 import ../reading/words { Span }
 import ../typing { shared_start }
+import ./splicing { spliced, without }
 
 // What the writer had written at `position`, before the page reworded it.
 data Original { position: Size, wording: Text, own_words: Text }
@@ -45,8 +46,9 @@ pub fn Draft.start_from(edit self, letter: Str) -> Bool {
 }
 
 // Puts `wording` in place of the sentence at `position`. Returns false if that's refused. Here
-// and below, `number` is the key of the invoice's number.
-pub fn Draft.reword(edit self, position: Size, wording: Str, number: Str = "") -> Bool {
+// and below, `invoice_key` is the `number_key` of the invoice's number, which is blank if it has
+// none. The guard needs it to know that a word such as "spring" is that number.
+pub fn Draft.reword(edit self, position: Size, wording: Str, invoice_key: Str) -> Bool {
   // The letter keeps its facts and its consequences.
   claim facts_in(@text) == facts_in(old @text)
   claim consequences_in(@text) == consequences_in(old @text)
@@ -56,11 +58,11 @@ pub fn Draft.reword(edit self, position: Size, wording: Str, number: Str = "") -
 
   // Even a figure that the page doesn't understand keeps every digit and currency sign.
   claim figures_in(@text) == figures_in(old @text)
-  claim lettered_numbers(@text, number) == lettered_numbers(old @text, number)
+  claim lettered_numbers(@text, invoice_key) == lettered_numbers(old @text, invoice_key)
   claim result or identical(self, old self)
 
   // A wording that keeps to all that is never refused, and it replaces just its own sentence.
-  claim result == may_reword(old @text, position, wording, number)
+  claim result == may_reword(old @text, position, wording, invoice_key)
   claim if result and sentence_spans(old @text).get(position) is some(span) {
     @text.bytes == (old @text).bytes[..span.start] + wording.bytes + (old @text).bytes[span.end..]
   }
@@ -75,7 +77,7 @@ pub fn Draft.reword(edit self, position: Size, wording: Str, number: Str = "") -
   span = before.spans.get(position) else return false
   text = spliced(@text, span, wording)
   if not changes_only_tone(before, Substance(text)) { return false }
-  if not keeps_number(@text, text, number) { return false }
+  if not keeps_number(@text, text, invoice_key) { return false }
 
   current = copy @text[span.start..span.end]
   own_words = @own_words(position, current)
@@ -91,15 +93,15 @@ pub fn Draft.reword(edit self, position: Size, wording: Str, number: Str = "") -
 }
 
 // Takes out the sentence at `position`, unless a fact would go with it.
-pub fn Draft.cut(edit self, position: Size, number: Str = "") -> Bool {
+pub fn Draft.cut(edit self, position: Size, invoice_key: Str) -> Bool {
   claim facts_in(@text) == facts_in(old @text) and figures_in(@text) == figures_in(old @text)
   claim Substance(@text).shown_facts() == Substance(old @text).shown_facts()
-  claim lettered_numbers(@text, number) == lettered_numbers(old @text, number)
+  claim lettered_numbers(@text, invoice_key) == lettered_numbers(old @text, invoice_key)
   claim has_nothing_unchosen(old @text, @text, none)
   claim result or identical(self, old self)
 
   // A cut that keeps to all that is never refused.
-  claim result == may_cut(old @text, position, number)
+  claim result == may_cut(old @text, position, invoice_key)
   claim if result {
     @text == without(old @text, sentence_spans(old @text)[position])
   }
@@ -108,7 +110,7 @@ pub fn Draft.cut(edit self, position: Size, number: Str = "") -> Bool {
   text = without(@text, before.spans.get(position) else return false)
   after = Substance(text)
   if not keeps_facts(before, after) or adds_unchosen(before, after, none) { return false }
-  if not keeps_number(@text, text, number) { return false }
+  if not keeps_number(@text, text, invoice_key) { return false }
   @originals.retain(original => original.position != position)
   @renumber(position + 1, text)
   @text = text
@@ -116,9 +118,9 @@ pub fn Draft.cut(edit self, position: Size, number: Str = "") -> Bool {
 }
 
 // Those of the wordings that `reword` would take. The letter as it stands is read just once.
-pub fn Draft.safe_wordings(self, position: Size, wordings: [Text], number: Str) -> List<Text> {
+pub fn Draft.safe_wordings(self, position: Size, wordings: [Text], invoice_key: Str) -> List<Text> {
   claim every wording in wordings {
-    result.has(wording) == may_reword(@text, position, wording, number)
+    result.has(wording) == may_reword(@text, position, wording, invoice_key)
   }
 
   claim every wording in result { wordings.has(wording) }
@@ -127,15 +129,15 @@ pub fn Draft.safe_wordings(self, position: Size, wordings: [Text], number: Str) 
   span = before.spans.get(position) else return []
   wordings.filter(wording => {
     text = spliced(@text, span, wording)
-    changes_only_tone(before, Substance(text)) and keeps_number(@text, text, number)
+    changes_only_tone(before, Substance(text)) and keeps_number(@text, text, invoice_key)
   })
 }
 
-pub fn Draft.can_cut(self, position: Size, number: Str = "") -> Bool {
-  claim result == may_cut(@text, position, number)
+pub fn Draft.can_cut(self, position: Size, invoice_key: Str) -> Bool {
+  claim result == may_cut(@text, position, invoice_key)
 
   var trial = copy self
-  trial.cut(position, number: number)
+  trial.cut(position, invoice_key)
 }
 
 // Adds a sentence after the one at `position`, or at the end if there's no such sentence. If it
@@ -206,22 +208,22 @@ fn Draft.renumber(edit self, first: Int, next: Str) {
 
 // These three say which edits the rules allow. They're kept apart from the code's own checks, so
 // that a slip in one is caught by the other.
-pub spec fn may_reword(text: Str, position: Size, wording: Str, number: Str) -> Bool {
+pub spec fn may_reword(text: Str, position: Size, wording: Str, invoice_key: Str) -> Bool {
   span = sentence_spans(text).get(position) else return false
   after = spliced(text, span, wording)
   facts_in(after) == facts_in(text)
     and figures_in(after) == figures_in(text)
-    and lettered_numbers(after, number) == lettered_numbers(text, number)
+    and lettered_numbers(after, invoice_key) == lettered_numbers(text, invoice_key)
     and consequences_in(after) == consequences_in(text)
     and Substance(after).sentences == Substance(text).sentences
 }
 
-spec fn may_cut(text: Str, position: Size, number: Str) -> Bool {
+spec fn may_cut(text: Str, position: Size, invoice_key: Str) -> Bool {
   span = sentence_spans(text).get(position) else return false
   after = without(text, span)
   facts_in(after) == facts_in(text)
     and figures_in(after) == figures_in(text)
-    and lettered_numbers(after, number) == lettered_numbers(text, number)
+    and lettered_numbers(after, invoice_key) == lettered_numbers(text, invoice_key)
     and Substance(after).shown_facts() == Substance(text).shown_facts()
     and has_nothing_unchosen(text, after, none)
 }
@@ -280,8 +282,8 @@ fn changes_only_tone(before: Substance, after: Substance) -> Bool {
     and after.figures == before.figures
 }
 
-fn keeps_number(before: Str, after: Str, number: Str) -> Bool {
-  lettered_numbers(after, number) == lettered_numbers(before, number)
+fn keeps_number(before: Str, after: Str, invoice_key: Str) -> Bool {
+  lettered_numbers(after, invoice_key) == lettered_numbers(before, invoice_key)
 }
 
 fn keeps_facts(before: Substance, after: Substance) -> Bool {
@@ -305,16 +307,6 @@ fn adds_unchosen(before: Substance, after: Substance, chosen: Consequence?) -> B
     or Consequence.all.any(it => after.shows(it) and not before.shows(it) and chosen != it)
 }
 
-// Whether either way of reading the text finds a consequence in it.
-pub fn threatens(text: Str) -> Bool {
-  substance = Substance(text)
-  not substance.whole.consequences.is_empty() or Consequence.all.any(it => substance.shows(it))
-}
-
-pub fn spliced(text: Str, span: Span, part: Str) -> Text {
-  "{text[..span.start]}{part}{text[span.end..]}"
-}
-
 fn with_sentence(text: Str, position: Int, sentence: Str) -> Text {
   claim is_put_into(text, sentence, result)
 
@@ -322,20 +314,4 @@ fn with_sentence(text: Str, position: Int, sentence: Str) -> Text {
   shares_line = end > 0 and text[end - 1] is '.' | '!' | '?' and not is_quoted(text, end)
   gap = if end == 0 { "" } else if shares_line { " " } else { "\n\n" }
   spliced(text, Span { start: end, end }, "{gap}{sentence}")
-}
-
-// Of the gaps on either side, the taller one stays, so that paragraphs stay apart.
-pub fn without(text: Str, span: Span) -> Text {
-  // The words on either side stay, and nothing comes between them but one of those gaps.
-  spec head = text[..span.start].trim_end().bytes
-  spec tail = text[span.end..].trim_start().bytes
-  claim result.bytes == head + tail
-    or result.bytes == text.bytes[..span.start] + tail
-    or result.bytes == head + text.bytes[span.end..]
-
-  (before, after) = (text[..span.start].trim_end(), text[span.end..].trim_start())
-  if before.is_empty() or after.is_empty() { return "{before}{after}" }
-  (left, right) = (text[before.size..span.start], text[span.end..text.size - after.size])
-  gap = if left.count("\n") >= right.count("\n") { left } else { right }
-  "{before}{gap}{after}"
 }

@@ -1,10 +1,10 @@
-import ../helpers { pick }
+import ../helpers { blank_key, pick }
 
 const letter = "Hi Jo,\n\nSorry! Pay £850 for INV-7 by 15 January. No rush.\n\nMina"
 
 test "a rewording changes its own sentence and nothing else" {
   var draft = Draft(letter)
-  expect draft.reword(2, "Please pay £850 for INV-7 by 15 January.")
+  expect draft.reword(2, "Please pay £850 for INV-7 by 15 January.", blank_key)
   expect draft.text == letter.replace("Pay", "Please pay")
 }
 
@@ -20,20 +20,20 @@ test "a rewording is refused if it alters a fact, adds a threat or splits the se
     "Look. Pay £850 for INV-7 by 15 January.",
   )
   var draft = Draft(letter)
-  expect not draft.reword(2, wording) and draft.text == letter
+  expect not draft.reword(2, wording, blank_key) and draft.text == letter
 }
 
 test "two sentences with the same wording each remember their own words" {
   var draft = Draft("Sorry! Apologies!")
-  expect draft.reword(0, "So sorry.") and draft.reword(0, "Thank you.")
-  expect draft.reword(1, "Thank you.")
+  expect draft.reword(0, "So sorry.", blank_key) and draft.reword(0, "Thank you.", blank_key)
+  expect draft.reword(1, "Thank you.", blank_key)
   expect [0, 1].map(at => draft.own_words(at, "Thank you.")) == ["Sorry!", "Apologies!"]
 }
 
 test "cutting keeps the paragraphs, and never takes a fact" {
   var draft = Draft(letter)
-  expect not draft.cut(2)
-  expect draft.cut(3) and draft.cut(1)
+  expect not draft.cut(2, blank_key)
+  expect draft.cut(3, blank_key) and draft.cut(1, blank_key)
   expect draft.text == "Hi Jo,\n\nPay £850 for INV-7 by 15 January.\n\nMina"
 }
 
@@ -47,7 +47,7 @@ test "a consequence is added only if it's the chosen one" {
 // In these two, reading the text as a whole shows no change.
 test "a cut is refused if the page would then show a new consequence" {
   text = "Payment is late\nFee: £850\n\nYou are late\nSorry!\nfees are listed above."
-  expect not Draft(text).can_cut(3)
+  expect not Draft(text).can_cut(3, blank_key)
 }
 
 test "the line above can't hide a consequence that a rewording adds or drops" {
@@ -56,7 +56,7 @@ test "the line above can't hide a consequence that a rewording adds or drops" {
     ("A late fee will apply.", "Sorry to bother you."),
   )
   var draft = Draft("I don't want to nag\n{own}")
-  expect not draft.reword(1, wording)
+  expect not draft.reword(1, wording, blank_key)
   expect not draft.add(0, "Legal action will follow.", none)
 }
 
@@ -91,8 +91,9 @@ test "in an ordinary letter, each harmless edit is made, and to just its own pla
   (above, below) = (lines[..at], lines[at + 1..])
 
   var draft = Draft(lines.join(gap))
-  expect draft.reword(at, wording) and draft.text == (above + [wording] + below).join(gap)
-  expect draft.reword(at, own) and draft.cut(at) != has_fact
+  expect draft.reword(at, wording, blank_key)
+    and draft.text == (above + [wording] + below).join(gap)
+  expect draft.reword(at, own, blank_key) and draft.cut(at, blank_key) != has_fact
   expect draft.text == (if has_fact { lines } else { above + below }).join(gap)
 
   draft = Draft(lines.join(gap))
@@ -102,13 +103,15 @@ test "in an ordinary letter, each harmless edit is made, and to just its own pla
 
 test "a sentence that takes a cut one's place keeps its own words" {
   var draft = Draft("Sorry! Apologies!")
-  expect draft.reword(0, "Thank you.") and draft.cut(0) and draft.reword(0, "Thank you.")
+  expect draft.reword(0, "Thank you.", blank_key)
+    and draft.cut(0, blank_key)
+    and draft.reword(0, "Thank you.", blank_key)
   expect draft.own_words(0, "Thank you.") == "Apologies!"
 }
 
 test "a sentence doesn't take the own words of another that reads the same" {
   var draft = Draft("Thank you. Sorry!")
-  expect draft.reword(1, "Thank you.") and draft.reword(0, "Thanks.")
+  expect draft.reword(1, "Thank you.", blank_key) and draft.reword(0, "Thanks.", blank_key)
   expect draft.own_words(0, "Thanks.") == "Thank you."
   expect draft.own_words(1, "Thank you.") == "Sorry!"
 }
@@ -123,7 +126,7 @@ test "through any run of edits, each sentence keeps its own words" (steps: List<
     (at, wording) = (step[1] % rows.size, pick(alike, step[2]))
     match step[0] % 5 {
       0 if rows.size > 1 => {
-        expect draft.cut(at)
+        expect draft.cut(at, blank_key)
         _ = rows.remove(at)
       }
       1 => {
@@ -134,7 +137,7 @@ test "through any run of edits, each sentence keeps its own words" (steps: List<
         rows.insert(at, ("Hello there.", "Hello there."))
         draft.retype(rows.map(row => copy row.0).join(" "))
       }
-      else => if draft.reword(at, wording) { rows[at].0 = wording }
+      else => if draft.reword(at, wording, blank_key) { rows[at].0 = wording }
     }
 
     for position, (now, written) in rows { expect draft.own_words(position, now) == written }
@@ -143,13 +146,13 @@ test "through any run of edits, each sentence keeps its own words" (steps: List<
 
 test "an invoice's number is kept even if it looks like an ordinary word" {
   var draft = Draft("Sorry to chase invoice spring. Please pay.")
-  expect draft.can_cut(0) and not draft.cut(0, number: "spring")
+  expect draft.can_cut(0, blank_key) and not draft.cut(0, "spring")
   expect not draft.reword(
     0,
     each("Sorry to chase this.", "Sorry to chase invoice Spring."),
-    number: "spring",
+    "spring",
   )
-  expect draft.reword(0, "I am chasing invoice spring.", number: "spring")
+  expect draft.reword(0, "I am chasing invoice spring.", "spring")
 }
 
 test "a draft isn't started from a letter with a consequence, whichever way that's read" {
@@ -160,7 +163,7 @@ test "a draft isn't started from a letter with a consequence, whichever way that
 
 test "a draft that's started afresh forgets the words that were tuned in it before" {
   var draft = Draft("Sorry!")
-  expect draft.reword(0, "Thank you.")
+  expect draft.reword(0, "Thank you.", blank_key)
   draft.text = ""
   expect draft.start_from("Thank you.") and draft.own_words(0, "Thank you.") == "Thank you."
 }

@@ -20,7 +20,7 @@ pub type Ladder { pub readonly rungs: List<Rung> = [] }
 // The ladder for `shown`, the draft's sentence at `position`. It's built from the writer's own
 // words, so it stays the same as she moves along it, and they're always one of its rungs. The rungs
 // are scored as they would be in her letter.
-pub fn Ladder.new(draft: Draft, position: Size, shown: Sentence, number: Str = "") -> Ladder {
+pub fn Ladder.new(draft: Draft, position: Size, shown: Sentence, invoice_key: Str) -> Ladder {
   spec hers = shown.reworded(draft.own_words(position, shown.text))
   claim if hers.firmness is some(score) {
     result.rungs.has(Rung { text: hers.text, firmness: score, is_own: true })
@@ -28,7 +28,7 @@ pub fn Ladder.new(draft: Draft, position: Size, shown: Sentence, number: Str = "
 
   // Any other rung is one that the draft will take.
   claim every rung in result.rungs {
-    rung.text == hers.text or may_reword(draft.text, position, rung.text, number)
+    rung.text == hers.text or may_reword(draft.text, position, rung.text, invoice_key)
   }
 
   // No rung gives a price without the way of paying that it depends on, word for word.
@@ -38,14 +38,14 @@ pub fn Ladder.new(draft: Draft, position: Size, shown: Sentence, number: Str = "
   own = shown.reworded(draft.own_words(position, shown.text))
   firmness = own.firmness else return ladder
   ladder.add(Rung { text: own.text, firmness, is_own: true })
-  for text in draft.safe_wordings(position, wordings(own), number) {
+  for text in draft.safe_wordings(position, wordings(own), invoice_key) {
     invariant every rung in ladder.rungs {
-      rung.text == own.text or may_reword(draft.text, position, rung.text, number)
+      rung.text == own.text or may_reword(draft.text, position, rung.text, invoice_key)
     }
 
     invariant every rung in ladder.rungs { rung.text == own.text or keeps_price(rung.text, own) }
 
-    prove may_reword(draft.text, position, text, number)
+    prove may_reword(draft.text, position, text, invoice_key)
 
     proposal = own.reworded(text)
     if proposal.firmness is some(score) and is_fair(proposal, own) and has_conditions(text, own) {

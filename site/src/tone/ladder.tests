@@ -1,5 +1,5 @@
 // The ladder of each sort of sentence. What its rungs keep and drop is tested in tests/ladders.
-import ../helpers { today }
+import ../helpers { blank_key, today }
 import ../reading/letter { Letter }
 import ../tests/ladders/rungs { rung_texts, rungs }
 
@@ -61,10 +61,10 @@ test "any jumble of a letter's words has ladders that the draft accepts" (choice
   text =
     choices[..min(choices.size, 16)].map(choice => vocabulary[choice % vocabulary.size]).join(" ")
   for position, sentence in Letter(text, today).sentences {
-    for rung in Ladder(Draft(text), position, sentence).rungs {
+    for rung in Ladder(Draft(text), position, sentence, blank_key).rungs {
       var draft = Draft(text)
-      expect draft.reword(position, rung.text)
-      expect draft.reword(position, sentence.text) and draft.text == text
+      expect draft.reword(position, rung.text, blank_key)
+      expect draft.reword(position, sentence.text, blank_key) and draft.text == text
     }
   }
 }

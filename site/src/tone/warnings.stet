@@ -6,10 +6,11 @@ import ../reading/debts { has_consequence }
 import ../reading/letter { Letter }
 import ../reading/phrases { Phrases }
 import ../reading/sentence { Sentence }
+import ../reading/substance { threatens }
 import ../reading/words { Span, Token, bytes_of, clause_start, is_clause_break, quote, tokenize }
 import ./casing { capitalized }
-import ./draft { spliced, threatens, without }
 import ./lists { is_item_label, list_after }
+import ./splicing { spliced, without }
 
 // These lead from a request to its warning. The "or" of "by cheque or a transfer" doesn't.
 const or_else = Phrases([

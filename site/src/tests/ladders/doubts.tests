@@ -1,5 +1,5 @@
 // Every rung keeps her doubt about a statement, unless that says that she's unpaid.
-import ../../helpers { pick, today }
+import ../../helpers { blank_key, pick, today }
 import ../../reading/letter { Letter }
 import ../../reading/sentence { Sentence }
 import ../../tone/casing { capitalized }
@@ -102,7 +102,7 @@ test "a doubt about the request, its day or a warning goes, though another in th
 
 test "another invoice's day is no deadline on any rung, though a doubt about it can go" {
   text = "Please pay invoice 1042. I think invoice 1043 is due on 29 January."
-  ladder = Ladder(Draft(text), 1, Letter(text, today).sentences[1])
+  ladder = Ladder(Draft(text), 1, Letter(text, today).sentences[1], blank_key)
   expect ladder.rungs.map(rung => (rung.firmness, copy rung.text)) == [
     (36, "I may be wrong, but I think invoice 1043 is due on 29 January."),
     (45, "I think invoice 1043 is due on 29 January."),

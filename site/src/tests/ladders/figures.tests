@@ -1,5 +1,5 @@
 // Every rung keeps her amounts, dates and invoice numbers.
-import ../../helpers { pick, today }
+import ../../helpers { blank_key, pick, today }
 import ../../reading/calendar { in_full }
 import ../../tone/draft { Draft }
 import ./rungs { rung_texts }
@@ -89,7 +89,7 @@ test "a fact that has no digits isn't swept away with the apology around it" {
     "Christmas",
   )
   text = "Sorry to bother you about {fact}{each(".", ", but could you pay?")}"
-  expect rung_texts(text).all(rung => rung.contains(fact)) and not Draft(text).can_cut(0)
+  expect rung_texts(text).all(rung => rung.contains(fact)) and not Draft(text).can_cut(0, blank_key)
 }
 
 test "an apology doesn't take the month of her invoice with it" {
@@ -122,7 +122,8 @@ test "no month or weekday is lost, however it's joined to the words around it" (
     choices[1],
   )
   for text in ["Sorry to nag about {fact}.", "Sorry to nag about {fact}, but could you pay?"] {
-    expect rung_texts(text).all(rung => rung.contains(fact)) and not Draft(text).can_cut(0)
+    expect rung_texts(text).all(rung => rung.contains(fact))
+      and not Draft(text).can_cut(0, blank_key)
   }
 }
 
