@@ -45,71 +45,79 @@ fn is_warning(sentence: Sentence) -> Bool {
   has_consequence(sentence, find_amounts(sentence.text, sentence.tokens))
 }
 
-// What becomes of a sentence. One that follows goes in one piece with the sentence before it.
-type Fate = stays | goes | follows | parted(Text)
+// Sentences that go in one piece, by their positions. If a request could be parted from the first,
+// it takes their place.
+data Cut { run: Span, request: Text? }
 
+// The last cut is made first, so that the text above it stays where the letter says that it is.
 fn thinned(letter: Letter) -> Text {
-  var text = copy letter.text, followers_end: Int? = none
-  for at, fate in reverse fates_in(letter) {
-    own = letter.sentences[at].span
-    span = Span { ..own, end: followers_end.take() else own.end }
-    match fate {
-      :stays => {}
-      :goes => text = without(text, span)
-      :follows => followers_end = span.end
-      :parted(request) => text = spliced(text, span, request)
-    }
+  var text = copy letter.text
+  for cut in cuts_in(letter) {
+    (first, last) = (letter.sentences[cut.run.start], letter.sentences[cut.run.end - 1])
+    span = Span { start: first.span.start, end: last.span.end }
+    text = if cut.request is some(kept) { spliced(text, span, kept) } else { without(text, span) }
   }
 
   text
 }
 
-// A warning can run over a line that ends a sentence, and then both sentences go.
-fn fates_in(letter: Letter) -> List<Fate> {
-  (sentences, tokens) = (letter.sentences, tokenize(letter.text))
+// The cuts come last first, and none overlaps another. They're found from the bottom up, since a
+// lead-in's fate depends on what has become of the list below it.
+fn cuts_in(letter: Letter) -> List<Cut> {
+  tokens = tokenize(letter.text)
   threats = find_threats(tokens).map(threat => bytes_of(tokens, threat.run))
-  var fates = sentences.map(sentence => {
-    has_warning = is_warning(sentence) or threats.any(it => it.overlaps(sentence.span))
-    if has_warning { leaving(request_in(sentence, letter.sent)) } else { Fate.stays }
-  })
-
-  for at, sentence in reverse sentences {
+  var cuts = List<Cut>()
+  for at, sentence in reverse letter.sentences {
     list = list_after(letter, at)
-
-    // An opening clause takes its request with it, even from the lines below.
-    if fates[at] == :goes and sentence.ask is none and not avoids(sentence.tokens) {
-      rest = if runs_on(letter, at) { Span { start: at + 1, end: at + 2 } } else { list }
-      if sentences[rest.start..rest.end].any(it => it.ask is not none) {
-        fates[rest.start..rest.end].fill(:follows)
-      }
+    var cut = if is_cut_whole(letter, list, cuts) {
+      // A lead-in such as "I will:" goes with its list, though "Please pay, or I will:" still asks.
+      Cut { run: Span { start: at, end: list.end }, request: before_or_else(sentence) }
+    } else if threats.any(it => it.overlaps(sentence.span)) or is_warning(sentence) {
+      // A threat can run over a line that ends a sentence, and then both sentences go.
+      Cut { run: warning_run(letter, at, list), request: request_in(sentence, letter.sent) }
+    } else {
+      continue
     }
 
-    // A lead-in goes with its whole list, unless a request can be parted from it.
-    if all_go(sentences[list.start..list.end], fates[list.start..list.end]) {
-      fates[list.start..list.end].fill(:follows)
-      fates[at] = leaving(before_or_else(sentence))
+    // It takes in the cuts that begin inside it.
+    while cuts.last() is some(inner) and inner.run.start < cut.run.end {
+      cut.run.end = max(cut.run.end, inner.run.end)
+      _ = cuts.pop()
     }
+
+    cuts.push(cut)
   }
 
-  fates
+  cuts
 }
 
-fn leaving(request: Text?) -> Fate {
-  if request is some(text) { :parted(text) } else { :goes }
+// Whether these cuts leave nothing of the list but its items' labels.
+fn is_cut_whole(letter: Letter, list: Span, cuts: [Cut]) -> Bool {
+  inner = cuts[cuts.partition_point(cut => cut.run.start >= list.end)..]
+  if inner.is_empty() or inner.any(cut => cut.request is not none) { return false }
+  for at in list.start..list.end {
+    is_gone = inner.any(cut => cut.run.has(at))
+    if not is_gone and not is_item_label(letter.sentences[at].tokens) { return false }
+  }
+
+  true
+}
+
+// A warning that's only an opening clause, such as "If this goes to court,", takes its request with
+// it from the next line, or from the `list` that it leads into.
+fn warning_run(letter: Letter, at: Int, list: Span) -> Span {
+  sentence = letter.sentences[at]
+  end = if runs_on(letter, at) { at + 2 } else { list.end }
+  opens_request = sentence.ask is none
+    and not avoids(sentence.tokens)
+    and letter.sentences[at + 1..end].any(it => it.ask is not none)
+  Span { start: at, end: if opens_request { end } else { at + 1 } }
 }
 
 fn runs_on(letter: Letter, at: Int) -> Bool {
   letter.sentences[at].text.ends_with(",")
     and at + 1 < letter.sentences.size
     and letter.gap_before(at + 1).count("\n") == 1
-}
-
-fn all_go(list: [Sentence], fates: [Fate]) -> Bool {
-  for at, item in list {
-    if fates[at] is :stays | :parted(_) and not is_item_label(item.tokens) { return false }
-  }
-
-  fates.has(:goes)
 }
 
 fn request_in(sentence: Sentence, sent: Date) -> Text? {
