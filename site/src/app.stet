@@ -1,6 +1,5 @@
 // An editor for overdue payment letters, which measures how firm they are.
 import widgets/dialog
-import widgets/shortcuts { Command }
 import widgets/toasts
 import widgets/tooltips
 import ./desk
@@ -10,6 +9,7 @@ import ./reading/consequences { Consequence }
 import ./review/readiness { Review }
 import ./tone/draft { Draft }
 import ./tuning
+import ./undo_keys
 import ./views/checklist { Checklist }
 import ./views/consequences_panel { ConsequencesPanel }
 import ./views/invoice_bar { InvoiceBar }
@@ -76,28 +76,11 @@ claim before desk.delete_invoice(_) { dialog.confirm returned true }
 // There's one review, so the stamp and the checklist can't go by different ones.
 claim never uses Review.new except [desk.review_draft]
 
-type Shortcut = undo | redo
-
-const commands = [
-  Command { id: Shortcut.undo, label: "Undo", keys: "mod+z" },
-  Command { id: Shortcut.redo, label: "Redo", keys: "mod+shift+z" },
-]
-
 view Page() {
-  var listener = shortcuts.Listener()
-
   // With a sentence in focus, the arrow keys work from the first moment.
   task focus_letter { tuning.start_tuning() }
 
-  fn press(key: KeyEvent) {
-    shortcut = @listener.press(key, commands) else return
-    match shortcut {
-      :undo => desk.step_back()
-      :redo => desk.step_forward()
-    }
-  }
-
-  <div class="app" on.keydown={press(event)}>
+  <div class="app" on.keydown={undo_keys.press(event)}>
     <Masthead/>
     <InvoiceBar/>
     // If another tab deletes this invoice, the key keeps her typing from running on into the next.

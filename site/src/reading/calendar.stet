@@ -33,7 +33,8 @@ pub fn days_between(from: Date, to: Date) -> Int { Int(to.day_number()) - from.d
 // As in "15 January".
 pub fn day_and_month(day: Date) -> Text { "{day.day} {months[day.month - 1]}" }
 
+// As in "15 January 2027".
+pub fn day_month_and_year(day: Date) -> Text { "{day_and_month(day)} {day.year}" }
+
 // As in "Friday 15 January 2027", which nobody can misread.
-pub fn in_full(day: Date) -> Text {
-  "{weekdays[day.weekday() - 1]} {day_and_month(day)} {day.year}"
-}
+pub fn in_full(day: Date) -> Text { "{weekdays[day.weekday() - 1]} {day_month_and_year(day)}" }

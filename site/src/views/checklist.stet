@@ -3,7 +3,7 @@ import icons { Icon }
 import time { Date }
 import ../desk
 import ../ledger/account { Account }
-import ../reading/calendar { day_and_month, in_full }
+import ../reading/calendar { day_and_month, day_month_and_year, in_full }
 import ../reading/letter { Letter }
 import ../review/additions
 import ../review/matching { Finding, Matching }
@@ -78,8 +78,7 @@ fn explain_flaw(flaw: Flaw) -> Text {
     :past => "That day has already gone by."
     :two_days(first, second) =>
       "It wants payment by both {in_full(first)} and {in_full(second)}. Keep to one."
-    :far_off(day) =>
-      "With no year given, the page took {day_and_month(day)} {day.year}. You can write the year."
+    :far_off(day) => explain_taken(day_month_and_year(day))
     :unclear(:relative | :no_month) =>
       "It depends on when they read it. Name the day and the month."
     :unclear(:month_end) => "The end of a month can be read loosely. Name the day."
@@ -94,10 +93,14 @@ fn explain_years(letter: Letter) -> Text? {
   if dates.is_empty() or letter.definite_due() is not none { return none }
   taken = dates.map(date => {
     year = date.assumed_year else panic("its year was assumed")
-    if date.day is some(day) { "{day_and_month(day)} {year}" } else { "{year}" }
+    if date.day is some(day) { day_month_and_year(day) } else { "{year}" }
   })
 
-  "With no year given, the page took {taken.join(" and ")}. You can write the year."
+  explain_taken(taken.join(" and "))
+}
+
+fn explain_taken(days: Str) -> Text {
+  "With no year given, the page took {days}. You can write the year."
 }
 
 view DueDateForm(suggested: Date?) {

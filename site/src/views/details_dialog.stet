@@ -2,10 +2,9 @@
 import unicode
 import widgets/dialog
 import ../desk
-import ../ledger/account { Details, Refusal }
-import ../ledger/book { BookRefusal }
-import ../ledger/money { Amount, BadAmount, Currency, figure_of, read_amount }
-import ./refusals { explain_amount, explain_book_refusal, explain_refusal }
+import ../ledger/account { Details }
+import ../ledger/money { Amount, Currency, figure_of, read_amount }
+import ./refusals { why_refused }
 
 pub view DetailsDialog(on.close) {
   var client = desk.account.details.client
@@ -25,17 +24,8 @@ pub view DetailsDialog(on.close) {
   }
 
   fn save() {
-    desk.set_details(typed_details()) catch failure {
-      @problem = match failure {
-        BadAmount(bad) => explain_amount(bad, "total", @currency)
-        Refusal(refusal) => explain_refusal(refusal)
-        BookRefusal(refusal) => explain_book_refusal(refusal)
-      }
-
-      return
-    }
-
-    on.close()
+    refusal = why_refused("total", @currency, () => desk.set_details(typed_details()))
+    if refusal is some(why) { @problem = why } else { on.close() }
   }
 
   <dialog.AlertDialog aria-label="Invoice details" on.close={on.close()}>

@@ -4,7 +4,7 @@ import extra/data_table
 import widgets/dialog
 import ../desk
 import ../ledger/listing { Line, State }
-import ../reading/calendar { day_and_month }
+import ../reading/calendar { day_and_month, day_month_and_year }
 
 data Row { id: Int, client: Text, number: Text, owed: Text, state: Text, is_urgent: Bool }
 Row is fields.Fields
@@ -35,7 +35,7 @@ fn label_of(state: State) -> Text {
   match state {
     :chase_now(_) => "Chase now"
     :waiting(due) if due.year == desk.today.year => "Waiting until {day_and_month(due)}"
-    :waiting(due) => "Waiting until {day_and_month(due)} {due.year}"
+    :waiting(due) => "Waiting until {day_month_and_year(due)}"
     :paid => "Paid"
   }
 }

@@ -1,12 +1,12 @@
 // The letter itself, with a score after each sentence.
 import icons { Icon }
-import widgets/shortcuts
 import widgets/tabs
 import ../desk
 import ../reading/calendar { day_and_month }
 import ../reading/sentence { Sentence }
 import ../review/trend { sentence_benchmark, trend_between }
 import ../tuning { Mode }
+import ../undo_keys
 import ./marked { Legend, Marked, Score }
 import ./sending { Sending }
 import ./starting { Starting }
@@ -70,20 +70,10 @@ fn resume_tuning(key: KeyEvent) {
   tuning.press(key)
 }
 
-fn undo_by_key(key: KeyEvent) {
-  match (shortcuts.keys_of(key) else return) {
-    "mod+z" => desk.step_back()
-    "mod+shift+z" => desk.step_forward()
-    else => return
-  }
-
-  key.prevent_default()
-}
-
 view DraftWriter(edit is_untyped: Bool) {
   <div
     class="typing"
-    on.keydown={if @is_untyped { undo_by_key(event) }}
+    on.keydown={if @is_untyped { undo_keys.press_in_field(event) }}
     on.keydown.escape={tuning.start_tuning()}
     on.input={@is_untyped = false}
   >

@@ -2,11 +2,10 @@
 import time { Date }
 import widgets/dialog
 import ../desk
-import ../ledger/account { Payment, Refusal }
-import ../ledger/book { BookRefusal }
-import ../ledger/money { BadAmount, read_amount }
-import ../reading/calendar { day_and_month }
-import ./refusals { explain_amount, explain_book_refusal, explain_refusal }
+import ../ledger/account { Payment }
+import ../ledger/money { read_amount }
+import ../reading/calendar { day_month_and_year }
+import ./refusals { why_refused }
 
 pub view PaymentsDialog(on.close) {
   var amount = ""
@@ -21,17 +20,11 @@ pub view PaymentsDialog(on.close) {
       return
     }
 
-    desk.pay(Payment { amount: read_amount(@amount, @currency), day }) catch failure {
-      @problem = match failure {
-        BadAmount(bad) => explain_amount(bad, "payment", @currency)
-        Refusal(refusal) => explain_refusal(refusal)
-        BookRefusal(refusal) => explain_book_refusal(refusal)
-      }
+    refusal = why_refused("payment", @currency, () => {
+      desk.pay(Payment { amount: read_amount(@amount, @currency), day })
+    })
 
-      return
-    }
-
-    (@amount, @problem) = ("", "")
+    if refusal is some(why) { @problem = why } else { (@amount, @problem) = ("", "") }
   }
 
   fn remove(payment: Payment) {
@@ -68,7 +61,7 @@ pub view PaymentsDialog(on.close) {
 
 view PaymentRow(payment: Payment, on.remove) {
   sum = desk.account.money(payment.amount).text()
-  day = "{day_and_month(payment.day)} {payment.day.year}"
+  day = day_month_and_year(payment.day)
 
   <li>
     <div><b>{sum}</b><small>{day}</small></div>
