@@ -1,6 +1,6 @@
 // The page as a whole. Its other tests are in tests/page, with a file for each subject.
-import test_tabs { css, open_tab, wait }
-import ./tests/page/steps { stamp, write }
+import test_tabs { css, open_blank_tab, open_tab, wait }
+import ./tests/page/steps { copied_letter, give_details, stamp, unmet, write }
 
 with test_tabs
 
@@ -10,6 +10,35 @@ test "the example letter is scored and highlighted" {
   expect tab.texts(css(".paper .fact")) == ["#1042", "£850", "15 March"]
   expect tab.texts(css(".paper .piece[data-kind=hedge]"))
     == ["I think", "just wondering", "maybe", "if that’s okay", "No rush"]
+}
+
+// The due dates cross the end of a month and of a year, and fall on a leap day.
+test "the first letter in README.md goes as it says, on any day" {
+  set_time_limit(120s)
+  (days_on, due) = each(
+    (0, "Monday 8 March 2027"),
+    (60, "Friday 7 May 2027"),
+    (305, "Friday 7 January 2028"),
+    (358, "Tuesday 29 February 2028"),
+  )
+  tab = open_blank_tab()
+  wait(24h * days_on)
+  tab.visit("/")
+  tab.click("New invoice")
+  give_details(tab, "Ana", "17", "300")
+  hint = "I was just wondering if you could maybe pay the £300 for invoice 17?"
+  tab.type("Draft", "Hi Ana,\n\n{hint}\n\nMina")
+  rating = css(".postmark b, .stamp")
+  expect tab.texts(rating) == ["22", "Not ready"]
+  expect tab.texts(unmet) == ["Only hints", "No due date"]
+  tab.click("Tune the request")
+  for _ in 0..3 { tab.press("up") }
+  tab.click("Add it")
+  expect tab.texts(rating) == ["60", "Ready to send"]
+  expect copied_letter(tab)
+    == "Hi Ana,\n\nPlease pay the £300 for invoice 17. Payment is due by {due}.\n\nMina"
+  tab.click("Mark as sent")
+  expect tab.texts(css(".reminder .score")) == ["60"]
 }
 
 test "she clears the example, writes a letter, copies it, and measures the next against it" {
